@@ -1,0 +1,60 @@
+import ./liquid { Liquid, liters_of }
+
+// The liters below a tank's racking valve, which only its bottom valve can reach.
+pub const heel = 30
+
+// A racking valve draws from the surface through a float. A bottom valve draws sediment first.
+pub type Tap = racking | bottom
+
+// Its liters are listed from the bottom up.
+pub type Tank { pub readonly capacity: Size, pub readonly liters: List<Liquid> }
+  claim @liters.size <= @capacity
+
+pub fn Tank.new(capacity: Size, take liters: List<Liquid>) -> Tank {
+  require liters.size <= capacity
+
+  Tank { capacity, liters }
+}
+
+pub fn Tank.room(self) -> Size { @capacity - @liters.size }
+
+pub fn Tank.amount(self, liquid: Liquid) -> Size { liters_of(liquid, @liters) }
+
+// The liter that this valve would give next, if there's one within its reach.
+pub fn Tank.next_at(self, tap: Tap) -> Liquid? {
+  match tap {
+    :racking => if @liters.size > heel { @liters.last() } else { none }
+    :bottom => @liters.first()
+  }
+}
+
+pub fn Tank.draw(edit self, tap: Tap) -> Liquid? {
+  claim result == (old self).next_at(tap)
+  claim every liquid: Liquid {
+    @amount(liquid) + one_if(result, liquid) == old @amount(liquid)
+  }
+
+  claim if result is none { identical(self, old self) }
+
+  if @next_at(tap) is none { return none }
+  match tap {
+    :racking => @liters.pop()
+    :bottom => @liters.remove(0)
+  }
+}
+
+// Lets a liter in just above the sediment. A full tank pushes its top liter out through the vent,
+// and that one is returned.
+pub fn Tank.fill(edit self, entering: Liquid) -> Liquid? {
+  claim (result is none) == (old @room() > 0)
+  claim every liquid: Liquid {
+    @amount(liquid) + one_if(result, liquid) == old @amount(liquid) + one_if(entering, liquid)
+  }
+
+  @liters.insert(@amount(:sediment), entering)
+  if @liters.size > @capacity { @liters.pop() } else { none }
+}
+
+pub spec fn one_if(liter: Liquid?, liquid: Liquid) -> Int {
+  if liter == some(liquid) { 1 } else { 0 }
+}
