@@ -1,4 +1,5 @@
 import ./fitting { End, Lever, Valve, Vessel }
+import ./move { Move }
 
 // How the hoses, valves and vents are set. There's no liquid here, so no change to it can lose any.
 pub data Setup {
@@ -24,6 +25,22 @@ pub fn Setup.has_hose_on(self, valve: Valve) -> Bool { @intake == valve or @outl
 pub fn Setup.is_open(self, valve: Valve) -> Bool { @open_valves.has(valve) }
 
 pub fn Setup.is_vented(self, vessel: Vessel) -> Bool { vessel == :tub or @open_vents.has(vessel) }
+
+// Makes the part of a move that's done by hand on a hose, a valve, a vent or the lever.
+pub fn Setup.apply(edit self, move: Move) {
+  match move {
+    :couple(:intake, valve) => @intake = valve
+    :couple(:outlet, valve) => @outlet = valve
+    :uncouple(:intake, _) => @intake = none
+    :uncouple(:outlet, _) => @outlet = none
+    :open_valve(valve) => _ = @open_valves.add(valve)
+    :close_valve(valve) => _ = @open_valves.swap_remove(valve)
+    :open_vent(vessel) => _ = @open_vents.add(vessel)
+    :close_vent(vessel) => _ = @open_vents.swap_remove(vessel)
+    :turn(lever) => @lever = lever
+    :check(_) | :start_pump | :stop_pump | :nudge | :finish => {}
+  }
+}
 
 // The valve that the pump pushes into. There's none while the lever is on the drain.
 pub fn Setup.receiving(self) -> Valve? {

@@ -1,0 +1,115 @@
+// One attempt at a job. It changes by the learner's moves, and by time passing.
+import ./cellar { Cellar, total }
+import ./fitting { Valve, Vessel }
+import ./job { Job }
+import ./liquid { Liquid }
+import ./move { Move, Step }
+import ./setup { Hazard, Setup, is_safe_to_pump }
+
+pub type Status = resting | pumping | halted(Hazard) | finished
+
+pub type Exercise {
+  pub readonly job: Job,
+  pub readonly cellar: Cellar,
+  pub readonly setup: Setup,
+  pub readonly status: Status = :resting,
+  pub readonly log: List<Step> = [],
+}
+  // Every liter that the job began with is still somewhere, and no other has appeared.
+  claim every liquid: Liquid { total(@cellar, liquid) == total(@job.cellar, liquid) }
+  // The pump is never left running against a closed valve or an unvented tank.
+  claim if @status == :pumping { is_safe_to_pump(@setup) }
+  // A halt's explanation is the hazard that's really there.
+  claim if @status is :halted(hazard) { @setup.hazard() == hazard }
+  // Nothing happens before the learner's first move.
+  claim if @log.is_empty() { @status == :resting and @setup.open_valves.is_empty() }
+
+pub fn Exercise.new(take job: Job) -> Exercise {
+  Exercise { cellar: job.cellar, setup: Setup { outlet: job.outlet, lever: job.lever }, job }
+}
+
+pub fn Exercise.is_over(self) -> Bool { @status is :halted(_) | :finished }
+
+pub fn Exercise.has_checked(self, vessel: Vessel) -> Bool {
+  vessel == :tub or vessel == @job.source or @log.any(step => step.move == :check(vessel))
+}
+
+pub fn Exercise.leaks(self) -> List<Valve> {
+  Valve.all.filter(valve => @cellar.leaking(@setup, valve) is not none)
+}
+
+// A move is refused only if it's impossible or would change nothing. Mistakes are allowed.
+pub fn Exercise.allows(self, move: Move) -> Bool {
+  not @is_over() and match move {
+    :check(vessel) => not @has_checked(vessel)
+    :couple(end, valve) => @setup.coupling(end) is none and not @setup.has_hose_on(valve)
+    :uncouple(end, valve) => @setup.coupling(end) == valve
+    :open_valve(valve) => not @setup.is_open(valve)
+    :close_valve(valve) => @setup.is_open(valve)
+    :open_vent(vessel) => not @setup.is_vented(vessel)
+    :close_vent(vessel) => vessel != :tub and @setup.is_vented(vessel)
+    :turn(lever) => @setup.lever != lever
+    :start_pump | :nudge => @status == :resting
+    :stop_pump => @status == :pumping
+    :finish => @status == :resting and @leaks().is_empty()
+  }
+}
+
+pub fn Exercise.make(edit self, move: Move) {
+  spec turns_pump = move is :start_pump | :nudge or (old @status == :pumping and move != :stop_pump)
+
+  // It halts exactly when the pump would turn unsafely, and then not a liter has moved.
+  claim if not old @is_over() and (old self).allows(move) {
+    (@status is :halted(_)) == (turns_pump and not is_safe_to_pump(@setup))
+  }
+
+  claim if @status is :halted(_) or move != :nudge { identical(@cellar, old @cellar) }
+  claim if old @is_over() { identical(self, old self) }
+  claim identical(@job, old @job)
+
+  if not @allows(move) { return }
+
+  // A run of nudges is one line of the log.
+  if move != :nudge or @log.last()?.move != :nudge { @log.push(Step { move }) }
+  @setup.apply(move)
+  @status = status_after(move, @status, @setup)
+  if move == :nudge and @status == :resting { @stroke() }
+}
+
+fn status_after(move: Move, status: Status, setup: Setup) -> Status {
+  if move == :finish { return :finished }
+  runs = move == :start_pump or (status == :pumping and move != :stop_pump)
+  if (runs or move == :nudge) and setup.hazard() is some(hazard) { return :halted(hazard) }
+  if runs { :pumping } else { :resting }
+}
+
+// Lets a running pump move one liter.
+pub fn Exercise.run_pump(edit self) {
+  claim if old @status != :pumping { identical(self, old self) }
+  claim identical(@job, old @job)
+
+  if @status == :pumping { @stroke() }
+}
+
+fn Exercise.stroke(edit self) {
+  proved require is_safe_to_pump(@setup) and not @log.is_empty() and not @is_over()
+
+  stroke = @cellar.pump(@setup)
+  edit step = @log[@log.size - 1]
+  if stroke == :sucked_air {
+    // The pump has a cutout that keeps it from running dry.
+    step.ran_dry = true
+    @status = :resting
+  } else {
+    step.pumped += 1
+  }
+}
+
+// Lets a liter run out of this valve, if it's open with no hose on it.
+pub fn Exercise.run_leak(edit self, valve: Valve) {
+  claim if old @is_over() { identical(self, old self) }
+  claim identical(@job, old @job)
+
+  if @is_over() { return }
+  _ = @cellar.leak(@setup, valve)
+}

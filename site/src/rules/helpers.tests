@@ -1,0 +1,61 @@
+import ./exercise { Exercise }
+import ./fitting { Valve }
+import ./job { Job }
+import ./move { Move }
+
+// Makes each move, and fails the test if one is refused.
+pub fn make_all(edit exercise: Exercise, moves: [Move]) {
+  for move in moves {
+    expect exercise.allows(move)
+    exercise.make(move)
+  }
+}
+
+pub fn after(job: Job, moves: [Move]) -> Exercise {
+  var exercise = Exercise(job)
+  make_all(edit exercise, moves)
+  exercise
+}
+
+pub fn pump(edit exercise: Exercise, liters: Int) {
+  for _ in 0..liters { exercise.run_pump() }
+}
+
+// Closes the valve that the intake hose is on, moves the hose, and opens its new valve.
+pub fn draw_from(edit exercise: Exercise, valve: Valve) {
+  if exercise.setup.intake is some(current) {
+    make_all(edit exercise, [:close_valve(current), :uncouple(:intake, current)])
+  }
+
+  make_all(edit exercise, [:couple(:intake, valve), :open_valve(valve)])
+}
+
+// Anything that can happen in an exercise, for tests to generate.
+pub type Event = move(Move) | pump(u8) | leak(Valve) | hook_up(Valve, Valve)
+
+pub fn play(edit exercise: Exercise, event: Event) {
+  match event {
+    :move(move) => exercise.make(move)
+    :pump(liters) => pump(edit exercise, liters)
+    :leak(valve) => exercise.run_leak(valve)
+    :hook_up(from, to) => hook_up(edit exercise, from, to)
+  }
+}
+
+// Single moves seldom get any liquid flowing by chance, so this makes all that it takes.
+fn hook_up(edit exercise: Exercise, from: Valve, to: Valve) {
+  exercise.make(:stop_pump)
+  if exercise.setup.intake is some(valve) { exercise.make(:uncouple(:intake, valve)) }
+  if exercise.setup.outlet is some(valve) { exercise.make(:uncouple(:outlet, valve)) }
+  exercise.make(:couple(:intake, from))
+  exercise.make(:couple(:outlet, to))
+  for valve in [from, to] {
+    exercise.make(:open_valve(valve))
+    exercise.make(:open_vent(valve.vessel))
+  }
+
+  exercise.make(:start_pump)
+  pump(edit exercise, 40)
+  exercise.make(:turn(:tank))
+  pump(edit exercise, 40)
+}

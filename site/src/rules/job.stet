@@ -1,0 +1,139 @@
+import ./cellar { Cellar }
+import ./fitting { Lever, Valve, Vessel }
+import ./hose { Hose }
+import ./liquid { Liquid, volume }
+import ./tank { Tank, heel }
+
+pub const intake_liters = 12
+pub const outlet_liters = 16
+
+// A wine to move, and the cellar as the last shift left it. Every valve and vent starts closed.
+pub data Job {
+  key id: Text,
+  title: Text,
+  brief: Text,
+  wine: Liquid,
+  source: Vessel,
+  cellar: Cellar,
+  outlet: Valve? = none,
+  lever: Lever = :drain,
+  has_clear_hoses: Bool = true,
+} where cellar.drain.is_empty() and cellar.floor.is_empty()
+
+// The liters of wine that there are to move.
+pub fn Job.batch(self) -> Size { @cellar.tank(@source).amount(@wine) }
+
+// The tank that this liquid starts in, if it's one of the cellar's wines. What the last job left
+// in the hoses has no home, and belongs down the drain.
+pub fn Job.home_of(self, liquid: Liquid) -> Vessel? {
+  if not liquid.is_wine { return none }
+  if liquid == @wine { return @source }
+  Vessel.all.first_where(vessel => @cellar.tank(vessel).amount(liquid) > 0)
+}
+
+pub fn Job.is_precious(self, liquid: Liquid) -> Bool { @home_of(liquid) is not none }
+
+// What a tank is kept for. An empty one is there for this job's wine.
+pub fn Job.meant_for(self, vessel: Vessel) -> Liquid {
+  @cellar.tank(vessel).liters.last() else @wine
+}
+
+// The tanks that may take the wine, whether or not they have room for it.
+pub fn Job.receivers(self) -> List<Vessel> {
+  Vessel.all.filter(vessel => vessel != @source and @meant_for(vessel) == @wine)
+}
+
+pub const jobs: List<Job> = [first_racking(), tight_fit(), deep_sediment(), night_shift()]
+
+pub fn first_racking() -> Job {
+  Job {
+    id: "first-racking",
+    title: "First racking",
+    brief: "Move the Pinot Noir in Tank 1 off its sediment and into an empty tank. "
+      + "Yesterday's rosé is still in the hoses.",
+    wine: :pinot,
+    source: :one,
+    cellar: Cellar(
+      [
+        tub(),
+        tank(300, [(:sediment, heel), (:pinot, 200)]),
+        tank(260, []),
+        tank(340, [(:chardonnay, 290)]),
+      ],
+      hose([(:rose, intake_liters)]),
+      hose([(:rose, outlet_liters)]),
+    ),
+  }
+}
+
+pub fn tight_fit() -> Job {
+  Job {
+    id: "tight-fit",
+    title: "A tight fit",
+    brief: "Rack the Chardonnay in Tank 2. The biggest tank may not have the most room, "
+      + "and water in the sight glass doesn't mean water all the way back.",
+    wine: :chardonnay,
+    source: :two,
+    cellar: Cellar(
+      [
+        tub(),
+        tank(400, [(:chardonnay, 230)]),
+        tank(300, [(:sediment, heel), (:chardonnay, 240)]),
+        tank(250, []),
+      ],
+      hose([(:water, 3), (:syrah, 9)]),
+      hose([(:water, outlet_liters)]),
+    ),
+  }
+}
+
+pub fn deep_sediment() -> Job {
+  Job {
+    id: "deep-sediment",
+    title: "Deep sediment",
+    brief: "Rack the Syrah in Tank 3. Its sediment lies higher than the racking valve, "
+      + "so some will follow the wine down the line. The hoses are dry and dusty.",
+    wine: :syrah,
+    source: :three,
+    cellar: Cellar(
+      [
+        tub(),
+        tank(280, []),
+        tank(360, [(:rose, 150)]),
+        tank(340, [(:sediment, 64), (:syrah, 220)]),
+      ],
+      Hose.dry(intake_liters),
+      Hose.dry(outlet_liters),
+    ),
+  }
+}
+
+pub fn night_shift() -> Job {
+  Job {
+    id: "night-shift",
+    title: "The night shift",
+    brief: "Rack the Pinot Noir in Tank 2. No one tank will hold it all. The hoses are black "
+      + "rubber, so trust the sight glass, and don't trust how the last shift left things.",
+    wine: :pinot,
+    source: :two,
+    cellar: Cellar(
+      [
+        tub(),
+        tank(320, [(:pinot, 180)]),
+        tank(380, [(:sediment, 38), (:pinot, 300)]),
+        tank(200, []),
+      ],
+      hose([(:sediment, 5), (:syrah, 7)]),
+      hose([(:water, 7), (:syrah, 9)]),
+    ),
+    outlet: :bottom_1,
+    lever: :tank,
+    has_clear_hoses: false,
+  }
+}
+
+fn tub() -> Tank { tank(250, [(:water, 240)]) }
+
+fn tank(capacity: Size, parts: [(Liquid, Size)]) -> Tank { Tank(capacity, volume(parts)) }
+
+fn hose(parts: [(Liquid, Size)]) -> Hose { Hose.full_of(volume(parts)) }

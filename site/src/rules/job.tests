@@ -1,0 +1,18 @@
+test "every job has the same two hoses, and room for its wine" {
+  for job in jobs {
+    expect job.cellar.intake.capacity == intake_liters
+    expect job.cellar.outlet.capacity == outlet_liters
+    expect job.receivers().sum(vessel => job.cellar.tank(vessel).room()) >= job.batch()
+  }
+}
+
+test "the wine in the tanks is precious, and what the hoses were left with is not" {
+  job = first_racking()
+  expect Liquid.all.filter(liquid => job.is_precious(liquid)) == [:pinot, :chardonnay]
+  expect jobs.all(it => it.cellar.line().all(liquid => not it.is_precious(liquid)))
+}
+
+test "an empty tank, or one of the same wine, may take the wine" {
+  expect first_racking().receivers() == [:two]
+  expect tight_fit().receivers() == [:one, :three]
+}
