@@ -22,6 +22,14 @@ pub type Stroke =
   | entered(Vessel, Liquid)
   | overflowed(Vessel, Liquid, Liquid)
 
+// The liter that came out of the outlet hose.
+pub fn Stroke.leaving(self) -> Liquid? {
+  match self {
+    :sucked_air | :filled_hose => none
+    :drained(liquid) | :spilled(liquid) | :entered(_, liquid) | :overflowed(_, liquid, _) => liquid
+  }
+}
+
 // The tanks are in the order of Vessel.all.
 pub fn Cellar.new(take tanks: [Tank; 4], take intake: Hose, take outlet: Hose) -> Cellar {
   Cellar { tanks, intake, outlet }
@@ -44,19 +52,22 @@ pub fn Cellar.pump(edit self, setup: Setup) -> Stroke {
   claim every liquid: Liquid { total(self, liquid) == total(old self, liquid) }
 
   // What's drawn joins the back of the line, and what leaves comes from its front.
-  claim as_liters(leaving(result)) + @outlet.liters + @intake.liters
+  claim as_liters(result.leaving()) + @outlet.liters + @intake.liters
     == old @outlet.liters + old @intake.liters + as_liters((old self).next_drawn(setup))
   claim (result == :sucked_air) == ((old self).next_drawn(setup) is none)
   claim @drain == old @drain + as_liters(sent_to_drain(result))
   claim @floor == old @floor + as_liters(sent_to_floor(result))
 
-  // With the lever on the drain, nothing gets into any tank.
-  claim if setup.lever == :drain {
-    every vessel: Vessel {
-      every liquid: Liquid {
-        @tank(vessel).amount(liquid) <= old @tank(vessel).amount(liquid)
-      }
+  // A tank gains only the liter that's reported, and only if the lever and the hose lead there.
+  claim every vessel: Vessel {
+    every liquid: Liquid {
+      @tank(vessel).amount(liquid)
+        <= old @tank(vessel).amount(liquid) + one_if(sent_to_tank(result, vessel), liquid)
     }
+  }
+
+  claim if result is :entered(vessel, _) | :overflowed(vessel, _, _) {
+    setup.lever == :tank and setup.outlet?.vessel == vessel
   }
 
   valve = setup.intake else return :sucked_air
@@ -112,6 +123,11 @@ pub fn Cellar.leak(edit self, setup: Setup, valve: Valve) -> Liquid? {
   claim @floor == old @floor + as_liters(result) and @drain == old @drain
   claim identical(@intake, old @intake) and identical(@outlet, old @outlet)
   claim if not setup.open_valves.has(valve) { identical(self, old self) }
+  claim every vessel: Vessel {
+    every liquid: Liquid {
+      @tank(vessel).amount(liquid) <= old @tank(vessel).amount(liquid)
+    }
+  }
 
   if @leaking(setup, valve) is none { return none }
   liquid = try @draw(valve)
@@ -129,15 +145,15 @@ pub spec fn total(cellar: Cellar, liquid: Liquid) -> Int {
   in_tanks + in_hoses + liters_of(liquid, cellar.drain) + liters_of(liquid, cellar.floor)
 }
 
-spec fn leaving(stroke: Stroke) -> Liquid? {
-  match stroke {
-    :sucked_air | :filled_hose => none
-    :drained(liquid) | :spilled(liquid) | :entered(_, liquid) | :overflowed(_, liquid, _) => liquid
-  }
-}
-
 spec fn sent_to_drain(stroke: Stroke) -> Liquid? {
   if stroke is :drained(liquid) { liquid } else { none }
+}
+
+spec fn sent_to_tank(stroke: Stroke, vessel: Vessel) -> Liquid? {
+  match stroke {
+    :entered(it, liquid) | :overflowed(it, liquid, _) if it == vessel => liquid
+    else => none
+  }
 }
 
 spec fn sent_to_floor(stroke: Stroke) -> Liquid? {

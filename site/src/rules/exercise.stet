@@ -2,7 +2,8 @@
 import ./cellar { Cellar, total }
 import ./fitting { Valve, Vessel }
 import ./job { Job }
-import ./liquid { Liquid }
+import ./liquid { Liquid, liters_of }
+import ./loss { Loss, losses_in, step_behind }
 import ./move { Move, Step }
 import ./setup { Hazard, Setup, is_safe_to_pump }
 
@@ -14,6 +15,10 @@ pub type Exercise {
   pub readonly setup: Setup,
   pub readonly status: Status = :resting,
   pub readonly log: List<Step> = [],
+  pub readonly losses: List<Loss> = [],
+
+  // Whether water has run through the whole line since any other wine did.
+  pub readonly is_rinsed: Bool = false,
 }
   // Every liter that the job began with is still somewhere, and no other has appeared.
   claim every liquid: Liquid { total(@cellar, liquid) == total(@job.cellar, liquid) }
@@ -21,6 +26,27 @@ pub type Exercise {
   claim if @status == :pumping { is_safe_to_pump(@setup) }
   // A halt's explanation is the hazard that's really there.
   claim if @status is :halted(hazard) { @setup.hazard() == hazard }
+  // Each loss names a step of the log.
+  claim every loss in @losses { loss.step < @log.size }
+  // Each liter on the floor is a loss, and so is each liter of a tank's wine in the drain.
+  claim every liquid: Liquid {
+    liters_of(liquid, @cellar.floor)
+      == @losses.count(loss => loss.liquid == liquid and loss.harm.is_on_floor())
+  }
+  claim every liquid: Liquid {
+    @losses.count(loss => loss.liquid == liquid and loss.harm == :drained)
+      == if @job.is_precious(liquid) { liters_of(liquid, @cellar.drain) } else { 0 }
+  }
+  // Nothing gets into a tank where it doesn't belong without a loss that says so.
+  claim every vessel: Vessel {
+    every liquid: Liquid {
+      if not @job.belongs_in(vessel, liquid) {
+        @cellar.tank(vessel).amount(liquid)
+          <= @job.cellar.tank(vessel).amount(liquid)
+            + @losses.count(loss => loss.liquid == liquid and loss.harm == :contaminated(vessel))
+      }
+    }
+  }
   // Nothing happens before the learner's first move.
   claim if @log.is_empty() { @status == :resting and @setup.open_valves.is_empty() }
 
@@ -95,6 +121,12 @@ fn Exercise.stroke(edit self) {
   proved require is_safe_to_pump(@setup) and not @log.is_empty() and not @is_over()
 
   stroke = @cellar.pump(@setup)
+  @losses.append(losses_in(stroke, @job, @log, @is_rinsed))
+  if stroke.leaving() is some(liquid) {
+    if liquid == :water { @is_rinsed = true }
+    if liquid.is_wine and liquid != @job.wine { @is_rinsed = false }
+  }
+
   edit step = @log[@log.size - 1]
   if stroke == :sucked_air {
     // The pump has a cutout that keeps it from running dry.
@@ -111,5 +143,7 @@ pub fn Exercise.run_leak(edit self, valve: Valve) {
   claim identical(@job, old @job)
 
   if @is_over() { return }
-  _ = @cellar.leak(@setup, valve)
+  liquid = @cellar.leak(@setup, valve) else return
+  step = step_behind(:leaked(valve), liquid, @job, @log)
+  @losses.push(Loss { harm: :leaked(valve), liquid, step })
 }

@@ -59,3 +59,26 @@ fn hook_up(edit exercise: Exercise, from: Valve, to: Valve) {
   exercise.make(:turn(:tank))
   pump(edit exercise, 40)
 }
+
+// A job with its line rinsed, its wine at the sight glass, and this valve open to receive it.
+pub fn primed(job: Job, outlet: Valve) -> Exercise {
+  var exercise =
+    after(job, [:couple(:outlet, outlet), :open_valve(outlet), :open_vent(outlet.vessel)])
+  draw_from(edit exercise, :water)
+  run(edit exercise, 28)
+  make_all(edit exercise, [:open_vent(job.source)])
+  draw_from(
+    edit exercise,
+    Valve.all.first_where(it => it.vessel == job.source and it.tap == :racking)
+      else panic("no valve"),
+  )
+  run(edit exercise, 28)
+  exercise
+}
+
+// Starts the pump, and stops it after this many liters.
+pub fn run(edit exercise: Exercise, liters: Int) {
+  make_all(edit exercise, [:start_pump])
+  pump(edit exercise, liters)
+  exercise.make(:stop_pump)
+}

@@ -38,6 +38,11 @@ pub fn Job.meant_for(self, vessel: Vessel) -> Liquid {
   @cellar.tank(vessel).liters.last() else @wine
 }
 
+// Whether this liquid can go into this tank without spoiling what the tank is kept for.
+pub fn Job.belongs_in(self, vessel: Vessel, liquid: Liquid) -> Bool {
+  liquid == @meant_for(vessel) or (liquid == :sediment and vessel == @source)
+}
+
 // The tanks that may take the wine, whether or not they have room for it.
 pub fn Job.receivers(self) -> List<Vessel> {
   Vessel.all.filter(vessel => vessel != @source and @meant_for(vessel) == @wine)

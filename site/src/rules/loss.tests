@@ -1,0 +1,110 @@
+import ./exercise { Exercise }
+import ./helpers { Event, after, draw_from, make_all, play, primed, pump, run }
+import ./job { deep_sediment, first_racking, jobs, tight_fit }
+import ./move { Move }
+
+// Each run of equal losses, as its liters, its harm, its liquid and the move that's blamed.
+fn blamed(exercise: Exercise) -> List<(Int, Harm, Liquid, Move)> {
+  var liters = Map<Loss, Int>()
+  for loss in exercise.losses { liters.get_or_insert(loss, 0) += 1 }
+  liters.map((loss, n) => (n, loss.harm, loss.liquid, exercise.log[loss.step].move))
+}
+
+test "rinse water and the last job's wine go down the drain at no loss" {
+  exercise = primed(first_racking(), :bottom_2)
+  expect exercise.cellar.drain.size == 56 and exercise.losses.is_empty()
+}
+
+test "a late switch is blamed on the run that sent wine to the drain, whatever was done since" {
+  var exercise = primed(first_racking(), :bottom_2)
+  started = exercise.log.size
+  make_all(edit exercise, [:start_pump, :check(:three)])
+  pump(edit exercise, 2)
+  expect exercise.losses == List.filled(2, Loss { harm: :drained, liquid: :pinot, step: started })
+}
+
+test "an early switch waters the wine, and is blamed on the lever" {
+  var exercise =
+    after(deep_sediment(), [:couple(:outlet, :bottom_1), :open_valve(:bottom_1), :open_vent(:one)])
+  draw_from(edit exercise, :water)
+  make_all(edit exercise, [:start_pump, :turn(:tank)])
+  pump(edit exercise, 31)
+  expect blamed(exercise) == [(3, :contaminated(:one), :water, :turn(:tank))]
+}
+
+test "wine sent to another wine's tank is blamed on the outlet's coupling" {
+  var exercise = primed(first_racking(), :bottom_3)
+  make_all(edit exercise, [:turn(:tank)])
+  run(edit exercise, 54)
+  expect blamed(exercise) == [
+    (54, :contaminated(:three), :pinot, :couple(:outlet, :bottom_3)),
+    (4, :overflowed(:three), :chardonnay, :couple(:outlet, :bottom_3)),
+  ]
+}
+
+test "an overflow is blamed on choosing a tank that's too small" {
+  var exercise = primed(tight_fit(), :racking_1)
+  make_all(edit exercise, [:turn(:tank)])
+  run(edit exercise, 175)
+  expect blamed(exercise) == [(5, :overflowed(:one), :chardonnay, :couple(:outlet, :racking_1))]
+}
+
+test "wine from the wrong tank is blamed on the intake's coupling" {
+  var exercise = after(first_racking(), [:open_vent(:three)])
+  draw_from(edit exercise, :racking_3)
+  run(edit exercise, 10)
+  draw_from(edit exercise, :water)
+  run(edit exercise, 40)
+  expect blamed(exercise) == [(10, :drained, :chardonnay, :couple(:intake, :racking_3))]
+}
+
+test "a leak is blamed on opening the valve, or on taking its hose off" {
+  var exercise = after(first_racking(), [:open_valve(:racking_3), :check(:two)])
+  exercise.run_leak(:racking_3)
+  make_all(edit exercise, [
+    :couple(:intake, :racking_3), :uncouple(:intake, :racking_3), :open_valve(:water),
+  ])
+  exercise.run_leak(:racking_3)
+  expect blamed(exercise) == [
+    (1, :leaked(:racking_3), :chardonnay, :open_valve(:racking_3)),
+    (1, :leaked(:racking_3), :chardonnay, :uncouple(:intake, :racking_3)),
+  ]
+}
+
+test "taking the outlet off while it flows is blamed for the spill" {
+  var exercise = primed(first_racking(), :bottom_2)
+  make_all(edit exercise, [:turn(:tank), :start_pump, :uncouple(:outlet, :bottom_2)])
+  pump(edit exercise, 2)
+  expect blamed(exercise) == [(2, :spilled, :pinot, :uncouple(:outlet, :bottom_2))]
+}
+
+test "water ahead of the last job's wine is no rinse" {
+  var exercise = after(tight_fit(), [
+    :couple(:outlet, :bottom_3), :open_valve(:bottom_3), :open_vent(:three), :open_vent(:two),
+  ])
+  draw_from(edit exercise, :racking_2)
+  run(edit exercise, 28)
+  make_all(edit exercise, [:turn(:tank)])
+  run(edit exercise, 6)
+  expect blamed(exercise) == [(6, :unrinsed, :chardonnay, :couple(:intake, :racking_2))]
+}
+
+test "sediment that follows the wine into the clean tank is a loss" {
+  var exercise = primed(deep_sediment(), :bottom_1)
+  make_all(edit exercise, [:turn(:tank)])
+  run(edit exercise, 222)
+  expect blamed(exercise) == [(2, :contaminated(:one), :sediment, :start_pump)]
+}
+
+test "whatever happens, a loss is blamed on a move that lets liquid flow" (events: List<Event>) {
+  var exercise = Exercise(jobs[each(0..jobs.size)])
+  for event in events { play(edit exercise, event) }
+  for loss in exercise.losses {
+    move = exercise.log[loss.step].move
+    if loss.harm is :leaked(valve) {
+      expect move is :open_valve(it) | :uncouple(_, it) and it == valve
+    } else {
+      expect move is :start_pump | :nudge | :turn(_) | :couple(_, _) | :uncouple(:outlet, _)
+    }
+  }
+}
