@@ -1,0 +1,26 @@
+import ./helpers { Event, make_all, play, primed, run }
+import ./job { first_racking, tight_fit }
+
+test "the account lists each place that a liquid was or is" {
+  var exercise = primed(first_racking(), :bottom_2)
+  run(edit exercise, 3)
+  make_all(edit exercise, [:turn(:tank)])
+  run(edit exercise, 50)
+  expect account_of(exercise, :pinot).map(it => (it.place, it.before, it.after))
+    == [(:tank(:one), 200, 119), (:tank(:two), 0, 50), (:hoses, 0, 28), (:drain, 0, 3)]
+  expect account_of(exercise, :syrah).is_empty()
+  expect Fate.all.map(fate => liters_with(exercise, fate)) == [50, 119, 28, 0, 3, 0]
+}
+
+test "wine that was already in the receiving tank isn't counted as racked" {
+  var exercise = primed(tight_fit(), :bottom_1)
+  make_all(edit exercise, [:turn(:tank)])
+  run(edit exercise, 175)
+  expect Fate.all.map(fate => liters_with(exercise, fate)) == [170, 37, 28, 0, 0, 5]
+}
+
+test "whatever happens, the fates add up to the wine that was there to move" (events: List<Event>) {
+  var exercise = Exercise(first_racking())
+  for event in events { play(edit exercise, event) }
+  expect Fate.all.sum(fate => liters_with(exercise, fate)) == 200
+}
