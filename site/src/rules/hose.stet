@@ -22,3 +22,9 @@ pub fn Hose.pass(edit self, entering: Liquid) -> Liquid? {
 pub spec fn as_liters(liter: Liquid?) -> [Liquid] {
   if liter is some(liquid) { [liquid] } else { [] }
 }
+
+// What's at each liter's length of the hose, from the end where liquid leaves. A hose that's
+// still filling has air there.
+pub fn Hose.slots(self) -> List<Liquid?> {
+  List<Liquid?>.filled(@capacity - @liters.size, none) + @liters.map(liquid => some(liquid))
+}

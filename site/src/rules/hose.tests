@@ -18,3 +18,10 @@ test "a dry hose fills before anything leaves, and keeps the order" (
   expect left + hose.liters == entering
   expect hose.liters.size == min(entering.size, hose.capacity)
 }
+
+test "liquid advances through a dry hose from the end where it enters" {
+  var hose = Hose.dry(3)
+  _ = hose.pass(:water)
+  _ = hose.pass(:pinot)
+  expect hose.slots() == [none, some(:water), some(:pinot)]
+}

@@ -58,3 +58,9 @@ pub fn Tank.fill(edit self, entering: Liquid) -> Liquid? {
 pub spec fn one_if(liter: Liquid?, liquid: Liquid) -> Int {
   if liter == some(liquid) { 1 } else { 0 }
 }
+
+// Each liquid in the tank and its liters, with the most plentiful first and sediment last.
+pub fn Tank.contents(self) -> List<(Liquid, Size)> {
+  amounts = Liquid.all.map(liquid => (liquid, @amount(liquid))).filter(((_, liters)) => liters > 0)
+  amounts.sorted_by(((liquid, liters)) => (liquid == :sediment, -liters))
+}

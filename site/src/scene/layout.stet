@@ -1,0 +1,57 @@
+// Where things are in the picture, in the units of its viewBox.
+import ../rules/fitting { End, Valve, Vessel }
+
+pub const width = 1000.0
+pub const height = 680.0
+
+pub const tank_base = 335.0
+pub const valve_y = 368.0
+pub const coupling_y = 394.0
+pub const drain_y = 500.0
+pub const puddle_y = 545.0
+
+const height_per_liter = 0.52
+
+pub data Point { x: F64, y: F64 }
+
+pub const pump = Point { x: 500.0, y: 612.0 }
+
+pub table center(vessel: Vessel) -> F64 {
+  :tub   => 88.0
+  :one   => 290.0
+  :two   => 555.0
+  :three => 820.0
+}
+
+// The height of this many liters in a tank.
+pub fn depth(liters: Int) -> F64 { F64(liters) * height_per_liter }
+
+pub fn level(liters: Int) -> F64 { tank_base - depth(liters) }
+
+pub fn valve_x(valve: Valve) -> F64 {
+  center(valve.vessel) + if valve.tap == :racking { 108.0 } else { 0.0 }
+}
+
+// The mouth of a hose, on its valve or else on its stand.
+pub fn mouth(end: End, coupling: Valve?) -> Point {
+  if coupling is some(valve) { return Point { x: valve_x(valve), y: coupling_y } }
+  match end {
+    :intake => Point { x: 178.0, y: 452.0 }
+    :outlet => Point { x: 704.0, y: 432.0 }
+  }
+}
+
+// Both hoses' curves run against the flow, so that they start with the liter that leaves next.
+pub fn hose_curve(end: End, mouth: Point) -> Text {
+  (x, y) = (mouth.x, mouth.y)
+  match end {
+    :intake =>
+      "M {pump.x - 62.0} {pump.y} C {pump.x - 230.0} {pump.y + 50.0} {x} {y + 230.0} {x} {y + 26.0}"
+    :outlet =>
+      "M {x} {y + 40.0} C {x} {y + 270.0} {pump.x + 230.0} {pump.y + 50.0} {pump.x + 62.0} {pump.y}"
+  }
+}
+
+pub fn percent_across(x: F64) -> F64 { x / width * 100.0 }
+
+pub fn percent_down(y: F64) -> F64 { y / height * 100.0 }

@@ -1,0 +1,53 @@
+import ../rules/exercise { Exercise }
+import ../rules/fitting { End, Valve, Vessel }
+import ./backdrop { Backdrop }
+import ./layout { height, mouth, width }
+import ./plumbing { HoseRun, IntakeEnd, OutletEnd, Pump, Stand, ValveBody }
+import ./tanks { SteelTank, Tub }
+
+// The cellar as it stands. This only draws, and the controls lie on top of it.
+pub view Picture(exercise: Exercise) {
+  live intake = mouth(:intake, exercise.setup.intake)
+  live outlet = mouth(:outlet, exercise.setup.outlet)
+  live is_pumping = exercise.status == :pumping
+  live is_clear = exercise.job.has_clear_hoses or exercise.is_over()
+
+  <svg
+    class="picture"
+    viewBox="0 0 {width} {height}"
+    role="img"
+    aria-label="A cellar with a water tub, three tanks, a pump and two hoses"
+  >
+    <Backdrop/>
+    <Tub tank={exercise.cellar.tank(:tub)}/>
+    for vessel in [Vessel.one, Vessel.two, Vessel.three] {
+      <SteelTank
+        vessel={vessel}
+        tank={exercise.cellar.tank(vessel)}
+        is_cut_away={exercise.has_checked(vessel) or exercise.is_over()}
+        is_vented={exercise.setup.is_vented(vessel)}
+      />
+    }
+    for valve in Valve.all {
+      <ValveBody valve={valve} is_open={exercise.setup.is_open(valve)}/>
+    }
+    for end in End.all { <Stand mouth={mouth(end, none)}/> }
+    <HoseRun
+      end={:intake}
+      hose={exercise.cellar.intake}
+      mouth={@intake}
+      is_clear={@is_clear}
+      is_flowing={@is_pumping}
+    />
+    <HoseRun
+      end={:outlet}
+      hose={exercise.cellar.outlet}
+      mouth={@outlet}
+      is_clear={@is_clear}
+      is_flowing={@is_pumping}
+    />
+    <Pump is_running={@is_pumping}/>
+    <IntakeEnd mouth={@intake}/>
+    <OutletEnd mouth={@outlet} lever={exercise.setup.lever} hose={exercise.cellar.outlet}/>
+  </svg>
+}
