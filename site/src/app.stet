@@ -1,9 +1,7 @@
-import ./rules/exercise { Exercise }
-import ./rules/job { first_racking }
-import ./scene/picture { Picture }
-
-var exercise = Exercise(first_racking())
+import widgets/tooltips
+import ./scene/scene { Scene }
 
 view Page() {
-  <main class="dark"><Picture exercise={@exercise}/></main>
+  <main class="dark"><Scene/></main>
+  <tooltips.Tooltips/>
 }

@@ -3,6 +3,7 @@ import ../rules/fitting { End, Valve, Vessel }
 import ./backdrop { Backdrop }
 import ./layout { height, mouth, width }
 import ./plumbing { HoseRun, IntakeEnd, OutletEnd, Pump, Stand, ValveBody }
+import ./spills { Puddles, Streams }
 import ./tanks { SteelTank, Tub }
 
 // The cellar as it stands. This only draws, and the controls lie on top of it.
@@ -19,6 +20,7 @@ pub view Picture(exercise: Exercise) {
     aria-label="A cellar with a water tub, three tanks, a pump and two hoses"
   >
     <Backdrop/>
+    <Puddles exercise={exercise}/>
     <Tub tank={exercise.cellar.tank(:tub)}/>
     for vessel in [Vessel.one, Vessel.two, Vessel.three] {
       <SteelTank
@@ -31,6 +33,7 @@ pub view Picture(exercise: Exercise) {
     for valve in Valve.all {
       <ValveBody valve={valve} is_open={exercise.setup.is_open(valve)}/>
     }
+    if not exercise.is_over() { <Streams exercise={exercise}/> }
     for end in End.all { <Stand mouth={mouth(end, none)}/> }
     <HoseRun
       end={:intake}

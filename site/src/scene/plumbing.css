@@ -1,6 +1,8 @@
 .handle { fill: var(--closed); stroke: #0008; transition: rotate 0.25s, fill 0.25s; }
 .handle.open { fill: var(--open); rotate: 90deg; }
 
+.caption { fill: #e6d6bd; font-size: 13px; text-anchor: end; paint-order: stroke; stroke: #2a1d18; stroke-width: 4; }
+
 .pointer { transition: rotate 0.15s; }
 .pointer.to-tank { rotate: -90deg; }
 

@@ -12,6 +12,9 @@ pub view ValveBody(valve: Valve, is_open: Bool) {
     <circle r="13" fill="url(#steel)" stroke="#44494f" stroke-width="2"/>
     <rect class="handle" class.open={is_open} x="-21" y="-5" width="42" height="10" rx="5"/>
     <circle r="3" fill="#22252a"/>
+    if valve != :water {
+      <text class="caption" x="-16" y="24">{valve.tap.name}</text>
+    }
   </g>
 }
 
