@@ -55,3 +55,29 @@ pub fn hose_curve(end: End, mouth: Point) -> Text {
 pub fn percent_across(x: F64) -> F64 { x / width * 100.0 }
 
 pub fn percent_down(y: F64) -> F64 { y / height * 100.0 }
+
+pub fn Point.distance_to(self, other: Point) -> F64 {
+  (across, down) = (@x - other.x, @y - other.y)
+  (across * across + down * down).sqrt()
+}
+
+// A hose is held just below its mouth.
+pub const grip_offset = 26.0
+
+pub fn grip(end: End, coupling: Valve?) -> Point {
+  top = mouth(end, coupling)
+  Point { x: top.x, y: top.y + grip_offset }
+}
+
+const reach = 62.0
+
+// The valve that a hose would be coupled to if it were let go here.
+pub fn valve_near(point: Point) -> Valve? {
+  distances =
+    Valve.all.map(valve => (valve, point.distance_to(Point { x: valve_x(valve), y: coupling_y })))
+  (valve, distance) = try distances.min_by(((_, distance)) => distance.to_int_clamped(0, 10_000))
+  if distance <= reach { valve } else { none }
+}
+
+expect valve_near(Point { x: 350.0, y: 400.0 }) == :racking_1
+expect valve_near(Point { x: 500.0, y: 600.0 }) is none

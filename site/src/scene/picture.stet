@@ -1,15 +1,25 @@
 import ../rules/exercise { Exercise }
 import ../rules/fitting { End, Valve, Vessel }
 import ./backdrop { Backdrop }
-import ./layout { height, mouth, width }
+import ./layout { Point, height, mouth, width }
 import ./plumbing { HoseRun, IntakeEnd, OutletEnd, Pump, Stand, ValveBody }
 import ./spills { Puddles, Streams }
 import ./tanks { SteelTank, Tub }
 
 // The cellar as it stands. This only draws, and the controls lie on top of it.
-pub view Picture(exercise: Exercise) {
-  live intake = mouth(:intake, exercise.setup.intake)
-  live outlet = mouth(:outlet, exercise.setup.outlet)
+pub view Picture(exercise: Exercise, carried: (End, Point)?) {
+  live intake = if carried is some((:intake, at)) {
+    at
+  } else {
+    mouth(:intake, exercise.setup.intake)
+  }
+
+  live outlet = if carried is some((:outlet, at)) {
+    at
+  } else {
+    mouth(:outlet, exercise.setup.outlet)
+  }
+
   live is_pumping = exercise.status == :pumping
   live is_clear = exercise.job.has_clear_hoses or exercise.is_over()
 

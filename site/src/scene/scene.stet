@@ -1,12 +1,13 @@
-import ../rules/fitting { Valve, Vessel }
+import ../rules/fitting { End, Valve, Vessel }
 import ../session
 import ./controls { Chalkboard, ValveSwitch, VentSwitch }
+import ./hand { Grip }
 import ./picture { Picture }
 
 pub view Scene() {
   <section class="scroller" aria-label="Cellar">
-    <div class="scene">
-      <Picture exercise={session.exercise}/>
+    <div class="scene" on.pointermove={hand.follow(event)}>
+      <Picture exercise={session.exercise} carried={hand.carried}/>
       for vessel in Vessel.all {
         <Chalkboard vessel={vessel}/>
         if vessel != :tub { <VentSwitch vessel={vessel}/> }
@@ -14,6 +15,7 @@ pub view Scene() {
           if valve.vessel == vessel { <ValveSwitch valve={valve}/> }
         }
       }
+      for end in End.all { <Grip end={end}/> }
       <p class="tally">
         <span>"Drain " <b>"{session.exercise.cellar.drain.size} L"</b></span>
         <span>"Floor " <b>"{session.exercise.cellar.floor.size} L"</b></span>
