@@ -1,12 +1,47 @@
 @import "stet/look";
 
-@palette { color: #e0a23c; gray: warm }
+@palette { color: #f0b34a; gray: warm }
 
 :root {
   --font-heading: "Iowan Old Style", "Palatino Linotype", Palatino, Georgia, serif;
   --open: #4fd07d;
   --closed: #ea5545;
 }
+
+:root, body, .page { background: #191210; }
+
+/* The page is only as wide as lets the whole cellar fit the window's height. */
+.page {
+  max-width: max(68rem, (100dvh - 9.5rem) * 1.47 + 24rem);
+  margin: auto;
+  padding: 0.75rem 1rem 1rem;
+  outline: none;
+}
+
+.page > header { display: flex; flex-wrap: wrap; gap: 0.5rem 1rem; align-items: center; margin-bottom: 0.75rem; }
+.page > header h1 { margin: 0 auto 0 0; font-size: 1.5rem; }
+
+.cellar {
+  display: grid;
+  grid-template: auto 1fr / minmax(0, 1fr) 21rem;
+  gap: 0.6rem 1rem;
+  align-items: start;
+}
+.brief { margin: 0; }
+.side { display: grid; grid-area: 1 / 2 / 3; gap: 0.6rem; }
+
+.panel {
+  display: grid;
+  gap: 0.55rem;
+  padding: 0.8rem 0.9rem;
+  border: 1px solid #44352d;
+  border-radius: 12px;
+  background: #251b17;
+}
+.panel h2 { margin: 0; font-size: 1.1rem; }
+.panel p { margin: 0; }
+
+h1, h2, h3 { font-family: var(--font-heading); }
 
 .picture { display: block; width: 100%; }
 
@@ -18,4 +53,9 @@
   margin-inline-end: 0.4em;
   border-radius: 50%;
   box-shadow: 0 0 0 1px #fff6;
+}
+
+@media (width < 60rem) {
+  .cellar { display: flex; flex-direction: column; align-items: stretch; }
+  .side { display: contents; }
 }

@@ -1,10 +1,28 @@
 import widgets/tooltips
+import ./pump_panel { PumpPanel }
+import ./halt { Halt }
 import ./scene/hand
 import ./scene/scene { Scene }
+import ./session
 
 view Page() {
-  <main class="dark" on.keydown.escape={hand.let_go()}>
-    <Scene/>
+  <div class="dark page" on.keydown.escape={hand.let_go()}>
+    <header><h1>"Moving Wine Between Tanks"</h1></header>
+    <Cellar/>
     <tooltips.Tooltips/>
+  </div>
+}
+
+view Cellar() {
+  <main class="cellar">
+    <p class="brief">{session.exercise.job.brief}</p>
+    <Scene/>
+    <div class="side">
+      if session.exercise.status is :halted(hazard) {
+        <Halt hazard={hazard}/>
+      } else {
+        <PumpPanel/>
+      }
+    </div>
   </main>
 }

@@ -1,4 +1,5 @@
 // Sentences about the cellar.
+import ./rules/setup { Hazard }
 import ./rules/tank { Tank }
 
 pub fn capitalized(text: Str) -> Text {
@@ -11,4 +12,13 @@ expect capitalized("the tub") == "The tub" and capitalized("") == ""
 pub fn contents_of(tank: Tank) -> Text {
   if tank.liters.is_empty() { return "Empty" }
   tank.contents().map(((liquid, liters)) => "{liters} L {liquid.label}").join(", ")
+}
+
+pub fn explanation_of(hazard: Hazard) -> Text {
+  match hazard {
+    :closed_valve(:intake, valve) => "The pump was pulling against {valve.label}, which is closed. That flattens the hose and burns out the pump. Open the valve first, and stop the pump before you close it."
+    :closed_valve(:outlet, valve) => "The pump was pushing against {valve.label}, which is closed. The pressure climbs until a hose bursts. Open the valve before the lever sends anything to it."
+    :closed_vent(:intake, vessel) => "The pump was drawing from {vessel.label} with its vent closed. No air could replace what left, and a vacuum crumples a steel tank like a can. Open the vent first."
+    :closed_vent(:outlet, vessel) => "The pump was pushing into {vessel.label} with its vent closed. The air inside had no way out, and the pressure would split a seam. Open the vent first."
+  }
 }

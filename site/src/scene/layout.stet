@@ -43,14 +43,37 @@ pub fn mouth(end: End, coupling: Valve?) -> Point {
 
 // Both hoses' curves run against the flow, so that they start with the liter that leaves next.
 pub fn hose_curve(end: End, mouth: Point) -> Text {
-  (x, y) = (mouth.x, mouth.y)
-  match end {
-    :intake =>
-      "M {pump.x - 62.0} {pump.y} C {pump.x - 230.0} {pump.y + 50.0} {x} {y + 230.0} {x} {y + 26.0}"
-    :outlet =>
-      "M {x} {y + 40.0} C {x} {y + 270.0} {pump.x + 230.0} {pump.y + 50.0} {pump.x + 62.0} {pump.y}"
+  points = match end {
+    :intake => route(-1.0, Point { ..mouth, y: mouth.y + 26.0 })
+    :outlet => route(1.0, Point { ..mouth, y: mouth.y + 66.0 }).reversed()
   }
+
+  pairs = points.map(point => "{point.x} {point.y}")
+  "M {pairs[0]} C {pairs[1..].join(" ")}"
 }
+
+// The points of a Bézier curve from one side of the pump, where -1 is its left, to a hose's end.
+// Unless that end is well out on the same side, the hose loops back above the pump.
+fn route(side: F64, to: Point) -> List<Point> {
+  port = beside_pump(side * 62.0, 0.0)
+  distance = side * (to.x - pump.x)
+  if distance > 190.0 {
+    return [port, beside_pump(side * 210.0, 50.0), Point { ..to, y: to.y + 200.0 }, to]
+  }
+
+  turn = max(110.0, distance + 50.0)
+  [
+    port,
+    beside_pump(side * (turn + 80.0), 24.0),
+    beside_pump(side * (turn + 90.0), -62.0),
+    beside_pump(side * turn, -62.0),
+    beside_pump(side * (turn + distance) / 2.0, -62.0),
+    Point { ..to, y: to.y + 110.0 },
+    to,
+  ]
+}
+
+fn beside_pump(across: F64, down: F64) -> Point { Point { x: pump.x + across, y: pump.y + down } }
 
 pub fn percent_across(x: F64) -> F64 { x / width * 100.0 }
 

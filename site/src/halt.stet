@@ -1,0 +1,14 @@
+import icons { Icon }
+import ./rules/setup { Hazard }
+import ./session
+import ./words { explanation_of }
+
+pub view Halt(hazard: Hazard) {
+  <section class="panel halt" role="alert">
+    <h2><Icon name={icons.octagon_alert}/> "Exercise stopped"</h2>
+    <p>{explanation_of(hazard)}</p>
+    if session.exercise.log.last() is some(step) {
+      <p class="muted">"Step {session.exercise.log.size}: {step.move.in_words()}"</p>
+    }
+  </section>
+}
