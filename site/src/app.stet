@@ -4,6 +4,7 @@ import ./halt { Halt }
 import ./scene/hand
 import ./scene/scene { Scene }
 import ./session
+import ./toolbar { Toolbar }
 
 view Page() {
   <div class="dark page" on.keydown.escape={hand.let_go()}>
@@ -23,6 +24,7 @@ view Cellar() {
       } else {
         <PumpPanel/>
       }
+      <Toolbar/>
     </div>
   </main>
 }

@@ -10,5 +10,6 @@ pub view Halt(hazard: Hazard) {
     if session.exercise.log.last() is some(step) {
       <p class="muted">"Step {session.exercise.log.size}: {step.move.in_words()}"</p>
     }
+    <button class="primary" on.click={session.undo_move()}>"Take that step back"</button>
   </section>
 }

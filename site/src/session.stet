@@ -1,7 +1,8 @@
 // The exercise that's under way, and the clock that moves its liquid.
+import extra/undo
 import ./rules/exercise { Exercise }
 import ./rules/fitting { End, Valve }
-import ./rules/job { first_racking }
+import ./rules/job { Job, first_racking }
 import ./rules/move { Move }
 
 const leak_interval = 200ms
@@ -15,7 +16,30 @@ pub table Speed | liters_a_second: Int {
 pub var exercise = Exercise(first_racking())
 pub var speed = Speed.steady
 
-pub fn make(move: Move) { @exercise.make(move) }
+var history = undo.History<Exercise>.new(max_steps: 10_000)
+pub live can_undo = @history.can_undo()
+
+// This counts the times that the cellar has been swapped for another, or for an earlier one.
+pub var resets = 0
+
+pub fn start(job: Job) {
+  @exercise = Exercise(job)
+  @history.clear()
+  @speed = :steady
+  @resets += 1
+}
+
+pub fn make(move: Move) { @history.change(edit @exercise, it => it.make(move)) }
+
+pub fn undo_move() {
+  if @history.undo(edit @exercise) { settle() }
+}
+
+// The learner needs a moment after going back, so the pump is stopped for them.
+fn settle() {
+  @exercise.make(:stop_pump)
+  @resets += 1
+}
 
 pub fn toggle_pump() {
   make(if @exercise.status == :pumping { :stop_pump } else { :start_pump })
@@ -26,8 +50,10 @@ pub fn set_speed(chosen: Speed) { @speed = chosen }
 // Moves a hose to a valve, or to its stand. It stays where it is if that valve has a hose already.
 pub fn move_hose(end: End, to: Valve?) {
   if to is some(valve) and @exercise.setup.has_hose_on(valve) { return }
-  if @exercise.setup.coupling(end) is some(valve) { make(:uncouple(end, valve)) }
-  if to is some(valve) { make(:couple(end, valve)) }
+  @history.change(edit @exercise, it => {
+    if it.setup.coupling(end) is some(valve) { it.make(:uncouple(end, valve)) }
+    if to is some(valve) { it.make(:couple(end, valve)) }
+  })
 }
 
 task pump {

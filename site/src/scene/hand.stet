@@ -30,6 +30,12 @@ pub fn let_go() {
   @press = none
 }
 
+task let_go_on_reset {
+  restart on session.resets
+
+  let_go()
+}
+
 fn on_screen(event: PointerEvent) -> Point { Point { x: event.client_x, y: event.client_y } }
 
 fn start_press(end: End, event: PointerEvent) {
