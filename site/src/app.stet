@@ -1,6 +1,8 @@
+import widgets/toasts
 import widgets/tooltips
 import ./pump_panel { PumpPanel }
 import ./halt { Halt }
+import ./report/report { Report }
 import ./scene/hand
 import ./scene/scene { Scene }
 import ./session
@@ -9,7 +11,8 @@ import ./toolbar { Toolbar }
 view Page() {
   <div class="dark page" on.keydown.escape={hand.let_go()}>
     <header><h1>"Moving Wine Between Tanks"</h1></header>
-    <Cellar/>
+    if session.is_debriefing { <Report/> } else { <Cellar/> }
+    <toasts.ToastList/>
     <tooltips.Tooltips/>
   </div>
 }

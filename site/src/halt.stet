@@ -11,5 +11,6 @@ pub view Halt(hazard: Hazard) {
       <p class="muted">"Step {session.exercise.log.size}: {step.move.in_words()}"</p>
     }
     <button class="primary" on.click={session.undo_move()}>"Take that step back"</button>
+    <button on.click={session.show_debrief()}>"See the debrief"</button>
   </section>
 }

@@ -1,4 +1,5 @@
-import test_tabs { BrowserTab, css }
+import test_tabs { BrowserTab, css, wait }
+import ./words { capitalized }
 
 pub fn couple(tab: BrowserTab, hose: Str, valve: Str) {
   tab.click("Move the {hose} hose")
@@ -17,3 +18,32 @@ pub fn start_rinsing(tab: BrowserTab) {
 
 // The liters in the drain, and on the floor.
 pub fn tally(tab: BrowserTab) -> List<Text> { tab.texts(css(".tally b")) }
+
+// Runs the pump for this many liters. It has to be set to Steady.
+pub fn pump(tab: BrowserTab, liters: Int) {
+  tab.click("Start pump")
+  wait(200ms * liters + 100ms)
+  tab.click("Stop pump")
+}
+
+fn move_intake(tab: BrowserTab, from: Str, to: Str) {
+  tab.click(capitalized(from))
+  couple(tab, "intake", to)
+  tab.click(capitalized(to))
+}
+
+// Does the whole first job, turning the lever these many liters late at each change.
+pub fn rack(tab: BrowserTab, late_to_tank: Int, late_to_drain: Int) {
+  couple(tab, "intake", "the water valve")
+  couple(tab, "outlet", "Tank 2's bottom valve")
+  tab.click("The water valve")
+  pump(tab, 30)
+  move_intake(tab, "the water valve", "Tank 1's racking valve")
+  for label in ["Tank 1's vent", "Tank 2's vent", "Tank 2's bottom valve"] { tab.click(label) }
+  pump(tab, 28 + late_to_tank)
+  tab.click("Lever to tank")
+  pump(tab, 172 - late_to_tank)
+  move_intake(tab, "Tank 1's racking valve", "the water valve")
+  pump(tab, 28 + late_to_drain)
+  tab.click("Finish job")
+}

@@ -19,6 +19,10 @@ pub var speed = Speed.steady
 var history = undo.History<Exercise>.new(max_steps: 10_000)
 pub live can_undo = @history.can_undo()
 
+// A halt is explained in the cellar first, and the debrief follows when the learner asks for it.
+var has_seen_halt = false
+pub live is_debriefing = @exercise.status == :finished or @has_seen_halt
+
 // This counts the times that the cellar has been swapped for another, or for an earlier one.
 pub var resets = 0
 
@@ -26,7 +30,7 @@ pub fn start(job: Job) {
   @exercise = Exercise(job)
   @history.clear()
   @speed = :steady
-  @resets += 1
+  settle()
 }
 
 pub fn make(move: Move) { @history.change(edit @exercise, it => it.make(move)) }
@@ -35,9 +39,18 @@ pub fn undo_move() {
   if @history.undo(edit @exercise) { settle() }
 }
 
+// Goes back to just before this step of the log.
+pub fn go_back_to(step: Int) {
+  while @exercise.log.size > step and @history.can_undo() { @history.undo(edit @exercise) }
+  settle()
+}
+
+pub fn show_debrief() { @has_seen_halt = true }
+
 // The learner needs a moment after going back, so the pump is stopped for them.
 fn settle() {
   @exercise.make(:stop_pump)
+  @has_seen_halt = false
   @resets += 1
 }
 

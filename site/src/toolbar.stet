@@ -1,4 +1,5 @@
 import icons { Icon }
+import widgets/toasts
 import ./session
 
 // The buttons that are about the exercise as a whole.
@@ -14,5 +15,18 @@ pub view Toolbar() {
     >
       <Icon name={icons.rotate_ccw}/> "Start over"
     </button>
+    <button disabled={session.exercise.is_over()} on.click={finish()}>
+      <Icon name={icons.flag}/> "Finish job"
+    </button>
   </div>
+}
+
+fn finish() {
+  if session.exercise.status == :pumping {
+    toasts.show("Stop the pump before you finish.", kind: :warning)
+  } else if session.exercise.leaks().first() is some(valve) {
+    toasts.show("Close {valve.label} before you finish.", kind: :warning)
+  } else {
+    session.make(:finish)
+  }
 }

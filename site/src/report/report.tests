@@ -1,0 +1,78 @@
+import test_tabs { css, open_tab, wait }
+import ../page_helpers { place_of, rack, start_rinsing, tally }
+
+with test_tabs
+
+test "a job done right loses nothing" {
+  set_time_limit(2m)
+  tab = open_tab("/")
+  rack(tab, 0, 0)
+  expect tab.has_text(css(".verdict h2"), "Not a drop lost")
+    and tab.count(css(".verdict .earned")) == 3
+  expect tab.texts(css(".fates li")) == ["Racked: 200 L"] and tab.count(css(".cause")) == 0
+}
+
+test "two late switches are each traced to their step, and every liter is accounted for" {
+  set_time_limit(2m)
+  tab = open_tab("/")
+  rack(tab, 3, 5)
+  expect tab.has_text(css(".verdict h2"), "A costly lesson")
+    and tab.count(css(".verdict .earned")) == 1
+  expect tab.texts(css(".summary")) == ["You racked 197 of 200 L of Pinot Noir."]
+  expect tab.texts(css(".fates li")) == ["Racked: 197 L", "Down the drain: 3 L"]
+  expect tab.texts(css(".losses h3")) == [
+    "3 L of Pinot Noir went down the drain",
+    "5 L of water went into Tank 2, which is for Pinot Noir",
+  ]
+  expect tab.texts(css(".cause")) == ["Step 13: Started the pump", "Step 22: Started the pump"]
+  expect tab.texts(css(".steps li"))[12] == "Started the pump · 31 L pumped · 3 L went wrong"
+
+  // A liquid's heading has its number of rows, and then its totals. The water is 30 L of rinse and
+  // 33 L of push.
+  expect tab.texts(css(".accounts tbody tr")) == [
+    "Chardonnay 1 290 290", "Tank 3 290 290",
+    "Pinot Noir 3 200 200", "Tank 1 200 0", "Tank 2 0 197", "Drain 0 3",
+    "Rosé 2 28 28", "Hoses 28 0", "Drain 0 28",
+    "Sediment 1 30 30", "Tank 1 30 30",
+    "Water 4 240 240", "Water tub 240 177", "Tank 2 0 5", "Hoses 0 28", "Drain 0 30",
+  ]
+}
+
+test "a loss can be done over from the step behind it" {
+  set_time_limit(2m)
+  tab = open_tab("/")
+  rack(tab, 3, 5)
+  tab.click("Redo from step 13")
+  expect tally(tab) == ["30 L", "0 L"]
+    and place_of(tab, "intake") == "It's on Tank 1's racking valve."
+  tab.click("Finish job")
+  expect tab.texts(css(".losses h3")) == ["200 L of Pinot Noir was left in Tank 1"]
+  expect tab.texts(css(".cause")) == ["Step 13: Finished the job"]
+}
+
+test "a halted exercise has a debrief too, with what was lost before the halt" {
+  tab = open_tab("/")
+  start_rinsing(tab)
+  tab.click("Tank 3's racking valve")
+  wait(500ms)
+  tab.click("The water valve")
+  tab.click("See the debrief")
+  expect tab.texts(css(".losses h3"))
+    == ["The exercise was stopped", "2 L of Chardonnay poured out of Tank 3's racking valve"]
+  expect tab.texts(css(".cause"))
+    == ["Step 5: Closed the water valve", "Step 4: Opened Tank 3's racking valve"]
+  tab.click("Try this job again")
+  expect tally(tab) == ["0 L", "0 L"]
+}
+
+test "the job can't be finished while anything flows, and the page says why" {
+  tab = open_tab("/")
+  start_rinsing(tab)
+  tab.click("Finish job")
+  expect tab.is_visible("Stop the pump before you finish.")
+  tab.click("Stop pump")
+  tab.click("Tank 1's bottom valve")
+  tab.click("Finish job")
+  expect tab.is_visible("Close Tank 1's bottom valve before you finish.")
+    and tab.count(css(".report")) == 0
+}

@@ -1,0 +1,40 @@
+// How the debrief words each kind of loss.
+import ../rules/debrief { Finding }
+import ../rules/job { Job }
+import ../rules/loss { Loss }
+
+pub fn what_happened(finding: Finding, job: Job) -> Text {
+  amount = "{finding.liters} L of {finding.loss.liquid.label}"
+  match finding.loss.harm {
+    :drained => "{amount} went down the drain"
+    :spilled => "{amount} was pumped onto the floor"
+    :leaked(valve) => "{amount} poured out of {valve.label}"
+    :overflowed(vessel) => "{amount} overflowed from {vessel.label}"
+    :contaminated(:tub) => "{amount} went into the rinse water"
+    :contaminated(vessel) =>
+      "{amount} went into {vessel.label}, which is for {job.meant_for(vessel).label}"
+    :unrinsed => "{amount} went through an unrinsed line"
+    :left_in_tank => "{amount} was left in {job.source.label}"
+    :left_in_hoses => "{amount} was left in the hoses"
+  }
+}
+
+pub fn lesson(loss: Loss, job: Job) -> Str {
+  is_other_wine = loss.liquid != job.wine and job.is_precious(loss.liquid)
+  match loss.harm {
+    :leaked(_) =>
+      "Couple a hose before you open a valve, and close the valve before you take it off."
+    :overflowed(_) => "Check a tank's room first, and stop the pump when it's full."
+    :left_in_tank => "Keep pumping until the racking valve has no more wine to give."
+    _ if is_other_wine => "That wine was no part of this job. Check a tank before you draw from it."
+    :drained =>
+      "The lever was on the drain when the wine reached it. Slow down as the color changes."
+    :spilled => "The lever was on the tank, but the outlet hose wasn't on any valve."
+    :unrinsed => "Run water through both hoses before the wine, to wash out what was there."
+    :left_in_hoses => "Follow the wine with water, to push the last of it into the tank."
+    :contaminated(_) if loss.liquid == job.wine =>
+      "Check what a tank holds before you couple to it."
+    :contaminated(_) =>
+      "The lever was on the tank while the glass showed something other than your wine."
+  }
+}
