@@ -1,0 +1,153 @@
+// Works out the next right move from how things stand, however the learner got there.
+import ./exercise { Exercise }
+import ./fitting { End, Lever, Valve, Vessel }
+import ./glass { change_ahead, glass_liters, next_out }
+import ./move { Move }
+import ./tank { Tap }
+
+pub table Stage | label: Str {
+  check         | "Check"
+  couple        | "Couple"
+  rinse         | "Rinse"
+  rack          | "Rack"
+  push          | "Push"
+  close         | "Close up"
+}
+
+// There's no move while the right thing is to let the pump run.
+pub data Advice { stage: Stage, move: Move? }
+
+// How the cellar should be set for the next liter.
+data Plan { intake: Valve, outlet: Valve, lever: Lever }
+
+pub fn advice(exercise: Exercise) -> Advice {
+  stage = stage_of(exercise)
+  Advice { stage, move: next_move(exercise, stage) }
+}
+
+// Whether a move is due, or soon will be because of what's in the glass or a tank that's filling.
+pub fn needs_care(exercise: Exercise) -> Bool {
+  is_nearly_full = exercise.setup.receiving() is some(valve)
+    and exercise.cellar.tank(valve.vessel).room() < glass_liters
+  is_nearly_full or change_ahead(exercise.cellar) is not none or advice(exercise).move is not none
+}
+
+fn stage_of(exercise: Exercise) -> Stage {
+  if wine_valve(exercise) is none {
+    return if exercise.cellar.line().has(exercise.job.wine) { :push } else { :close }
+  }
+
+  if unchecked(exercise) is not none { return :check }
+  if not needs_rinse(exercise) { return :rack }
+  if exercise.setup.intake == :water and is_aimed(exercise) { :rinse } else { :couple }
+}
+
+fn next_move(exercise: Exercise, stage: Stage) -> Move? {
+  if exercise.leaks().first() is some(valve) { return :close_valve(valve) }
+  if stage == :check {
+    return when_stopped(exercise, :check(try unchecked(exercise)))
+  }
+
+  if stage == :close and exercise.setup.lever == :tank { return :turn(:drain) }
+  wanted = plan(exercise, stage) else return when_stopped(exercise, closing_move(exercise))
+  if preparation(exercise, wanted, stage) is some(move) { return when_stopped(exercise, move) }
+  if exercise.setup.lever != wanted.lever { return :turn(wanted.lever) }
+  if exercise.status == :pumping { none } else { :start_pump }
+}
+
+fn when_stopped(exercise: Exercise, move: Move) -> Move {
+  if exercise.status == :pumping { :stop_pump } else { move }
+}
+
+// There's no plan once the wine is moved, or if there's no room or no water left to go on with.
+fn plan(exercise: Exercise, stage: Stage) -> Plan? {
+  if stage == :close { return none }
+  intake = try intake_for(exercise, stage)
+  is_wine_due = next_out(exercise.cellar) == exercise.job.wine
+  Plan { intake, outlet: try outlet_for(exercise), lever: if is_wine_due { :tank } else { :drain } }
+}
+
+fn intake_for(exercise: Exercise, stage: Stage) -> Valve? {
+  // Sediment pushes the last of the wine as well as water does.
+  if stage == :push and exercise.cellar.next_drawn(exercise.setup) == :sediment {
+    return exercise.setup.intake
+  }
+
+  has_water = exercise.cellar.tank(:tub).next_at(:bottom) == :water
+  if stage != :rack and has_water { :water } else { wine_valve(exercise) }
+}
+
+fn outlet_for(exercise: Exercise) -> Valve? {
+  if is_aimed(exercise) { return exercise.setup.outlet }
+  roomiest = try exercise.job.receivers().max_by(vessel => exercise.cellar.tank(vessel).room())
+  if exercise.cellar.tank(roomiest).room() > 0 { valve_of(roomiest, :bottom) } else { none }
+}
+
+// Whether the outlet is on a tank that may take the wine and has room, for all of it if any has.
+fn is_aimed(exercise: Exercise) -> Bool {
+  (job, cellar) = (exercise.job, exercise.cellar)
+  valve = exercise.setup.outlet else return false
+  to_move = cellar.tank(job.source).amount(job.wine) + cellar.line().count(it => it == job.wine)
+  room = cellar.tank(valve.vessel).room()
+  fits_elsewhere = job.receivers().any(vessel => cellar.tank(vessel).room() >= to_move)
+  has_begun = cellar.tank(valve.vessel).liters.size > job.cellar.tank(valve.vessel).liters.size
+  job.receivers().has(valve.vessel)
+    and room > 0
+    and (room >= to_move or has_begun or not fits_elsewhere)
+}
+
+// The next thing to do by hand before the pump can run to this plan.
+fn preparation(exercise: Exercise, wanted: Plan, stage: Stage) -> Move? {
+  setup = exercise.setup
+  if setup.outlet == wanted.intake { return recoupling(exercise, :outlet, none) }
+  if setup.intake != wanted.intake { return recoupling(exercise, :intake, wanted.intake) }
+  if setup.outlet != wanted.outlet { return recoupling(exercise, :outlet, wanted.outlet) }
+
+  // The receiving tank stays shut during the rinse, as a guard against a slip of the lever.
+  is_rinsing = stage == :rinse and wanted.lever == :drain
+  valves: List<Valve> = if is_rinsing { [wanted.intake] } else { [wanted.intake, wanted.outlet] }
+  if valves.first_where(valve => not setup.is_vented(valve.vessel)) is some(valve) {
+    return :open_vent(valve.vessel)
+  }
+
+  :open_valve(try valves.first_where(valve => not setup.is_open(valve)))
+}
+
+// Closes the valve that a hose is on, takes the hose off, and couples it again, a move at a time.
+fn recoupling(exercise: Exercise, end: End, to: Valve?) -> Move? {
+  current = exercise.setup.coupling(end) else return :couple(end, try to)
+  if exercise.setup.is_open(current) { :close_valve(current) } else { :uncouple(end, current) }
+}
+
+fn closing_move(exercise: Exercise) -> Move {
+  setup = exercise.setup
+  if Valve.all.first_where(valve => setup.is_open(valve)) is some(valve) {
+    return :close_valve(valve)
+  }
+
+  if Vessel.all.first_where(vessel => exercise.allows(:close_vent(vessel))) is some(vessel) {
+    return :close_vent(vessel)
+  }
+
+  :finish
+}
+
+// The valve that still gives wine from the tank that's being racked.
+fn wine_valve(exercise: Exercise) -> Valve? {
+  job = exercise.job
+  tank = exercise.cellar.tank(job.source)
+  if tank.amount(job.wine) == 0 { return none }
+  valve_of(job.source, if tank.next_at(:racking) is none { :bottom } else { :racking })
+}
+
+fn valve_of(vessel: Vessel, tap: Tap) -> Valve? {
+  Valve.all.first_where(valve => valve.vessel == vessel and valve.tap == tap)
+}
+
+fn unchecked(exercise: Exercise) -> Vessel? {
+  Vessel.all.first_where(vessel => not exercise.has_checked(vessel))
+}
+
+fn needs_rinse(exercise: Exercise) -> Bool {
+  not exercise.is_rinsed or exercise.cellar.line().any(it => it.is_wine and it != exercise.job.wine)
+}
