@@ -8,7 +8,7 @@
   --closed: #ea5545;
 }
 
-:root, body, .page { background: #191210; }
+:root, body, .page { --background: #191210; background: #191210; }
 
 /* The page is only as wide as lets the whole cellar fit the window's height. */
 .page {
@@ -44,6 +44,24 @@
 h1, h2, h3 { font-family: var(--font-heading); }
 
 .picture { display: block; width: 100%; }
+
+/* The coach's ring is drawn outside the control, and leaves its outline free for the focus. */
+.hinted:not(.spot) { position: relative; z-index: 1; }
+.hinted::after {
+  content: "";
+  position: absolute;
+  inset: -4px;
+  border: 3px solid #fff3c9;
+  border-radius: inherit;
+  box-shadow: 0 0 14px 2px #f0b34a;
+  pointer-events: none;
+}
+
+@media (prefers-reduced-motion: no-preference) {
+  .hinted::after { animation: beckon 0.8s ease-in-out infinite alternate; }
+}
+
+@keyframes beckon { to { opacity: 0.35; } }
 
 .swatch {
   display: inline-block;

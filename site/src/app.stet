@@ -1,6 +1,7 @@
 import widgets/toasts
 import widgets/tooltips
 import ./pump_panel { PumpPanel }
+import ./coach_panel { CoachPanel }
 import ./halt { Halt }
 import ./report/report { Report }
 import ./scene/hand
@@ -25,6 +26,7 @@ view Cellar() {
       if session.exercise.status is :halted(hazard) {
         <Halt hazard={hazard}/>
       } else {
+        <CoachPanel/>
         <PumpPanel/>
       }
       <Toolbar/>

@@ -1,4 +1,4 @@
-import test_tabs { BrowserTab, css, wait }
+import test_tabs { BrowserTab, css, open_tab, wait }
 import ./words { capitalized }
 
 pub fn couple(tab: BrowserTab, hose: Str, valve: Str) {
@@ -46,4 +46,11 @@ pub fn rack(tab: BrowserTab, late_to_tank: Int, late_to_drain: Int) {
   move_intake(tab, "Tank 1's racking valve", "the water valve")
   pump(tab, 28 + late_to_drain)
   tab.click("Finish job")
+}
+
+// The page with its coach switched off, so that the pump keeps to the chosen speed.
+pub fn open_uncoached() -> BrowserTab {
+  tab = open_tab("/")
+  tab.click("Coach me")
+  tab
 }

@@ -15,6 +15,7 @@ pub view PumpPanel() {
       for lever in Lever.all {
         <button
           aria-pressed={session.exercise.setup.lever == lever}
+          class.hinted={session.hint == :turn(lever)}
           on.click={session.make(:turn(lever))}
         >
           "Lever to {lever.name}"
@@ -25,6 +26,7 @@ pub view PumpPanel() {
     <div class="buttons">
       <button
         class={if @is_pumping { "danger" } else { "primary" }}
+        class.hinted={session.hint is some(:start_pump | :stop_pump)}
         on.click={session.toggle_pump()}
       >
         if @is_pumping {
@@ -47,7 +49,12 @@ pub view PumpPanel() {
 
 fn pump_note() -> Text {
   if session.exercise.status == :pumping {
-    return "Running at {session.speed.liters_a_second} L a second"
+    rate = "{session.actual_speed.liters_a_second} L a second"
+    return if session.actual_speed == session.speed {
+      "Running at {rate}"
+    } else {
+      "The coach slowed it to {rate}"
+    }
   }
 
   if session.exercise.log.last()?.ran_dry == true { "Cut out: nothing to draw" } else { "Off" }

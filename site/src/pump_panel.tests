@@ -1,5 +1,5 @@
-import test_tabs { BrowserTab, css, open_tab, role, wait }
-import ./page_helpers { couple, start_rinsing, tally }
+import test_tabs { BrowserTab, css, role, wait }
+import ./page_helpers { couple, open_uncoached, start_rinsing, tally }
 
 with test_tabs
 
@@ -11,7 +11,7 @@ fn colors(tab: BrowserTab, selector: Str, attribute: Str, positions: [Int]) -> L
 }
 
 test "water follows the rosé down the hoses and into the glass" {
-  tab = open_tab("/")
+  tab = open_uncoached()
   start_rinsing(tab)
   wait(5100ms)
   tab.click("Stop pump")
@@ -28,7 +28,7 @@ test "water follows the rosé down the hoses and into the glass" {
 
 test "the pump runs at the speed that it shows" {
   (speed, rate) = each(("Slow", 1), ("Steady", 5), ("Fast", 20))
-  tab = open_tab("/")
+  tab = open_uncoached()
   tab.click(speed)
   start_rinsing(tab)
   wait(1020ms)
@@ -36,14 +36,14 @@ test "the pump runs at the speed that it shows" {
 }
 
 test "the pump says why it cut out" {
-  tab = open_tab("/")
+  tab = open_uncoached()
   tab.click("Start pump")
   wait(1s)
   expect tab.is_visible("Cut out: nothing to draw") and tab.is_visible("Start pump")
 }
 
 test "pumping from an unvented tank stops the exercise, and says why" {
-  tab = open_tab("/")
+  tab = open_uncoached()
   couple(tab, "intake", "Tank 1's racking valve")
   tab.click("Tank 1's racking valve")
   tab.click("Start pump")
@@ -54,7 +54,7 @@ test "pumping from an unvented tank stops the exercise, and says why" {
 }
 
 test "sending the flow to a closed valve stops the exercise, and says why" {
-  tab = open_tab("/")
+  tab = open_uncoached()
   couple(tab, "outlet", "Tank 2's bottom valve")
   start_rinsing(tab)
   tab.click("Lever to tank")
@@ -62,7 +62,7 @@ test "sending the flow to a closed valve stops the exercise, and says why" {
 }
 
 test "a leak and the pump can run at the same time" {
-  tab = open_tab("/")
+  tab = open_uncoached()
   start_rinsing(tab)
   tab.click("Tank 3's bottom valve")
   tab.click("Tank 1's racking valve")

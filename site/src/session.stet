@@ -1,5 +1,7 @@
 // The exercise that's under way, and the clock that moves its liquid.
 import extra/undo
+import ./coaching { shown_advice }
+import ./rules/coach { Advice, needs_care }
 import ./rules/exercise { Exercise }
 import ./rules/fitting { End, Valve }
 import ./rules/job { Job, first_racking }
@@ -15,6 +17,19 @@ pub table Speed | liters_a_second: Int {
 
 pub var exercise = Exercise(first_racking())
 pub var speed = Speed.steady
+pub var is_coached = true
+
+pub live advice: Advice? = if @is_coached and not @exercise.is_over() {
+  shown_advice(@exercise)
+} else {
+  none
+}
+
+// The move whose control is highlighted.
+pub live hint: Move? = @advice?.move
+
+// The coach holds the pump back whenever the learner needs time to react.
+pub live actual_speed = if @is_coached and needs_care(@exercise) { Speed.slow } else { @speed }
 
 var history = undo.History<Exercise>.new(max_steps: 10_000)
 pub live can_undo = @history.can_undo()
@@ -60,6 +75,8 @@ pub fn toggle_pump() {
 
 pub fn set_speed(chosen: Speed) { @speed = chosen }
 
+pub fn set_coached(is_on: Bool) { @is_coached = is_on }
+
 // Moves a hose to a valve, or to its stand. It stays where it is if that valve has a hose already.
 pub fn move_hose(end: End, to: Valve?) {
   if to is some(valve) and @exercise.setup.has_hose_on(valve) { return }
@@ -71,10 +88,10 @@ pub fn move_hose(end: End, to: Valve?) {
 
 task pump {
   run while @exercise.status == :pumping
-  restart on @speed
+  restart on @actual_speed
 
   loop {
-    await sleep(1s / @speed.liters_a_second)
+    await sleep(1s / @actual_speed.liters_a_second)
     if is_time_passing() { @exercise.run_pump() }
   }
 }

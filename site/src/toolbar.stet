@@ -15,7 +15,11 @@ pub view Toolbar() {
     >
       <Icon name={icons.rotate_ccw}/> "Start over"
     </button>
-    <button disabled={session.exercise.is_over()} on.click={finish()}>
+    <button
+      disabled={session.exercise.is_over()}
+      class.hinted={session.hint == :finish}
+      on.click={finish()}
+    >
       <Icon name={icons.flag}/> "Finish job"
     </button>
   </div>

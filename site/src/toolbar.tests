@@ -1,10 +1,10 @@
-import test_tabs { css, open_tab, role, wait }
-import ./page_helpers { couple, place_of, start_rinsing, tally }
+import test_tabs { css, role, wait }
+import ./page_helpers { couple, place_of, open_uncoached, start_rinsing, tally }
 
 with test_tabs
 
 test "Undo takes back a move, and all that flowed after it" {
-  tab = open_tab("/")
+  tab = open_uncoached()
   expect tab.is_disabled("Undo")
   tab.click("Tank 1's racking valve")
   wait(3s)
@@ -15,7 +15,7 @@ test "Undo takes back a move, and all that flowed after it" {
 }
 
 test "moving a hose from one valve to another is one move to undo" {
-  tab = open_tab("/")
+  tab = open_uncoached()
   couple(tab, "intake", "the water valve")
   couple(tab, "intake", "Tank 1's racking valve")
   tab.click("Undo")
@@ -23,7 +23,7 @@ test "moving a hose from one valve to another is one move to undo" {
 }
 
 test "going back from a halt leaves the pump off, and Undo goes on from there" {
-  tab = open_tab("/")
+  tab = open_uncoached()
   start_rinsing(tab)
   wait(1100ms)
   tab.click("The water valve")
@@ -36,7 +36,7 @@ test "going back from a halt leaves the pump off, and Undo goes on from there" {
 }
 
 test "starting over stops the pump and any leak, and empties the hand" {
-  tab = open_tab("/")
+  tab = open_uncoached()
   start_rinsing(tab)
   tab.click("Tank 1's racking valve")
   tab.click("Move the outlet hose")

@@ -10,3 +10,7 @@
   .report { grid-template-columns: minmax(0, 1fr); }
   .snapshot { display: none; }
 }
+
+/* A count of rows beside the liters would read as one more figure. */
+.report :global(.table-count) { display: none; }
+.report :global(tbody tr:not(.table-group) td:first-child) { padding-inline-start: 3.2rem; }

@@ -1,11 +1,11 @@
-import test_tabs { css, open_tab, wait }
-import ../page_helpers { place_of, rack, start_rinsing, tally }
+import test_tabs { css, wait }
+import ../page_helpers { place_of, rack, open_uncoached, start_rinsing, tally }
 
 with test_tabs
 
 test "a job done right loses nothing" {
   set_time_limit(2m)
-  tab = open_tab("/")
+  tab = open_uncoached()
   rack(tab, 0, 0)
   expect tab.has_text(css(".verdict h2"), "Not a drop lost")
     and tab.count(css(".verdict .earned")) == 3
@@ -14,7 +14,7 @@ test "a job done right loses nothing" {
 
 test "two late switches are each traced to their step, and every liter is accounted for" {
   set_time_limit(2m)
-  tab = open_tab("/")
+  tab = open_uncoached()
   rack(tab, 3, 5)
   expect tab.has_text(css(".verdict h2"), "A costly lesson")
     and tab.count(css(".verdict .earned")) == 1
@@ -27,20 +27,20 @@ test "two late switches are each traced to their step, and every liter is accoun
   expect tab.texts(css(".cause")) == ["Step 13: Started the pump", "Step 22: Started the pump"]
   expect tab.texts(css(".steps li"))[12] == "Started the pump · 31 L pumped · 3 L went wrong"
 
-  // A liquid's heading has its number of rows, and then its totals. The water is 30 L of rinse and
+  // A liquid's heading has its totals. The water is 30 L of rinse and
   // 33 L of push.
   expect tab.texts(css(".accounts tbody tr")) == [
-    "Chardonnay 1 290 290", "Tank 3 290 290",
-    "Pinot Noir 3 200 200", "Tank 1 200 0", "Tank 2 0 197", "Drain 0 3",
-    "Rosé 2 28 28", "Hoses 28 0", "Drain 0 28",
-    "Sediment 1 30 30", "Tank 1 30 30",
-    "Water 4 240 240", "Water tub 240 177", "Tank 2 0 5", "Hoses 0 28", "Drain 0 30",
+    "Chardonnay 290 290", "Tank 3 290 290",
+    "Pinot Noir 200 200", "Tank 1 200 0", "Tank 2 0 197", "Drain 0 3",
+    "Rosé 28 28", "Hoses 28 0", "Drain 0 28",
+    "Sediment 30 30", "Tank 1 30 30",
+    "Water 240 240", "Water tub 240 177", "Tank 2 0 5", "Hoses 0 28", "Drain 0 30",
   ]
 }
 
 test "a loss can be done over from the step behind it" {
   set_time_limit(2m)
-  tab = open_tab("/")
+  tab = open_uncoached()
   rack(tab, 3, 5)
   tab.click("Redo from step 13")
   expect tally(tab) == ["30 L", "0 L"]
@@ -51,7 +51,7 @@ test "a loss can be done over from the step behind it" {
 }
 
 test "a halted exercise has a debrief too, with what was lost before the halt" {
-  tab = open_tab("/")
+  tab = open_uncoached()
   start_rinsing(tab)
   tab.click("Tank 3's racking valve")
   wait(500ms)
@@ -66,7 +66,7 @@ test "a halted exercise has a debrief too, with what was lost before the halt" {
 }
 
 test "the job can't be finished while anything flows, and the page says why" {
-  tab = open_tab("/")
+  tab = open_uncoached()
   start_rinsing(tab)
   tab.click("Finish job")
   expect tab.is_visible("Stop the pump before you finish.")

@@ -21,6 +21,7 @@ pub view Spot(at: Point, children: view(), ...button) {
 view Switch(at: Point, label: Str, is_open: Bool, open: Move, close: Move) {
   <Spot
     at={at}
+    class.hinted={session.hint == open or session.hint == close}
     role="switch"
     aria-checked={is_open}
     aria-label={capitalized(label)}
@@ -65,7 +66,11 @@ pub view Chalkboard(vessel: Vessel) {
       <p>{contents_of(@tank)}</p>
     } else {
       <h3>{vessel.label} <span>"{@tank.capacity} L tank"</span></h3>
-      <button class="plain check" on.click={session.make(:check(vessel))}>
+      <button
+        class="plain check"
+        class.hinted={session.hint == :check(vessel)}
+        on.click={session.make(:check(vessel))}
+      >
         "Check {vessel.label}"
       </button>
     }

@@ -85,6 +85,9 @@ pub view Grip(end: End) {
   <Spot
     id="grip-{end.name}"
     class="grip"
+    class.hinted={
+      not @is_in_hand and session.hint is some(:couple(it, _) | :uncouple(it, _)) and it == end
+    }
     at={@dragged_to else grip(end, @coupling)}
     aria-label="Move the {end.label}"
     aria-description="It's on {@coupling?.label else "its stand"}."
@@ -102,6 +105,7 @@ pub view Grip(end: End) {
       if not session.exercise.setup.has_hose_on(valve) {
         <Spot
           class="socket"
+          class.hinted={session.hint == :couple(end, valve)}
           class.near={@dragged_to is some(at) and valve_near(at) == valve}
           at={grip(end, valve)}
           aria-label="Couple to {valve.label}"
@@ -112,6 +116,7 @@ pub view Grip(end: End) {
     if @coupling is not none {
       <Spot
         class="socket"
+        class.hinted={session.hint is some(:uncouple(it, _)) and it == end}
         at={grip(end, none)}
         aria-label="Hang on its stand"
         on.click={put_down(end, none)}

@@ -1,0 +1,44 @@
+import test_tabs { BrowserTab, css, open_tab, wait }
+import ./page_helpers { tally }
+
+with test_tabs
+
+// Presses whatever is highlighted. If that's a hose, the place for it is highlighted next.
+fn follow_hint(tab: BrowserTab) {
+  if tab.count(css(".hinted")) == 0 { wait(500ms) } else { tab.click(css(".hinted")) }
+}
+
+fn follow_hints_until(tab: BrowserTab, words: Str) {
+  for _ in 0..400 {
+    if tab.has_text(css("main"), words) { return }
+    follow_hint(tab)
+  }
+
+  expect tab.has_text(css("main"), words)
+}
+
+test "someone who only presses what's highlighted racks the wine perfectly, even on Fast" {
+  set_time_limit(2m)
+  tab = open_tab("/")
+  tab.click("Fast")
+  follow_hints_until(tab, "Debrief")
+  expect tab.has_text(css(".verdict h2"), "Not a drop lost")
+}
+
+test "the coach names the valve to move a hose to, and the stage" {
+  tab = open_tab("/")
+  follow_hints_until(tab, "Stop the pump. The line is running clear.")
+  expect tally(tab) == ["29 L", "0 L"]
+  follow_hint(tab)
+  follow_hint(tab)
+  expect tab.has_text(css(".advice"), "Move the intake hose to Tank 1's racking valve.")
+  expect tab.texts(css("[aria-current=step]")) == ["Rack"]
+}
+
+test "the coach slows the pump as a change nears, until it's switched off" {
+  tab = open_tab("/")
+  follow_hints_until(tab, "water in 5 L")
+  expect tab.is_visible("The coach slowed it to 1 L a second")
+  tab.click("Coach me")
+  expect tab.is_visible("Running at 5 L a second") and tab.count(css(".hinted")) == 0
+}

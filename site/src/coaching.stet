@@ -1,0 +1,87 @@
+// The coach's advice, in words.
+import ./rules/coach { Advice, Stage, advice }
+import ./rules/exercise { Exercise }
+import ./rules/fitting { End, Valve }
+
+// A hose is moved in one gesture, so advice to take it off is given as advice on where it goes.
+pub fn shown_advice(exercise: Exercise) -> Advice {
+  first = advice(exercise)
+  some(:uncouple(end, valve)) = first.move else return first
+  var later = copy exercise
+  later.make(:uncouple(end, valve))
+  next = advice(later).move
+  if next is some(:couple(moved, _)) and moved == end {
+    Advice { ..first, move: next }
+  } else {
+    first
+  }
+}
+
+pub fn in_words(given: Advice, exercise: Exercise) -> Text {
+  move = given.move else return while_pumping(given.stage, exercise)
+  wine = exercise.job.wine.label
+  match move {
+    :check(vessel) => "Check {vessel.label}, on the board above it. You need to know what each tank holds, and how much room it has."
+    :couple(end, valve) => "Move the {end.label} to {valve.label}. {reason_to_couple(end, valve)}"
+    :uncouple(end, _) => "Hang the {end.label} on its stand, out of the way."
+    :open_valve(valve) => "Open {valve.label}. Its handle turns green, in line with the pipe."
+    :close_valve(valve) => "Close {valve.label}. {reason_to_close(valve, given.stage, exercise)}"
+    :open_vent(vessel) =>
+      "Open {vessel.label}'s vent, on top. A tank has to breathe as its level changes."
+    :close_vent(vessel) => "Close {vessel.label}'s vent, to keep air and flies out."
+    :turn(:tank) => "The {wine} is next out. Turn the lever to the tank now!"
+    :turn(:drain) => "What's next out isn't your {wine}. Turn the lever to the drain now!"
+    :start_pump | :nudge => "Start the pump, and watch the sight glass."
+    :stop_pump => "Stop the pump. {reason_to_stop(given.stage, exercise)}"
+    :finish => "Everything is closed. Finish the job, and see how it went."
+  }
+}
+
+fn reason_to_couple(end: End, valve: Valve) -> Str {
+  if end == :outlet { return "That tank has the most room for this wine." }
+  if valve == :water {
+    return "Water rinses the line before the wine, and pushes it through after."
+  }
+
+  if valve.tap == :racking {
+    "It draws from above the sediment."
+  } else {
+    "The wine is below the racking valve."
+  }
+}
+
+fn reason_to_close(valve: Valve, stage: Stage, exercise: Exercise) -> Str {
+  if not exercise.setup.has_hose_on(valve) { return "There's no hose on it!" }
+  if stage == :close { "Leave nothing open behind you." } else { "Its hose is about to come off." }
+}
+
+fn reason_to_stop(stage: Stage, exercise: Exercise) -> Text {
+  if stage == :close { return "There's no wine left to move." }
+  if exercise.setup.receiving() is some(valve) and exercise.cellar.tank(valve.vessel).room() == 0 {
+    return "{valve.vessel.label} is full!"
+  }
+
+  if stage == :push { return "The rest of the wine is in the hoses." }
+  if stage == :rack and exercise.setup.intake == :water {
+    "The line is running clear."
+  } else {
+    "There's something to do first."
+  }
+}
+
+fn while_pumping(stage: Stage, exercise: Exercise) -> Text {
+  wine = exercise.job.wine.label
+  if stage == :rinse {
+    return "Water is pushing out whatever the last job left. Let it run until the glass is clear."
+  }
+
+  if exercise.setup.lever == :drain {
+    return "The {wine} is on its way. Be ready to turn the lever to the tank when it's next out."
+  }
+
+  if stage == :push {
+    return "The last of the {wine} is on its way. Be ready to turn the lever to the drain right behind it."
+  }
+
+  "The {wine} is going across. Speed up if you like, and keep an eye on both tanks' levels."
+}
