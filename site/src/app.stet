@@ -1,5 +1,7 @@
+import widgets/dialog
 import widgets/toasts
 import widgets/tooltips
+import ./job_picker { JobPicker }
 import ./pump_panel { PumpPanel }
 import ./coach_panel { CoachPanel }
 import ./halt { Halt }
@@ -11,8 +13,12 @@ import ./toolbar { Toolbar }
 
 view Page() {
   <div class="dark page" on.keydown.escape={hand.let_go()}>
-    <header><h1>"Moving Wine Between Tanks"</h1></header>
+    <header>
+      <h1>"Moving Wine Between Tanks"</h1>
+      <JobPicker/>
+    </header>
     if session.is_debriefing { <Report/> } else { <Cellar/> }
+    <dialog.ConfirmDialog/>
     <toasts.ToastList/>
     <tooltips.Tooltips/>
   </div>

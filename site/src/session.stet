@@ -1,10 +1,11 @@
 // The exercise that's under way, and the clock that moves its liquid.
 import extra/undo
+import widgets/dialog
 import ./coaching { shown_advice }
 import ./rules/coach { Advice, needs_care }
 import ./rules/exercise { Exercise }
 import ./rules/fitting { End, Valve }
-import ./rules/job { Job, first_racking }
+import ./rules/job { Job, jobs }
 import ./rules/move { Move }
 
 const leak_interval = 200ms
@@ -15,7 +16,7 @@ pub table Speed | liters_a_second: Int {
   fast          | 20
 }
 
-pub var exercise = Exercise(first_racking())
+pub var exercise = Exercise(jobs[0])
 pub var speed = Speed.steady
 pub var is_coached = true
 
@@ -42,10 +43,28 @@ pub live is_debriefing = @exercise.status == :finished or @has_seen_halt
 pub var resets = 0
 
 pub fn start(job: Job) {
+  if job.id != @exercise.job.id { @is_coached = job.id == jobs[0].id }
   @exercise = Exercise(job)
   @history.clear()
   @speed = :steady
   settle()
+}
+
+// Starts a job, after asking if that would throw away one that's under way.
+pub action ask_to_start(job: Job) {
+  skip if running
+
+  if @can_undo and not @exercise.is_over() {
+    is_sure = await dialog.confirm(
+      "Give up this attempt?",
+      detail: "What you've done so far will be lost.",
+      accept: "Give it up",
+      decline: "Keep going",
+    )
+    if not is_sure { return }
+  }
+
+  start(job)
 }
 
 pub fn make(move: Move) { @history.change(edit @exercise, it => it.make(move)) }
@@ -108,4 +127,4 @@ task leak {
 }
 
 // Nobody should lose wine while they can't see the cellar.
-fn is_time_passing() -> Bool { Window.is_visible() }
+fn is_time_passing() -> Bool { Window.is_visible() and not ask_to_start.running }

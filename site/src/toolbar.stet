@@ -11,7 +11,7 @@ pub view Toolbar() {
     <button
       class="ghost"
       disabled={not session.can_undo}
-      on.click={session.start(session.exercise.job)}
+      on.click={session.ask_to_start(session.exercise.job)}
     >
       <Icon name={icons.rotate_ccw}/> "Start over"
     </button>

@@ -42,6 +42,7 @@ test "starting over stops the pump and any leak, and empties the hand" {
   tab.click("Move the outlet hose")
   wait(1s)
   tab.click("Start over")
+  tab.click("Give it up")
   wait(3s)
   expect tally(tab) == ["0 L", "0 L"] and tab.count(css(".socket")) == 0
   expect tab.is_disabled("Undo")

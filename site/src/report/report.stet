@@ -1,4 +1,6 @@
 // The debrief.
+import ../progress
+import ../rules/debrief { grade }
 import ../scene/picture { Picture }
 import ../session
 import ./accounts { Accounts }
@@ -6,11 +8,20 @@ import ./losses { Losses, Steps }
 import ./verdict { Verdict }
 
 pub view Report() {
+  task record_result {
+    progress.record(session.exercise.job, grade(session.exercise).stars)
+  }
+
   <main class="report">
     <section class="verdict">
       <Verdict exercise={session.exercise}/>
       <div class="row">
         <button on.click={session.start(session.exercise.job)}>"Try this job again"</button>
+        if session.exercise.job.next() is some(next) {
+          <button class.primary={grade(session.exercise).stars > 0} on.click={session.start(next)}>
+            "Next job: {next.title}"
+          </button>
+        }
       </div>
     </section>
     <div class="snapshot"><Picture exercise={session.exercise} carried={none}/></div>

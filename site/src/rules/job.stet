@@ -50,6 +50,11 @@ pub fn Job.receivers(self) -> List<Vessel> {
 
 pub const jobs: List<Job> = [first_racking(), tight_fit(), deep_sediment(), night_shift()]
 
+pub fn Job.next(self) -> Job? {
+  at = try jobs.find_where(job => job.id == @id)
+  jobs.get(at + 1)
+}
+
 pub fn first_racking() -> Job {
   Job {
     id: "first-racking",

@@ -1,0 +1,8 @@
+nav { display: flex; gap: 0.25rem; max-width: 100%; overflow-x: auto; }
+
+button { flex: none; padding-inline: 0.7rem; color: var(--muted-foreground); }
+button[aria-current="page"] { background: #3a2b23; color: var(--foreground); }
+
+@media (width < 60rem) {
+  nav { order: 1; width: 100%; }
+}
