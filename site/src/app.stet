@@ -1,21 +1,23 @@
 import widgets/dialog
 import widgets/toasts
 import widgets/tooltips
+import ./help { Help }
 import ./job_picker { JobPicker }
+import ./keys
 import ./pump_panel { PumpPanel }
 import ./coach_panel { CoachPanel }
 import ./halt { Halt }
 import ./report/report { Report }
-import ./scene/hand
 import ./scene/scene { Scene }
 import ./session
 import ./toolbar { Toolbar }
 
 view Page() {
-  <div class="dark page" on.keydown.escape={hand.let_go()}>
+  <div class="dark page" on.keydown={keys.press(event)}>
     <header>
       <h1>"Moving Wine Between Tanks"</h1>
       <JobPicker/>
+      <Help/>
     </header>
     if session.is_debriefing { <Report/> } else { <Cellar/> }
     <dialog.ConfirmDialog/>

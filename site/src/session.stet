@@ -19,6 +19,7 @@ pub table Speed | liters_a_second: Int {
 pub var exercise = Exercise(jobs[0])
 pub var speed = Speed.steady
 pub var is_coached = true
+pub var is_reading = false
 
 pub live advice: Advice? = if @is_coached and not @exercise.is_over() {
   shown_advice(@exercise)
@@ -96,6 +97,8 @@ pub fn set_speed(chosen: Speed) { @speed = chosen }
 
 pub fn set_coached(is_on: Bool) { @is_coached = is_on }
 
+pub fn set_reading(is_on: Bool) { @is_reading = is_on }
+
 // Moves a hose to a valve, or to its stand. It stays where it is if that valve has a hose already.
 pub fn move_hose(end: End, to: Valve?) {
   if to is some(valve) and @exercise.setup.has_hose_on(valve) { return }
@@ -127,4 +130,6 @@ task leak {
 }
 
 // Nobody should lose wine while they can't see the cellar.
-fn is_time_passing() -> Bool { Window.is_visible() and not ask_to_start.running }
+fn is_time_passing() -> Bool {
+  Window.is_visible() and not @is_reading and not ask_to_start.running
+}
