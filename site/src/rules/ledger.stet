@@ -2,6 +2,7 @@
 import ./cellar { Cellar, total }
 import ./exercise { Exercise }
 import ./fitting { Vessel }
+import ./job { Job }
 import ./liquid { Liquid, liters_of }
 
 pub type Place = tank(Vessel) | hoses | drain | floor
@@ -56,13 +57,15 @@ pub table Fate | label: Str {
   spilled      | "On the floor"
 }
 
+fn received(job: Job, cellar: Cellar) -> Int {
+  job.receivers().sum(vessel => cellar.tank(vessel).amount(job.wine))
+}
+
 pub fn liters_with(exercise: Exercise, fate: Fate) -> Int {
   (job, cellar) = (exercise.job, exercise.cellar)
   match fate {
-    // A tank that already held some of this wine counts only for what it has gained.
-    :racked => job.receivers().sum(vessel => {
-      max(0, cellar.tank(vessel).amount(job.wine) - job.cellar.tank(vessel).amount(job.wine))
-    })
+    // Some of this wine may have been in those tanks already, so only their gain is counted.
+    :racked => max(0, received(job, cellar) - received(job, job.cellar))
     :in_source => amount(cellar, :tank(job.source), job.wine)
     :in_hoses => amount(cellar, :hoses, job.wine)
     :misplaced => Vessel.all.sum(vessel => {

@@ -1,4 +1,4 @@
-import ./helpers { Event, make_all, play, primed, run }
+import ./helpers { Event, draw_from, make_all, play, primed, run }
 import ./job { first_racking, tight_fit }
 
 test "the account lists each place that a liquid was or is" {
@@ -17,6 +17,14 @@ test "wine that was already in the receiving tank isn't counted as racked" {
   make_all(edit exercise, [:turn(:tank)])
   run(edit exercise, 175)
   expect Fate.all.map(fate => liters_with(exercise, fate)) == [170, 37, 28, 0, 0, 5]
+}
+
+test "wine that's only moved between the receiving tanks isn't counted as racked" {
+  var exercise = primed(tight_fit(), :bottom_3)
+  make_all(edit exercise, [:turn(:tank), :open_vent(:one)])
+  draw_from(edit exercise, :racking_1)
+  run(edit exercise, 100)
+  expect Fate.all.map(fate => liters_with(exercise, fate)) == [0, 212, 28, 0, 0, 0]
 }
 
 test "whatever happens, the fates add up to the wine that was there to move" (events: List<Event>) {
