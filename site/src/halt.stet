@@ -4,7 +4,7 @@ import ./session
 import ./words { explanation_of }
 
 pub view Halt(hazard: Hazard) {
-  <section class="panel halt" role="alert">
+  <section class="panel halt" role="alert" tabindex="-1" autofocus>
     <h2><Icon name={icons.octagon_alert}/> "Exercise stopped"</h2>
     <p>{explanation_of(hazard)}</p>
     if session.exercise.log.last() is some(step) {

@@ -50,6 +50,8 @@ test "pumping from an unvented tank stops the exercise, and says why" {
   wait(5s)
   expect tab.has_text(role(:alert), "drawing from Tank 1 with its vent closed")
   expect tab.has_text(role(:alert), "Step 3: Started the pump")
+  expect tab.attribute(css(".culprit"), "aria-label") == "Tank 1's vent"
+  expect tab.count(css(".tank-one .crumpled")) == 1
   expect tally(tab) == ["0 L", "0 L"] and tab.is_disabled("Tank 1's vent")
 }
 
@@ -59,6 +61,7 @@ test "sending the flow to a closed valve stops the exercise, and says why" {
   start_rinsing(tab)
   tab.click("Lever to tank")
   expect tab.has_text(role(:alert), "pushing against Tank 2's bottom valve, which is closed")
+  expect tab.attribute(css(".culprit"), "aria-label") == "Tank 2's bottom valve"
 }
 
 test "a leak and the pump can run at the same time" {

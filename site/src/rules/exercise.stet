@@ -56,6 +56,10 @@ pub fn Exercise.new(take job: Job) -> Exercise {
 
 pub fn Exercise.is_over(self) -> Bool { @status is :halted(_) | :finished }
 
+pub fn Exercise.halted_by(self) -> Hazard? {
+  if @status is :halted(hazard) { hazard } else { none }
+}
+
 pub fn Exercise.has_checked(self, vessel: Vessel) -> Bool {
   vessel == :tub or vessel == @job.source or @log.any(step => step.move == :check(vessel))
 }

@@ -12,6 +12,8 @@
 .spot:enabled:hover { background: #fff2; box-shadow: 0 0 0 2px #fffa; }
 .spot:disabled { cursor: default; opacity: 1; }
 
+.culprit { box-shadow: 0 0 0 4px var(--closed), 0 0 26px 10px var(--closed); }
+
 .board {
   position: absolute;
   top: 1cqw;

@@ -18,10 +18,11 @@ pub view Spot(at: Point, children: view(), ...button) {
   </button>
 }
 
-view Switch(at: Point, label: Str, is_open: Bool, open: Move, close: Move) {
+view Switch(at: Point, label: Str, is_open: Bool, is_culprit: Bool, open: Move, close: Move) {
   <Spot
     at={at}
     class.hinted={session.hint == open or session.hint == close}
+    class.culprit={is_culprit}
     role="switch"
     aria-checked={is_open}
     aria-label={capitalized(label)}
@@ -35,6 +36,7 @@ pub view ValveSwitch(valve: Valve) {
     at={Point { x: valve_x(valve), y: valve_y - 2.0 }}
     label={valve.label}
     is_open={session.exercise.setup.is_open(valve)}
+    is_culprit={session.exercise.halted_by() is some(:closed_valve(_, it)) and it == valve}
     open={:open_valve(valve)}
     close={:close_valve(valve)}
   />
@@ -45,6 +47,7 @@ pub view VentSwitch(vessel: Vessel) {
     at={Point { x: center(vessel), y: level(session.exercise.cellar.tank(vessel).capacity) - 38.0 }}
     label="{vessel.label}'s vent"
     is_open={session.exercise.setup.is_vented(vessel)}
+    is_culprit={session.exercise.halted_by() is some(:closed_vent(_, it)) and it == vessel}
     open={:open_vent(vessel)}
     close={:close_vent(vessel)}
   />

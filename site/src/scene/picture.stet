@@ -38,6 +38,7 @@ pub view Picture(exercise: Exercise, carried: (End, Point)?) {
         tank={exercise.cellar.tank(vessel)}
         is_cut_away={exercise.has_checked(vessel) or exercise.is_over()}
         is_vented={exercise.setup.is_vented(vessel)}
+        hazard={exercise.halted_by()}
       />
     }
     for valve in Valve.all {
