@@ -47,6 +47,7 @@ h1, h2, h3 { font-family: var(--font-heading); }
 
 /* The coach's ring is drawn outside the control, and leaves its outline free for the focus. */
 .hinted:not(.spot) { position: relative; z-index: 1; }
+.hinted { scroll-margin-block: 11rem 1rem; }
 .hinted::after {
   content: "";
   position: absolute;

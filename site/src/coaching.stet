@@ -40,7 +40,7 @@ pub fn in_words(given: Advice, exercise: Exercise) -> Text {
 fn reason_to_couple(end: End, valve: Valve) -> Str {
   if end == :outlet { return "That tank has the most room for this wine." }
   if valve == :water {
-    return "Water rinses the line before the wine, and pushes it through after."
+    return "Drag its end there, or click it and then the ring under the valve."
   }
 
   if valve.tap == :racking {

@@ -23,7 +23,9 @@ pub view SightGlass(cellar: Cellar, lever: Lever) {
       if slot == :sediment {
         <rect x={x} y="30" width={cell_width} height="52" fill="url(#grit)"/>
       }
-      <path d="M {x} 82 v -8" stroke="#000" opacity="0.4"/>
+    }
+    for mark in 1..glass_liters {
+      <path d="M {glass_left + cell_width * mark} 82 v -9" stroke="#000" opacity="0.45"/>
     }
     <rect x={glass_left} y="36" width={glass_width} height="7" fill="#fff" opacity="0.35"/>
     <rect
@@ -55,7 +57,7 @@ pub view SightGlass(cellar: Cellar, lever: Lever) {
       if next_out(cellar) is some(liquid) {
         <Swatch liquid={liquid}/> "Next out: {liquid.label}"
       } else {
-        "The glass is dry"
+        "Next out: air"
       }
     </span>
     if change_ahead(cellar) is some((liquid, liters)) {

@@ -19,7 +19,7 @@ fn rows(exercise: Exercise) -> List<Row> {
 
 fn name_of(place: Place) -> Text {
   match place {
-    :tank(:tub) => "Water tub"
+    :tank(:tub) => "Tub"
     :tank(vessel) => vessel.label
     :hoses => "Hoses"
     :drain => "Drain"

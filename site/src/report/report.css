@@ -13,4 +13,4 @@
 
 /* A count of rows beside the liters would read as one more figure. */
 .report :global(.table-count) { display: none; }
-.report :global(tbody tr:not(.table-group) td:first-child) { padding-inline-start: 3.2rem; }
+.report :global(tbody tr:not(.table-group) td:first-child) { padding-inline-start: 2.6rem; }

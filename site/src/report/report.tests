@@ -34,7 +34,7 @@ test "two late switches are each traced to their step, and every liter is accoun
     "Pinot Noir 200 200", "Tank 1 200 0", "Tank 2 0 197", "Drain 0 3",
     "Rosé 28 28", "Hoses 28 0", "Drain 0 28",
     "Sediment 30 30", "Tank 1 30 30",
-    "Water 240 240", "Water tub 240 177", "Tank 2 0 5", "Hoses 0 28", "Drain 0 30",
+    "Water 240 240", "Tub 240 177", "Tank 2 0 5", "Hoses 0 28", "Drain 0 30",
   ]
 }
 

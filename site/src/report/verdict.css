@@ -2,7 +2,7 @@ h2 { display: flex; flex-wrap: wrap; gap: 0 0.5em; margin: 0; outline: none; fon
 p { margin: 0; }
 .summary { font-size: 1.15rem; }
 
-.stars { color: #54443a; white-space: nowrap; }
+.stars { color: #8a776a; white-space: nowrap; }
 .earned { color: #f0b34a; }
 
 .bar { display: flex; gap: 2px; height: 1.6rem; overflow: hidden; border-radius: 6px; }

@@ -6,7 +6,9 @@ import ../rules/liquid { Liquid }
 
 pub view Stars(count: Int) {
   <span class="stars" role="img" aria-label="{count} of 3 stars">
-    for star in 0..3 { <span class.earned={star < count}>"★"</span> }
+    for star in 0..3 {
+      if star < count { <span class="earned">"★"</span> } else { "☆" }
+    }
   </span>
 }
 

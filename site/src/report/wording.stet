@@ -25,7 +25,7 @@ pub fn lesson(loss: Loss, job: Job) -> Str {
     :leaked(_) =>
       "Couple a hose before you open a valve, and close the valve before you take it off."
     :overflowed(_) => "Check a tank's room first, and stop the pump when it's full."
-    :left_in_tank => "Keep pumping until the racking valve has no more wine to give."
+    :left_in_tank => "Keep pumping until there's nothing in the tank but sediment."
     _ if is_other_wine => "That wine was no part of this job. Check a tank before you draw from it."
     :drained =>
       "The lever was on the drain when the wine reached it. Slow down as the color changes."

@@ -80,7 +80,7 @@ pub fn tight_fit() -> Job {
   Job {
     id: "tight-fit",
     title: "A tight fit",
-    brief: "Rack the Chardonnay in Tank 2. The biggest tank may not have the most room, "
+    brief: "Rack the Chardonnay out of Tank 2. The biggest tank may not have the most room, "
       + "and water in the sight glass doesn't mean water all the way back.",
     wine: :chardonnay,
     source: :two,
@@ -101,7 +101,7 @@ pub fn deep_sediment() -> Job {
   Job {
     id: "deep-sediment",
     title: "Deep sediment",
-    brief: "Rack the Syrah in Tank 3. Its sediment lies higher than the racking valve, "
+    brief: "Rack the Syrah out of Tank 3. Its sediment lies higher than the racking valve, "
       + "so some will follow the wine down the line. The hoses are dry and dusty.",
     wine: :syrah,
     source: :three,
@@ -122,7 +122,7 @@ pub fn night_shift() -> Job {
   Job {
     id: "night-shift",
     title: "The night shift",
-    brief: "Rack the Pinot Noir in Tank 2. No one tank will hold it all. The hoses are black "
+    brief: "Rack the Pinot Noir out of Tank 2. No one tank will hold it all. The hoses are black "
       + "rubber, so trust the sight glass, and don't trust how the last shift left things.",
     wine: :pinot,
     source: :two,

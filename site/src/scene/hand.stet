@@ -25,6 +25,8 @@ pub live carried: (End, Point)? = if @hand is :dragging(end, at) {
   none
 }
 
+pub live is_holding = @hand is :holding(_)
+
 pub fn let_go() {
   @hand = :empty
   @press = none

@@ -10,7 +10,7 @@ pub const coupling_y = 394.0
 pub const drain_y = 500.0
 pub const puddle_y = 545.0
 
-const height_per_liter = 0.52
+const height_per_liter = 0.45
 
 pub data Point { x: F64, y: F64 }
 
@@ -61,13 +61,15 @@ fn route(side: F64, to: Point) -> List<Point> {
     return [port, beside_pump(side * 210.0, 50.0), Point { ..to, y: to.y + 200.0 }, to]
   }
 
+  // The two loops are at different heights, so that both can be followed where they cross.
+  rise = if side < 0.0 { -88.0 } else { -58.0 }
   turn = max(110.0, distance + 50.0)
   [
     port,
     beside_pump(side * (turn + 80.0), 24.0),
-    beside_pump(side * (turn + 90.0), -62.0),
-    beside_pump(side * turn, -62.0),
-    beside_pump(side * (turn + distance) / 2.0, -62.0),
+    beside_pump(side * (turn + 90.0), rise),
+    beside_pump(side * turn, rise),
+    beside_pump(side * (turn + distance) / 2.0, rise),
     Point { ..to, y: to.y + 110.0 },
     to,
   ]

@@ -18,3 +18,9 @@
   font-variant-numeric: tabular-nums;
   pointer-events: none;
 }
+
+.swipe { display: none; margin: 0; font-size: 0.8rem; text-align: center; }
+
+@media (max-width: 732px) {
+  .swipe { display: block; }
+}

@@ -1,3 +1,4 @@
+import browser
 import ../rules/fitting { End, Valve, Vessel }
 import ../session
 import ./controls { Chalkboard, ValveSwitch, VentSwitch }
@@ -5,6 +6,16 @@ import ./hand { Grip }
 import ./picture { Picture }
 
 pub view Scene() {
+  // On a phone, the control that the coach points to may be off the screen.
+  task reveal_hint {
+    restart on session.hint, hand.is_holding
+
+    if not Window.matches_media("(max-width: 732px)") { return }
+    await next_draw()
+    hinted = document.query_selector(".hinted") else return
+    hinted.scroll_into_view(block: :nearest, inline: :center)
+  }
+
   <section class="scroller" aria-label="Cellar">
     <div class="scene" on.pointermove={hand.follow(event)}>
       <Picture exercise={session.exercise} carried={hand.carried}/>
@@ -22,4 +33,5 @@ pub view Scene() {
       </p>
     </div>
   </section>
+  <p class="muted swipe">"Swipe the cellar sideways to see every tank."</p>
 }

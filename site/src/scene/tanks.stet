@@ -8,7 +8,13 @@ import ./layout { center, depth, level, tank_base, valve_y }
 const foot_y = 524.0
 
 // A tank that has been checked is cut away to show what's in it.
-pub view SteelTank(vessel: Vessel, tank: Tank, is_cut_away: Bool, is_vented: Bool, hazard: Hazard?) {
+pub view SteelTank(
+  vessel: Vessel,
+  tank: Tank,
+  is_cut_away: Bool,
+  is_vented: Bool,
+  hazard: Hazard?,
+) {
   live top = level(tank.capacity)
 
   <g class="tank-{vessel.name}" transform="translate({center(vessel)} 0)">
@@ -20,7 +26,11 @@ pub view SteelTank(vessel: Vessel, tank: Tank, is_cut_away: Bool, is_vented: Boo
     />
     <Pipe path="M0 {tank_base} V {valve_y}"/>
     <Pipe path="M60 {level(heel)} H 96 q 12 0 12 12 V {valve_y}"/>
-    <g class="wall" class.crumpled={hazard == :closed_vent(:intake, vessel)} class.bulging={hazard == :closed_vent(:outlet, vessel)}>
+    <g
+      class="wall"
+      class.crumpled={hazard == :closed_vent(:intake, vessel)}
+      class.bulging={hazard == :closed_vent(:outlet, vessel)}
+    >
       <Vent top={@top - 26.0} is_open={is_vented}/>
       <path
         d="M-82 {@top - 6.0} Q0 {@top - 50.0} 82 {@top - 6.0} V {tank_base + 6.0} Q0 {tank_base + 22.0} -82 {tank_base + 6.0} Z"
