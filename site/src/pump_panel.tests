@@ -64,6 +64,20 @@ test "sending the flow to a closed valve stops the exercise, and says why" {
   expect tab.attribute(css(".culprit"), "aria-label") == "Tank 2's bottom valve"
 }
 
+test "a closed intake valve and an unvented receiving tank are each explained" {
+  tab = open_uncoached()
+  couple(tab, "intake", "the water valve")
+  tab.click("Pump 1 L")
+  expect tab.has_text(role(:alert), "pulling against the water valve, which is closed")
+  tab.click("Take that step back")
+  couple(tab, "outlet", "Tank 2's bottom valve")
+  for label in ["The water valve", "Tank 2's bottom valve", "Lever to tank", "Start pump"] {
+    tab.click(label)
+  }
+
+  expect tab.has_text(role(:alert), "pushing into Tank 2 with its vent closed")
+}
+
 test "a leak and the pump can run at the same time" {
   tab = open_uncoached()
   start_rinsing(tab)

@@ -20,6 +20,7 @@ test "two late switches are each traced to their step, and every liter is accoun
     and tab.count(css(".verdict .earned")) == 1
   expect tab.texts(css(".summary")) == ["You racked 197 of 200 L of Pinot Noir."]
   expect tab.texts(css(".fates li")) == ["Racked: 197 L", "Down the drain: 3 L"]
+  expect (tab.attribute(css(".bar span:first-child"), "style") else "").contains("flex-grow: 197;")
   expect tab.texts(css(".losses h3")) == [
     "3 L of Pinot Noir went down the drain",
     "5 L of water went into Tank 2, which is for Pinot Noir",

@@ -93,6 +93,13 @@ pub fn Exercise.make(edit self, move: Move) {
     (@status is :halted(_)) == (turns_pump and not is_safe_to_pump(@setup))
   }
 
+  // An unsafe start is never just ignored.
+  claim if old @status == :resting
+      and move is :start_pump | :nudge
+      and not is_safe_to_pump(old @setup) {
+    @status is :halted(_)
+  }
+
   claim if @status is :halted(_) or move != :nudge { identical(@cellar, old @cellar) }
   claim if old @is_over() { identical(self, old self) }
   claim identical(@job, old @job)

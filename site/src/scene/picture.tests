@@ -1,0 +1,43 @@
+import test_tabs { css, wait }
+import ../page_helpers { couple, open_uncoached, start_rinsing, tally }
+
+with test_tabs
+
+test "the first water is drawn at the valve's end of the intake hose" {
+  tab = open_uncoached()
+  start_rinsing(tab)
+  wait(300ms)
+
+  // The curve ends at the water valve, and the twelfth liter is its last dash.
+  first_water = css(".hose-intake .liter[stroke='#62c3ec']")
+  expect tab.attribute(first_water, "stroke-dashoffset") == "-11"
+  expect tab.attribute(first_water, "pathLength") == "12"
+  expect (tab.attribute(first_water, "d") else "").ends_with(" 88 420")
+}
+
+test "a full tank is drawn full, and overflows" {
+  tab = open_uncoached()
+  tab.click("The night shift")
+  couple(tab, "intake", "Tank 2's racking valve")
+  for label in [
+    "Check Tank 1",
+    "Tank 2's racking valve",
+    "Tank 2's vent",
+    "Tank 1's vent",
+    "Tank 1's bottom valve",
+    "Fast",
+    "Start pump",
+  ] {
+    tab.click(label)
+  }
+
+  wait(7520ms)
+  expect tally(tab) == ["0 L", "10 L"]
+  expect tab.texts(css(".board-one p")) == ["292 L Pinot Noir, 16 L Syrah, 7 L water, 5 L sediment"]
+
+  // The tank's floor is at 335, and a liter is 0.45 high.
+  wine = css(".tank-one .blend[fill='#b01e45']")
+  expect tab.attribute(wine, "y") == "191" and tab.attribute(wine, "height") == "141.75"
+  expect tab.attribute(css(".tank-one .sediment"), "height") == "2.25"
+  expect tab.attribute(css(".stream"), "stroke") == "#b01e45" and tab.count(css(".puddle")) == 1
+}
