@@ -8,7 +8,8 @@
   --closed: #ea5545;
 }
 
-:root, body, .page { --background: #191210; background: #191210; }
+/* The cellar is always dark, whatever the device prefers. */
+:root, body, .page { --background: light-dark(#fff, #191210); background: #191210; }
 
 /* The page is only as wide as lets the whole cellar fit the window's height. */
 .page {

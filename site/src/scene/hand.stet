@@ -32,8 +32,9 @@ pub fn let_go() {
   @press = none
 }
 
+// A halt disables the hose in mid-drag, so its release would never be heard.
 task let_go_on_reset {
-  restart on session.resets
+  restart on session.resets, session.exercise.is_over()
 
   let_go()
 }

@@ -1,5 +1,5 @@
 import test_tabs { BrowserTab, css, open_tab, wait }
-import ../page_helpers { couple, place_of }
+import ../page_helpers { couple, place_of, start_rinsing }
 
 with test_tabs
 
@@ -58,4 +58,17 @@ test "a hose is dragged to a free valve, and a drag that's given up changes noth
   tab.pointer_up()
   expect place_of(tab, "intake") == "It's on Tank 1's racking valve."
   expect tab.count(css(".socket")) == 0
+}
+
+test "a halt in the middle of a drag puts the hose back" {
+  set_time_limit(2m)
+  tab = open_tab("/")
+  couple(tab, "outlet", "Tank 2's bottom valve")
+  start_rinsing(tab)
+  at_rest = tab.attribute(css("#grip-intake"), "style")
+  start_dragging(tab, "intake", "Tank 1's racking valve")
+  expect tab.attribute(css("#grip-intake"), "style") != at_rest
+  tab.press("l")
+  tab.pointer_up()
+  expect tab.count(css(".halt")) == 1 and tab.attribute(css("#grip-intake"), "style") == at_rest
 }
