@@ -19,6 +19,7 @@ test "water follows the rosé down the hoses and into the glass" {
   expect tally(tab) == ["25 L", "0 L"]
   expect tab.texts(css(".reading > *")) == ["Next out: rosé", "water in 3 L"]
   expect colors(tab, ".glass > .cell", "fill", [1, 3, 4, 6]) == [rose, rose, water, water]
+  expect colors(tab, ".glass > .cell", "x", [1, 6]) == ["192", "22"]
 
   // A hose's first two paths are its shadow and its wall.
   expect colors(tab, ".hose-outlet .liter", "stroke", [3, 5, 6, 18]) == [rose, rose, water, water]

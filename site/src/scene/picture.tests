@@ -41,3 +41,12 @@ test "a full tank is drawn full, and overflows" {
   expect tab.attribute(css(".tank-one .sediment"), "height") == "2.25"
   expect tab.attribute(css(".stream"), "stroke") == "#b01e45" and tab.count(css(".puddle")) == 1
 }
+
+test "the handles, the vents and the lever are drawn as they're set" {
+  tab = open_uncoached()
+  expect tab.count(css(".handle.open, .lid.open, .pointer.to-tank")) == 0
+  for label in ["Tank 2's bottom valve", "Tank 3's vent", "Lever to tank"] { tab.click(label) }
+  expect tab.attribute(css("g:has(> .handle.open)"), "transform") == "translate(555 368)"
+  expect tab.count(css(".lid.open")) == 1 and tab.count(css(".tank-three .lid.open")) == 1
+  expect tab.count(css(".pointer.to-tank")) == 2
+}
