@@ -31,7 +31,7 @@ an attempt that's under way.
 - Liquid leaves each hose, and the line as a whole, in the order that it entered, starting with
   what the last job left there.
 - Running the pump against a closed valve, or from or into an unvented tank, stops the exercise
-  before another liter moves. Nothing else stops it, and the valve or vent that's given as the
+  before another liter moves. Nothing else halts it, and the valve or vent that's given as the
   reason really is closed. The sentence that explains it is only tested.
 - In the debrief's account of each liquid, the liters before and the liters after both add up to
   what the job began with. That each row has the right place's liters is only tested.

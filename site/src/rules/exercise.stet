@@ -51,6 +51,8 @@ pub type Exercise {
   claim if @log.is_empty() { @status == :resting and @setup.open_valves.is_empty() }
 
 pub fn Exercise.new(take job: Job) -> Exercise {
+  claim identical(result.cellar, job.cellar)
+
   Exercise { cellar: job.cellar, setup: Setup { outlet: job.outlet, lever: job.lever }, job }
 }
 
@@ -122,6 +124,7 @@ fn status_after(move: Move, status: Status, setup: Setup) -> Status {
 
 // Lets a running pump move one liter.
 pub fn Exercise.run_pump(edit self) {
+  claim @is_over() == old @is_over()
   claim if old @status != :pumping { identical(self, old self) }
   claim identical(@job, old @job)
 
@@ -150,6 +153,7 @@ fn Exercise.stroke(edit self) {
 
 // Lets a liter run out of this valve, if it's open with no hose on it.
 pub fn Exercise.run_leak(edit self, valve: Valve) {
+  claim @status == old @status
   claim if old @is_over() { identical(self, old self) }
   claim identical(@job, old @job)
 

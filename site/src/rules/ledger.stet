@@ -39,6 +39,8 @@ pub fn account_of(exercise: Exercise, liquid: Liquid) -> List<Entry> {
   }
 
   proof places_hold_everything(opening, liquid)
+
+  // The closing cellar has the same totals as the opening one, by the claim on Exercise.
   proof places_hold_everything(closing, liquid)
   entries
 }
