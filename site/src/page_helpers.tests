@@ -26,9 +26,10 @@ pub fn pump(tab: BrowserTab, liters: Int) {
   tab.click("Stop pump")
 }
 
-fn move_intake(tab: BrowserTab, from: Str, to: Str) {
+// Closes the valve that a hose is on, moves the hose, and opens its new valve.
+pub fn move_hose(tab: BrowserTab, hose: Str, from: Str, to: Str) {
   tab.click(capitalized(from))
-  couple(tab, "intake", to)
+  couple(tab, hose, to)
   tab.click(capitalized(to))
 }
 
@@ -38,12 +39,12 @@ pub fn rack(tab: BrowserTab, late_to_tank: Int, late_to_drain: Int) {
   couple(tab, "outlet", "Tank 2's bottom valve")
   tab.click("The water valve")
   pump(tab, 30)
-  move_intake(tab, "the water valve", "Tank 1's racking valve")
+  move_hose(tab, "intake", "the water valve", "Tank 1's racking valve")
   for label in ["Tank 1's vent", "Tank 2's vent", "Tank 2's bottom valve"] { tab.click(label) }
   pump(tab, 28 + late_to_tank)
   tab.click("Lever to tank")
   pump(tab, 172 - late_to_tank)
-  move_intake(tab, "Tank 1's racking valve", "the water valve")
+  move_hose(tab, "intake", "Tank 1's racking valve", "the water valve")
   pump(tab, 28 + late_to_drain)
   tab.click("Finish job")
 }

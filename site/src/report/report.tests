@@ -1,5 +1,7 @@
-import test_tabs { css, wait }
-import ../page_helpers { place_of, rack, open_uncoached, start_rinsing, tally }
+import test_tabs { BrowserTab, css, open_tab, wait }
+import ../page_helpers {
+  couple, move_hose, place_of, pump, rack, open_uncoached, start_rinsing, tally,
+}
 
 with test_tabs
 
@@ -49,6 +51,48 @@ test "a loss can be done over from the step behind it" {
   tab.click("Finish job")
   expect tab.texts(css(".losses h3")) == ["200 L of Pinot Noir was left in Tank 1"]
   expect tab.texts(css(".cause")) == ["Step 13: Finished the job"]
+}
+
+// Does the night shift from its step 18, with these liters for Tank 3 and the rest for Tank 1.
+fn fill_both_tanks(tab: BrowserTab, into_tank_3: Int) {
+  pump(tab, into_tank_3)
+  move_hose(tab, "outlet", "Tank 3's bottom valve", "Tank 1's bottom valve")
+  tab.click("Tank 1's vent")
+  pump(tab, 272 - into_tank_3)
+  move_hose(tab, "intake", "Tank 2's racking valve", "the water valve")
+  pump(tab, 28)
+  tab.click("Finish job")
+}
+
+test "an overfilled tank is traced to the run, and doing that over keeps the rinse" {
+  set_time_limit(3m)
+  tab = open_tab("/")
+  tab.click("The night shift")
+  tab.click("Lever to drain")
+  couple(tab, "outlet", "Tank 3's bottom valve")
+  start_rinsing(tab)
+  wait(6100ms)
+  tab.click("Stop pump")
+  move_hose(tab, "intake", "the water valve", "Tank 2's racking valve")
+  for label in ["Tank 2's vent", "Tank 3's vent", "Tank 3's bottom valve"] { tab.click(label) }
+  pump(tab, 28)
+  tab.click("Lever to tank")
+  fill_both_tanks(tab, 205)
+  expect tab.texts(css(".summary")) == ["You racked 295 of 300 L of Pinot Noir."]
+  expect tab.count(css(".verdict .earned")) == 2
+  expect tab.texts(css(".losses h3")) == ["5 L of Pinot Noir overflowed from Tank 3"]
+  expect tab.texts(css(".cause")) == ["Step 18: Started the pump"]
+  steps = tab.texts(css(".steps li"))
+  expect steps[2] == "Coupled the outlet hose to Tank 3's bottom valve"
+  expect steps[17] == "Started the pump · 205 L pumped · 5 L went wrong"
+
+  tab.click("Redo from step 18")
+  expect tab.is_visible("Start pump") and tab.attribute("Lever to tank", "aria-pressed") == "true"
+  expect tab.texts(css(".reading > *")) == ["Next out: Pinot Noir"]
+  expect tab.texts(css(".board-two p")) == ["272 L Pinot Noir, 38 L sediment"]
+  expect tally(tab) == ["58 L", "0 L"]
+  fill_both_tanks(tab, 200)
+  expect tab.count(css(".verdict .earned")) == 3 and tab.count(css(".cause")) == 0
 }
 
 test "a halted exercise has a debrief too, with what was lost before the halt" {

@@ -1,6 +1,6 @@
 import ./exercise { Exercise }
 import ./helpers { Event, after, draw_from, make_all, play, primed, pump, run }
-import ./job { deep_sediment, first_racking, jobs, tight_fit }
+import ./job { deep_sediment, first_racking, jobs, night_shift, tight_fit }
 import ./move { Move }
 
 // Each run of equal losses, as its liters, its harm, its liquid and the move that's blamed.
@@ -43,10 +43,85 @@ test "wine sent to another wine's tank is blamed on the outlet's coupling" {
 }
 
 test "an overflow is blamed on choosing a tank that's too small" {
-  var exercise = primed(tight_fit(), :racking_1)
+  outlet = each(Valve.racking_1, Valve.bottom_1)
+  var exercise = primed(tight_fit(), outlet)
   make_all(edit exercise, [:turn(:tank)])
   run(edit exercise, 175)
-  expect blamed(exercise) == [(5, :overflowed(:one), :chardonnay, :couple(:outlet, :racking_1))]
+  expect blamed(exercise) == [(5, :overflowed(:one), :chardonnay, :couple(:outlet, outlet))]
+  expect step_numbers(exercise) == List.filled(5, 1)
+}
+
+// The first 14 steps of the night shift, which rinse the line and couple it to this valve.
+fn night_shift_into(outlet: Valve) -> Exercise {
+  var exercise =
+    after(night_shift(), [:turn(:drain), :uncouple(:outlet, :bottom_1), :couple(:outlet, outlet)])
+  draw_from(edit exercise, :water)
+  run(edit exercise, 30)
+  draw_from(edit exercise, :racking_2)
+  make_all(edit exercise, [:open_vent(:two), :open_vent(outlet.vessel), :open_valve(outlet)])
+  exercise
+}
+
+// The step that each loss is blamed on, numbered as the debrief does.
+fn step_numbers(exercise: Exercise) -> List<Int> { exercise.losses.map(loss => loss.step + 1) }
+
+test "where no tank holds all the wine, an overflow is blamed on the run that went on too long" {
+  (outlet, room) = each((Valve.bottom_3, 200), (Valve.racking_1, 140))
+  var exercise = night_shift_into(outlet)
+  run(edit exercise, 28)
+  make_all(edit exercise, [:turn(:tank)])
+  run(edit exercise, room + 5)
+  expect blamed(exercise) == [(5, :overflowed(outlet.vessel), :pinot, :start_pump)]
+  expect step_numbers(exercise) == List.filled(5, 18)
+}
+
+test "overfilling a right tank is blamed on the lever, if that's what set the wine flowing" {
+  var exercise = night_shift_into(:bottom_3)
+  make_all(edit exercise, [:start_pump])
+  pump(edit exercise, 28)
+  make_all(edit exercise, [:turn(:tank)])
+  pump(edit exercise, 205)
+  expect blamed(exercise) == [(5, :overflowed(:three), :pinot, :turn(:tank))]
+  expect step_numbers(exercise) == List.filled(5, 16)
+}
+
+test "overfilling a right tank a liter at a time is blamed on those liters" {
+  var exercise = night_shift_into(:bottom_3)
+  run(edit exercise, 28)
+  make_all(edit exercise, [:turn(:tank)])
+  run(edit exercise, 200)
+  make_all(edit exercise, [:nudge, :nudge])
+  expect blamed(exercise) == [(2, :overflowed(:three), :pinot, :nudge)]
+  expect step_numbers(exercise) == [20, 20]
+}
+
+test "a right tank's coupling isn't blamed for an overflow, even if it's made while wine flows" {
+  var exercise = night_shift_into(:bottom_3)
+  run(edit exercise, 28)
+  make_all(edit exercise, [:turn(:tank), :start_pump])
+  pump(edit exercise, 100)
+  make_all(edit exercise, [
+    :open_vent(:one), :open_valve(:bottom_1),
+    :uncouple(:outlet, :bottom_3), :couple(:outlet, :bottom_1),
+  ])
+  pump(edit exercise, 145)
+  expect blamed(exercise) == [(5, :overflowed(:one), :pinot, :start_pump)]
+  expect step_numbers(exercise) == List.filled(5, 18)
+}
+
+test "wine that makes the water tub overflow is blamed on the coupling" {
+  var exercise = night_shift_into(:bottom_3)
+  run(edit exercise, 28)
+  make_all(edit exercise, [
+    :close_valve(:bottom_3), :uncouple(:outlet, :bottom_3), :couple(:outlet, :water),
+    :open_valve(:water), :turn(:tank),
+  ])
+  run(edit exercise, 45)
+  expect blamed(exercise) == [
+    (45, :contaminated(:tub), :pinot, :couple(:outlet, :water)),
+    (5, :overflowed(:tub), :water, :couple(:outlet, :water)),
+  ]
+  expect step_numbers(exercise) == List.filled(50, 19)
 }
 
 test "wine from the wrong tank is blamed on the intake's coupling" {
