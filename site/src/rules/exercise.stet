@@ -26,6 +26,8 @@ pub type Exercise {
   claim if @status == :pumping { is_safe_to_pump(@setup) }
   // A halt's explanation is the hazard that's really there.
   claim if @status is :halted(hazard) { @setup.hazard() == hazard }
+  // A running pump was started by a step of the log, so there's always a run to blame.
+  claim if @status == :pumping { @log.any(step => step.move == :start_pump) }
   // Each loss names a step of the log.
   claim every loss in @losses { loss.step < @log.size }
   // Each liter on the floor is a loss, and so is each liter of a tank's wine in the drain.
@@ -132,7 +134,8 @@ pub fn Exercise.run_pump(edit self) {
 }
 
 fn Exercise.stroke(edit self) {
-  proved require is_safe_to_pump(@setup) and not @log.is_empty() and not @is_over()
+  proved require is_safe_to_pump(@setup) and not @is_over()
+  proved require @log.any(step => step.move is :start_pump | :nudge)
 
   stroke = @cellar.pump(@setup)
   @losses.append(losses_in(stroke, @job, @log, @is_rinsed))

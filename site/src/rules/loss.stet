@@ -3,7 +3,7 @@ import ./cellar { Stroke }
 import ./fitting { End, Valve, Vessel }
 import ./job { Job }
 import ./liquid { Liquid }
-import ./move { Step }
+import ./move { Move, Step }
 
 pub type Harm =
   | drained
@@ -22,8 +22,22 @@ pub data Loss { harm: Harm, liquid: Liquid, step: Size }
 
 // The losses in one stroke of the pump. There are two if a stray liter makes a tank overflow.
 pub fn losses_in(stroke: Stroke, job: Job, log: [Step], is_rinsed: Bool) -> List<Loss> {
-  proved require not log.is_empty()
+  proved require log.any(step => step.move is :start_pump | :nudge)
   claim every loss in result { loss.step < log.size }
+
+  // When the job's wine makes a tank overflow, a learner who chose well is never blamed for the
+  // choice. One who coupled the outlet to a wrong tank always is.
+  claim if stroke is :overflowed(vessel, entering, _) and entering == job.wine {
+    every loss in result {
+      if loss.harm == :overflowed(vessel) {
+        if is_good_choice(vessel, job) {
+          is_last(loss.step, log, move => move is :start_pump | :nudge | :turn(_))
+        } else if log.any(step => aims_at(vessel, step.move)) {
+          is_last(loss.step, log, move => aims_at(vessel, move))
+        }
+      }
+    }
+  }
 
   var losses = List<Loss>()
   if stroke.leaving() is some(liquid) and harm_in(stroke, job, is_rinsed) is some(harm) {
@@ -98,4 +112,22 @@ fn last_release(harm: Harm, log: [Step]) -> Size? {
     :couple(:outlet, _) => harm != :drained
     else => false
   })
+}
+
+// A tank that may take the wine, and that holds all of it if any such tank does.
+spec fn is_good_choice(vessel: Vessel, job: Job) -> Bool {
+  job.receivers().has(vessel) and every other in job.receivers() {
+    if job.cellar.tank(other).room() >= job.batch() {
+      job.cellar.tank(vessel).room() >= job.batch()
+    }
+  }
+}
+
+spec fn aims_at(vessel: Vessel, move: Move) -> Bool {
+  move is :couple(:outlet, valve) and valve.vessel == vessel
+}
+
+// Whether this step is the last of its kind in the log.
+spec fn is_last(at: Size, log: [Step], is_kind: fn(Move) -> Bool) -> Bool {
+  is_kind(log[at].move) and every later in at + 1..log.size { not is_kind(log[later].move) }
 }

@@ -1,7 +1,10 @@
+import ./cellar { Cellar }
 import ./exercise { Exercise }
 import ./helpers { Event, after, draw_from, make_all, play, primed, pump, run }
 import ./job { deep_sediment, first_racking, jobs, night_shift, tight_fit }
+import ./liquid { volume }
 import ./move { Move }
+import ./tank { Tank, heel }
 
 // Each run of equal losses, as its liters, its harm, its liquid and the move that's blamed.
 fn blamed(exercise: Exercise) -> List<(Int, Harm, Liquid, Move)> {
@@ -122,6 +125,39 @@ test "wine that makes the water tub overflow is blamed on the coupling" {
     (5, :overflowed(:tub), :water, :couple(:outlet, :water)),
   ]
   expect step_numbers(exercise) == List.filled(50, 19)
+}
+
+// A tank with some of this wine, and room for just under, exactly or just over 40 L.
+fn each_tank() -> Tank {
+  (wine, room) = (each(Liquid.pinot, Liquid.syrah), each(39, 40, 41))
+  Tank(10 + room, volume([(wine, 10)]))
+}
+
+// Does the job properly, except that all its wine goes to this valve.
+fn racked_into(outlet: Valve, job: Job) -> Exercise {
+  var exercise = primed(job, outlet)
+  make_all(edit exercise, [:turn(:tank)])
+  run(edit exercise, job.batch() - 28)
+  draw_from(edit exercise, :water)
+  run(edit exercise, 28)
+  exercise
+}
+
+test "a tank of the job's wine is called the wrong one only if another would have lost nothing" {
+  usual = night_shift()
+  source = Tank(100, volume([(:sediment, heel), (:pinot, 40)]))
+  cellar = Cellar(
+    [usual.cellar.tank(:tub), each_tank(), source, each_tank()],
+    usual.cellar.intake,
+    usual.cellar.outlet,
+  )
+  job = Job { ..usual, cellar, outlet: none, lever: :drain }
+  (chosen, other) = each((Valve.bottom_1, Valve.bottom_3), (Valve.bottom_3, Valve.bottom_1))
+  exercise = racked_into(chosen, job)
+  was_other_better = racked_into(other, job).losses.is_empty()
+  has_mixed = cellar.tank(chosen.vessel).amount(:syrah) > 0
+  culprit: Move = if has_mixed or was_other_better { :couple(:outlet, chosen) } else { :start_pump }
+  for loss in exercise.losses { expect exercise.log[loss.step].move == culprit }
 }
 
 test "wine from the wrong tank is blamed on the intake's coupling" {
