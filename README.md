@@ -37,8 +37,11 @@ an attempt that's under way.
   what the job began with. That each row has the right place's liters is only tested.
 - Every liter on the floor is recorded as a loss. So is every liter of a tank's wine in the drain,
   and every stray liter in a tank. Which wines are a tank's, and what's a stray, are only tested.
-- Each loss names a step of the log, and grouping the losses drops none. That it's the *right* step
-  is only tested.
+- Each loss names a step of the log, and grouping the losses drops none.
+- When the job's wine makes a right tank overflow, the step that's picked is the last that started
+  the pump, pumped a liter or turned the lever, and never a coupling. For a wrong tank that the
+  learner coupled the outlet to, it's the last such coupling. Finding which tanks may take the wine,
+  and how much there is to move, is only tested. So is the step that's picked for any other loss.
 - "Not a drop lost" is never awarded with any such loss, or with wine left on its sediment or in
   the hoses.
 
@@ -60,6 +63,11 @@ halt and no further spill.
   pumped out again. A blend is still counted, and pumped, as whole liters of its parts.
 - A loss is blamed on the coupling if a hose was on the wrong tank, and otherwise on the move that
   last set that liquid flowing. Wine that's left behind is blamed on finishing.
+- When the job's wine makes a tank overflow, that tank was the wrong one if it's the tank being
+  racked, the water tub, or a tank kept for another wine. It was also wrong if, as the job began, it
+  had too little room for all the wine to be moved, while another tank that may take that wine had
+  room for all of it. A right tank's coupling isn't blamed for that overflow, even if it was made
+  while the wine flowed.
 - Three stars are for no loss, two for up to 6 L, and one for up to 40 L.
 - Time stands still while the tab is hidden or a dialog is open. Going back leaves the pump off.
 

@@ -18,7 +18,7 @@ pub data Job {
   outlet: Valve? = none,
   lever: Lever = :drain,
   has_clear_hoses: Bool = true,
-} where cellar.drain.is_empty() and cellar.floor.is_empty()
+} where wine.is_wine and cellar.drain.is_empty() and cellar.floor.is_empty()
 
 // The liters of wine that there are to move.
 pub fn Job.batch(self) -> Size { @cellar.tank(@source).amount(@wine) }
@@ -46,6 +46,13 @@ pub fn Job.belongs_in(self, vessel: Vessel, liquid: Liquid) -> Bool {
 // The tanks that may take the wine, whether or not they have room for it.
 pub fn Job.receivers(self) -> List<Vessel> {
   Vessel.all.filter(vessel => vessel != @source and @meant_for(vessel) == @wine)
+}
+
+// Whether it's a mistake to send the wine here. A tank that's too small is wrong only if another
+// had room for all of it.
+pub fn Job.is_wrong_tank(self, vessel: Vessel) -> Bool {
+  big_enough = @receivers().filter(it => @cellar.tank(it).room() >= @batch())
+  not @receivers().has(vessel) or (not big_enough.is_empty() and not big_enough.has(vessel))
 }
 
 pub const jobs: List<Job> = [first_racking(), tight_fit(), deep_sediment(), night_shift()]

@@ -16,3 +16,8 @@ test "an empty tank, or one of the same wine, may take the wine" {
   expect first_racking().receivers() == [:two]
   expect tight_fit().receivers() == [:one, :three]
 }
+
+test "only the night shift, where no tank holds all the wine, has two right tanks" {
+  expect jobs.map(job => Vessel.all.filter(vessel => not job.is_wrong_tank(vessel)))
+    == [[:two], [:three], [:one], [:one, :three]]
+}

@@ -74,7 +74,7 @@ pub fn step_behind(harm: Harm, liquid: Liquid, job: Job, log: [Step]) -> Size {
   culprit = match harm {
     :left_in_tank | :left_in_hoses => none
     :leaked(valve) => last_uncovering(valve, log)
-    else => wrong_coupling(harm, liquid, job, log) else last_release(harm, log)
+    else => wrong_coupling(harm, liquid, job, log) else last_release(harm, liquid, job, log)
   }
 
   culprit else (log.size - 1)
@@ -88,8 +88,7 @@ fn wrong_coupling(harm: Harm, liquid: Liquid, job: Job, log: [Step]) -> Size? {
   match harm {
     :unrinsed => last_coupling(:intake, home, log)
     :contaminated(vessel) => last_coupling(:outlet, vessel, log)
-    :overflowed(vessel) if job.cellar.tank(vessel).room() < job.batch() =>
-      last_coupling(:outlet, vessel, log)
+    :overflowed(vessel) if job.is_wrong_tank(vessel) => last_coupling(:outlet, vessel, log)
     else => none
   }
 }
@@ -105,11 +104,13 @@ fn last_uncovering(valve: Valve, log: [Step]) -> Size? {
   log.find_last_where(step => step.move is :open_valve(it) | :uncouple(_, it) and it == valve)
 }
 
-fn last_release(harm: Harm, log: [Step]) -> Size? {
+fn last_release(harm: Harm, liquid: Liquid, job: Job, log: [Step]) -> Size? {
+  // Coupling the wine to a right tank is no mistake, even if the pump is running by then.
+  is_overfill = harm is :overflowed(_) and liquid == job.wine
   log.find_last_where(step => match step.move {
     :start_pump | :nudge | :turn(_) => true
     :uncouple(:outlet, _) => harm == :spilled
-    :couple(:outlet, _) => harm != :drained
+    :couple(:outlet, _) => harm != :drained and not is_overfill
     else => false
   })
 }

@@ -127,9 +127,22 @@ test "wine that makes the water tub overflow is blamed on the coupling" {
   expect step_numbers(exercise) == List.filled(50, 19)
 }
 
-// A tank with some of this wine, and room for just under, exactly or just over 40 L.
+test "wine that makes the tank being racked overflow is blamed on the coupling" {
+  var exercise = night_shift_into(:bottom_1)
+  make_all(edit exercise, [
+    :close_valve(:bottom_1), :uncouple(:outlet, :bottom_1), :couple(:outlet, :bottom_2),
+    :open_valve(:bottom_2),
+  ])
+  draw_from(edit exercise, :racking_1)
+  run(edit exercise, 28)
+  make_all(edit exercise, [:turn(:tank)])
+  run(edit exercise, 45)
+  expect blamed(exercise) == [(3, :overflowed(:two), :pinot, :couple(:outlet, :bottom_2))]
+}
+
+// A tank with a little of either wine, and room for just under, exactly or just over 40 L.
 fn each_tank() -> Tank {
-  (wine, room) = (each(Liquid.pinot, Liquid.syrah), each(39, 40, 41))
+  (wine, room) = (each(Liquid.pinot, Liquid.chardonnay), each(39, 40, 41))
   Tank(10 + room, volume([(wine, 10)]))
 }
 
@@ -155,7 +168,7 @@ test "a tank of the job's wine is called the wrong one only if another would hav
   (chosen, other) = each((Valve.bottom_1, Valve.bottom_3), (Valve.bottom_3, Valve.bottom_1))
   exercise = racked_into(chosen, job)
   was_other_better = racked_into(other, job).losses.is_empty()
-  has_mixed = cellar.tank(chosen.vessel).amount(:syrah) > 0
+  has_mixed = cellar.tank(chosen.vessel).amount(:chardonnay) > 0
   culprit: Move = if has_mixed or was_other_better { :couple(:outlet, chosen) } else { :start_pump }
   for loss in exercise.losses { expect exercise.log[loss.step].move == culprit }
 }
