@@ -28,6 +28,8 @@ pub fn Setup.is_vented(self, vessel: Vessel) -> Bool { vessel == :tub or @open_v
 
 // Makes the part of a move that's done by hand on a hose, a valve, a vent or the lever.
 pub fn Setup.apply(edit self, move: Move) {
+  claim is_applied(move, old self, self)
+
   match move {
     :couple(:intake, valve) => @intake = valve
     :couple(:outlet, valve) => @outlet = valve
@@ -52,8 +54,11 @@ pub fn Setup.hazard(self) -> Hazard? {
 
   // The explanation is true: what it names is closed, and is in the pump's way.
   claim match result {
-    some(:closed_valve(end, valve)) => @coupling(end) == valve and not @open_valves.has(valve)
-    some(:closed_vent(end, vessel)) => @coupling(end)?.vessel == vessel and not @is_vented(vessel)
+    some(:closed_valve(end, valve)) =>
+      is_in_the_way(self, end, valve) and not @open_valves.has(valve)
+    some(:closed_vent(end, vessel)) => vessel != :tub
+      and not @open_vents.has(vessel)
+      and any valve: Valve { valve.vessel == vessel and is_in_the_way(self, end, valve) }
     none => true
   }
 
@@ -74,5 +79,42 @@ pub spec fn is_safe_to_pump(setup: Setup) -> Bool {
     if setup.intake == valve or (setup.outlet == valve and setup.lever == :tank) {
       setup.open_valves.has(valve) and (valve == :water or setup.open_vents.has(valve.vessel))
     }
+  }
+}
+
+// Whether the pump pulls on this valve or pushes against it, through this hose.
+spec fn is_in_the_way(setup: Setup, end: End, valve: Valve) -> Bool {
+  match end {
+    :intake => setup.intake == valve
+    :outlet => setup.outlet == valve and setup.lever == :tank
+  }
+}
+
+// What the move names is set as it says, and everything else is as it was.
+pub spec fn is_applied(move: Move, before: Setup, after: Setup) -> Bool {
+  are_valves_set = every valve: Valve {
+    after.open_valves.has(valve)
+      == (move == :open_valve(valve)
+        or (before.open_valves.has(valve) and move != :close_valve(valve)))
+  }
+
+  are_vents_set = every vessel: Vessel {
+    after.open_vents.has(vessel)
+      == (move == :open_vent(vessel)
+        or (before.open_vents.has(vessel) and move != :close_vent(vessel)))
+  }
+
+  are_valves_set
+    and are_vents_set
+    and after.intake == coupling_after(move, :intake, before.intake)
+    and after.outlet == coupling_after(move, :outlet, before.outlet)
+    and after.lever == if move is :turn(lever) { lever } else { before.lever }
+}
+
+spec fn coupling_after(move: Move, end: End, before: Valve?) -> Valve? {
+  match move {
+    :couple(moved, valve) if moved == end => valve
+    :uncouple(moved, _) if moved == end => none
+    else => before
   }
 }
