@@ -50,25 +50,7 @@ pub fn Cellar.next_drawn(self, setup: Setup) -> Liquid? {
 pub fn Cellar.pump(edit self, setup: Setup) -> Stroke {
   proved require is_safe_to_pump(setup)
   claim every liquid: Liquid { total(self, liquid) == total(old self, liquid) }
-
-  // What's drawn joins the back of the line, and what leaves comes from its front.
-  claim as_liters(result.leaving()) + @outlet.liters + @intake.liters
-    == old @outlet.liters + old @intake.liters + as_liters((old self).next_drawn(setup))
-  claim (result == :sucked_air) == ((old self).next_drawn(setup) is none)
-  claim @drain == old @drain + as_liters(sent_to_drain(result))
-  claim @floor == old @floor + as_liters(sent_to_floor(result))
-
-  // A tank gains only the liter that's reported, and only if the lever and the hose lead there.
-  claim every vessel: Vessel {
-    every liquid: Liquid {
-      @tank(vessel).amount(liquid)
-        <= old @tank(vessel).amount(liquid) + one_if(sent_to_tank(result, vessel), liquid)
-    }
-  }
-
-  claim if result is :entered(vessel, _) | :overflowed(vessel, _, _) {
-    setup.lever == :tank and setup.outlet?.vessel == vessel
-  }
+  claim is_pumped(old self, setup, result, self)
 
   valve = setup.intake else return :sucked_air
   drawn = @draw(valve) else return :sucked_air
@@ -120,13 +102,11 @@ pub fn Cellar.leaking(self, setup: Setup, valve: Valve) -> Liquid? {
 
 pub fn Cellar.leak(edit self, setup: Setup, valve: Valve) -> Liquid? {
   claim every liquid: Liquid { total(self, liquid) == total(old self, liquid) }
-  claim @floor == old @floor + as_liters(result) and @drain == old @drain
-  claim identical(@intake, old @intake) and identical(@outlet, old @outlet)
-  claim if not setup.open_valves.has(valve) { identical(self, old self) }
-  claim every vessel: Vessel {
-    every liquid: Liquid {
-      @tank(vessel).amount(liquid) <= old @tank(vessel).amount(liquid)
-    }
+  claim result == if is_bare_and_open(setup, valve) { within_reach(old self, valve) } else { none }
+  claim if result is some(liquid) {
+    is_poured(old self, valve, liquid, self)
+  } else {
+    identical(self, old self)
   }
 
   if @leaking(setup, valve) is none { return none }
@@ -143,6 +123,76 @@ pub spec fn total(cellar: Cellar, liquid: Liquid) -> Int {
     + cellar.tank(:three).amount(liquid)
   in_hoses = liters_of(liquid, cellar.intake.liters) + liters_of(liquid, cellar.outlet.liters)
   in_tanks + in_hoses + liters_of(liquid, cellar.drain) + liters_of(liquid, cellar.floor)
+}
+
+// The liter that this valve would give, if there's a valve and it has one to give.
+pub spec fn within_reach(cellar: Cellar, valve: Valve?) -> Liquid? {
+  if valve is some(it) { cellar.tank(it.vessel).next_at(it.tap) } else { none }
+}
+
+pub spec fn is_bare_and_open(setup: Setup, valve: Valve) -> Bool {
+  setup.open_valves.has(valve) and setup.intake != valve and setup.outlet != valve
+}
+
+// Whether the cellar changed by exactly one stroke of the pump, and this is a true report of it.
+pub spec fn is_pumped(before: Cellar, setup: Setup, stroke: Stroke, after: Cellar) -> Bool {
+  drawn = within_reach(before, setup.intake)
+
+  // What's drawn joins the back of the line, and what leaves comes from its front.
+  is_in_order = as_liters(stroke.leaving()) + after.outlet.liters + after.intake.liters
+    == before.outlet.liters + before.intake.liters + as_liters(drawn)
+
+  // It goes where the lever and the outlet hose lead.
+  is_led = match stroke {
+    :sucked_air => drawn is none
+    :filled_hose => not are_hoses_full(before)
+    :drained(_) => setup.lever == :drain
+    :spilled(_) => setup.lever == :tank and setup.outlet is none
+    :entered(vessel, _) => setup.lever == :tank and setup.outlet?.vessel == vessel
+    :overflowed(vessel, _, _) =>
+      setup.lever == :tank and setup.outlet?.vessel == vessel and after.tank(vessel).room() == 0
+  }
+
+  // A tank loses only what's drawn from it or overflows, and gains only what's sent to it.
+  are_tanks_right = every vessel: Vessel {
+    every liquid: Liquid {
+      taken = if setup.intake?.vessel == vessel { one_if(drawn, liquid) } else { 0 }
+      after.tank(vessel).amount(liquid) + taken + one_if(pushed_out_of(stroke, vessel), liquid)
+        == before.tank(vessel).amount(liquid) + one_if(sent_to_tank(stroke, vessel), liquid)
+    }
+  }
+
+  (stroke == :sucked_air) == (drawn is none)
+    and is_in_order
+    and is_led
+    and are_tanks_right
+    and after.drain == before.drain + as_liters(sent_to_drain(stroke))
+    and after.floor == before.floor + as_liters(sent_to_floor(stroke))
+}
+
+// Whether this liter went from the valve's tank to the floor, and nothing else moved.
+pub spec fn is_poured(before: Cellar, valve: Valve, poured: Liquid, after: Cellar) -> Bool {
+  are_tanks_right = every vessel: Vessel {
+    every liquid: Liquid {
+      taken = if vessel == valve.vessel { one_if(poured, liquid) } else { 0 }
+      after.tank(vessel).amount(liquid) + taken == before.tank(vessel).amount(liquid)
+    }
+  }
+
+  are_tanks_right
+    and after.floor == before.floor + [poured]
+    and after.drain == before.drain
+    and identical(after.intake, before.intake)
+    and identical(after.outlet, before.outlet)
+}
+
+spec fn are_hoses_full(cellar: Cellar) -> Bool {
+  cellar.intake.liters.size == cellar.intake.capacity
+    and cellar.outlet.liters.size == cellar.outlet.capacity
+}
+
+spec fn pushed_out_of(stroke: Stroke, vessel: Vessel) -> Liquid? {
+  if stroke is :overflowed(it, _, liquid) and it == vessel { liquid } else { none }
 }
 
 spec fn sent_to_drain(stroke: Stroke) -> Liquid? {

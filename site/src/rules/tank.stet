@@ -1,3 +1,4 @@
+import ./hose { as_liters }
 import ./liquid { Liquid, liters_of }
 
 // The liters below a tank's racking valve, which only its bottom valve can reach.
@@ -9,9 +10,17 @@ pub type Tap = racking | bottom
 // Its liters are listed from the bottom up.
 pub type Tank { pub readonly capacity: Size, pub readonly liters: List<Liquid> }
   claim @liters.size <= @capacity
+  claim is_settled(@liters)
+
+// No sediment lies above anything else.
+fn is_settled(liters: [Liquid]) -> Bool {
+  every upper in 0..liters.size {
+    every lower in 0..upper { liters[upper] != :sediment or liters[lower] == :sediment }
+  }
+}
 
 pub fn Tank.new(capacity: Size, take liters: List<Liquid>) -> Tank {
-  require liters.size <= capacity
+  require liters.size <= capacity and is_settled(liters)
 
   Tank { capacity, liters }
 }
@@ -22,6 +31,17 @@ pub fn Tank.amount(self, liquid: Liquid) -> Size { liters_of(liquid, @liters) }
 
 // The liter that this valve would give next, if there's one within its reach.
 pub fn Tank.next_at(self, tap: Tap) -> Liquid? {
+  claim (result is none) == (@liters.size <= if tap == :racking { 30 } else { 0 })
+
+  // A bottom valve gives all the sediment first. A racking valve gives it only when that's all
+  // there is.
+  claim if result is some(liquid) {
+    (liquid == :sediment) == match tap {
+      :bottom => @liters.has(:sediment)
+      :racking => @liters.all(it => it == :sediment)
+    }
+  }
+
   match tap {
     :racking => if @liters.size > heel { @liters.last() } else { none }
     :bottom => @liters.first()
@@ -35,6 +55,10 @@ pub fn Tank.draw(edit self, tap: Tap) -> Liquid? {
   }
 
   claim if result is none { identical(self, old self) }
+  claim old @liters == match tap {
+    :racking => @liters + as_liters(result)
+    :bottom => as_liters(result) + @liters
+  }
 
   if @next_at(tap) is none { return none }
   match tap {
