@@ -44,9 +44,11 @@ an attempt that's under way.
   and how much there is to move, is only tested. So is the step that's picked for any other loss.
 - "Not a drop lost" is never awarded with any such loss, or with wine left on its sediment or in
   the hoses.
+- Undo brings back the whole exercise as it was before the learner's last move, with the pump off.
+  "Redo from step" brings back every liter as it was just before that step, however long ago.
 
 **Only tested:** all that's drawn and worded, the bar that shows where the wine went, the rinse
-rule, the lower grades, the pump's timing, dragging, Undo and the saved stars. The coach is tested
+rule, the lower grades, the pump's timing, dragging and the saved stars. The coach is tested
 too: its way through each job loses nothing, and from generated messes it reaches the end with no
 halt and no further spill.
 
@@ -77,7 +79,8 @@ In site/src, rules/ has the simulation and its claims, with no vars or views. St
 cellar.stet and exercise.stet. session.stet has the state and the clock, scene/ draws the cellar,
 and report/ is the debrief.
 
-The page uses Stet's look, icons, dialog, toasts, tooltips, shortcuts, extra/undo and
-extra/data_table. It leaves two parts that might have fitted. extra/zoomable pans by dragging, which
-is how a hose is moved, so on a phone the cellar scrolls sideways instead. widgets/tabs selects with
-the arrow keys, but choosing a job gives up an attempt, so the jobs are plain buttons.
+The page uses Stet's look, icons, dialog, toasts, tooltips, shortcuts and extra/data_table. It
+leaves three parts that might have fitted. extra/zoomable pans by dragging, which is how a hose is
+moved, so on a phone the cellar scrolls sideways instead. widgets/tabs selects with the arrow keys,
+but choosing a job gives up an attempt, so the jobs are plain buttons. extra/undo keeps its steps
+private, so no claim could say what going back brings back, and rules/attempt.stet has a plain list.

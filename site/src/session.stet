@@ -1,9 +1,8 @@
 // The exercise that's under way, and the clock that moves its liquid.
-import extra/undo
 import widgets/dialog
 import ./coaching { shown_advice }
+import ./rules/attempt { Attempt }
 import ./rules/coach { Advice, needs_care }
-import ./rules/exercise { Exercise }
 import ./rules/fitting { End, Valve }
 import ./rules/job { Job, jobs }
 import ./rules/move { Move }
@@ -16,7 +15,10 @@ pub table Speed | liters_a_second: Int {
   fast          | 20
 }
 
-pub var exercise = Exercise(jobs[0])
+var attempt = Attempt(jobs[0])
+pub live exercise = @attempt.exercise
+pub live can_undo = @attempt.can_undo()
+
 pub var speed = Speed.steady
 pub var is_coached = true
 pub var is_reading = false
@@ -33,9 +35,6 @@ pub live hint: Move? = @advice?.move
 // The coach holds the pump back whenever the learner needs time to react.
 pub live actual_speed = if @is_coached and needs_care(@exercise) { Speed.slow } else { @speed }
 
-var history = undo.History<Exercise>.new(max_steps: 10_000)
-pub live can_undo = @history.can_undo()
-
 // A halt is explained in the cellar first, and the debrief follows when the learner asks for it.
 var has_seen_halt = false
 pub live is_debriefing = @exercise.status == :finished or @has_seen_halt
@@ -45,8 +44,7 @@ pub var resets = 0
 
 pub fn start(job: Job) {
   if job.id != @exercise.job.id { @is_coached = job.id == jobs[0].id }
-  @exercise = Exercise(job)
-  @history.clear()
+  @attempt = Attempt(job)
   @speed = :steady
   settle()
 }
@@ -68,23 +66,23 @@ pub action ask_to_start(job: Job) {
   start(job)
 }
 
-pub fn make(move: Move) { @history.change(edit @exercise, it => it.make(move)) }
+pub fn make(move: Move) { @attempt.make(move) }
 
 pub fn undo_move() {
-  if @history.undo(edit @exercise) { settle() }
+  if not @can_undo { return }
+  @attempt.undo()
+  settle()
 }
 
 // Goes back to just before this step of the log.
-pub fn go_back_to(step: Int) {
-  while @exercise.log.size > step and @history.can_undo() { @history.undo(edit @exercise) }
+pub fn go_back_to(step: Size) {
+  @attempt.go_back_to(step)
   settle()
 }
 
 pub fn show_debrief() { @has_seen_halt = true }
 
-// The learner needs a moment after going back, so the pump is stopped for them.
 fn settle() {
-  @exercise.make(:stop_pump)
   @has_seen_halt = false
   @resets += 1
 }
@@ -99,14 +97,7 @@ pub fn set_coached(is_on: Bool) { @is_coached = is_on }
 
 pub fn set_reading(is_on: Bool) { @is_reading = is_on }
 
-// Moves a hose to a valve, or to its stand. It stays where it is if that valve has a hose already.
-pub fn move_hose(end: End, to: Valve?) {
-  if to is some(valve) and @exercise.setup.has_hose_on(valve) { return }
-  @history.change(edit @exercise, it => {
-    if it.setup.coupling(end) is some(valve) { it.make(:uncouple(end, valve)) }
-    if to is some(valve) { it.make(:couple(end, valve)) }
-  })
-}
+pub fn move_hose(end: End, to: Valve?) { @attempt.move_hose(end, to) }
 
 task pump {
   run while @exercise.status == :pumping
@@ -114,7 +105,7 @@ task pump {
 
   loop {
     await sleep(1s / @actual_speed.liters_a_second)
-    if is_time_passing() { @exercise.run_pump() }
+    if is_time_passing() { @attempt.run_pump() }
   }
 }
 
@@ -124,7 +115,7 @@ task leak {
   loop {
     await sleep(leak_interval)
     if is_time_passing() {
-      for valve in @exercise.leaks() { @exercise.run_leak(valve) }
+      for valve in @exercise.leaks() { @attempt.run_leak(valve) }
     }
   }
 }

@@ -121,3 +121,23 @@ test "the job can't be finished while anything flows, and the page says why" {
   expect tab.is_visible("Close Tank 1's bottom valve before you finish.")
     and tab.count(css(".report")) == 0
 }
+
+test "Redo brings back the cellar from before that step, even after an Undo on a running pump" {
+  tab = open_uncoached()
+  start_rinsing(tab)
+  wait(1100ms)
+  tab.click("Check Tank 2")
+  wait(1s)
+  tab.click("Undo")
+  pump(tab, 4)
+  tab.click("Tank 1's racking valve")
+  wait(1100ms)
+  pump(tab, 5)
+  tab.click("Tank 1's racking valve")
+  tab.click("Finish job")
+  expect tab.texts(css(".cause"))[0] == "Step 7: Opened Tank 1's racking valve"
+  tab.click("Redo from step 7")
+  wait(3s)
+  expect tally(tab) == ["9 L", "0 L"]
+  expect tab.texts(css(".board-one p")) == ["200 L Pinot Noir, 30 L sediment"]
+}

@@ -19,7 +19,11 @@ pub type Exercise {
 
   // Whether water has run through the whole line since any other wine did.
   pub readonly is_rinsed: Bool = false,
+
+  // The cellar as it was just before each step of the log, for claims about going back.
+  pub readonly cellars_before: ProofOnly<List<Cellar>> = proof_only([]),
 }
+  claim @cellars_before.size == @log.size
   // Every liter that the job began with is still somewhere, and no other has appeared.
   claim every liquid: Liquid { total(@cellar, liquid) == total(@job.cellar, liquid) }
   // The pump is never left running against a closed valve or an unvented tank.
@@ -107,11 +111,19 @@ pub fn Exercise.make(edit self, move: Move) {
   claim if @status is :halted(_) or move != :nudge { identical(@cellar, old @cellar) }
   claim if old @is_over() { identical(self, old self) }
   claim identical(@job, old @job)
+  claim identical(
+    @cellars_before,
+    old @cellars_before + if @log.size > old @log.size { [old @cellar] } else { [] },
+  )
 
   if not @allows(move) { return }
 
   // A run of nudges is one line of the log.
-  if move != :nudge or @log.last()?.move != :nudge { @log.push(Step { move }) }
+  if move != :nudge or @log.last()?.move != :nudge {
+    @log.push(Step { move })
+    @cellars_before = proof_only(@cellars_before + [@cellar])
+  }
+
   @setup.apply(move)
   @status = status_after(move, @status, @setup)
   if move == :nudge and @status == :resting { @stroke() }
