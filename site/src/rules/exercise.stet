@@ -1,11 +1,11 @@
 // One attempt at a job. It changes by the learner's moves, and by time passing.
-import ./cellar { Cellar, total }
+import ./cellar { Cellar, Stroke, is_bare_and_open, is_poured, is_pumped, total, within_reach }
 import ./fitting { Valve, Vessel }
 import ./job { Job }
 import ./liquid { Liquid, liters_of }
 import ./loss { Loss, losses_in, step_behind }
 import ./move { Move, Step }
-import ./setup { Hazard, Setup, is_safe_to_pump }
+import ./setup { Hazard, Setup, is_applied, is_safe_to_pump }
 
 pub type Status = resting | pumping | halted(Hazard) | finished
 
@@ -20,12 +20,23 @@ pub type Exercise {
   // Whether water has run through the whole line since any other wine did.
   pub readonly is_rinsed: Bool = false,
 
+  // Every stroke of the pump so far, for claims about what has been through the line.
+  pub readonly strokes: ProofOnly<List<Stroke>> = proof_only([]),
+
   // The cellar as it was just before each step of the log, for claims about going back.
   pub readonly cellars_before: ProofOnly<List<Cellar>> = proof_only([]),
 }
   claim @cellars_before.size == @log.size
   // Every liter that the job began with is still somewhere, and no other has appeared.
   claim every liquid: Liquid { total(@cellar, liquid) == total(@job.cellar, liquid) }
+  // No tank or hose stretches to hold more.
+  claim every vessel: Vessel {
+    @cellar.tank(vessel).capacity == @job.cellar.tank(vessel).capacity
+  }
+  claim @cellar.intake.capacity == @job.cellar.intake.capacity
+    and @cellar.outlet.capacity == @job.cellar.outlet.capacity
+  // A valve takes one hose.
+  claim @setup.intake is none or @setup.intake != @setup.outlet
   // The pump is never left running against a closed valve or an unvented tank.
   claim if @status == :pumping { is_safe_to_pump(@setup) }
   // A halt's explanation is the hazard that's really there.
@@ -73,11 +84,18 @@ pub fn Exercise.has_checked(self, vessel: Vessel) -> Bool {
 }
 
 pub fn Exercise.leaks(self) -> List<Valve> {
+  claim every valve: Valve {
+    result.has(valve)
+      == (is_bare_and_open(@setup, valve) and within_reach(@cellar, valve) is not none)
+  }
+
   Valve.all.filter(valve => @cellar.leaking(@setup, valve) is not none)
 }
 
 // A move is refused only if it's impossible or would change nothing. Mistakes are allowed.
 pub fn Exercise.allows(self, move: Move) -> Bool {
+  claim result == (@status is :resting | :pumping and is_possible(self, move))
+
   not @is_over() and match move {
     :check(vessel) => not @has_checked(vessel)
     :couple(end, valve) => @setup.coupling(end) is none and not @setup.has_hose_on(valve)
@@ -106,6 +124,34 @@ pub fn Exercise.make(edit self, move: Move) {
       and move is :start_pump | :nudge
       and not is_safe_to_pump(old @setup) {
     @status is :halted(_)
+  }
+
+  // A move that's allowed is made, and it's the last step of the log. No earlier step changes.
+  claim if (old self).allows(move) {
+    is_applied(move, old @setup, @setup)
+      and if move == :nudge and old @log.last()?.move == :nudge {
+        has_same_moves(@log, old @log)
+      } else {
+        has_same_moves(@log, old @log + [Step { move }])
+      }
+  } else {
+    identical(self, old self)
+  }
+
+  claim if (old self).allows(move) and @status is not :halted(_) {
+    @status == match move {
+      :start_pump => :pumping
+      :stop_pump => :resting
+      :finish => :finished
+      else => old @status
+    }
+  }
+
+  // A safe nudge is one stroke of the pump, and no other move shifts a liter.
+  claim if move == :nudge and old @status == :resting and is_safe_to_pump(old @setup) {
+    has_stroked(old self, self)
+  } else {
+    identical(@cellar, old @cellar) and @losses == old @losses and @strokes == old @strokes
   }
 
   claim if @status is :halted(_) or move != :nudge { identical(@cellar, old @cellar) }
@@ -139,8 +185,15 @@ fn status_after(move: Move, status: Status, setup: Setup) -> Status {
 // Lets a running pump move one liter.
 pub fn Exercise.run_pump(edit self) {
   claim @is_over() == old @is_over()
-  claim if old @status != :pumping { identical(self, old self) }
+  claim if old @status == :pumping {
+    has_stroked(old self, self)
+  } else {
+    identical(self, old self)
+  }
+
   claim identical(@job, old @job)
+    and identical(@setup, old @setup)
+    and has_same_moves(@log, old @log)
 
   if @status == :pumping { @stroke() }
 }
@@ -148,8 +201,13 @@ pub fn Exercise.run_pump(edit self) {
 fn Exercise.stroke(edit self) {
   proved require is_safe_to_pump(@setup) and not @is_over()
   proved require @log.any(step => step.move is :start_pump | :nudge)
+  claim has_stroked(old self, self)
+  claim identical(@job, old @job)
+    and identical(@setup, old @setup)
+    and has_same_moves(@log, old @log)
 
   stroke = @cellar.pump(@setup)
+  @strokes = proof_only(@strokes + [stroke])
   @losses.append(losses_in(stroke, @job, @log, @is_rinsed))
   if stroke.leaving() is some(liquid) {
     if liquid == :water { @is_rinsed = true }
@@ -168,12 +226,52 @@ fn Exercise.stroke(edit self) {
 
 // Lets a liter run out of this valve, if it's open with no hose on it.
 pub fn Exercise.run_leak(edit self, valve: Valve) {
-  claim @status == old @status
-  claim if old @is_over() { identical(self, old self) }
-  claim identical(@job, old @job)
+  claim if old @status is :resting | :pumping
+      and is_bare_and_open(old @setup, valve)
+      and within_reach(old @cellar, valve) is some(liquid) {
+    is_poured(old @cellar, valve, liquid, @cellar)
+  } else {
+    identical(self, old self)
+  }
+
+  claim identical(self, Exercise { ..old self, cellar: @cellar, losses: @losses })
 
   if @is_over() { return }
   liquid = @cellar.leak(@setup, valve) else return
   step = step_behind(:leaked(valve), liquid, @job, @log)
   @losses.push(Loss { harm: :leaked(valve), liquid, step })
+}
+
+// Whether the pump made just one more stroke. It cuts out only if there was nothing to draw.
+spec fn has_stroked(before: Exercise, after: Exercise) -> Bool {
+  stroke = after.strokes.last() else return false
+  after.strokes == before.strokes + [stroke]
+    and is_pumped(before.cellar, before.setup, stroke, after.cellar)
+    and after.status == if stroke == :sucked_air { :resting } else { before.status }
+}
+
+pub spec fn has_same_moves(log: [Step], other: [Step]) -> Bool {
+  log.size == other.size and every at, step in log { step.move == other[at].move }
+}
+
+// Whether a move can be made, and would change something.
+spec fn is_possible(exercise: Exercise, move: Move) -> Bool {
+  setup = exercise.setup
+  match move {
+    :check(vessel) => vessel != :tub
+      and vessel != exercise.job.source
+      and every step in exercise.log { step.move != move }
+    :couple(:intake, valve) => setup.intake is none and setup.outlet != valve
+    :couple(:outlet, valve) => setup.outlet is none and setup.intake != valve
+    :uncouple(:intake, valve) => setup.intake == valve
+    :uncouple(:outlet, valve) => setup.outlet == valve
+    :open_vent(:tub) | :close_vent(:tub) => false
+    :open_valve(_) | :close_valve(_) | :open_vent(_) | :close_vent(_) | :turn(_) =>
+      not is_applied(move, setup, setup)
+    :start_pump | :nudge => exercise.status != :pumping
+    :stop_pump => exercise.status == :pumping
+    :finish => exercise.status != :pumping and every valve: Valve {
+      not is_bare_and_open(setup, valve) or within_reach(exercise.cellar, valve) is none
+    }
+  }
 }
