@@ -34,7 +34,9 @@ an attempt that's under way.
   before another liter moves. Nothing else halts it, and the valve or vent that's given as the
   reason really is closed. The sentence that explains it is only tested.
 - In the debrief's account of each liquid, the liters before and the liters after both add up to
-  what the job began with. That each row has the right place's liters is only tested.
+  what the job began with. Each place that held any has one row, with that place's own liters.
+- Each part of the debrief's bar has the liters that its label says. They add up to the batch, plus
+  any of that wine that the receiving tanks began with and no longer hold.
 - Every liter on the floor is recorded as a loss. So is every liter of a tank's wine in the drain,
   and every stray liter in a tank. Which wines are a tank's, and what's a stray, are only tested.
 - Each loss names a step of the log, and grouping the losses drops none.
@@ -47,7 +49,7 @@ an attempt that's under way.
 - Undo brings back the whole exercise as it was before the learner's last move, with the pump off.
   "Redo from step" brings back every liter as it was just before that step, however long ago.
 
-**Only tested:** all that's drawn and worded, the bar that shows where the wine went, the rinse
+**Only tested:** all that's drawn and worded, the rinse
 rule, the lower grades, the pump's timing, dragging and the saved stars. The coach is tested
 too: its way through each job loses nothing, and from generated messes it reaches the end with no
 halt and no further spill.
@@ -70,6 +72,9 @@ halt and no further spill.
   had too little room for all the wine to be moved, while another tank that may take that wine had
   room for all of it. A right tank's coupling isn't blamed for that overflow, even if it was made
   while the wine flowed.
+- Wine that was in a receiving tank from the start can't be told from the batch. So only those
+  tanks' gain counts as racked. If they end with less than they began with, the debrief's bar has
+  those liters too, and a line under it says so.
 - Three stars are for no loss, two for up to 6 L, and one for up to 40 L.
 - Time stands still while the tab is hidden or a dialog is open. Going back leaves the pump off.
 

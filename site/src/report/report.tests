@@ -22,6 +22,7 @@ test "two late switches are each traced to their step, and every liter is accoun
     and tab.count(css(".verdict .earned")) == 1
   expect tab.texts(css(".summary")) == ["You racked 197 of 200 L of Pinot Noir."]
   expect tab.texts(css(".fates li")) == ["Racked: 197 L", "Down the drain: 3 L"]
+  expect tab.count(css(".taken")) == 0
   expect (tab.attribute(css(".bar span:first-child"), "style") else "").contains("flex-grow: 197;")
   expect tab.texts(css(".losses h3")) == [
     "3 L of Pinot Noir went down the drain",
@@ -140,4 +141,20 @@ test "Redo brings back the cellar from before that step, even after an Undo on a
   wait(3s)
   expect tally(tab) == ["9 L", "0 L"]
   expect tab.texts(css(".board-one p")) == ["200 L Pinot Noir, 30 L sediment"]
+}
+
+test "the debrief says why its bar has more than the batch, and the floor has its row" {
+  tab = open_tab("/")
+  tab.click("A tight fit")
+  tab.click("Tank 1's racking valve")
+  wait(2100ms)
+  tab.click("Tank 1's racking valve")
+  tab.click("Finish job")
+  expect tab.texts(css(".summary")) == ["You racked 0 of 240 L of Chardonnay."]
+  expect tab.texts(css(".fates li")) == ["Still on its sediment: 240 L", "On the floor: 10 L"]
+  expect tab.texts(css(".taken")) == [
+    "That's 10 L more than the batch, because you also took some Chardonnay that had no need to move.",
+  ]
+  expect tab.texts(css(".accounts tbody tr"))[..4]
+    == ["Chardonnay 470 470", "Tank 1 230 220", "Tank 2 240 240", "Floor 0 10"]
 }

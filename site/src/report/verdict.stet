@@ -1,7 +1,7 @@
 import ../colors { color_of }
 import ../rules/debrief { grade }
 import ../rules/exercise { Exercise }
-import ../rules/ledger { Fate, liters_with }
+import ../rules/ledger { Fate, liters_taken, liters_with }
 import ../rules/liquid { Liquid }
 
 pub view Stars(count: Int) {
@@ -38,6 +38,11 @@ pub view Verdict(exercise: Exercise) {
       </li>
     }
   </ul>
+  if liters_taken(exercise) > 0 {
+    <p class="taken muted">
+      "That's {liters_taken(exercise)} L more than the batch, because you also took some {@job.wine.label} that had no need to move."
+    </p>
+  }
 }
 
 fn shade(fate: Fate, wine: Liquid) -> Literal {

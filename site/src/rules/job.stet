@@ -18,7 +18,21 @@ pub data Job {
   outlet: Valve? = none,
   lever: Lever = :drain,
   has_clear_hoses: Bool = true,
-} where wine.is_wine and cellar.drain.is_empty() and cellar.floor.is_empty()
+}
+  where wine.is_wine
+    and cellar.drain.is_empty()
+    and cellar.floor.is_empty()
+    and is_in_place(wine, source, cellar)
+
+// The wine starts on top in its source, and elsewhere only in tanks that are kept for it.
+fn is_in_place(wine: Liquid, source: Vessel, cellar: Cellar) -> Bool {
+  cellar.tank(source).liters.last() == wine
+    and not cellar.intake.liters.has(wine)
+    and not cellar.outlet.liters.has(wine)
+    and Vessel.all.all(
+      vessel => cellar.tank(vessel).amount(wine) == 0 or cellar.tank(vessel).liters.last() == wine
+    )
+}
 
 // The liters of wine that there are to move.
 pub fn Job.batch(self) -> Size { @cellar.tank(@source).amount(@wine) }

@@ -14,6 +14,8 @@ const places: List<Place> = [
 pub data Entry { liquid: Liquid, place: Place, before: Int, after: Int }
 
 fn amount(cellar: Cellar, place: Place, liquid: Liquid) -> Int {
+  claim result == held_at(place, liquid, cellar)
+
   match place {
     :tank(vessel) => cellar.tank(vessel).amount(liquid)
     :hoses => liters_of(liquid, cellar.intake.liters) + liters_of(liquid, cellar.outlet.liters)
@@ -28,21 +30,65 @@ pub fn account_of(exercise: Exercise, liquid: Liquid) -> List<Entry> {
   claim result.sum(entry => entry.before) == total(exercise.job.cellar, liquid)
   claim result.sum(entry => entry.after) == total(exercise.job.cellar, liquid)
 
+  // Each row has its own place's liters, and each place that held any has just one row.
+  claim every entry in result {
+    entry.liquid == liquid
+      and entry.before == held_at(entry.place, liquid, exercise.job.cellar)
+      and entry.after == held_at(entry.place, liquid, exercise.cellar)
+  }
+
+  claim every place: Place {
+    has_held =
+      held_at(place, liquid, exercise.job.cellar) + held_at(place, liquid, exercise.cellar) > 0
+    result.count(entry => entry.place == place) == if has_held { 1 } else { 0 }
+  }
+
   (opening, closing) = (exercise.job.cellar, exercise.cellar)
   var entries = List<Entry>()
   for at, place in places {
     invariant entries.sum(it => it.before) == places[..at].sum(it => amount(opening, it, liquid))
     invariant entries.sum(it => it.after) == places[..at].sum(it => amount(closing, it, liquid))
+    invariant every entry in entries {
+      entry.liquid == liquid
+        and entry.before == amount(opening, entry.place, liquid)
+        and entry.after == amount(closing, entry.place, liquid)
+    }
+
+    invariant every it: Place {
+      has_held = amount(opening, it, liquid) + amount(closing, it, liquid) > 0
+      entries.count(entry => entry.place == it)
+        == if has_held { places[..at].count(done => done == it) } else { 0 }
+    }
 
     (before, after) = (amount(opening, place, liquid), amount(closing, place, liquid))
     if before > 0 or after > 0 { entries.push(Entry { liquid, place, before, after }) }
   }
 
+  prove every it: Place { places.count(listed => listed == it) == 1 } by { is_listed_once(it) }
   proof places_hold_everything(opening, liquid)
 
   // The closing cellar has the same totals as the opening one, by the claim on Exercise.
   proof places_hold_everything(closing, liquid)
   entries
+}
+
+spec fn held_at(place: Place, liquid: Liquid, cellar: Cellar) -> Int {
+  liters: [Liquid] = match place {
+    :tank(vessel) => cellar.tank(vessel).liters
+    :hoses => cellar.intake.liters + cellar.outlet.liters
+    :drain => cellar.drain
+    :floor => cellar.floor
+  }
+
+  liters.count(it => it == liquid)
+}
+
+proof fn is_listed_once(place: Place) {
+  claim places.count(listed => listed == place) == 1
+
+  if place is :tank(vessel) {
+    prove places.count(listed => listed == place) == 1 by { cases vessel }
+  }
 }
 
 proof fn places_hold_everything(cellar: Cellar, liquid: Liquid) {
@@ -60,10 +106,33 @@ pub table Fate | label: Str {
 }
 
 fn received(job: Job, cellar: Cellar) -> Int {
+  claim result == held_by_receivers(job, cellar)
+
+  prove every vessel: Vessel {
+    (job.meant_for(vessel) == job.wine) == is_kept_for_wine(vessel, job)
+  }
+
   job.receivers().sum(vessel => cellar.tank(vessel).amount(job.wine))
 }
 
+// How much less of the job's wine the receiving tanks hold than they began with. Those liters
+// can't be told from the batch's, so they have a fate too.
+pub fn liters_taken(exercise: Exercise) -> Int {
+  claim result == max(0, -gain_of_receivers(exercise))
+
+  max(0, received(exercise.job, exercise.job.cellar) - received(exercise.job, exercise.cellar))
+}
+
 pub fn liters_with(exercise: Exercise, fate: Fate) -> Int {
+  claim result == match fate {
+    :racked => max(0, gain_of_receivers(exercise))
+    :in_source => wine_at(:tank(exercise.job.source), exercise)
+    :in_hoses => wine_at(:hoses, exercise)
+    :misplaced => held_by_others(exercise.job, exercise.cellar)
+    :drained => wine_at(:drain, exercise)
+    :spilled => wine_at(:floor, exercise)
+  }
+
   (job, cellar) = (exercise.job, exercise.cellar)
   match fate {
     // Some of this wine may have been in those tanks already, so only their gain is counted.
@@ -76,4 +145,65 @@ pub fn liters_with(exercise: Exercise, fate: Fate) -> Int {
     :drained => amount(cellar, :drain, job.wine)
     :spilled => amount(cellar, :floor, job.wine)
   }
+}
+
+// The bar shows every liter of the batch once, and otherwise only what the debrief says was taken.
+pub proof fn fates_add_up(exercise: Exercise) {
+  claim Fate.all.sum(fate => liters_with(exercise, fate))
+    == exercise.job.batch() + liters_taken(exercise)
+
+  (job, cellar) = (exercise.job, exercise.cellar)
+  prove total(cellar, job.wine) == total(job.cellar, job.wine)
+  splits_by_fate(job, cellar)
+  splits_by_fate(job, job.cellar)
+  prove held_by_others(job, job.cellar) == 0
+  prove held_at(:hoses, job.wine, job.cellar) == 0
+  prove Fate.all.sum(fate => liters_with(exercise, fate))
+    == liters_with(exercise, :racked)
+      + liters_with(exercise, :in_source)
+      + liters_with(exercise, :in_hoses)
+      + liters_with(exercise, :misplaced)
+      + liters_with(exercise, :drained)
+      + liters_with(exercise, :spilled)
+}
+
+proof fn splits_by_fate(job: Job, cellar: Cellar) {
+  claim total(cellar, job.wine)
+    == held_by_receivers(job, cellar)
+      + held_by_others(job, cellar)
+      + held_at(:tank(job.source), job.wine, cellar)
+      + held_at(:hoses, job.wine, cellar)
+      + held_at(:drain, job.wine, cellar)
+      + held_at(:floor, job.wine, cellar)
+
+  prove is_kept_for_wine(job.source, job)
+}
+
+spec fn held_by_others(job: Job, cellar: Cellar) -> Int {
+  Vessel.all.sum(vessel => if is_kept_for_wine(vessel, job) {
+    0
+  } else {
+    held_at(:tank(vessel), job.wine, cellar)
+  })
+}
+
+spec fn wine_at(place: Place, exercise: Exercise) -> Int {
+  held_at(place, exercise.job.wine, exercise.cellar)
+}
+
+spec fn is_kept_for_wine(vessel: Vessel, job: Job) -> Bool {
+  job.cellar.tank(vessel).liters.is_empty() or job.cellar.tank(vessel).liters.has(job.wine)
+}
+
+spec fn held_by_receivers(job: Job, cellar: Cellar) -> Int {
+  Vessel.all.sum(vessel => if vessel != job.source and is_kept_for_wine(vessel, job) {
+    held_at(:tank(vessel), job.wine, cellar)
+  } else {
+    0
+  })
+}
+
+spec fn gain_of_receivers(exercise: Exercise) -> Int {
+  held_by_receivers(exercise.job, exercise.cellar)
+    - held_by_receivers(exercise.job, exercise.job.cellar)
 }

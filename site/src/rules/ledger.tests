@@ -1,5 +1,5 @@
-import ./helpers { Event, draw_from, make_all, play, primed, run }
-import ./job { first_racking, tight_fit }
+import ./helpers { Event, after, draw_from, make_all, play, primed, run }
+import ./job { jobs, first_racking, tight_fit }
 
 test "the account lists each place that a liquid was or is" {
   var exercise = primed(first_racking(), :bottom_2)
@@ -27,8 +27,18 @@ test "wine that's only moved between the receiving tanks isn't counted as racked
   expect Fate.all.map(fate => liters_with(exercise, fate)) == [0, 212, 28, 0, 0, 0]
 }
 
+test "wine that's drawn out of a receiving tank and lost is counted on top of the batch" {
+  var exercise = after(tight_fit(), [:open_vent(:one)])
+  draw_from(edit exercise, :racking_1)
+  run(edit exercise, 80)
+  expect Fate.all.map(fate => liters_with(exercise, fate)) == [0, 240, 28, 0, 52, 0]
+  expect liters_taken(exercise) == 80
+}
+
 test "whatever happens, the fates add up to the wine that was there to move" (events: List<Event>) {
-  var exercise = Exercise(first_racking())
+  (job, batch) = each((jobs[0], 200), (jobs[1], 240), (jobs[2], 220), (jobs[3], 300))
+  var exercise = Exercise(job)
   for event in events { play(edit exercise, event) }
-  expect Fate.all.sum(fate => liters_with(exercise, fate)) == 200
+  expect Fate.all.sum(fate => liters_with(exercise, fate)) == batch + liters_taken(exercise)
+  if job.id is "first-racking" | "deep-sediment" { expect liters_taken(exercise) == 0 }
 }
