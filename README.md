@@ -61,8 +61,9 @@ halt and no further spill.
 - An open valve with no hose pours 5 L a second. A full tank overflows from the top.
 - A racking valve draws from the surface, down to the last 30 L. A bottom valve draws sediment first.
 - A pump with nothing to draw cuts out, which isn't a fault.
-- The line is rinsed once water has come out of its far end, and until another wine does. Wine that
-  reaches a tank through an unrinsed line counts as a loss.
+- The line is rinsed for a wine once water has come out of its far end, and until another wine
+  does. Any wine that reaches a tank through a line that isn't rinsed for it counts as a loss, even
+  one that's only going back where it came from.
 - Anything on the floor is a loss, even water. A stray liter in a tank stays a loss even if it's
   pumped out again. A blend is still counted, and pumped, as whole liters of its parts.
 - A loss is blamed on the coupling if a hose was on the wrong tank, and otherwise on the move that

@@ -149,5 +149,6 @@ fn unchecked(exercise: Exercise) -> Vessel? {
 }
 
 fn needs_rinse(exercise: Exercise) -> Bool {
-  not exercise.is_rinsed or exercise.cellar.line().any(it => it.is_wine and it != exercise.job.wine)
+  not exercise.lining.is_fit_for(exercise.job.wine)
+    or exercise.cellar.line().any(it => it.is_wine and it != exercise.job.wine)
 }

@@ -3,8 +3,9 @@ import ./cellar { Cellar, Stroke, is_bare_and_open, is_poured, is_pumped, total,
 import ./fitting { Valve, Vessel }
 import ./job { Job }
 import ./liquid { Liquid, liters_of }
-import ./loss { Loss, losses_in, step_behind }
+import ./loss { Loss, losses_in, step_behind, unrinsed_liters }
 import ./move { Move, Step }
+import ./rinse { Lining, is_rinsed_for }
 import ./setup { Hazard, Setup, is_applied, is_safe_to_pump }
 
 pub type Status = resting | pumping | halted(Hazard) | finished
@@ -16,9 +17,7 @@ pub type Exercise {
   pub readonly status: Status = :resting,
   pub readonly log: List<Step> = [],
   pub readonly losses: List<Loss> = [],
-
-  // Whether water has run through the whole line since any other wine did.
-  pub readonly is_rinsed: Bool = false,
+  pub readonly lining: Lining = :dirty,
 
   // Every stroke of the pump so far, for claims about what has been through the line.
   pub readonly strokes: ProofOnly<List<Stroke>> = proof_only([]),
@@ -63,6 +62,12 @@ pub type Exercise {
             + @losses.count(loss => loss.liquid == liquid and loss.harm == :contaminated(vessel))
       }
     }
+  }
+  // Each liter of wine that reached a tank through an unrinsed line is a loss.
+  claim every wine: Liquid { @lining.is_fit_for(wine) == is_rinsed_for(wine, @strokes) }
+  claim every wine: Liquid {
+    @losses.count(loss => loss.liquid == wine and loss.harm == :unrinsed)
+      == unrinsed_liters(wine, @strokes, @job)
   }
   // Nothing happens before the learner's first move.
   claim if @log.is_empty() { @status == :resting and @setup.open_valves.is_empty() }
@@ -208,11 +213,8 @@ fn Exercise.stroke(edit self) {
 
   stroke = @cellar.pump(@setup)
   @strokes = proof_only(@strokes + [stroke])
-  @losses.append(losses_in(stroke, @job, @log, @is_rinsed))
-  if stroke.leaving() is some(liquid) {
-    if liquid == :water { @is_rinsed = true }
-    if liquid.is_wine and liquid != @job.wine { @is_rinsed = false }
-  }
+  @losses.append(losses_in(stroke, @job, @log, @lining))
+  if stroke.leaving() is some(liquid) { @lining = @lining.after(liquid) }
 
   edit step = @log[@log.size - 1]
   if stroke == :sucked_air {

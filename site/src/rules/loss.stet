@@ -4,6 +4,7 @@ import ./fitting { End, Valve, Vessel }
 import ./job { Job }
 import ./liquid { Liquid }
 import ./move { Move, Step }
+import ./rinse { Lining, is_rinsed_for }
 
 pub type Harm =
   | drained
@@ -21,7 +22,7 @@ pub fn Harm.is_on_floor(self) -> Bool { self is :spilled | :leaked(_) | :overflo
 pub data Loss { harm: Harm, liquid: Liquid, step: Size }
 
 // The losses in one stroke of the pump. There are two if a stray liter makes a tank overflow.
-pub fn losses_in(stroke: Stroke, job: Job, log: [Step], is_rinsed: Bool) -> List<Loss> {
+pub fn losses_in(stroke: Stroke, job: Job, log: [Step], lining: Lining) -> List<Loss> {
   proved require log.any(step => step.move is :start_pump | :nudge)
   claim every loss in result { loss.step < log.size }
 
@@ -40,7 +41,7 @@ pub fn losses_in(stroke: Stroke, job: Job, log: [Step], is_rinsed: Bool) -> List
   }
 
   var losses = List<Loss>()
-  if stroke.leaving() is some(liquid) and harm_in(stroke, job, is_rinsed) is some(harm) {
+  if stroke.leaving() is some(liquid) and harm_in(stroke, job, lining) is some(harm) {
     losses.push(Loss { harm, liquid, step: step_behind(harm, liquid, job, log) })
   }
 
@@ -53,14 +54,14 @@ pub fn losses_in(stroke: Stroke, job: Job, log: [Step], is_rinsed: Bool) -> List
 }
 
 // The harm done by the liter that left the line.
-fn harm_in(stroke: Stroke, job: Job, is_rinsed: Bool) -> Harm? {
+fn harm_in(stroke: Stroke, job: Job, lining: Lining) -> Harm? {
   match stroke {
     :sucked_air | :filled_hose => none
     :drained(liquid) => if job.is_precious(liquid) { :drained } else { none }
     :spilled(_) => :spilled
     :entered(vessel, liquid) | :overflowed(vessel, liquid, _) => {
       if not job.belongs_in(vessel, liquid) { return :contaminated(vessel) }
-      if liquid == job.wine and not is_rinsed { :unrinsed } else { none }
+      if liquid.is_wine and not lining.is_fit_for(liquid) { :unrinsed } else { none }
     }
   }
 }
@@ -131,4 +132,18 @@ spec fn aims_at(vessel: Vessel, move: Move) -> Bool {
 // Whether this step is the last of its kind in the log.
 spec fn is_last(at: Size, log: [Step], is_kind: fn(Move) -> Bool) -> Bool {
   is_kind(log[at].move) and every later in at + 1..log.size { not is_kind(log[later].move) }
+}
+
+// The liters of a wine that reached a tank of their own through a line that wasn't rinsed for them.
+pub spec fn unrinsed_liters(wine: Liquid, strokes: [Stroke], job: Job) -> Int {
+  claim result >= 0
+
+  stroke = strokes.last() else return 0
+  before = strokes[..strokes.size - 1]
+  is_unrinsed = stroke is :entered(vessel, liquid) | :overflowed(vessel, liquid, _)
+    and liquid == wine
+    and wine.is_wine
+    and job.belongs_in(vessel, wine)
+    and not is_rinsed_for(wine, before)
+  unrinsed_liters(wine, before, job) + if is_unrinsed { 1 } else { 0 }
 }

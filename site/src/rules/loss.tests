@@ -213,6 +213,39 @@ test "water ahead of the last job's wine is no rinse" {
   expect blamed(exercise) == [(6, :unrinsed, :chardonnay, :couple(:intake, :racking_2))]
 }
 
+// The first job, with Tank 3's wine drawn up to the sight glass and aimed back at Tank 3.
+fn chardonnay_going_home(rinse: Int) -> Exercise {
+  var exercise = after(first_racking(), [
+    :couple(:outlet, :bottom_3), :open_valve(:bottom_3), :open_vent(:three),
+  ])
+  draw_from(edit exercise, :water)
+  run(edit exercise, rinse)
+  draw_from(edit exercise, :racking_3)
+  run(edit exercise, 28)
+  make_all(edit exercise, [:turn(:tank)])
+  run(edit exercise, 6)
+  exercise
+}
+
+test "another tank's wine is no safer in an unrinsed line than the job's is" {
+  expect blamed(chardonnay_going_home(0))
+    == [(6, :unrinsed, :chardonnay, :couple(:intake, :racking_3))]
+  expect blamed(chardonnay_going_home(1)).is_empty()
+}
+
+test "after another wine, the line needs a new rinse" {
+  var exercise = chardonnay_going_home(28)
+  draw_from(edit exercise, :racking_1)
+  make_all(edit exercise, [:open_vent(:one)])
+  run(edit exercise, 28)
+  make_all(edit exercise, [
+    :close_valve(:bottom_3), :uncouple(:outlet, :bottom_3), :couple(:outlet, :bottom_2),
+    :open_valve(:bottom_2), :open_vent(:two),
+  ])
+  run(edit exercise, 4)
+  expect blamed(exercise) == [(4, :unrinsed, :pinot, :couple(:intake, :racking_1))]
+}
+
 test "sediment that follows the wine into the clean tank is a loss" {
   var exercise = primed(deep_sediment(), :bottom_1)
   make_all(edit exercise, [:turn(:tank)])
