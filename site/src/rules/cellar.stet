@@ -195,18 +195,18 @@ spec fn pushed_out_of(stroke: Stroke, vessel: Vessel) -> Liquid? {
   if stroke is :overflowed(it, _, liquid) and it == vessel { liquid } else { none }
 }
 
-spec fn sent_to_drain(stroke: Stroke) -> Liquid? {
+pub spec fn sent_to_drain(stroke: Stroke) -> Liquid? {
   if stroke is :drained(liquid) { liquid } else { none }
 }
 
-spec fn sent_to_tank(stroke: Stroke, vessel: Vessel) -> Liquid? {
+pub spec fn sent_to_tank(stroke: Stroke, vessel: Vessel) -> Liquid? {
   match stroke {
     :entered(it, liquid) | :overflowed(it, liquid, _) if it == vessel => liquid
     else => none
   }
 }
 
-spec fn sent_to_floor(stroke: Stroke) -> Liquid? {
+pub spec fn sent_to_floor(stroke: Stroke) -> Liquid? {
   match stroke {
     :spilled(liquid) | :overflowed(_, _, liquid) => liquid
     else => none

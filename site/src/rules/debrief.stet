@@ -1,6 +1,7 @@
 // What went wrong in an exercise, and how well it went overall.
-import ./exercise { Exercise }
+import ./exercise { Exercise, liters_harmed }
 import ./fitting { Vessel }
+import ./ledger { fates_add_up, liters_with }
 import ./liquid { Liquid, liters_of }
 import ./loss { Harm, Loss }
 
@@ -21,12 +22,18 @@ const most_for_costly = 40
 // The losses so far, and once the job is finished, the wine that it left behind.
 pub fn all_losses(exercise: Exercise) -> List<Loss> {
   claim every loss in result { loss.step < exercise.log.size }
+  claim result[..exercise.losses.size] == exercise.losses
+  claim result.size
+    == if exercise.status == :finished { liters_lost(exercise) } else { exercise.losses.size }
 
   if exercise.status != :finished { return exercise.losses }
   (job, cellar) = (exercise.job, exercise.cellar)
   step = exercise.log.size - 1
   in_source = cellar.tank(job.source).liters.filter(liquid => liquid == job.wine)
   in_hoses = cellar.line().filter(liquid => job.is_precious(liquid))
+  prove in_source.size == cellar.tank(job.source).amount(job.wine)
+  prove in_hoses.size
+    == (cellar.outlet.liters + cellar.intake.liters).count(liquid => job.is_precious(liquid))
   exercise.losses
     + in_source.map(liquid => Loss { harm: :left_in_tank, liquid, step })
     + in_hoses.map(liquid => Loss { harm: :left_in_hoses, liquid, step })
@@ -52,20 +59,53 @@ pub fn findings(losses: [Loss]) -> List<Finding> {
 }
 
 pub fn grade(exercise: Exercise) -> Grade {
+  spec lost = liters_lost(exercise)
+  claim result.stars
+    == if exercise.status != :finished or lost > 40 {
+      0
+    } else if lost > 6 {
+      1
+    } else if lost > 0 {
+      2
+    } else {
+      3
+    }
+
+  claim (result == :halted) == (exercise.status != :finished)
+
   // Nobody is told that not a drop was lost while wine is somewhere that it shouldn't be.
   claim if result == :flawless { is_spotless(exercise) }
 
+  // Nor while any of the batch has yet to be racked.
+  claim if result == :flawless { liters_with(exercise, :racked) == exercise.job.batch() }
+
   if exercise.status != :finished { return :halted }
   liters = all_losses(exercise).size
-  if liters == 0 { return :flawless }
+  if liters == 0 {
+    prove is_spotless(exercise)
+    proof spotless_is_all_racked(exercise)
+    return :flawless
+  }
+
   if liters <= most_for_close { return :close }
   if liters <= most_for_costly { :costly } else { :failed }
+}
+
+// The liters that came to harm, and the wine that's still on its sediment or in the hoses.
+spec fn liters_lost(exercise: Exercise) -> Int {
+  (job, cellar) = (exercise.job, exercise.cellar)
+  liters_harmed(job, cellar, exercise.strokes)
+    + cellar.tank(job.source).amount(job.wine)
+    + cellar.intake.liters.count(liquid => job.is_precious(liquid))
+    + cellar.outlet.liters.count(liquid => job.is_precious(liquid))
 }
 
 spec fn is_spotless(exercise: Exercise) -> Bool {
   (job, cellar) = (exercise.job, exercise.cellar)
   cellar.tank(job.source).amount(job.wine) == 0 and every liquid: Liquid {
-    is_wasted = liters_of(liquid, cellar.drain) > 0 or cellar.line().has(liquid)
+    is_wasted = liters_of(liquid, cellar.drain) > 0
+      or cellar.intake.liters.has(liquid)
+      or cellar.outlet.liters.has(liquid)
     has_strayed = any vessel: Vessel {
       not job.belongs_in(vessel, liquid)
         and cellar.tank(vessel).amount(liquid) > job.cellar.tank(vessel).amount(liquid)
@@ -75,4 +115,22 @@ spec fn is_spotless(exercise: Exercise) -> Bool {
       and not has_strayed
       and not (job.is_precious(liquid) and is_wasted)
   }
+}
+
+proof fn spotless_is_all_racked(exercise: Exercise) {
+  require is_spotless(exercise)
+  claim liters_with(exercise, :racked) == exercise.job.batch()
+
+  (job, cellar) = (exercise.job, exercise.cellar)
+  fates_add_up(exercise)
+  prove job.is_precious(job.wine) and job.batch() > 0
+  prove liters_with(exercise, :in_source) == 0
+  prove liters_with(exercise, :spilled) == 0
+  prove liters_with(exercise, :drained) == 0
+  prove liters_with(exercise, :in_hoses) == 0
+  prove every vessel: Vessel {
+    job.belongs_in(vessel, job.wine) or cellar.tank(vessel).amount(job.wine) == 0
+  }
+
+  prove liters_with(exercise, :misplaced) == 0
 }

@@ -3,7 +3,7 @@ import ./cellar { Cellar, Stroke, is_bare_and_open, is_poured, is_pumped, total,
 import ./fitting { Valve, Vessel }
 import ./job { Job }
 import ./liquid { Liquid, liters_of }
-import ./loss { Loss, losses_in, step_behind, unrinsed_liters }
+import ./loss { Loss, counts_one_more, is_stray, losses_in, step_behind, unrinsed_liters }
 import ./move { Move, Step }
 import ./rinse { Lining, is_rinsed_for }
 import ./setup { Hazard, Setup, is_applied, is_safe_to_pump }
@@ -69,6 +69,8 @@ pub type Exercise {
     @losses.count(loss => loss.liquid == wine and loss.harm == :unrinsed)
       == unrinsed_liters(wine, @strokes, @job)
   }
+  // Nothing else is a loss.
+  claim @losses.size == liters_harmed(@job, @cellar, @strokes)
   // Nothing happens before the learner's first move.
   claim if @log.is_empty() { @status == :resting and @setup.open_valves.is_empty() }
 
@@ -214,6 +216,7 @@ fn Exercise.stroke(edit self) {
   stroke = @cellar.pump(@setup)
   @strokes = proof_only(@strokes + [stroke])
   @losses.append(losses_in(stroke, @job, @log, @lining))
+  proof counts_one_more(old @strokes, stroke, @job)
   if stroke.leaving() is some(liquid) { @lining = @lining.after(liquid) }
 
   edit step = @log[@log.size - 1]
@@ -242,6 +245,15 @@ pub fn Exercise.run_leak(edit self, valve: Valve) {
   liquid = @cellar.leak(@setup, valve) else return
   step = step_behind(:leaked(valve), liquid, @job, @log)
   @losses.push(Loss { harm: :leaked(valve), liquid, step })
+}
+
+// What has been spilled, drained, mixed or sent through an unrinsed line, going by where the liquid
+// went and not by the losses that were recorded.
+pub spec fn liters_harmed(job: Job, cellar: Cellar, strokes: [Stroke]) -> Int {
+  cellar.floor.size
+    + cellar.drain.count(liquid => job.is_precious(liquid))
+    + strokes.count(stroke => is_stray(stroke, job))
+    + Liquid.all.sum(wine => unrinsed_liters(wine, strokes, job))
 }
 
 // Whether the pump made just one more stroke. It cuts out only if there was nothing to draw.

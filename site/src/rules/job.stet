@@ -35,7 +35,11 @@ fn is_in_place(wine: Liquid, source: Vessel, cellar: Cellar) -> Bool {
 }
 
 // The liters of wine that there are to move.
-pub fn Job.batch(self) -> Size { @cellar.tank(@source).amount(@wine) }
+pub fn Job.batch(self) -> Size {
+  claim result == @cellar.tank(@source).liters.count(liquid => liquid == @wine)
+
+  @cellar.tank(@source).amount(@wine)
+}
 
 // The tank that this liquid starts in, if it's one of the cellar's wines. What the last job left
 // in the hoses has no home, and belongs down the drain.
@@ -45,7 +49,14 @@ pub fn Job.home_of(self, liquid: Liquid) -> Vessel? {
   Vessel.all.first_where(vessel => @cellar.tank(vessel).amount(liquid) > 0)
 }
 
-pub fn Job.is_precious(self, liquid: Liquid) -> Bool { @home_of(liquid) is not none }
+pub fn Job.is_precious(self, liquid: Liquid) -> Bool {
+  claim result
+    == (liquid != :water
+      and liquid != :sediment
+      and any vessel: Vessel { @cellar.tank(vessel).liters.has(liquid) })
+
+  @home_of(liquid) is not none
+}
 
 // What a tank is kept for. An empty one is there for this job's wine.
 pub fn Job.meant_for(self, vessel: Vessel) -> Liquid {
@@ -54,11 +65,29 @@ pub fn Job.meant_for(self, vessel: Vessel) -> Liquid {
 
 // Whether this liquid can go into this tank without spoiling what the tank is kept for.
 pub fn Job.belongs_in(self, vessel: Vessel, liquid: Liquid) -> Bool {
+  spec began_with = @cellar.tank(vessel).liters
+  claim result
+    == if began_with.is_empty() {
+      liquid == @wine
+    } else {
+      liquid == began_with[began_with.size - 1] or (liquid == :sediment and vessel == @source)
+    }
+
+  // Water never belongs in a tank of wine, nor one wine in another's.
+  claim if result and liquid != :sediment and began_with.any(it => it.is_wine) {
+    began_with.has(liquid)
+  }
+
   liquid == @meant_for(vessel) or (liquid == :sediment and vessel == @source)
 }
 
 // The tanks that may take the wine, whether or not they have room for it.
 pub fn Job.receivers(self) -> List<Vessel> {
+  claim every vessel: Vessel {
+    began_with = @cellar.tank(vessel).liters
+    result.has(vessel) == (vessel != @source and (began_with.is_empty() or began_with.has(@wine)))
+  }
+
   Vessel.all.filter(vessel => vessel != @source and @meant_for(vessel) == @wine)
 }
 

@@ -151,6 +151,10 @@ pub fn liters_with(exercise: Exercise, fate: Fate) -> Int {
 pub proof fn fates_add_up(exercise: Exercise) {
   claim Fate.all.sum(fate => liters_with(exercise, fate))
     == exercise.job.batch() + liters_taken(exercise)
+  claim if exercise.job.batch() > 0
+      and every fate: Fate { fate == :racked or liters_with(exercise, fate) == 0 } {
+    liters_with(exercise, :racked) == exercise.job.batch()
+  }
 
   (job, cellar) = (exercise.job, exercise.cellar)
   prove total(cellar, job.wine) == total(job.cellar, job.wine)

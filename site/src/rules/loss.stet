@@ -1,10 +1,11 @@
 // What counts as a loss, and which of the learner's moves is behind it.
-import ./cellar { Stroke }
+import ./cellar { Stroke, sent_to_drain, sent_to_floor, sent_to_tank }
 import ./fitting { End, Valve, Vessel }
 import ./job { Job }
 import ./liquid { Liquid }
 import ./move { Move, Step }
 import ./rinse { Lining, is_rinsed_for }
+import ./tank { one_if }
 
 pub type Harm =
   | drained
@@ -25,6 +26,26 @@ pub data Loss { harm: Harm, liquid: Liquid, step: Size }
 pub fn losses_in(stroke: Stroke, job: Job, log: [Step], lining: Lining) -> List<Loss> {
   proved require log.any(step => step.move is :start_pump | :nudge)
   claim every loss in result { loss.step < log.size }
+  claim every liquid: Liquid {
+    result.count(loss => loss.liquid == liquid and loss.harm.is_on_floor())
+      == one_if(sent_to_floor(stroke), liquid)
+  }
+
+  claim every liquid: Liquid {
+    result.count(loss => loss.liquid == liquid and loss.harm == :drained)
+      == if job.is_precious(liquid) { one_if(sent_to_drain(stroke), liquid) } else { 0 }
+  }
+
+  claim every vessel: Vessel {
+    every liquid: Liquid {
+      result.count(loss => loss.liquid == liquid and loss.harm == :contaminated(vessel))
+        == if job.belongs_in(vessel, liquid) {
+          0
+        } else {
+          one_if(sent_to_tank(stroke, vessel), liquid)
+        }
+    }
+  }
 
   // When the job's wine makes a tank overflow, a learner who chose well is never blamed for the
   // choice. One who coupled the outlet to a wrong tank always is.
@@ -146,4 +167,26 @@ pub spec fn unrinsed_liters(wine: Liquid, strokes: [Stroke], job: Job) -> Int {
     and job.belongs_in(vessel, wine)
     and not is_rinsed_for(wine, before)
   unrinsed_liters(wine, before, job) + if is_unrinsed { 1 } else { 0 }
+}
+
+// Whether this stroke put a liter in a tank where it doesn't belong.
+pub spec fn is_stray(stroke: Stroke, job: Job) -> Bool {
+  stroke is :entered(vessel, liquid) | :overflowed(vessel, liquid, _)
+    and not job.belongs_in(vessel, liquid)
+}
+
+pub proof fn counts_one_more(strokes: [Stroke], stroke: Stroke, job: Job) {
+  spec is_unrinsed = stroke is :entered(vessel, liquid) | :overflowed(vessel, liquid, _)
+    and liquid.is_wine
+    and job.belongs_in(vessel, liquid)
+    and not is_rinsed_for(liquid, strokes)
+  claim Liquid.all.sum(wine => unrinsed_liters(wine, strokes + [stroke], job))
+    == Liquid.all.sum(wine => unrinsed_liters(wine, strokes, job)) + if is_unrinsed { 1 } else { 0 }
+
+  prove (strokes + [stroke])[..strokes.size] == strokes
+  prove every wine: Liquid {
+    unrinsed_liters(wine, strokes + [stroke], job)
+      == unrinsed_liters(wine, strokes, job)
+        + if is_unrinsed and stroke.leaving() == wine { 1 } else { 0 }
+  }
 }
