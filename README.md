@@ -66,8 +66,13 @@ halt and no further spill.
   one that's only going back where it came from.
 - Anything on the floor is a loss, even water. A stray liter in a tank stays a loss even if it's
   pumped out again. A blend is still counted, and pumped, as whole liters of its parts.
-- A loss is blamed on the coupling if a hose was on the wrong tank, and otherwise on the move that
-  last set that liquid flowing. Wine that's left behind is blamed on finishing.
+- A loss is blamed on the coupling if a hose was on the wrong tank. For another tank's wine, and
+  for wine in an unrinsed line, that's the intake's last coupling to a tank that began with that
+  wine. For the job's wine in a wrong tank, it's the outlet's last coupling to that tank.
+- Any other loss is blamed on the move that last set that liquid flowing. For a leak, that's opening
+  the valve or taking its hose off. For the pump, it's a start, a liter pumped or a turn of the
+  lever, or moving the outlet if that sent the liquid where it went. An overflow is traced by the
+  liquid that went in. Wine that's left behind is blamed on finishing.
 - When the job's wine makes a tank overflow, that tank was the wrong one if it's the tank being
   racked, the water tub, or a tank kept for another wine. It was also wrong if, as the job began, it
   had too little room for all the wine to be moved, while another tank that may take that wine had

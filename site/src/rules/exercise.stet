@@ -1,12 +1,17 @@
 // One attempt at a job. It changes by the learner's moves, and by time passing.
-import ./cellar { Cellar, Stroke, is_bare_and_open, is_poured, is_pumped, total, within_reach }
+import ./cellar {
+  Cellar, Stroke, is_bare_and_open, is_poured, is_pumped, sent_to_tank, total, within_reach,
+}
 import ./fitting { Valve, Vessel }
 import ./job { Job }
 import ./liquid { Liquid, liters_of }
-import ./loss { Loss, counts_one_more, is_stray, losses_in, step_behind, unrinsed_liters }
+import ./loss {
+  Loss, counts_one_more, is_behind, is_stray, losses_in, step_behind, unrinsed_liters,
+}
 import ./move { Move, Step }
-import ./rinse { Lining, is_rinsed_for }
+import ./rinse { Lining, follows_the_rule, is_rinsed_for }
 import ./setup { Hazard, Setup, is_applied, is_safe_to_pump }
+import ./tank { one_if }
 
 pub type Status = resting | pumping | halted(Hazard) | finished
 
@@ -215,9 +220,12 @@ fn Exercise.stroke(edit self) {
 
   stroke = @cellar.pump(@setup)
   @strokes = proof_only(@strokes + [stroke])
-  @losses.append(losses_in(stroke, @job, @log, @lining))
-  proof counts_one_more(old @strokes, stroke, @job)
-  if stroke.leaving() is some(liquid) { @lining = @lining.after(liquid) }
+  prove every vessel: Vessel {
+    every liquid: Liquid {
+      @cellar.tank(vessel).amount(liquid)
+        <= old @cellar.tank(vessel).amount(liquid) + one_if(sent_to_tank(stroke, vessel), liquid)
+    }
+  }
 
   edit step = @log[@log.size - 1]
   if stroke == :sucked_air {
@@ -227,6 +235,11 @@ fn Exercise.stroke(edit self) {
   } else {
     step.pumped += 1
   }
+
+  @losses.append(losses_in(stroke, @job, @log, @lining))
+  proof counts_one_more(old @strokes, stroke, @job)
+  proof follows_the_rule(@lining, old @strokes, stroke)
+  if stroke.leaving() is some(liquid) { @lining = @lining.after(liquid) }
 }
 
 // Lets a liter run out of this valve, if it's open with no hose on it.
@@ -235,6 +248,8 @@ pub fn Exercise.run_leak(edit self, valve: Valve) {
       and is_bare_and_open(old @setup, valve)
       and within_reach(old @cellar, valve) is some(liquid) {
     is_poured(old @cellar, valve, liquid, @cellar)
+      and adds_losses(old self, liquid, self)
+      and @losses.last()?.harm == :leaked(valve)
   } else {
     identical(self, old self)
   }
@@ -262,6 +277,18 @@ spec fn has_stroked(before: Exercise, after: Exercise) -> Bool {
   after.strokes == before.strokes + [stroke]
     and is_pumped(before.cellar, before.setup, stroke, after.cellar)
     and after.status == if stroke == :sucked_air { :resting } else { before.status }
+    and adds_losses(before, stroke.leaving(), after)
+}
+
+// No earlier loss changes, and each new one is blamed on the step behind this liter's moving.
+spec fn adds_losses(before: Exercise, moved: Liquid?, after: Exercise) -> Bool {
+  count = before.losses.size
+  after.losses.size >= count
+    and after.losses[..count] == before.losses
+    and every at in count..after.losses.size {
+      loss = after.losses[at]
+      moved is some(liquid) and is_behind(loss.step, loss.harm, liquid, after.job, after.log)
+    }
 }
 
 pub spec fn has_same_moves(log: [Step], other: [Step]) -> Bool {

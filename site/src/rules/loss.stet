@@ -1,6 +1,6 @@
 // What counts as a loss, and which of the learner's moves is behind it.
 import ./cellar { Stroke, sent_to_drain, sent_to_floor, sent_to_tank }
-import ./fitting { End, Valve, Vessel }
+import ./fitting { Valve, Vessel }
 import ./job { Job }
 import ./liquid { Liquid }
 import ./move { Move, Step }
@@ -45,6 +45,16 @@ pub fn losses_in(stroke: Stroke, job: Job, log: [Step], lining: Lining) -> List<
           one_if(sent_to_tank(stroke, vessel), liquid)
         }
     }
+  }
+
+  claim every wine: Liquid {
+    result.count(loss => loss.liquid == wine and loss.harm == :unrinsed)
+      == Int(delivers(wine, stroke, job) and not lining.is_fit_for(wine))
+  }
+
+  // An overflow is traced by the liter that went in, and not by the one that was pushed out.
+  claim every loss in result {
+    stroke.leaving() is some(liquid) and is_behind(loss.step, loss.harm, liquid, job, log)
   }
 
   // When the job's wine makes a tank overflow, a learner who chose well is never blamed for the
@@ -92,6 +102,7 @@ fn harm_in(stroke: Stroke, job: Job, lining: Lining) -> Harm? {
 pub fn step_behind(harm: Harm, liquid: Liquid, job: Job, log: [Step]) -> Size {
   proved require not log.is_empty()
   claim result < log.size
+  claim is_behind(result, harm, liquid, job, log)
 
   culprit = match harm {
     :left_in_tank | :left_in_hoses => none
@@ -103,22 +114,27 @@ pub fn step_behind(harm: Harm, liquid: Liquid, job: Job, log: [Step]) -> Size {
 }
 
 fn wrong_coupling(harm: Harm, liquid: Liquid, job: Job, log: [Step]) -> Size? {
-  home = try job.home_of(liquid)
+  if not job.is_precious(liquid) { return none }
 
   // This wine was no part of the job, so it should never have been in the line.
-  if liquid != job.wine { return last_coupling(:intake, home, log) }
+  if liquid != job.wine { return last_tapping(liquid, job, log) }
   match harm {
-    :unrinsed => last_coupling(:intake, home, log)
-    :contaminated(vessel) => last_coupling(:outlet, vessel, log)
-    :overflowed(vessel) if job.is_wrong_tank(vessel) => last_coupling(:outlet, vessel, log)
+    :unrinsed => last_tapping(liquid, job, log)
+    :contaminated(vessel) => last_aiming(vessel, log)
+    :overflowed(vessel) if job.is_wrong_tank(vessel) => last_aiming(vessel, log)
     else => none
   }
 }
 
-fn last_coupling(end: End, vessel: Vessel, log: [Step]) -> Size? {
+// A wine may start in more than one tank, and can be drawn from any of them.
+fn last_tapping(wine: Liquid, job: Job, log: [Step]) -> Size? {
   log.find_last_where(
-    step => step.move is :couple(moved, valve) and moved == end and valve.vessel == vessel
+    step => step.move is :couple(:intake, valve) and job.cellar.tank(valve.vessel).amount(wine) > 0
   )
+}
+
+fn last_aiming(vessel: Vessel, log: [Step]) -> Size? {
+  log.find_last_where(step => step.move is :couple(:outlet, valve) and valve.vessel == vessel)
 }
 
 // A valve starts to pour when it's opened, or when its hose is taken off.
@@ -135,6 +151,48 @@ fn last_release(harm: Harm, liquid: Liquid, job: Job, log: [Step]) -> Size? {
     :couple(:outlet, _) => harm != :drained and not is_overfill
     else => false
   })
+}
+
+// Whether this is the step to blame, when this liquid's moving did this harm.
+pub spec fn is_behind(at: Size, harm: Harm, liquid: Liquid, job: Job, log: [Step]) -> Bool {
+  opaque
+
+  if log.any(step => is_wrong_coupling(step.move, harm, liquid, job)) {
+    is_last(at, log, move => is_wrong_coupling(move, harm, liquid, job))
+  } else if log.any(step => is_release(step.move, harm, liquid, job)) {
+    is_last(at, log, move => is_release(move, harm, liquid, job))
+  } else {
+    at == log.size - 1
+  }
+}
+
+spec fn is_wrong_coupling(move: Move, harm: Harm, liquid: Liquid, job: Job) -> Bool {
+  match harm {
+    :leaked(_) | :left_in_tank | :left_in_hoses => false
+    _ if liquid != job.wine or harm == :unrinsed => taps(liquid, job, move)
+    :contaminated(vessel) => aims_at(vessel, move)
+    :overflowed(vessel) => aims_at(vessel, move) and not is_good_choice(vessel, job)
+    else => false
+  }
+}
+
+// Whether a move of this kind sets liquid flowing toward this harm.
+spec fn is_release(move: Move, harm: Harm, liquid: Liquid, job: Job) -> Bool {
+  is_run = move is :start_pump | :nudge | :turn(_)
+  match harm {
+    :left_in_tank | :left_in_hoses => false
+    :leaked(valve) => move is :open_valve(it) | :uncouple(_, it) and it == valve
+    :drained => is_run
+    :spilled => is_run or move is :couple(:outlet, _) | :uncouple(:outlet, _)
+    :overflowed(_) if liquid == job.wine => is_run
+    else => is_run or move is :couple(:outlet, _)
+  }
+}
+
+spec fn taps(wine: Liquid, job: Job, move: Move) -> Bool {
+  wine.is_wine
+    and move is :couple(:intake, valve)
+    and job.cellar.tank(valve.vessel).liters.has(wine)
 }
 
 // A tank that may take the wine, and that holds all of it if any such tank does.
@@ -161,12 +219,16 @@ pub spec fn unrinsed_liters(wine: Liquid, strokes: [Stroke], job: Job) -> Int {
 
   stroke = strokes.last() else return 0
   before = strokes[..strokes.size - 1]
-  is_unrinsed = stroke is :entered(vessel, liquid) | :overflowed(vessel, liquid, _)
+  unrinsed_liters(wine, before, job)
+    + Int(delivers(wine, stroke, job) and not is_rinsed_for(wine, before))
+}
+
+// Whether this stroke put a liter of this wine in a tank where it belongs.
+spec fn delivers(wine: Liquid, stroke: Stroke, job: Job) -> Bool {
+  stroke is :entered(vessel, liquid) | :overflowed(vessel, liquid, _)
     and liquid == wine
     and wine.is_wine
     and job.belongs_in(vessel, wine)
-    and not is_rinsed_for(wine, before)
-  unrinsed_liters(wine, before, job) + if is_unrinsed { 1 } else { 0 }
 }
 
 // Whether this stroke put a liter in a tank where it doesn't belong.
@@ -176,17 +238,18 @@ pub spec fn is_stray(stroke: Stroke, job: Job) -> Bool {
 }
 
 pub proof fn counts_one_more(strokes: [Stroke], stroke: Stroke, job: Job) {
-  spec is_unrinsed = stroke is :entered(vessel, liquid) | :overflowed(vessel, liquid, _)
-    and liquid.is_wine
-    and job.belongs_in(vessel, liquid)
-    and not is_rinsed_for(liquid, strokes)
-  claim Liquid.all.sum(wine => unrinsed_liters(wine, strokes + [stroke], job))
-    == Liquid.all.sum(wine => unrinsed_liters(wine, strokes, job)) + if is_unrinsed { 1 } else { 0 }
-
-  prove (strokes + [stroke])[..strokes.size] == strokes
-  prove every wine: Liquid {
+  claim every wine: Liquid {
     unrinsed_liters(wine, strokes + [stroke], job)
       == unrinsed_liters(wine, strokes, job)
-        + if is_unrinsed and stroke.leaving() == wine { 1 } else { 0 }
+        + Int(delivers(wine, stroke, job) and not is_rinsed_for(wine, strokes))
   }
+
+  claim Liquid.all.sum(wine => unrinsed_liters(wine, strokes + [stroke], job))
+    == Liquid.all.sum(wine => unrinsed_liters(wine, strokes, job)) + Int(
+      stroke.leaving() is some(wine)
+        and delivers(wine, stroke, job)
+        and not is_rinsed_for(wine, strokes)
+    )
+
+  prove (strokes + [stroke])[..strokes.size] == strokes
 }

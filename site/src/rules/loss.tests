@@ -213,6 +213,20 @@ test "water ahead of the last job's wine is no rinse" {
   expect blamed(exercise) == [(6, :unrinsed, :chardonnay, :couple(:intake, :racking_2))]
 }
 
+test "unrinsed wine is blamed on the coupling that drew it, even from a tank that wasn't the job's" {
+  var exercise = after(tight_fit(), [
+    :couple(:outlet, :bottom_3), :open_valve(:bottom_3), :open_vent(:three), :open_vent(:one),
+  ])
+
+  // The hose may have been on the right tank first, with nothing drawn.
+  if each(false, true) { draw_from(edit exercise, :racking_2) }
+  draw_from(edit exercise, :racking_1)
+  run(edit exercise, 28)
+  make_all(edit exercise, [:turn(:tank)])
+  run(edit exercise, 6)
+  expect blamed(exercise) == [(6, :unrinsed, :chardonnay, :couple(:intake, :racking_1))]
+}
+
 // The first job, with Tank 3's wine drawn up to the sight glass and aimed back at Tank 3.
 fn chardonnay_going_home(rinse: Int) -> Exercise {
   var exercise = after(first_racking(), [

@@ -16,9 +16,20 @@ pub fn Lining.after(self, leaving: Liquid) -> Lining {
 
 // In these strokes, water came out of the line, and no other wine has since.
 pub spec fn is_rinsed_for(wine: Liquid, strokes: [Stroke]) -> Bool {
+  opaque
+
   any at in 0..strokes.size {
     strokes[at].leaving() == :water and every later in at + 1..strokes.size {
       if strokes[later].leaving() is some(liquid) and liquid.is_wine { liquid == wine }
     }
+  }
+}
+
+pub proof fn follows_the_rule(lining: Lining, strokes: [Stroke], stroke: Stroke) {
+  require every wine: Liquid { lining.is_fit_for(wine) == is_rinsed_for(wine, strokes) }
+
+  spec next = if stroke.leaving() is some(liquid) { lining.after(liquid) } else { lining }
+  claim every wine: Liquid {
+    next.is_fit_for(wine) == is_rinsed_for(wine, strokes + [stroke])
   }
 }
