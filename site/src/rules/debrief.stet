@@ -1,4 +1,5 @@
 // What went wrong in an exercise, and how well it went overall.
+import ./cause { could_cause }
 import ./exercise { Exercise, liters_harmed }
 import ./fitting { Vessel }
 import ./ledger { fates_add_up, liters_with }
@@ -22,6 +23,10 @@ const most_for_costly = 40
 // The losses so far, and once the job is finished, the wine that it left behind.
 pub fn all_losses(exercise: Exercise) -> List<Loss> {
   claim every loss in result { loss.step < exercise.log.size }
+  claim every loss in result {
+    could_cause(exercise.log[loss.step].move, loss, exercise.job)
+  }
+
   claim result[..exercise.losses.size] == exercise.losses
   claim result.size
     == if exercise.status == :finished { liters_lost(exercise) } else { exercise.losses.size }
@@ -42,6 +47,7 @@ pub fn all_losses(exercise: Exercise) -> List<Loss> {
 // Groups equal losses, in the order that they began.
 pub fn findings(losses: [Loss]) -> List<Finding> {
   claim result.sum(finding => finding.liters) == losses.size
+  claim every finding in result { losses.has(finding.loss) }
   claim every loss: Loss {
     result.sum(it => if it.loss == loss { it.liters } else { 0 }) == losses.count(it => it == loss)
   }

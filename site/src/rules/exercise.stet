@@ -1,4 +1,5 @@
 // One attempt at a job. It changes by the learner's moves, and by time passing.
+import ./cause { blame_is_fair, could_cause, explains }
 import ./cellar {
   Cellar, Stroke, is_bare_and_open, is_poured, is_pumped, sent_to_tank, total, within_reach,
 }
@@ -47,8 +48,13 @@ pub type Exercise {
   claim if @status is :halted(hazard) { @setup.hazard() == hazard }
   // A running pump was started by a step of the log, so there's always a run to blame.
   claim if @status == :pumping { @log.any(step => step.move == :start_pump) }
-  // Each loss names a step of the log.
+  // Each loss names a step of the log, and one that could have caused it.
   claim every loss in @losses { loss.step < @log.size }
+  claim every loss in @losses { could_cause(@log[loss.step].move, loss, @job) }
+  claim explains(@log, @setup)
+  // A finished job's last step is finishing, and stopping the pump never halts it.
+  claim if @status == :finished { @log.last()?.move == :finish }
+  claim if @status is :halted(_) { @log.last()?.move != :stop_pump }
   // Each liter on the floor is a loss, and so is each liter of a tank's wine in the drain.
   claim every liquid: Liquid {
     liters_of(liquid, @cellar.floor)
@@ -236,7 +242,16 @@ fn Exercise.stroke(edit self) {
     step.pumped += 1
   }
 
-  @losses.append(losses_in(stroke, @job, @log, @lining))
+  lost = losses_in(stroke, @job, @log, @lining)
+  prove explains(@log, @setup)
+  prove every loss in lost { could_cause(@log[loss.step].move, loss, @job) } by {
+    if stroke.leaving() is some(liquid) { blame_is_fair(loss, liquid, @job, @log, @setup) }
+  }
+
+  @losses.append(lost)
+  prove @cellar.drain.count(liquid => @job.is_precious(liquid))
+    == old @cellar.drain.count(liquid => @job.is_precious(liquid))
+      + Int(stroke is :drained(it) and @job.is_precious(it))
   proof counts_one_more(old @strokes, stroke, @job)
   proof follows_the_rule(@lining, old @strokes, stroke)
   if stroke.leaving() is some(liquid) { @lining = @lining.after(liquid) }

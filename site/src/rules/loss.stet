@@ -52,6 +52,17 @@ pub fn losses_in(stroke: Stroke, job: Job, log: [Step], lining: Lining) -> List<
       == Int(delivers(wine, stroke, job) and not lining.is_fit_for(wine))
   }
 
+  claim result.size
+    == Int(sent_to_floor(stroke) is not none)
+      + Int(stroke is :drained(liquid) and job.is_precious(liquid))
+      + Int(is_stray(stroke, job))
+      + Int(
+        stroke.leaving() is some(wine)
+          and delivers(wine, stroke, job)
+          and not lining.is_fit_for(wine)
+      )
+  claim every loss in result { comes_of(stroke, loss) }
+
   // An overflow is traced by the liter that went in, and not by the one that was pushed out.
   claim every loss in result {
     stroke.leaving() is some(liquid) and is_behind(loss.step, loss.harm, liquid, job, log)
@@ -151,6 +162,18 @@ fn last_release(harm: Harm, liquid: Liquid, job: Job, log: [Step]) -> Size? {
     :couple(:outlet, _) => harm != :drained and not is_overfill
     else => false
   })
+}
+
+spec fn comes_of(stroke: Stroke, loss: Loss) -> Bool {
+  match loss.harm {
+    :drained => stroke == :drained(loss.liquid)
+    :spilled => stroke == :spilled(loss.liquid)
+    :overflowed(vessel) =>
+      stroke is :overflowed(it, _, liquid) and it == vessel and liquid == loss.liquid
+    :contaminated(vessel) => sent_to_tank(stroke, vessel) == loss.liquid
+    :unrinsed => stroke is :entered(_, liquid) | :overflowed(_, liquid, _) and liquid == loss.liquid
+    :leaked(_) | :left_in_tank | :left_in_hoses => false
+  }
 }
 
 // Whether this is the step to blame, when this liquid's moving did this harm.

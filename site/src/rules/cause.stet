@@ -1,0 +1,75 @@
+// What a learner would say against a debrief: "that step can't have done that". could_cause knows
+// nothing of how the step is picked, so it doesn't share that rule's mistakes.
+import ./fitting { Valve }
+import ./job { Job }
+import ./liquid { Liquid }
+import ./loss { Harm, Loss, is_behind }
+import ./move { Move, Step }
+import ./setup { Setup }
+
+pub spec fn could_cause(move: Move, loss: Loss, job: Job) -> Bool {
+  harm = loss.harm
+  is_past_lever = harm is :spilled | :overflowed(_) | :contaminated(_) | :unrinsed
+  is_by_pump = is_past_lever or harm == :drained
+  match move {
+    :start_pump | :nudge => is_by_pump
+    :turn(:drain) => harm == :drained
+    :turn(:tank) => is_past_lever
+    :couple(:outlet, valve) =>
+      harm == :unrinsed or harm == :contaminated(valve.vessel) or harm == :overflowed(valve.vessel)
+
+    // What overflows needn't be what was drawn.
+    :couple(:intake, valve) => is_by_pump
+      and (harm is :overflowed(_) or job.cellar.tank(valve.vessel).liters.has(loss.liquid))
+    :uncouple(end, valve) => harm == :leaked(valve) or (end == :outlet and harm == :spilled)
+    :open_valve(valve) => harm == :leaked(valve)
+    :finish => harm is :left_in_tank | :left_in_hoses
+    :check(_) | :close_valve(_) | :open_vent(_) | :close_vent(_) | :stop_pump => false
+  }
+}
+
+// The log tells how the lever, the outlet and the open valves came to be as they are.
+pub spec fn explains(log: [Step], setup: Setup) -> Bool {
+  explains_lever(log, setup) and explains_outlet(log, setup) and every valve: Valve {
+    if setup.open_valves.has(valve) { log.any(step => step.move == :open_valve(valve)) }
+  }
+}
+
+spec fn explains_lever(log: [Step], setup: Setup) -> Bool {
+  every at, step in log {
+    if step.move is :turn(lever) and setup.lever != lever {
+      any later in at + 1..log.size { log[later].move is :turn(_) }
+    }
+  }
+}
+
+spec fn explains_outlet(log: [Step], setup: Setup) -> Bool {
+  every at, step in log {
+    if step.move is :couple(:outlet, valve) and setup.outlet != valve {
+      any later in at + 1..log.size {
+        log[later].move is :couple(:outlet, _)
+          or (setup.outlet is none and log[later].move is :uncouple(:outlet, _))
+      }
+    }
+  }
+}
+
+// Whether the pump can do this harm, with the lever and the outlet as they are.
+spec fn is_set_for(setup: Setup, harm: Harm) -> Bool {
+  match harm {
+    :drained => setup.lever == :drain
+    :spilled => setup.lever == :tank and setup.outlet is none
+    :contaminated(vessel) | :overflowed(vessel) =>
+      setup.lever == :tank and setup.outlet?.vessel == vessel
+    :unrinsed => setup.lever == :tank and setup.outlet is not none
+    :leaked(_) | :left_in_tank | :left_in_hoses => false
+  }
+}
+
+// The step that the rule picks for the pump's loss is one that could have caused it.
+pub proof fn blame_is_fair(loss: Loss, moved: Liquid, job: Job, log: [Step], setup: Setup) {
+  require explains(log, setup) and log.any(step => step.move is :start_pump | :nudge)
+  require is_set_for(setup, loss.harm) and (loss.harm is :overflowed(_) or loss.liquid == moved)
+  require loss.step < log.size and is_behind(loss.step, loss.harm, moved, job, log)
+  claim could_cause(log[loss.step].move, loss, job)
+}
