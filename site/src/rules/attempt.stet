@@ -90,9 +90,6 @@ pub fn Attempt.go_back_to(edit self, step: Size) {
     invariant @earlier.size <= before.earlier.size
       and identical(@earlier, before.earlier[..@earlier.size])
     invariant identical(@exercise, before.earlier.get(@earlier.size) else before.exercise)
-    invariant every at in @earlier.size + 1..before.earlier.size {
-      before.earlier[at].log.size > step
-    }
 
     invariant if before.exercise.log[step].move != :stop_pump {
       if @exercise.log.size > step {

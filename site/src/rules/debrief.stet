@@ -36,7 +36,6 @@ pub fn all_losses(exercise: Exercise) -> List<Loss> {
   step = exercise.log.size - 1
   in_source = cellar.tank(job.source).liters.filter(liquid => liquid == job.wine)
   in_hoses = cellar.line().filter(liquid => job.is_precious(liquid))
-  prove in_source.size == cellar.tank(job.source).amount(job.wine)
   prove in_hoses.size
     == (cellar.outlet.liters + cellar.intake.liters).count(liquid => job.is_precious(liquid))
   exercise.losses

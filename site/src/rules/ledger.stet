@@ -83,13 +83,7 @@ spec fn held_at(place: Place, liquid: Liquid, cellar: Cellar) -> Int {
   liters.count(it => it == liquid)
 }
 
-proof fn is_listed_once(place: Place) {
-  claim places.count(listed => listed == place) == 1
-
-  if place is :tank(vessel) {
-    prove places.count(listed => listed == place) == 1 by { cases vessel }
-  }
-}
+proof fn is_listed_once(place: Place) { claim places.count(listed => listed == place) == 1 }
 
 proof fn places_hold_everything(cellar: Cellar, liquid: Liquid) {
   claim places.sum(place => amount(cellar, place, liquid)) == total(cellar, liquid)

@@ -273,6 +273,4 @@ pub proof fn counts_one_more(strokes: [Stroke], stroke: Stroke, job: Job) {
         and delivers(wine, stroke, job)
         and not is_rinsed_for(wine, strokes)
     )
-
-  prove (strokes + [stroke])[..strokes.size] == strokes
 }
