@@ -158,3 +158,44 @@ test "the debrief says why its bar has more than the batch, and the floor has it
   expect tab.texts(css(".accounts tbody tr"))[..4]
     == ["Chardonnay 470 470", "Tank 1 230 220", "Tank 2 240 240", "Floor 0 10"]
 }
+
+test "wine in the wrong tank, through an unrinsed line and left behind is each traced to its step" {
+  set_time_limit(2m)
+  tab = open_uncoached()
+  couple(tab, "intake", "Tank 1's racking valve")
+  couple(tab, "outlet", "Tank 3's bottom valve")
+  for label in [
+    "Tank 1's racking valve",
+    "Tank 1's vent",
+    "Tank 3's bottom valve",
+    "Tank 3's vent",
+  ] {
+    tab.click(label)
+  }
+
+  pump(tab, 28)
+  tab.click("Lever to tank")
+  pump(tab, 4)
+  move_hose(tab, "outlet", "Tank 3's bottom valve", "Tank 2's bottom valve")
+  tab.click("Tank 2's vent")
+  pump(tab, 7)
+  tab.click("Finish job")
+  expect tab.texts(css(".fates li")) == [
+    "Racked: 7 L",
+    "Still on its sediment: 161 L",
+    "In the hoses: 28 L",
+    "In the wrong tank: 4 L",
+  ]
+  expect tab.texts(css(".losses h3")) == [
+    "4 L of Pinot Noir went into Tank 3, which is for Chardonnay",
+    "7 L of Pinot Noir went through an unrinsed line",
+    "161 L of Pinot Noir was left in Tank 1",
+    "28 L of Pinot Noir was left in the hoses",
+  ]
+  expect tab.texts(css(".cause")) == [
+    "Step 2: Coupled the outlet hose to Tank 3's bottom valve",
+    "Step 1: Coupled the intake hose to Tank 1's racking valve",
+    "Step 19: Finished the job",
+    "Step 19: Finished the job",
+  ]
+}

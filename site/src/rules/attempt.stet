@@ -47,12 +47,14 @@ pub fn Attempt.move_hose(edit self, end: End, to: Valve?) {
 }
 
 pub fn Attempt.run_pump(edit self) {
+  claim identical(@exercise, pumped(old @exercise))
   claim identical(@earlier, old @earlier)
 
   @exercise.run_pump()
 }
 
 pub fn Attempt.run_leak(edit self, valve: Valve) {
+  claim identical(@exercise, leaked(old @exercise, valve))
   claim identical(@earlier, old @earlier)
 
   @exercise.run_leak(valve)
@@ -109,9 +111,22 @@ pub fn Attempt.go_back_to(edit self, step: Size) {
 // The learner needs a moment after going back, so the pump is stopped for them.
 fn Attempt.pause(edit self) { @exercise.make(:stop_pump) }
 
+// A claim can't make a call that edits, so these three return what it would leave.
 fn made(take exercise: Exercise, move: Move) -> Exercise {
   var after = exercise
   after.make(move)
+  after
+}
+
+fn pumped(take exercise: Exercise) -> Exercise {
+  var after = exercise
+  after.run_pump()
+  after
+}
+
+fn leaked(take exercise: Exercise, valve: Valve) -> Exercise {
+  var after = exercise
+  after.run_leak(valve)
   after
 }
 

@@ -86,7 +86,11 @@ pub type Exercise {
   claim if @log.is_empty() { @status == :resting and @setup.open_valves.is_empty() }
 
 pub fn Exercise.new(take job: Job) -> Exercise {
-  claim identical(result.cellar, job.cellar)
+  claim identical(result.cellar, job.cellar) and identical(result.job, job)
+  claim result.log.is_empty() and result.strokes.is_empty() and result.setup.open_vents.is_empty()
+  claim result.setup.intake is none
+    and result.setup.outlet == job.outlet
+    and result.setup.lever == job.lever
 
   Exercise { cellar: job.cellar, setup: Setup { outlet: job.outlet, lever: job.lever }, job }
 }
