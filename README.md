@@ -24,7 +24,7 @@ an attempt that's under way.
 
 ## The rules that it keeps
 
-**Proved,** for any job and any order of moves:
+**Proved,** for any job and any order of moves. First, the cellar:
 
 - Every whole liter of each wine, of water and of sediment is in a tank, a hose, the drain or on the
   floor. None appears or vanishes, and no tank or hose holds more than it can.
@@ -32,27 +32,45 @@ an attempt that's under way.
   what the last job left there.
 - Running the pump against a closed valve, or from or into an unvented tank, stops the exercise
   before another liter moves. Nothing else halts it, and the valve or vent that's given as the
-  reason really is closed. The sentence that explains it is only tested.
-- In the debrief's account of each liquid, the liters before and the liters after both add up to
-  what the job began with. Each place that held any has one row, with that place's own liters.
-- Each part of the debrief's bar has the liters that its label says. They add up to the batch, plus
-  any of that wine that the receiving tanks began with and no longer hold.
+  reason really is closed, and in the pump's way. The sentence that explains it is only tested.
+- A move is refused only if it can't be made or would change nothing. Any other is logged, and sets
+  the hose, valve, vent or lever that it names and no other.
+- Each stroke of a running pump, and each safe "Pump 1 L", draws a liter from the intake's tank, or
+  cuts out if there's none within reach. What leaves the line goes where the lever and the outlet
+  lead. An open valve with no hose pours its tank's liquid on the floor, and no other valve does.
+- Sediment lies at the bottom of a tank, so a bottom valve gives it first and a racking valve last.
+  Which liter a full tank pushes out is only tested.
+- The sight glass has the outlet hose's last 6 L in order, and its count to the next change is true.
+
+Then the debrief:
+
+- In the account of each liquid, the liters before and the liters after both add up to what the
+  job began with. Each place that held any has one row, with that place's own liters.
+- Each part of the bar has the right liters. They add up to the batch, plus any of that wine that
+  the receiving tanks began with and no longer hold.
 - Every liter on the floor is recorded as a loss. So is every liter of a tank's wine in the drain,
-  and every stray liter in a tank. Which wines are a tank's, and what's a stray, are only tested.
-- Each loss names a step of the log, and grouping the losses drops none.
-- When the job's wine makes a right tank overflow, the step that's picked is the last that started
-  the pump, pumped a liter or turned the lever, and never a coupling. For a wrong tank that the
-  learner coupled the outlet to, it's the last such coupling. Finding which tanks may take the wine,
-  and how much there is to move, is only tested. So is the step that's picked for any other loss.
-- "Not a drop lost" is never awarded with any such loss, or with wine left on its sediment or in
-  the hoses.
+  every stray liter that enters a tank, and every liter of wine that reaches one through an
+  unrinsed line. Finishing adds the wine that's left on its sediment or in the hoses. Nothing else
+  is a loss, and grouping the losses drops none.
+- Each loss is blamed on the step that the rules below pick, and the blame never changes afterward.
+  That step is also of a kind that could have caused it, so a turn to the tank is never blamed for
+  the drain, nor a check, a vent or a stop for anything.
+- A finished job's stars go by those liters, so a clean job always earns three, and no other does.
+  "Not a drop lost" also means that the whole batch was racked. A halted exercise earns none.
 - Undo brings back the whole exercise as it was before the learner's last move, with the pump off.
   "Redo from step" brings back every liter as it was just before that step, however long ago.
 
-**Only tested:** all that's drawn and worded, the rinse
-rule, the lower grades, the pump's timing, dragging and the saved stars. The coach is tested
-too: its way through each job loses nothing, and from generated messes it reaches the end with no
-halt and no further spill.
+**Where the proofs stop.** They cover the functions in site/src/rules, for calls that return. That
+the page calls the right one for each control, and shows its answer, is only tested. So is the table
+of which tank each valve is on, which the claims read too.
+
+**Checked at run time,** as a job or a tank is made: no tank starts overfull or with sediment above
+its wine, the drain and the floor start empty, and the job's wine starts in its source and in no
+hose or other wine's tank. "Any job" means one that passes these, as all four do.
+
+**Only tested:** all that's drawn and worded, the liters pumped that each step shows, the timing of
+the pump and of leaks, dragging and the saved stars. The coach is tested too: its way through each
+job loses nothing, and from generated messes it reaches the end with no halt and no further spill.
 
 ## What the brief left open
 
@@ -83,12 +101,13 @@ halt and no further spill.
   those liters too, and a line under it says so.
 - Three stars are for no loss, two for up to 6 L, and one for up to 40 L.
 - Time stands still while the tab is hidden or a dialog is open. Going back leaves the pump off.
+  Moving a hose is one thing to undo, so going back to its coupling puts it where it came from.
 
 ## The code
 
 In site/src, rules/ has the simulation and its claims, with no vars or views. Start with
-cellar.stet and exercise.stet. session.stet has the state and the clock, scene/ draws the cellar,
-and report/ is the debrief.
+cellar.stet and exercise.stet. attempt.stet adds going back. session.stet has the state and the
+clock, scene/ draws the cellar, and report/ is the debrief.
 
 The page uses Stet's look, icons, dialog, toasts, tooltips, shortcuts and extra/data_table. It
 leaves three parts that might have fitted. extra/zoomable pans by dragging, which is how a hose is
