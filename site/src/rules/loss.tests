@@ -182,6 +182,37 @@ test "wine from the wrong tank is blamed on the intake's coupling" {
   expect blamed(exercise) == [(10, :drained, :chardonnay, :couple(:intake, :racking_3))]
 }
 
+test "a later coupling to the wrong tank isn't blamed for what an earlier one drew" {
+  var exercise = after(first_racking(), [:open_vent(:three)])
+  draw_from(edit exercise, :racking_3)
+  run(edit exercise, 10)
+  draw_from(edit exercise, :bottom_3)
+  draw_from(edit exercise, :water)
+  run(edit exercise, 40)
+  expect blamed(exercise) == [(10, :drained, :chardonnay, :couple(:intake, :racking_3))]
+}
+
+test "wine that strayed into the source is still blamed on the coupling that first drew it" {
+  var exercise = after(first_racking(), [
+    :couple(:outlet, :bottom_1), :open_valve(:bottom_1), :open_vent(:one), :open_vent(:three),
+  ])
+  draw_from(edit exercise, :racking_3)
+  run(edit exercise, 3)
+  draw_from(edit exercise, :water)
+  run(edit exercise, 25)
+  make_all(edit exercise, [:turn(:tank)])
+  run(edit exercise, 3)
+  make_all(edit exercise, [:turn(:drain), :close_valve(:bottom_1), :uncouple(:outlet, :bottom_1)])
+  draw_from(edit exercise, :racking_3)
+  draw_from(edit exercise, :bottom_1)
+  run(edit exercise, 61)
+  expect blamed(exercise) == [
+    (3, :contaminated(:one), :chardonnay, :couple(:intake, :racking_3)),
+    (3, :drained, :chardonnay, :couple(:intake, :racking_3)),
+  ]
+  expect step_numbers(exercise) == List.filled(6, 5)
+}
+
 test "a leak is blamed on opening the valve, or on taking its hose off" {
   var exercise = after(first_racking(), [:open_valve(:racking_3), :check(:two)])
   exercise.run_leak(:racking_3)
@@ -225,6 +256,36 @@ test "unrinsed wine is blamed on the coupling that drew it, even from a tank tha
   make_all(edit exercise, [:turn(:tank)])
   run(edit exercise, 6)
   expect blamed(exercise) == [(6, :unrinsed, :chardonnay, :couple(:intake, :racking_1))]
+}
+
+test "wine that's drawn before the rinse isn't blamed on the coupling that follows the rinse" {
+  var exercise = after(first_racking(), [
+    :couple(:outlet, :bottom_2), :open_valve(:bottom_2), :open_vent(:two), :open_vent(:one),
+  ])
+  draw_from(edit exercise, :racking_1)
+  run(edit exercise, 6)
+  draw_from(edit exercise, :water)
+  run(edit exercise, 20)
+  draw_from(edit exercise, :racking_1)
+  run(edit exercise, 2)
+  make_all(edit exercise, [:turn(:tank)])
+  run(edit exercise, 6)
+  expect blamed(exercise) == [(6, :unrinsed, :pinot, :couple(:intake, :racking_1))]
+  expect step_numbers(exercise) == List.filled(6, 5)
+}
+
+test "racked wine that's drawn again with no rinse isn't blamed on the coupling that racked it" {
+  var exercise = primed(first_racking(), :bottom_2)
+  make_all(edit exercise, [:turn(:tank), :open_vent(:three)])
+  run(edit exercise, 50)
+  draw_from(edit exercise, :racking_3)
+  run(edit exercise, 1)
+  draw_from(edit exercise, :racking_2)
+  run(edit exercise, 32)
+  expect blamed(exercise) == [
+    (1, :contaminated(:two), :chardonnay, :couple(:intake, :racking_3)),
+    (4, :unrinsed, :pinot, :couple(:intake, :racking_2)),
+  ]
 }
 
 // The first job, with Tank 3's wine drawn up to the sight glass and aimed back at Tank 3.
