@@ -1,5 +1,6 @@
 // What a learner would say against a debrief: "that step can't have done that". could_cause knows
 // nothing of how the step is picked, so it doesn't share that rule's mistakes.
+import ./cellar { Cellar, within_reach }
 import ./fitting { Valve }
 import ./job { Job }
 import ./liquid { Liquid }
@@ -26,6 +27,16 @@ pub spec fn could_cause(move: Move, loss: Loss, job: Job) -> Bool {
     :finish => harm is :left_in_tank | :left_in_hoses
     :check(_) | :close_valve(_) | :open_vent(_) | :close_vent(_) | :stop_pump => false
   }
+}
+
+// A liter that the pump drew, and the step that put the intake where it was.
+pub data Draw { liquid: Liquid, coupling: Size }
+
+// What the next stroke draws, which is one liter or none.
+pub spec fn next_draws(cellar: Cellar, setup: Setup, log: [Step]) -> [Draw] {
+  liquid = within_reach(cellar, setup.intake) else return []
+  coupling = log.find_last_where(step => step.move is :couple(:intake, _)) else return []
+  [Draw { liquid, coupling }]
 }
 
 // The log tells how the lever, the outlet and the open valves came to be as they are.

@@ -1,5 +1,5 @@
 // One attempt at a job. It changes by the learner's moves, and by time passing.
-import ./cause { blame_is_fair, could_cause, explains }
+import ./cause { Draw, blame_is_fair, could_cause, explains, next_draws }
 import ./cellar {
   Cellar, Stroke, is_bare_and_open, is_poured, is_pumped, sent_to_tank, total, within_reach,
 }
@@ -28,6 +28,9 @@ pub type Exercise {
   // Every stroke of the pump so far, for claims about what has been through the line.
   pub readonly strokes: ProofOnly<List<Stroke>> = proof_only([]),
 
+  // Every liter that the pump has drawn, for claims about which coupling let it in.
+  pub readonly draws: ProofOnly<List<Draw>> = proof_only([]),
+
   // The cellar as it was just before each step of the log, for claims about going back.
   pub readonly cellars_before: ProofOnly<List<Cellar>> = proof_only([]),
 }
@@ -52,6 +55,12 @@ pub type Exercise {
   claim every loss in @losses { loss.step < @log.size }
   claim every loss in @losses { could_cause(@log[loss.step].move, loss, @job) }
   claim explains(@log, @setup)
+  // A coupling of the intake is blamed only for a wine that really was drawn through it.
+  claim every loss in @losses {
+    if @log[loss.step].move is :couple(:intake, _) and loss.harm is not :overflowed(_) {
+      @draws.has(Draw { liquid: loss.liquid, coupling: loss.step })
+    }
+  }
   // A finished job's last step is finishing, and stopping the pump never halts it.
   claim if @status == :finished { @log.last()?.move == :finish }
   claim if @status is :halted(_) { @log.last()?.move != :stop_pump }
@@ -228,6 +237,7 @@ fn Exercise.stroke(edit self) {
     and identical(@setup, old @setup)
     and has_same_moves(@log, old @log)
 
+  @draws = proof_only(@draws + next_draws(@cellar, @setup, @log))
   stroke = @cellar.pump(@setup)
   @strokes = proof_only(@strokes + [stroke])
   prove every vessel: Vessel {

@@ -340,3 +340,26 @@ test "whatever happens, a loss is blamed on a move that lets liquid flow" (event
     }
   }
 }
+
+type Gulp = Int where 0 <= it <= 20
+type Gulps = List<(Supply, Gulp)> where it.size <= 8
+
+table Supply | valve: Valve {
+  water      | :water
+  racking    | :racking_3
+  bottom     | :bottom_3
+}
+
+test "each coupling to the wrong tank is blamed for just the liters that it drew" (gulps: Gulps) {
+  var exercise = after(first_racking(), [:open_vent(:three)]), expected = List<Int>()
+  for (supply, liters) in gulps {
+    draw_from(edit exercise, supply.valve)
+    coupling = exercise.log.size - 2
+    if supply != :water { expected.append(List.filled(liters, coupling)) }
+    run(edit exercise, liters)
+  }
+
+  draw_from(edit exercise, :water)
+  run(edit exercise, 28)
+  expect exercise.losses.map(loss => Int(loss.step)) == expected
+}
