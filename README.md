@@ -54,7 +54,9 @@ Then the debrief:
   is a loss, and grouping the losses drops none.
 - Each loss is blamed on the step that the rules below pick, and the blame never changes afterward.
   That step is also of a kind that could have caused it, so a turn to the tank is never blamed for
-  the drain, nor a check, a vent or a stop for anything.
+  the drain, nor a check, a vent or a stop for anything. A coupling of the intake is blamed only if
+  it drew some of the wine that was lost. An overflow is left out of that, since what's pushed out
+  needn't be what was drawn.
 - A finished job's stars go by those liters, so a clean job always earns three, and no other does.
   "Not a drop lost" also means that the whole batch was racked. A halted exercise earns none.
 - Undo brings back the whole exercise as it was before the learner's last move, with the pump off.
@@ -85,8 +87,10 @@ job loses nothing, and from generated messes it reaches the end with no halt and
 - Anything on the floor is a loss, even water. A stray liter in a tank stays a loss even if it's
   pumped out again. A blend is still counted, and pumped, as whole liters of its parts.
 - A loss is blamed on the coupling if a hose was on the wrong tank. For another tank's wine, and
-  for wine in an unrinsed line, that's the intake's last coupling to a tank that began with that
-  wine. For the job's wine in a wrong tank, it's the outlet's last coupling to that tank.
+  for wine in an unrinsed line, that's the intake's coupling that drew that very liter. But if
+  another tank's wine has strayed into a tank and is drawn from there, it's a coupling that was
+  blamed for sending it there. For the job's wine in a wrong tank, it's the outlet's last coupling
+  to that tank.
 - Any other loss is blamed on the move that last set that liquid flowing. For a leak, that's opening
   the valve or taking its hose off. For the pump, it's a start, a liter pumped or a turn of the
   lever, or moving the outlet if that sent the liquid where it went. An overflow is traced by the

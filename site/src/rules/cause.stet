@@ -19,9 +19,12 @@ pub spec fn could_cause(move: Move, loss: Loss, job: Job) -> Bool {
     :couple(:outlet, valve) =>
       harm == :unrinsed or harm == :contaminated(valve.vessel) or harm == :overflowed(valve.vessel)
 
-    // What overflows needn't be what was drawn.
+    // What overflows needn't be what was drawn. The job's wine can be drawn with no rinse from any
+    // tank that it has got to.
     :couple(:intake, valve) => is_by_pump
-      and (harm is :overflowed(_) or job.cellar.tank(valve.vessel).liters.has(loss.liquid))
+      and (harm is :overflowed(_)
+        or (harm == :unrinsed and loss.liquid == job.wine)
+        or job.cellar.tank(valve.vessel).liters.has(loss.liquid))
     :uncouple(end, valve) => harm == :leaked(valve) or (end == :outlet and harm == :spilled)
     :open_valve(valve) => harm == :leaked(valve)
     :finish => harm is :left_in_tank | :left_in_hoses
@@ -39,17 +42,63 @@ pub spec fn next_draws(cellar: Cellar, setup: Setup, log: [Step]) -> [Draw] {
   [Draw { liquid, coupling }]
 }
 
-// The log tells how the lever, the outlet and the open valves came to be as they are.
-pub spec fn explains(log: [Step], setup: Setup) -> Bool {
-  explains_lever(log, setup) and explains_outlet(log, setup) and every valve: Valve {
-    if setup.open_valves.has(valve) { log.any(step => step.move == :open_valve(valve)) }
+// If this loss is blamed on a coupling of the intake, its liquid was drawn through that coupling.
+pub spec fn drew_it(loss: Loss, log: [Step], draws: [Draw]) -> Bool {
+  if log[loss.step].move is :couple(:intake, _) and loss.harm is not :overflowed(_) {
+    draws.has(Draw { liquid: loss.liquid, coupling: loss.step })
   }
+}
+
+// An inlet is a coupling that drew this liquid. Unless that's the job's wine, which is meant to
+// move, it drew it from a tank that began with it.
+pub spec fn is_inlet_of(
+  inlet: Size?,
+  liquid: Liquid,
+  job: Job,
+  log: [Step],
+  draws: [Draw],
+) -> Bool {
+  coupling = inlet else return true
+  coupling < log.size
+    and log[coupling].move is :couple(:intake, valve)
+    and (liquid == job.wine or job.cellar.tank(valve.vessel).liters.has(liquid))
+    and draws.has(Draw { liquid, coupling })
+}
+
+pub spec fn are_inlets_of(
+  inlets: [Size?],
+  line: [Liquid],
+  job: Job,
+  log: [Step],
+  draws: [Draw],
+) -> Bool {
+  inlets.size == line.size
+    and every at, inlet in inlets { is_inlet_of(inlet, line[at], job, log, draws) }
+}
+
+// The log tells how the lever, the hoses and the open valves came to be as they are.
+pub spec fn explains(log: [Step], setup: Setup) -> Bool {
+  explains_lever(log, setup)
+    and explains_intake(log, setup)
+    and explains_outlet(log, setup)
+    and every valve: Valve {
+      if setup.open_valves.has(valve) { log.any(step => step.move == :open_valve(valve)) }
+    }
 }
 
 spec fn explains_lever(log: [Step], setup: Setup) -> Bool {
   every at, step in log {
     if step.move is :turn(lever) and setup.lever != lever {
       any later in at + 1..log.size { log[later].move is :turn(_) }
+    }
+  }
+}
+
+spec fn explains_intake(log: [Step], setup: Setup) -> Bool {
+  valve = setup.intake else return true
+  log.any(step => step.move == :couple(:intake, valve)) and every at, step in log {
+    if step.move is :couple(:intake, other) and other != valve {
+      any later in at + 1..log.size { log[later].move is :couple(:intake, _) }
     }
   }
 }
@@ -78,9 +127,18 @@ spec fn is_set_for(setup: Setup, harm: Harm) -> Bool {
 }
 
 // The step that the rule picks for the pump's loss is one that could have caused it.
-pub proof fn blame_is_fair(loss: Loss, moved: Liquid, job: Job, log: [Step], setup: Setup) {
+pub proof fn blame_is_fair(
+  loss: Loss,
+  moved: Liquid,
+  inlet: Size?,
+  job: Job,
+  log: [Step],
+  setup: Setup,
+  draws: [Draw],
+) {
   require explains(log, setup) and log.any(step => step.move is :start_pump | :nudge)
   require is_set_for(setup, loss.harm) and (loss.harm is :overflowed(_) or loss.liquid == moved)
-  require loss.step < log.size and is_behind(loss.step, loss.harm, moved, job, log)
-  claim could_cause(log[loss.step].move, loss, job)
+  require is_inlet_of(inlet, moved, job, log, draws)
+  require loss.step < log.size and is_behind(loss.step, loss.harm, moved, inlet, job, log)
+  claim could_cause(log[loss.step].move, loss, job) and drew_it(loss, log, draws)
 }

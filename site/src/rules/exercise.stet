@@ -1,13 +1,16 @@
 // One attempt at a job. It changes by the learner's moves, and by time passing.
-import ./cause { Draw, blame_is_fair, could_cause, explains, next_draws }
+import ./cause {
+  Draw, are_inlets_of, blame_is_fair, could_cause, drew_it, explains, is_inlet_of, next_draws,
+}
 import ./cellar {
   Cellar, Stroke, is_bare_and_open, is_poured, is_pumped, sent_to_tank, total, within_reach,
 }
 import ./fitting { Valve, Vessel }
+import ./hose { as_liters }
 import ./job { Job }
 import ./liquid { Liquid, liters_of }
 import ./loss {
-  Loss, counts_one_more, is_behind, is_stray, losses_in, step_behind, unrinsed_liters,
+  Loss, counts_one_more, inlet_of, is_behind, is_stray, losses_in, step_behind, unrinsed_liters,
 }
 import ./move { Move, Step }
 import ./rinse { Lining, follows_the_rule, is_rinsed_for }
@@ -24,6 +27,10 @@ pub type Exercise {
   pub readonly log: List<Step> = [],
   pub readonly losses: List<Loss> = [],
   pub readonly lining: Lining = :dirty,
+
+  // For each liter in the line, in order, the coupling that answers for its being there. There's
+  // none for what the last job left.
+  pub readonly inlets: List<Size?>,
 
   // Every stroke of the pump so far, for claims about what has been through the line.
   pub readonly strokes: ProofOnly<List<Stroke>> = proof_only([]),
@@ -56,11 +63,9 @@ pub type Exercise {
   claim every loss in @losses { could_cause(@log[loss.step].move, loss, @job) }
   claim explains(@log, @setup)
   // A coupling of the intake is blamed only for a wine that really was drawn through it.
-  claim every loss in @losses {
-    if @log[loss.step].move is :couple(:intake, _) and loss.harm is not :overflowed(_) {
-      @draws.has(Draw { liquid: loss.liquid, coupling: loss.step })
-    }
-  }
+  claim every loss in @losses { drew_it(loss, @log, @draws) }
+  // Each liter in the line has its own inlet.
+  claim are_inlets_of(@inlets, @cellar.outlet.liters + @cellar.intake.liters, @job, @log, @draws)
   // A finished job's last step is finishing, and stopping the pump never halts it.
   claim if @status == :finished { @log.last()?.move == :finish }
   claim if @status is :halted(_) { @log.last()?.move != :stop_pump }
@@ -101,7 +106,12 @@ pub fn Exercise.new(take job: Job) -> Exercise {
     and result.setup.outlet == job.outlet
     and result.setup.lever == job.lever
 
-  Exercise { cellar: job.cellar, setup: Setup { outlet: job.outlet, lever: job.lever }, job }
+  Exercise {
+    cellar: job.cellar,
+    setup: Setup { outlet: job.outlet, lever: job.lever },
+    inlets: List<Size?>.filled(job.cellar.line().size, none),
+    job,
+  }
 }
 
 pub fn Exercise.is_over(self) -> Bool { @status is :halted(_) | :finished }
@@ -182,7 +192,10 @@ pub fn Exercise.make(edit self, move: Move) {
   claim if move == :nudge and old @status == :resting and is_safe_to_pump(old @setup) {
     has_stroked(old self, self)
   } else {
-    identical(@cellar, old @cellar) and @losses == old @losses and @strokes == old @strokes
+    identical(@cellar, old @cellar)
+      and @losses == old @losses
+      and @strokes == old @strokes
+      and @inlets == old @inlets
   }
 
   claim if @status is :halted(_) or move != :nudge { identical(@cellar, old @cellar) }
@@ -238,7 +251,18 @@ fn Exercise.stroke(edit self) {
     and has_same_moves(@log, old @log)
 
   @draws = proof_only(@draws + next_draws(@cellar, @setup, @log))
+  if @setup.intake is some(valve) and @cellar.next_drawn(@setup) is some(liquid) {
+    entering = inlet_of(liquid, valve.vessel, @job, @log, @losses)
+    prove is_inlet_of(entering, liquid, @job, @log, @draws)
+    @inlets.push(entering)
+  }
+
+  spec queue =
+    @cellar.outlet.liters + @cellar.intake.liters + as_liters(within_reach(@cellar, @setup.intake))
+  prove are_inlets_of(@inlets, queue, @job, @log, @draws)
   stroke = @cellar.pump(@setup)
+  prove @cellar.outlet.liters + @cellar.intake.liters == queue[Int(stroke.leaving() is not none)..]
+  inlet: Size? = if stroke.leaving() is none { none } else { @inlets.remove(0) }
   @strokes = proof_only(@strokes + [stroke])
   prove every vessel: Vessel {
     every liquid: Liquid {
@@ -256,10 +280,15 @@ fn Exercise.stroke(edit self) {
     step.pumped += 1
   }
 
-  lost = losses_in(stroke, @job, @log, @lining)
+  lost = losses_in(stroke, inlet, @job, @log, @lining)
   prove explains(@log, @setup)
-  prove every loss in lost { could_cause(@log[loss.step].move, loss, @job) } by {
-    if stroke.leaving() is some(liquid) { blame_is_fair(loss, liquid, @job, @log, @setup) }
+  prove if stroke.leaving() is some(liquid) { is_inlet_of(inlet, liquid, @job, @log, @draws) }
+  prove every loss in lost {
+    could_cause(@log[loss.step].move, loss, @job) and drew_it(loss, @log, @draws)
+  } by {
+    if stroke.leaving() is some(liquid) {
+      blame_is_fair(loss, liquid, inlet, @job, @log, @setup, @draws)
+    }
   }
 
   @losses.append(lost)
@@ -277,7 +306,7 @@ pub fn Exercise.run_leak(edit self, valve: Valve) {
       and is_bare_and_open(old @setup, valve)
       and within_reach(old @cellar, valve) is some(liquid) {
     is_poured(old @cellar, valve, liquid, @cellar)
-      and adds_losses(old self, liquid, self)
+      and adds_losses(old self, liquid, none, self)
       and @losses.last()?.harm == :leaked(valve)
   } else {
     identical(self, old self)
@@ -287,7 +316,7 @@ pub fn Exercise.run_leak(edit self, valve: Valve) {
 
   if @is_over() { return }
   liquid = @cellar.leak(@setup, valve) else return
-  step = step_behind(:leaked(valve), liquid, @job, @log)
+  step = step_behind(:leaked(valve), liquid, none, @job, @log)
   @losses.push(Loss { harm: :leaked(valve), liquid, step })
 }
 
@@ -303,20 +332,31 @@ pub spec fn liters_harmed(job: Job, cellar: Cellar, strokes: [Stroke]) -> Int {
 // Whether the pump made just one more stroke. It cuts out only if there was nothing to draw.
 spec fn has_stroked(before: Exercise, after: Exercise) -> Bool {
   stroke = after.strokes.last() else return false
+
+  // Each liter's inlet goes down the line with it.
+  inlets = before.inlets + next_inlets(before)
   after.strokes == before.strokes + [stroke]
     and is_pumped(before.cellar, before.setup, stroke, after.cellar)
     and after.status == if stroke == :sucked_air { :resting } else { before.status }
-    and adds_losses(before, stroke.leaving(), after)
+    and after.inlets == inlets[Int(stroke.leaving() is not none)..]
+    and adds_losses(before, stroke.leaving(), inlets.first() else none, after)
+}
+
+// The inlet of the liter that the next stroke draws, if it draws one.
+spec fn next_inlets(exercise: Exercise) -> [Size?] {
+  valve = exercise.setup.intake else return []
+  liquid = within_reach(exercise.cellar, valve) else return []
+  [inlet_of(liquid, valve.vessel, exercise.job, exercise.log, exercise.losses)]
 }
 
 // No earlier loss changes, and each new one is blamed on the step behind this liter's moving.
-spec fn adds_losses(before: Exercise, moved: Liquid?, after: Exercise) -> Bool {
+spec fn adds_losses(before: Exercise, moved: Liquid?, inlet: Size?, after: Exercise) -> Bool {
   count = before.losses.size
   after.losses.size >= count
     and after.losses[..count] == before.losses
     and every at in count..after.losses.size {
       loss = after.losses[at]
-      moved is some(liquid) and is_behind(loss.step, loss.harm, liquid, after.job, after.log)
+      moved is some(liquid) and is_behind(loss.step, loss.harm, liquid, inlet, after.job, after.log)
     }
 }
 

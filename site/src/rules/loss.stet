@@ -23,8 +23,16 @@ pub fn Harm.is_on_floor(self) -> Bool { self is :spilled | :leaked(_) | :overflo
 pub data Loss { harm: Harm, liquid: Liquid, step: Size }
 
 // The losses in one stroke of the pump. There are two if a stray liter makes a tank overflow.
-pub fn losses_in(stroke: Stroke, job: Job, log: [Step], lining: Lining) -> List<Loss> {
+// `inlet` is the step that let the leaving liter into the line.
+pub fn losses_in(
+  stroke: Stroke,
+  inlet: Size?,
+  job: Job,
+  log: [Step],
+  lining: Lining,
+) -> List<Loss> {
   proved require log.any(step => step.move is :start_pump | :nudge)
+  proved require if inlet is some(at) { at < log.size }
   claim every loss in result { loss.step < log.size }
   claim every liquid: Liquid {
     result.count(loss => loss.liquid == liquid and loss.harm.is_on_floor())
@@ -65,7 +73,7 @@ pub fn losses_in(stroke: Stroke, job: Job, log: [Step], lining: Lining) -> List<
 
   // An overflow is traced by the liter that went in, and not by the one that was pushed out.
   claim every loss in result {
-    stroke.leaving() is some(liquid) and is_behind(loss.step, loss.harm, liquid, job, log)
+    stroke.leaving() is some(liquid) and is_behind(loss.step, loss.harm, liquid, inlet, job, log)
   }
 
   // When the job's wine makes a tank overflow, a learner who chose well is never blamed for the
@@ -84,12 +92,13 @@ pub fn losses_in(stroke: Stroke, job: Job, log: [Step], lining: Lining) -> List<
 
   var losses = List<Loss>()
   if stroke.leaving() is some(liquid) and harm_in(stroke, job, lining) is some(harm) {
-    losses.push(Loss { harm, liquid, step: step_behind(harm, liquid, job, log) })
+    losses.push(Loss { harm, liquid, step: step_behind(harm, liquid, inlet, job, log) })
   }
 
   if stroke is :overflowed(vessel, entering, pushed_out) {
     harm = Harm.overflowed(vessel)
-    losses.push(Loss { harm, liquid: pushed_out, step: step_behind(harm, entering, job, log) })
+    step = step_behind(harm, entering, inlet, job, log)
+    losses.push(Loss { harm, liquid: pushed_out, step })
   }
 
   losses
@@ -108,40 +117,68 @@ fn harm_in(stroke: Stroke, job: Job, lining: Lining) -> Harm? {
   }
 }
 
+// A liter's inlet is the coupling that answers for its being in the line. That's the one that draws
+// it, unless it had strayed into this tank. Then it's the last that was blamed for sending it
+// there.
+pub fn inlet_of(liquid: Liquid, vessel: Vessel, job: Job, log: [Step], losses: [Loss]) -> Size? {
+  proved require every loss in losses { loss.step < log.size }
+  claim if liquid == job.wine or job.cellar.tank(vessel).liters.has(liquid) {
+    if result is some(at) {
+      is_last(at, log, move => move is :couple(:intake, _))
+    } else {
+      every step in log { step.move is not :couple(:intake, _) }
+    }
+  } else if result is some(step) {
+    losses.has(Loss { harm: :contaminated(vessel), liquid, step })
+      and log[step].move is :couple(:intake, _)
+  } else {
+    every loss in losses {
+      loss.harm != :contaminated(vessel)
+        or loss.liquid != liquid
+        or log[loss.step].move is not :couple(:intake, _)
+    }
+  }
+
+  if liquid == job.wine or job.cellar.tank(vessel).amount(liquid) > 0 {
+    return log.find_last_where(step => step.move is :couple(:intake, _))
+  }
+
+  straying = losses.last_where(
+    loss => loss.harm == :contaminated(vessel)
+      and loss.liquid == liquid
+      and log[loss.step].move is :couple(:intake, _)
+  )
+  straying?.step
+}
+
 // Finds the move to blame when this liquid, as it moved, did this harm. Where a hose was put in
 // the wrong place, it's that coupling. Otherwise it's the move that last set the liquid flowing.
-pub fn step_behind(harm: Harm, liquid: Liquid, job: Job, log: [Step]) -> Size {
+pub fn step_behind(harm: Harm, liquid: Liquid, inlet: Size?, job: Job, log: [Step]) -> Size {
   proved require not log.is_empty()
+  proved require if inlet is some(at) { at < log.size }
   claim result < log.size
-  claim is_behind(result, harm, liquid, job, log)
+  claim is_behind(result, harm, liquid, inlet, job, log)
 
   culprit = match harm {
     :left_in_tank | :left_in_hoses => none
     :leaked(valve) => last_uncovering(valve, log)
-    else => wrong_coupling(harm, liquid, job, log) else last_release(harm, liquid, job, log)
+    else => wrong_coupling(harm, liquid, inlet, job, log) else last_release(harm, liquid, job, log)
   }
 
   culprit else (log.size - 1)
 }
 
-fn wrong_coupling(harm: Harm, liquid: Liquid, job: Job, log: [Step]) -> Size? {
+fn wrong_coupling(harm: Harm, liquid: Liquid, inlet: Size?, job: Job, log: [Step]) -> Size? {
   if not job.is_precious(liquid) { return none }
 
   // This wine was no part of the job, so it should never have been in the line.
-  if liquid != job.wine { return last_tapping(liquid, job, log) }
+  if liquid != job.wine { return inlet }
   match harm {
-    :unrinsed => last_tapping(liquid, job, log)
+    :unrinsed => inlet
     :contaminated(vessel) => last_aiming(vessel, log)
     :overflowed(vessel) if job.is_wrong_tank(vessel) => last_aiming(vessel, log)
     else => none
   }
-}
-
-// A wine may start in more than one tank, and can be drawn from any of them.
-fn last_tapping(wine: Liquid, job: Job, log: [Step]) -> Size? {
-  log.find_last_where(
-    step => step.move is :couple(:intake, valve) and job.cellar.tank(valve.vessel).amount(wine) > 0
-  )
 }
 
 fn last_aiming(vessel: Vessel, log: [Step]) -> Size? {
@@ -177,11 +214,20 @@ spec fn comes_of(stroke: Stroke, loss: Loss) -> Bool {
 }
 
 // Whether this is the step to blame, when this liquid's moving did this harm.
-pub spec fn is_behind(at: Size, harm: Harm, liquid: Liquid, job: Job, log: [Step]) -> Bool {
+pub spec fn is_behind(
+  at: Size,
+  harm: Harm,
+  liquid: Liquid,
+  inlet: Size?,
+  job: Job,
+  log: [Step],
+) -> Bool {
   opaque
 
-  if log.any(step => is_wrong_coupling(step.move, harm, liquid, job)) {
-    is_last(at, log, move => is_wrong_coupling(move, harm, liquid, job))
+  if inlet is some(coupling) and is_wrongly_drawn(harm, liquid, job) {
+    at == coupling
+  } else if log.any(step => is_wrong_aim(step.move, harm, liquid, job)) {
+    is_last(at, log, move => is_wrong_aim(move, harm, liquid, job))
   } else if log.any(step => is_release(step.move, harm, liquid, job)) {
     is_last(at, log, move => is_release(move, harm, liquid, job))
   } else {
@@ -189,10 +235,15 @@ pub spec fn is_behind(at: Size, harm: Harm, liquid: Liquid, job: Job, log: [Step
   }
 }
 
-spec fn is_wrong_coupling(move: Move, harm: Harm, liquid: Liquid, job: Job) -> Bool {
-  match harm {
-    :leaked(_) | :left_in_tank | :left_in_hoses => false
-    _ if liquid != job.wine or harm == :unrinsed => taps(liquid, job, move)
+// Whether the mistake was to let this liquid into the line at all.
+spec fn is_wrongly_drawn(harm: Harm, liquid: Liquid, job: Job) -> Bool {
+  harm is not :leaked(_) | :left_in_tank | :left_in_hoses
+    and job.is_precious(liquid)
+    and (liquid != job.wine or harm == :unrinsed)
+}
+
+spec fn is_wrong_aim(move: Move, harm: Harm, liquid: Liquid, job: Job) -> Bool {
+  liquid == job.wine and match harm {
     :contaminated(vessel) => aims_at(vessel, move)
     :overflowed(vessel) => aims_at(vessel, move) and not is_good_choice(vessel, job)
     else => false
@@ -210,12 +261,6 @@ spec fn is_release(move: Move, harm: Harm, liquid: Liquid, job: Job) -> Bool {
     :overflowed(_) if liquid == job.wine => is_run
     else => is_run or move is :couple(:outlet, _)
   }
-}
-
-spec fn taps(wine: Liquid, job: Job, move: Move) -> Bool {
-  wine.is_wine
-    and move is :couple(:intake, valve)
-    and job.cellar.tank(valve.vessel).liters.has(wine)
 }
 
 // A tank that may take the wine, and that holds all of it if any such tank does.
