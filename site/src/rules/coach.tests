@@ -1,5 +1,5 @@
 import ./debrief { all_losses, grade }
-import ./helpers { Event, after, play }
+import ./helpers { Event, after, draw_from, play, run }
 import ./job { first_racking, jobs, night_shift }
 import ./ledger { liters_with }
 
@@ -44,6 +44,18 @@ test "a leak comes before anything else" {
 test "a lever that was left on the tank is turned before the rinse" {
   moves: List<Move> = [:check(:one), :check(:three), :couple(:intake, :water), :open_valve(:water)]
   expect advice(after(night_shift(), moves)) == Advice { stage: :rinse, move: :turn(:drain) }
+}
+
+test "a little of the old rosé in the tub doesn't keep the coach from using its water" {
+  var exercise = after(first_racking(), [
+    :couple(:outlet, :water), :open_valve(:water), :open_vent(:one), :turn(:tank),
+  ])
+  draw_from(edit exercise, :bottom_1)
+  run(edit exercise, 2)
+  obey(edit exercise)
+  expect all_losses(exercise).map(loss => (loss.harm, loss.liquid))
+    == [(:contaminated(:tub), :rose), (:contaminated(:tub), :rose)]
+  expect liters_with(exercise, :racked) == 200
 }
 
 test "from any mess, the coach gets to the end, with no halt and nothing more on the floor" (
