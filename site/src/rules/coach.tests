@@ -58,6 +58,24 @@ test "a little of the old rosé in the tub doesn't keep the coach from using its
   expect liters_with(exercise, :racked) == 200
 }
 
+test "old wine that got into the source is drawn off before the coach rinses again" {
+  // The old Syrah goes into Tank 2, and 20 L of Tank 1's Pinot Noir goes in beneath it.
+  var exercise = after(night_shift(), [
+    :uncouple(:outlet, :bottom_1), :couple(:outlet, :bottom_2), :open_valve(:bottom_2),
+    :open_vent(:two), :open_vent(:one), :turn(:drain),
+  ])
+  draw_from(edit exercise, :racking_1)
+  run(edit exercise, 7)
+  exercise.make(:turn(:tank))
+  run(edit exercise, 41)
+  exercise.make(:turn(:drain))
+  draw_from(edit exercise, :water)
+  run(edit exercise, 29)
+  lost = exercise.losses.size
+  obey(edit exercise)
+  expect all_losses(exercise).size == lost
+}
+
 test "from any mess, the coach gets to the end, with no halt and nothing more on the floor" (
   events: List<Event>,
 ) {
@@ -68,4 +86,46 @@ test "from any mess, the coach gets to the end, with no halt and nothing more on
   spilled = exercise.cellar.floor.size
   obey(edit exercise)
   expect exercise.status == :finished and exercise.cellar.floor.size == spilled
+}
+
+// The wine that a mess has left in the line, or in a tank where it doesn't belong.
+fn liters_astray(exercise: Exercise) -> Int {
+  (job, cellar) = (exercise.job, exercise.cellar)
+  cellar.line().count(liquid => job.is_precious(liquid)) + Vessel.all.sum(vessel => {
+    cellar.tank(vessel).liters.count(it => job.is_precious(it) and not job.belongs_in(vessel, it))
+  })
+}
+
+// The layers of other wines in this tank, each of which dirties the line again.
+fn foreign_layers(exercise: Exercise, vessel: Vessel) -> Int {
+  liters = exercise.cellar.tank(vessel).liters
+  var layers = 0
+  for at, liquid in liters {
+    if liquid.is_wine and liquid != exercise.job.wine and liters.get(at + 1) != liquid {
+      layers += 1
+    }
+  }
+
+  layers
+}
+
+// Whether there's water for each rinse and for the push, and room for all the wine to be moved.
+fn is_well_supplied(exercise: Exercise) -> Bool {
+  (job, cellar) = (exercise.job, exercise.cellar)
+  to_move = cellar.tank(job.source).amount(job.wine) + liters_astray(exercise)
+  rinses = 1 + foreign_layers(exercise, job.source) + foreign_layers(exercise, :tub)
+  cellar.tank(:tub).amount(:water) >= 29 * rinses + 28
+    and job.receivers().sum(vessel => cellar.tank(vessel).room()) >= to_move
+}
+
+test "with water and room enough, the coach loses no more wine than the mess left astray" (
+  events: List<Event>,
+) {
+  set_time_limit(2m)
+  var exercise = Exercise(jobs[each(0..jobs.size)])
+  for event in events { play(edit exercise, event) }
+  if exercise.is_over() or not is_well_supplied(exercise) { return }
+  most = exercise.losses.size + liters_astray(exercise)
+  obey(edit exercise)
+  expect all_losses(exercise).size <= most
 }
