@@ -73,6 +73,8 @@ hose or other wine's tank. "Any job" means one that passes these, as all four do
 **Only tested:** all that's drawn and worded, the liters pumped that each step shows, the timing of
 the pump and of leaks, dragging and the saved stars. The coach is tested too: its way through each
 job loses nothing, and from generated messes it reaches the end with no halt and no further spill.
+If there's water and room enough, it loses no more wine than the mess left in the line or in a wrong
+tank.
 
 ## What the brief left open
 

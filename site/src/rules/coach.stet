@@ -38,7 +38,7 @@ fn stage_of(exercise: Exercise) -> Stage {
   }
 
   if unchecked(exercise) is not none { return :check }
-  if not needs_rinse(exercise) { return :rack }
+  if not needs_rinse(exercise) or is_stray_next(exercise) { return :rack }
   if exercise.setup.intake == :water and is_aimed(exercise) { :rinse } else { :couple }
 }
 
@@ -73,7 +73,7 @@ fn intake_for(exercise: Exercise, stage: Stage) -> Valve? {
     return exercise.setup.intake
   }
 
-  has_water = exercise.cellar.tank(:tub).next_at(:bottom) == :water
+  has_water = exercise.cellar.tank(:tub).amount(:water) > 0
   if stage != :rack and has_water { :water } else { wine_valve(exercise) }
 }
 
@@ -138,6 +138,12 @@ fn wine_valve(exercise: Exercise) -> Valve? {
   tank = exercise.cellar.tank(job.source)
   if tank.amount(job.wine) == 0 { return none }
   valve_of(job.source, if tank.next_at(:racking) is none { :bottom } else { :racking })
+}
+
+// Whether something lies ahead of the wine in its tank. A rinse is wasted until that's drawn off.
+fn is_stray_next(exercise: Exercise) -> Bool {
+  valve = wine_valve(exercise) else return false
+  exercise.cellar.tank(valve.vessel).next_at(valve.tap) != exercise.job.wine
 }
 
 fn valve_of(vessel: Vessel, tap: Tap) -> Valve? {
