@@ -47,3 +47,21 @@ test "starting over stops the pump and any leak, and empties the hand" {
   expect tally(tab) == ["0 L", "0 L"] and tab.count(css(".socket")) == 0
   expect tab.is_disabled("Undo")
 }
+
+test "starting over asks first after a halt, since that step can still be taken back" {
+  tab = open_uncoached()
+  start_rinsing(tab)
+  wait(1100ms)
+  tab.click("The water valve")
+  tab.click("Start over")
+  tab.click("Keep going")
+  tab.click("Take that step back")
+  expect tally(tab) == ["5 L", "0 L"]
+}
+
+test "the browser asks before a reload would lose an attempt" {
+  tab = open_uncoached()
+  start_rinsing(tab)
+  tab.reload()
+  expect tab.browser_messages() == ["Leave site?"]
+}
