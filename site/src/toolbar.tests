@@ -1,4 +1,4 @@
-import test_tabs { css, role, wait }
+import test_tabs { BrowserTab, css, role, wait }
 import ./page_helpers { couple, place_of, open_uncoached, start_rinsing, tally }
 
 with test_tabs
@@ -64,4 +64,45 @@ test "the browser asks before a reload would lose an attempt" {
   start_rinsing(tab)
   tab.reload()
   expect tab.browser_messages() == ["Leave site?"]
+}
+
+table Phase      | is_at_stake: Bool {
+  untouched      | false
+  resting        | true
+  pumping        | true
+  halted         | true
+  halt_debriefed | false
+  finished       | false
+  redone         | true
+}
+
+fn open_at(phase: Phase) -> BrowserTab {
+  tab = open_uncoached()
+  if phase != :untouched { start_rinsing(tab) }
+  clicks: List<Text> = match phase {
+    :untouched | :pumping => []
+    :resting => ["Stop pump"]
+    :halted => ["The water valve"]
+    :halt_debriefed => ["The water valve", "See the debrief"]
+    :finished => ["Stop pump", "Finish job"]
+    :redone => ["Stop pump", "Finish job", "Redo from step 5"]
+  }
+
+  for label in clicks { tab.click(label) }
+  tab
+}
+
+test "each way out asks first, from the first move until the debrief, and only then" {
+  set_time_limit(2m)
+  phase = Phase.all[each(0..Phase.all.size)]
+  tab = open_at(phase)
+  way_out =
+    each("Reload", "A tight fit", "Start over", "Try this job again", "Next job: A tight fit")
+  if way_out == "Reload" {
+    tab.reload()
+    expect tab.browser_messages().has("Leave site?") == phase.is_at_stake
+  } else if tab.is_visible(way_out) and not tab.is_disabled(way_out) {
+    tab.click(way_out)
+    expect tab.is_visible("Give up this attempt?") == phase.is_at_stake
+  }
 }
