@@ -20,7 +20,8 @@ lever between drain and tank as the liquid changes. The help button has the meth
 
 There are four jobs, each with its own trap. The coach, who is on for the first, highlights the next
 control and slows the pump before a change. The browser keeps your best stars for each job, but not
-an attempt that's under way.
+an attempt that's under way. So from the first move until the debrief, it asks before a reload,
+Start over or another job would lose one. A phone may not ask at a reload.
 
 ## The rules that it keeps
 

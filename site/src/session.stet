@@ -1,4 +1,5 @@
 // The exercise that's under way, and the clock that moves its liquid.
+import router
 import widgets/dialog
 import ./coaching { shown_advice }
 import ./rules/attempt { Attempt }
@@ -39,10 +40,13 @@ pub live actual_speed = if @is_coached and needs_care(@exercise) { Speed.slow } 
 var has_seen_halt = false
 pub live is_debriefing = @exercise.status == :finished or @has_seen_halt
 
+// Whether leaving would lose something. A halted attempt counts, since it can be taken up again.
+live is_under_way = @can_undo and not @is_debriefing
+
 // This counts the times that the cellar has been swapped for another, or for an earlier one.
 pub var resets = 0
 
-pub fn start(job: Job) {
+fn start(job: Job) {
   if job.id != @exercise.job.id { @is_coached = job.id == jobs[0].id }
   @attempt = Attempt(job)
   @speed = :steady
@@ -53,7 +57,7 @@ pub fn start(job: Job) {
 pub action ask_to_start(job: Job) {
   skip if running
 
-  if @can_undo and not @exercise.is_over() {
+  if @is_under_way {
     is_sure = await dialog.confirm(
       "Give up this attempt?",
       detail: "What you've done so far will be lost.",
@@ -64,6 +68,12 @@ pub action ask_to_start(job: Job) {
   }
 
   start(job)
+}
+
+task ask_before_leaving {
+  run while @is_under_way
+
+  await router.ask_before_leaving("Give up this attempt?")
 }
 
 pub fn make(move: Move) { @attempt.make(move) }

@@ -92,16 +92,21 @@ fn open_at(phase: Phase) -> BrowserTab {
   tab
 }
 
+table ways_out(phase: Phase) -> List<Text> {
+  :untouched                   => ["Reload", "A tight fit"]
+  :halt_debriefed or :finished => ["Reload", "A tight fit", "Try this job again", "Next job: A tight fit"]
+  else                         => ["Reload", "A tight fit", "Start over"]
+}
+
 test "each way out asks first, from the first move until the debrief, and only then" {
-  set_time_limit(2m)
+  set_time_limit(3m)
   phase = Phase.all[each(0..Phase.all.size)]
+  way_out = ways_out(phase)[each(0..ways_out(phase).size)]
   tab = open_at(phase)
-  way_out =
-    each("Reload", "A tight fit", "Start over", "Try this job again", "Next job: A tight fit")
   if way_out == "Reload" {
     tab.reload()
     expect tab.browser_messages().has("Leave site?") == phase.is_at_stake
-  } else if tab.is_visible(way_out) and not tab.is_disabled(way_out) {
+  } else {
     tab.click(way_out)
     expect tab.is_visible("Give up this attempt?") == phase.is_at_stake
   }

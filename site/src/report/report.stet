@@ -16,9 +16,12 @@ pub view Report() {
     <section class="verdict">
       <Verdict exercise={session.exercise}/>
       <div class="row">
-        <button on.click={session.start(session.exercise.job)}>"Try this job again"</button>
+        <button on.click={session.ask_to_start(session.exercise.job)}>"Try this job again"</button>
         if session.exercise.job.next() is some(next) {
-          <button class.primary={grade(session.exercise).stars > 0} on.click={session.start(next)}>
+          <button
+            class.primary={grade(session.exercise).stars > 0}
+            on.click={session.ask_to_start(next)}
+          >
             "Next job: {next.title}"
           </button>
         }
