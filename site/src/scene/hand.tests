@@ -60,6 +60,17 @@ test "a hose is dragged to a free valve, and a drag that's given up changes noth
   expect tab.count(css(".socket")) == 0
 }
 
+test "a hose that's dropped in its stand's ring isn't coupled to the valve beside it" {
+  set_time_limit(2m)
+  tab = open_tab("/")
+  couple(tab, "outlet", "Tank 3's bottom valve")
+  start_dragging(tab, "outlet", "Tank 3's racking valve")
+  ring = tab.bounding_box("Hang on its stand")
+  tab.point_at("Hang on its stand", ring.width * 0.25, ring.height * 0.25)
+  tab.pointer_up()
+  expect place_of(tab, "outlet") == "It's on its stand."
+}
+
 test "a halt in the middle of a drag puts the hose back" {
   set_time_limit(2m)
   tab = open_tab("/")
