@@ -64,7 +64,7 @@ pub fn follow(event: PointerEvent) {
 
 fn release() {
   @press = none
-  if @hand is :dragging(end, at) { put_down(end, valve_near(at)) }
+  if @hand is :dragging(end, at) { put_down(end, valve_near(end, at)) }
 }
 
 fn click_grip(end: End, event: PointerEvent) {
@@ -109,7 +109,7 @@ pub view Grip(end: End) {
         <Spot
           class="socket"
           class.hinted={session.hint == :couple(end, valve)}
-          class.near={@dragged_to is some(at) and valve_near(at) == valve}
+          class.near={@dragged_to is some(at) and valve_near(end, at) == valve}
           at={grip(end, valve)}
           aria-label="Couple to {valve.label}"
           on.click={put_down(end, valve)}

@@ -96,13 +96,15 @@ pub fn grip(end: End, coupling: Valve?) -> Point {
 
 const reach = 62.0
 
-// The valve that a hose would be coupled to if it were let go here.
-pub fn valve_near(point: Point) -> Valve? {
+// The valve that a hose would be coupled to if it were let go here. There's none if its stand is
+// nearer.
+pub fn valve_near(end: End, point: Point) -> Valve? {
   distances =
     Valve.all.map(valve => (valve, point.distance_to(Point { x: valve_x(valve), y: coupling_y })))
   (valve, distance) = try distances.min_by(((_, distance)) => distance.to_int_clamped(0, 10_000))
-  if distance <= reach { valve } else { none }
+  is_nearer_stand = point.distance_to(grip(end, none)) < point.distance_to(grip(end, valve))
+  if distance <= reach and not is_nearer_stand { valve } else { none }
 }
 
-expect valve_near(Point { x: 350.0, y: 400.0 }) == :racking_1
-expect valve_near(Point { x: 500.0, y: 600.0 }) is none
+expect valve_near(:intake, Point { x: 350.0, y: 400.0 }) == :racking_1
+expect valve_near(:intake, Point { x: 500.0, y: 600.0 }) is none

@@ -8,7 +8,7 @@ test "a hose that's let go anywhere in a ring goes to that ring's place" {
     for across in -ring_radius..=ring_radius {
       for down in -ring_radius..=ring_radius {
         point = Point { x: middle.x + F64(across), y: middle.y + F64(down) }
-        if point.distance_to(middle) <= F64(ring_radius) { expect valve_near(point) == place }
+        if point.distance_to(middle) <= F64(ring_radius) { expect valve_near(end, point) == place }
       }
     }
   }
