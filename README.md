@@ -35,7 +35,7 @@ Start over or another job would lose one. A phone may not ask at a reload.
   before another liter moves. Nothing else halts it, and the valve or vent that's given as the
   reason really is closed, and in the pump's way. The sentence that explains it is only tested.
 - A move is refused only if it can't be made or would change nothing. Any other is logged, and sets
-  the hose, valve, vent or lever that it names and no other.
+  the hose, valve, vent or lever that it names and no other. So does moving a hose in one gesture.
 - Each stroke of a running pump, and each safe "Pump 1 L", draws a liter from the intake's tank, or
   cuts out if there's none within reach. What leaves the line goes where the lever and the outlet
   lead. An open valve with no hose pours its tank's liquid on the floor, and no other valve does.

@@ -1,6 +1,6 @@
 // An exercise, and the earlier versions of it that Undo and "Redo from step" go back to.
 import ./exercise { Exercise }
-import ./fitting { End, Valve }
+import ./fitting { End, Valve, Vessel }
 import ./job { Job }
 import ./move { Move }
 
@@ -38,6 +38,16 @@ pub fn Attempt.move_hose(edit self, end: End, to: Valve?) {
   } else {
     @exercise.setup.coupling(end) == to
   }
+
+  // Nothing else is touched, and no loss comes or goes.
+  spec was = old @exercise.setup
+  claim every other: End {
+    other == end or @exercise.setup.coupling(other) == was.coupling(other)
+  }
+
+  claim every valve: Valve { @exercise.setup.is_open(valve) == was.is_open(valve) }
+  claim every vessel: Vessel { @exercise.setup.is_vented(vessel) == was.is_vented(vessel) }
+  claim @exercise.setup.lever == was.lever and @exercise.losses == old @exercise.losses
 
   if to is some(valve) and @exercise.setup.has_hose_on(valve) { return }
   before = copy @exercise

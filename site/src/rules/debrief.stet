@@ -31,6 +31,17 @@ pub fn all_losses(exercise: Exercise) -> List<Loss> {
   claim result.size
     == if exercise.status == :finished { liters_lost(exercise) } else { exercise.losses.size }
 
+  // What finishing adds is named for its own wine and place.
+  spec in_tank = exercise.cellar.tank(exercise.job.source).amount(exercise.job.wine)
+  spec in_line = exercise.cellar.line().filter(liquid => exercise.job.is_precious(liquid))
+  claim every at, loss in result[exercise.losses.size..] {
+    if at < in_tank {
+      loss.harm == :left_in_tank and loss.liquid == exercise.job.wine
+    } else {
+      loss.harm == :left_in_hoses and loss.liquid == in_line[at - in_tank]
+    }
+  }
+
   if exercise.status != :finished { return exercise.losses }
   (job, cellar) = (exercise.job, exercise.cellar)
   step = exercise.log.size - 1
@@ -47,6 +58,7 @@ pub fn all_losses(exercise: Exercise) -> List<Loss> {
 pub fn findings(losses: [Loss]) -> List<Finding> {
   claim result.sum(finding => finding.liters) == losses.size
   claim every finding in result { losses.has(finding.loss) }
+  claim every loss: Loss { result.count(it => it.loss == loss) <= 1 }
   claim every loss: Loss {
     result.sum(it => if it.loss == loss { it.liters } else { 0 }) == losses.count(it => it == loss)
   }
