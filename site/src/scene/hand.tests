@@ -83,3 +83,16 @@ test "a halt in the middle of a drag puts the hose back" {
   tab.pointer_up()
   expect tab.count(css(".halt")) == 1 and tab.attribute(css("#grip-intake"), "style") == at_rest
 }
+
+test "a hose can be picked up while its valve's tooltip shows" {
+  set_time_limit(2m)
+  tab = open_tab("/")
+  couple(tab, "intake", "Tank 1's bottom valve")
+  tab.hover("Tank 1's bottom valve")
+  wait(1s)
+  expect tab.is_visible("Open Tank 1's bottom valve")
+  tab.point_at("Move the intake hose", 22.0, 15.0)
+  tab.pointer_down()
+  tab.pointer_up()
+  expect tab.is_visible("Hang on its stand")
+}
