@@ -1,0 +1,28 @@
+import test_tabs { css, open_tab, role, wait }
+import ../rules/job { jobs }
+
+with test_tabs
+
+test "no handle's tooltip covers a ring or a tank's Check button" {
+  set_time_limit(3m)
+  job = jobs[each(0..jobs.size)]
+  tab = open_tab("/")
+  tab.click(job.title)
+  tab.click("Move the intake hose")
+  tanks = Vessel.all.filter(vessel => vessel != :tub)
+  controls = Valve.all.map(valve => "Couple to {valve.label}")
+    + tanks.filter(vessel => vessel != job.source).map(vessel => "Check {vessel.label}")
+  boxes = controls.map(label => tab.bounding_box(label))
+  handles = Valve.all.map(valve => capitalized(valve.label)) + tanks.map(it => "{it.label}'s vent")
+  for handle in handles {
+    tab.hover(handle)
+    wait(500ms)
+    tip = tab.bounding_box(role(:tooltip))
+    for box in boxes {
+      expect tip.x >= box.x + box.width
+        or box.x >= tip.x + tip.width
+        or tip.y >= box.y + box.height
+        or box.y >= tip.y + tip.height
+    }
+  }
+}
