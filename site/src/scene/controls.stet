@@ -18,7 +18,15 @@ pub view Spot(at: Point, children: view(), ...button) {
   </button>
 }
 
-view Switch(at: Point, label: Str, is_open: Bool, is_culprit: Bool, open: Move, close: Move) {
+view Switch(
+  at: Point,
+  label: Str,
+  is_open: Bool,
+  is_culprit: Bool,
+  open: Move,
+  close: Move,
+  tip_side: Str,
+) {
   <Spot
     at={at}
     class.hinted={session.hint == open or session.hint == close}
@@ -27,10 +35,12 @@ view Switch(at: Point, label: Str, is_open: Bool, is_culprit: Bool, open: Move, 
     aria-checked={is_open}
     aria-label={capitalized(label)}
     data-tip={if is_open { "Close {label}" } else { "Open {label}" }}
+    data-tip-side={tip_side}
     on.click={session.make(if is_open { close } else { open })}
   />
 }
 
+// Its tooltip is above it, since one below would cover the hose.
 pub view ValveSwitch(valve: Valve) {
   <Switch
     at={Point { x: valve_x(valve), y: valve_y - 2.0 }}
@@ -39,6 +49,7 @@ pub view ValveSwitch(valve: Valve) {
     is_culprit={session.exercise.halted_by() is some(:closed_valve(_, it)) and it == valve}
     open={:open_valve(valve)}
     close={:close_valve(valve)}
+    tip_side="top"
   />
 }
 
@@ -50,6 +61,7 @@ pub view VentSwitch(vessel: Vessel) {
     is_culprit={session.exercise.halted_by() is some(:closed_vent(_, it)) and it == vessel}
     open={:open_vent(vessel)}
     close={:close_vent(vessel)}
+    tip_side="bottom"
   />
 }
 

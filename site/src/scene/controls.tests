@@ -10,8 +10,12 @@ test "no handle's tooltip covers a ring or a tank's Check button" {
   tab.click(job.title)
   tab.click("Move the intake hose")
   tanks = Vessel.all.filter(vessel => vessel != :tub)
-  controls = Valve.all.map(valve => "Couple to {valve.label}")
-    + tanks.filter(vessel => vessel != job.source).map(vessel => "Check {vessel.label}")
+  controls = Valve.all.map(valve => if valve == job.outlet {
+    "Move the outlet hose"
+  } else {
+    "Couple to {valve.label}"
+  }) + tanks.filter(vessel => vessel != job.source).map(vessel => "Check {vessel.label}")
+
   boxes = controls.map(label => tab.bounding_box(label))
   handles = Valve.all.map(valve => capitalized(valve.label)) + tanks.map(it => "{it.label}'s vent")
   for handle in handles {
