@@ -12,6 +12,22 @@ been tried only in Chromium.
     stet prove          # proves the claims
     stet release        # writes the site to site/dist
 
+## Questions for the owner
+
+The brief doesn't settle these. Each says what the page does today.
+
+1. **Is one liter of water a rinse?** It is, even if 30 L of sediment follow it ahead of the wine,
+   and that job can earn three stars. The rule could ask for the line's whole 28 L, as the coach
+   does, and for another rinse after sediment.
+2. **Should the stars go by method too?** They go by liters alone. A job earns three with no tank
+   checked, or with its valves and vents left open. Those could cost a star.
+3. **Is the last job's sediment a loss in the tank being racked?** It isn't, since it can't be told
+   from that tank's own. In The night shift, 5 L of it can go into the Pinot Noir for nothing.
+4. **What should the coach say once the tub is dry?** It goes on with no warning, and so has wine
+   racked unrinsed or left in the hoses. It could tell the learner to go back.
+5. **Should an attempt outlast a reload?** It doesn't, and the browser only asks first. Its moves
+   could be saved and played again.
+
 ## How to use it
 
 Click a board to check its tank, and a handle to open or close a valve or a vent. Drag a hose's end
@@ -89,11 +105,11 @@ tank.
   one that's only going back where it came from.
 - Anything on the floor is a loss, even water. A stray liter in a tank stays a loss even if it's
   pumped out again. A blend is still counted, and pumped, as whole liters of its parts.
-- A loss is blamed on the coupling if a hose was on the wrong tank. For another tank's wine, and
-  for wine in an unrinsed line, that's the intake's coupling that drew that very liter. But if
-  another tank's wine has strayed into a tank and is drawn from there, it's a coupling that was
-  blamed for sending it there. For the job's wine in a wrong tank, it's the outlet's last coupling
-  to that tank.
+- A loss is blamed on the coupling if a hose was on the wrong tank. For a tank's wine that isn't
+  the job's kind, and for wine in an unrinsed line, that's the intake's coupling that drew that very
+  liter. But if such another wine has strayed into a tank and is drawn from there, it's a coupling
+  that was blamed for sending it there. For the job's wine in a wrong tank, it's the outlet's last
+  coupling to that tank.
 - Any other loss is blamed on the move that last set that liquid flowing. For a leak, that's opening
   the valve or taking its hose off. For the pump, it's a start, a liter pumped or a turn of the
   lever, or moving the outlet if that sent the liquid where it went. An overflow is traced by the
