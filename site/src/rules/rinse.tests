@@ -1,0 +1,82 @@
+import ./debrief { all_losses, findings, grade }
+import ./exercise { Exercise }
+import ./fitting { Valve }
+import ./helpers { after, draw_from, make_all, run }
+import ./job { Job, first_racking, tight_fit }
+import ./loss { Harm }
+import ./move { Move }
+
+// A job with this tank ready to receive, and these liters of water pumped toward the drain.
+fn rinsed(job: Job, outlet: Valve, liters: Int) -> Exercise {
+  var exercise = after(job, [
+    :couple(:outlet, outlet),
+    :open_valve(outlet),
+    :open_vent(outlet.vessel),
+    :open_vent(job.source),
+  ])
+  draw_from(edit exercise, :water)
+  run(edit exercise, liters)
+  exercise
+}
+
+// Racks the wine that the intake is on, switching on the exact liter, and pushes it with water.
+fn rack(edit exercise: Exercise) {
+  run(edit exercise, 28)
+  make_all(edit exercise, [:turn(:tank)])
+  run(edit exercise, exercise.job.batch() - 28)
+  draw_from(edit exercise, :water)
+  run(edit exercise, 28)
+  make_all(edit exercise, [:finish])
+}
+
+fn found(exercise: Exercise) -> List<(Int, Harm, Liquid, Move)> {
+  findings(all_losses(exercise))
+    .map(it => (it.liters, it.loss.harm, it.loss.liquid, exercise.log[it.loss.step].move))
+}
+
+test "28 L of water are a rinse, even with a stop among them" {
+  first_run = each(28, 14)
+  var exercise = rinsed(first_racking(), :bottom_2, first_run)
+  run(edit exercise, 28 - first_run)
+  draw_from(edit exercise, :racking_1)
+  rack(edit exercise)
+  expect found(exercise).is_empty() and grade(exercise).stars == 3
+}
+
+test "less than 28 L of water is no rinse" {
+  var exercise = rinsed(first_racking(), :bottom_2, each(27, 1))
+  draw_from(edit exercise, :racking_1)
+  rack(edit exercise)
+  expect found(exercise) == [(200, :unrinsed, :pinot, :couple(:intake, :racking_1))]
+  expect grade(exercise).stars == 0
+}
+
+test "water on both sides of the last job's wine isn't in a row" {
+  var exercise = rinsed(tight_fit(), :bottom_3, 9)
+  draw_from(edit exercise, :racking_2)
+  rack(edit exercise)
+  expect found(exercise) == [(240, :unrinsed, :chardonnay, :couple(:intake, :racking_2))]
+}
+
+// The first job, with all its sediment drawn into the line behind this much water.
+fn with_sediment_behind(rinse: Int) -> Exercise {
+  var exercise = rinsed(first_racking(), :bottom_2, rinse)
+  draw_from(edit exercise, :bottom_1)
+  run(edit exercise, 30)
+  exercise
+}
+
+test "sediment ahead of the wine undoes any rinse" {
+  var exercise = with_sediment_behind(each(30, 1))
+  rack(edit exercise)
+  expect found(exercise) == [(200, :unrinsed, :pinot, :couple(:intake, :bottom_1))]
+}
+
+test "another rinse after the sediment loses nothing" {
+  var exercise = with_sediment_behind(30)
+  draw_from(edit exercise, :water)
+  run(edit exercise, 28)
+  draw_from(edit exercise, :bottom_1)
+  rack(edit exercise)
+  expect found(exercise).is_empty() and grade(exercise).stars == 3
+}
