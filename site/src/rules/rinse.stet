@@ -1,5 +1,6 @@
 // The rinse rule: whether the line is clean enough for a wine to go through.
 import ./cellar { Stroke }
+import ./hose { as_liters }
 import ./liquid { Liquid }
 
 // What the inside of the line is like. It's wetted if just one wine has followed the water.
@@ -14,15 +15,20 @@ pub fn Lining.after(self, leaving: Liquid) -> Lining {
   if @is_fit_for(leaving) { :wetted(leaving) } else { :dirty }
 }
 
-// In these strokes, water came out of the line, and no other wine has since.
+// In these strokes, 28 L of water in a row came out of the line, and since then nothing has but
+// water and this wine.
 pub spec fn is_rinsed_for(wine: Liquid, strokes: [Stroke]) -> Bool {
   opaque
 
-  any at in 0..strokes.size {
-    strokes[at].leaving() == :water and every later in at + 1..strokes.size {
-      if strokes[later].leaving() is some(liquid) and liquid.is_wine { liquid == wine }
-    }
+  out = came_out(strokes)
+  any end in 28..=out.size {
+    (every at in end - 28..end { out[at] == :water })
+      and every at in end..out.size { out[at] == :water or (out[at] == wine and wine.is_wine) }
   }
+}
+
+spec fn came_out(strokes: [Stroke]) -> [Liquid] {
+  strokes.flat_map(stroke => as_liters(stroke.leaving()))
 }
 
 pub proof fn follows_the_rule(lining: Lining, strokes: [Stroke], stroke: Stroke) {
