@@ -16,16 +16,13 @@ been tried only in Chromium.
 
 The brief doesn't settle these. Each says what the page does today.
 
-1. **Is one liter of water a rinse?** It is, even if 30 L of sediment follow it ahead of the wine,
-   and that job can earn three stars. The rule could ask for the line's whole 28 L, as the coach
-   does, and for another rinse after sediment.
-2. **Should the stars go by method too?** They go by liters alone. A job earns three with no tank
+1. **Should the stars go by method too?** They go by liters alone. A job earns three with no tank
    checked, or with its valves and vents left open. Those could cost a star.
-3. **Is the last job's sediment a loss in the tank being racked?** It isn't, since it can't be told
+2. **Is the last job's sediment a loss in the tank being racked?** It isn't, since it can't be told
    from that tank's own. In The night shift, 5 L of it can go into the Pinot Noir for nothing.
-4. **What should the coach say once the tub is dry?** It goes on with no warning, and so has wine
+3. **What should the coach say once the tub is dry?** It goes on with no warning, and so has wine
    racked unrinsed or left in the hoses. It could tell the learner to go back.
-5. **Should an attempt outlast a reload?** It doesn't, and the browser only asks first. Its moves
+4. **Should an attempt outlast a reload?** It doesn't, and the browser only asks first. Its moves
    could be saved and played again.
 
 ## How to use it
@@ -100,9 +97,12 @@ tank.
 - An open valve with no hose pours 5 L a second. A full tank overflows from the top.
 - A racking valve draws from the surface, down to the last 30 L. A bottom valve draws sediment first.
 - A pump with nothing to draw cuts out, which isn't a fault.
-- The line is rinsed for a wine once water has come out of its far end, and until another wine
-  does. Any wine that reaches a tank through a line that isn't rinsed for it counts as a loss, even
-  one that's only going back where it came from.
+- The line is rinsed for a wine once 28 L of water in a row have come out of its far end, and until
+  sediment or another wine does. Stopping the pump or turning the lever doesn't break the row, but
+  any other liquid does. Water that the last job left counts like any other. Any wine that reaches a
+  tank through a line that isn't rinsed for it counts as a loss, even one that's only going back
+  where it came from.
+- The coach ends a rinse once the hoses hold enough water, since that comes out ahead of the wine.
 - Anything on the floor is a loss, even water. A stray liter in a tank stays a loss even if it's
   pumped out again. A blend is still counted, and pumped, as whole liters of its parts.
 - A loss is blamed on the coupling if a hose was on the wrong tank. For a tank's wine that isn't

@@ -28,7 +28,7 @@ test "someone who only presses what's highlighted racks the wine perfectly, even
 test "the coach names the valve to move a hose to, and the stage" {
   tab = open_tab("/")
   follow_hints_until(tab, "Stop the pump. The line is running clear.")
-  expect tally(tab) == ["29 L", "0 L"]
+  expect tally(tab) == ["28 L", "0 L"]
   follow_hint(tab)
   follow_hint(tab)
   expect tab.has_text(css(".advice"), "Move the intake hose to Tank 1's racking valve.")

@@ -2,6 +2,7 @@
 import ./rules/coach { Advice, Stage, advice }
 import ./rules/exercise { Exercise }
 import ./rules/fitting { End, Valve }
+import ./rules/rinse { rinse_liters }
 
 // A hose is moved in one gesture, so advice to take it off is given as advice on where it goes.
 pub fn shown_advice(exercise: Exercise) -> Advice {
@@ -72,7 +73,7 @@ fn reason_to_stop(stage: Stage, exercise: Exercise) -> Text {
 fn while_pumping(stage: Stage, exercise: Exercise) -> Text {
   wine = exercise.job.wine.label
   if stage == :rinse {
-    return "Water is pushing out whatever the last job left. Let it run until the glass is clear."
+    return "Water is pushing out whatever was in the hoses. Let it run, since a rinse is {rinse_liters} L in a row."
   }
 
   if exercise.setup.lever == :drain {

@@ -3,6 +3,7 @@ import widgets/dialog
 import widgets/shortcuts
 import ./keys
 import ./rules/job { intake_liters, outlet_liters }
+import ./rules/rinse { rinse_liters }
 import ./session
 
 const line_liters = intake_liters + outlet_liters
@@ -30,7 +31,7 @@ pub view Help() {
         </li>
         <li>
           <b>"Rinse. "</b>
-          "With the lever on the drain, pump water until it has run through the glass."
+          "With the lever on the drain, pump at least {rinse_liters} L of water in a row ahead of the wine. Sediment or another wine in the line calls for another rinse."
         </li>
         <li>
           <b>"Rack. "</b>

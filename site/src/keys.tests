@@ -18,6 +18,13 @@ test "the keys work the pump, its speed and the lever" {
   expect tally(tab) == ["10 L", "1 L"]
 }
 
+test "the help says how long a rinse is, and that sediment undoes it" {
+  tab = open_uncoached()
+  tab.click("How to rack a wine")
+  expect tab.has_text(css("dialog"), "pump at least 28 L of water in a row")
+  expect tab.has_text(css("dialog"), "Sediment or another wine in the line calls for another rinse")
+}
+
 test "the cellar waits while the help is open, and its keys do nothing" {
   tab = open_uncoached()
   start_rinsing(tab)

@@ -20,7 +20,8 @@ test "each loss is told with the lesson that fits its liquid" {
   expect told(:spilled, :water)
     .starts_with("4 L of water was pumped onto the floor. The lever was on the tank, but")
   expect told(:unrinsed, :pinot)
-    .starts_with("4 L of Pinot Noir went through an unrinsed line. Run water")
+    == "4 L of Pinot Noir went through an unrinsed line. Run 28 L of water in a row through both "
+      + "hoses before the wine. Sediment or another wine in the line calls for another rinse."
   expect told(:left_in_hoses, :pinot)
     .starts_with("4 L of Pinot Noir was left in the hoses. Follow the wine")
 }

@@ -154,7 +154,10 @@ fn unchecked(exercise: Exercise) -> Vessel? {
   Vessel.all.first_where(vessel => not exercise.has_checked(vessel))
 }
 
+// Whether wine that was drawn now would come out of an unrinsed line. Water that's still in the
+// hoses counts, since it comes out first.
 fn needs_rinse(exercise: Exercise) -> Bool {
-  not exercise.lining.is_fit_for(exercise.job.wine)
-    or exercise.cellar.line().any(it => it.is_wine and it != exercise.job.wine)
+  var lining = exercise.lining
+  for liquid in exercise.cellar.line() { lining = lining.after(liquid) }
+  not lining.is_fit_for(exercise.job.wine)
 }

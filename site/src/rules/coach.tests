@@ -2,6 +2,8 @@ import ./debrief { all_losses, grade }
 import ./helpers { Event, after, draw_from, play, run }
 import ./job { first_racking, jobs, night_shift }
 import ./ledger { liters_with }
+import ./liquid { Liquid }
+import ./tank { heel }
 
 // Does as the coach says until the exercise is over, or has clearly gone on too long.
 fn obey(edit exercise: Exercise) {
@@ -76,6 +78,18 @@ test "old wine that got into the source is drawn off before the coach rinses aga
   expect all_losses(exercise).size == lost
 }
 
+test "the coach rinses again after sediment, whether the learner drew it or it has to" {
+  var exercise = after(first_racking(), [:open_vent(:one)])
+  draw_from(edit exercise, :water)
+  run(edit exercise, 30)
+
+  // With less than all 30 L gone, the rest lies between the bottom valve and the last of the wine.
+  draw_from(edit exercise, :bottom_1)
+  run(edit exercise, each(30, 10))
+  obey(edit exercise)
+  expect grade(exercise) == :flawless
+}
+
 test "from any mess, the coach gets to the end, with no halt and nothing more on the floor" (
   events: List<Event>,
 ) {
@@ -96,25 +110,23 @@ fn liters_astray(exercise: Exercise) -> Int {
   })
 }
 
-// The layers of other wines in this tank, each of which dirties the line again.
-fn foreign_layers(exercise: Exercise, vessel: Vessel) -> Int {
-  liters = exercise.cellar.tank(vessel).liters
-  var layers = 0
-  for at, liquid in liters {
-    if liquid.is_wine and liquid != exercise.job.wine and liters.get(at + 1) != liquid {
-      layers += 1
-    }
-  }
-
-  layers
+// The layers in this tank of liquids that call for another rinse.
+fn layers_in(exercise: Exercise, vessel: Vessel, is_foreign: fn(Liquid) -> Bool) -> Int {
+  exercise.cellar.tank(vessel).liters.chunks_by(it => it).count(layer => is_foreign(layer[0]))
 }
 
 // Whether there's water for each rinse and for the push, and room for all the wine to be moved.
 fn is_well_supplied(exercise: Exercise) -> Bool {
   (job, cellar) = (exercise.job, exercise.cellar)
   to_move = cellar.tank(job.source).amount(job.wine) + liters_astray(exercise)
-  rinses = 1 + foreign_layers(exercise, job.source) + foreign_layers(exercise, :tub)
-  cellar.tank(:tub).amount(:water) >= 29 * rinses + 28
+
+  // Sediment has to be drawn ahead of any wine that's below the racking valve.
+  is_sediment_due = 0 < cellar.tank(job.source).amount(:sediment) < heel
+  rinses = 1
+    + Int(is_sediment_due)
+    + layers_in(exercise, job.source, it => it.is_wine and it != job.wine)
+    + layers_in(exercise, :tub, it => it != :water)
+  cellar.tank(:tub).amount(:water) >= 28 * rinses + 28
     and job.receivers().sum(vessel => cellar.tank(vessel).room()) >= to_move
 }
 

@@ -13,7 +13,7 @@ import ./loss {
   Loss, counts_one_more, inlet_of, is_behind, is_stray, losses_in, step_behind, unrinsed_liters,
 }
 import ./move { Move, Step }
-import ./rinse { Lining, follows_the_rule, is_rinsed_for }
+import ./rinse { Lining, follows_the_rule, is_lining_of }
 import ./setup { Hazard, Setup, is_applied, is_safe_to_pump }
 import ./tank { one_if }
 
@@ -26,7 +26,7 @@ pub type Exercise {
   pub readonly status: Status = :resting,
   pub readonly log: List<Step> = [],
   pub readonly losses: List<Loss> = [],
-  pub readonly lining: Lining = :dirty,
+  pub readonly lining: Lining = Lining {},
 
   // For each liter in the line, in order, the coupling that answers for its being there. There's
   // none for what the last job left.
@@ -89,7 +89,7 @@ pub type Exercise {
     }
   }
   // Each liter of wine that reached a tank through an unrinsed line is a loss.
-  claim every wine: Liquid { @lining.is_fit_for(wine) == is_rinsed_for(wine, @strokes) }
+  claim is_lining_of(@lining, @strokes)
   claim every wine: Liquid {
     @losses.count(loss => loss.liquid == wine and loss.harm == :unrinsed)
       == unrinsed_liters(wine, @strokes, @job)

@@ -303,9 +303,9 @@ fn chardonnay_going_home(rinse: Int) -> Exercise {
 }
 
 test "another tank's wine is no safer in an unrinsed line than the job's is" {
-  expect blamed(chardonnay_going_home(0))
+  expect blamed(chardonnay_going_home(each(0, 1, 27)))
     == [(6, :unrinsed, :chardonnay, :couple(:intake, :racking_3))]
-  expect blamed(chardonnay_going_home(1)).is_empty()
+  expect blamed(chardonnay_going_home(28)).is_empty()
 }
 
 test "after another wine, the line needs a new rinse" {

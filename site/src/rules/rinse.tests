@@ -1,8 +1,11 @@
+import ./cellar { Cellar }
 import ./debrief { all_losses, findings, grade }
 import ./exercise { Exercise }
 import ./fitting { Valve }
 import ./helpers { after, draw_from, make_all, run }
+import ./hose { Hose }
 import ./job { Job, first_racking, tight_fit }
+import ./liquid { volume }
 import ./loss { Harm }
 import ./move { Move }
 
@@ -79,4 +82,43 @@ test "another rinse after the sediment loses nothing" {
   draw_from(edit exercise, :bottom_1)
   rack(edit exercise)
   expect found(exercise).is_empty() and grade(exercise).stars == 3
+}
+
+test "turning the lever doesn't break the row" {
+  var exercise = rinsed(first_racking(), :bottom_2, 28)
+  draw_from(edit exercise, :racking_1)
+  run(edit exercise, 14)
+  make_all(edit exercise, [:turn(:tank), :turn(:drain)])
+  run(edit exercise, 14)
+  make_all(edit exercise, [:turn(:tank)])
+  run(edit exercise, 6)
+  expect found(exercise).is_empty()
+}
+
+test "water that the last job left counts toward the rinse" {
+  usual = first_racking().cellar
+  cellar = Cellar(
+    [usual.tank(:tub), usual.tank(:one), usual.tank(:two), usual.tank(:three)],
+    Hose.full_of(volume([(:water, 12)])),
+    usual.outlet,
+  )
+  (rinse, stars) = each((16, 3), (15, 0))
+  var exercise = rinsed(Job { ..first_racking(), cellar }, :bottom_2, rinse)
+  draw_from(edit exercise, :racking_1)
+  rack(edit exercise)
+  expect grade(exercise).stars == stars
+}
+
+test "a little water amid the wine leaves the line rinsed, and a liter of sediment doesn't" {
+  (valve, unrinsed) = each((Valve.water, 0), (Valve.bottom_1, 5))
+  var exercise = rinsed(first_racking(), :bottom_2, 28)
+  draw_from(edit exercise, :racking_1)
+  run(edit exercise, 10)
+  draw_from(edit exercise, valve)
+  run(edit exercise, 1)
+  draw_from(edit exercise, :racking_1)
+  run(edit exercise, 28)
+  make_all(edit exercise, [:turn(:tank)])
+  run(edit exercise, 5)
+  expect exercise.losses.count(loss => loss.harm == :unrinsed) == unrinsed
 }
