@@ -33,14 +33,19 @@ pub fn move_hose(tab: BrowserTab, hose: Str, from: Str, to: Str) {
   tab.click(capitalized(to))
 }
 
-// Does the whole first job, turning the lever these many liters late at each change.
-pub fn rack(tab: BrowserTab, late_to_tank: Int, late_to_drain: Int) {
+// Rinses the first job's line with these liters, and opens the way from Tank 1 to Tank 2.
+pub fn rinse(tab: BrowserTab, liters: Int) {
   couple(tab, "intake", "the water valve")
   couple(tab, "outlet", "Tank 2's bottom valve")
   tab.click("The water valve")
-  pump(tab, 30)
+  pump(tab, liters)
   move_hose(tab, "intake", "the water valve", "Tank 1's racking valve")
   for label in ["Tank 1's vent", "Tank 2's vent", "Tank 2's bottom valve"] { tab.click(label) }
+}
+
+// Does the whole first job, turning the lever these many liters late at each change.
+pub fn rack(tab: BrowserTab, late_to_tank: Int, late_to_drain: Int) {
+  rinse(tab, 30)
   pump(tab, 28 + late_to_tank)
   tab.click("Lever to tank")
   pump(tab, 172 - late_to_tank)

@@ -1,5 +1,5 @@
 import test_tabs { BrowserTab, css, role, wait }
-import ./page_helpers { couple, place_of, open_uncoached, start_rinsing, tally }
+import ./page_helpers { couple, place_of, open_uncoached, pump, rinse, start_rinsing, tally }
 
 with test_tabs
 
@@ -12,6 +12,31 @@ test "Undo takes back a move, and all that flowed after it" {
   wait(3s)
   expect tally(tab) == ["0 L", "0 L"] and tab.is_disabled("Undo")
   expect tab.texts(css(".board-one p")) == ["200 L Pinot Noir, 30 L sediment"]
+}
+
+test "Undo passes over a stop, and takes back the run before it" {
+  set_time_limit(2m)
+  tab = open_uncoached()
+  rinse(tab, 28)
+  pump(tab, 40)
+  expect tally(tab) == ["68 L", "0 L"]
+  expect tab.texts(css(".board-one p")) == ["160 L Pinot Noir, 30 L sediment"]
+  tab.click("Undo")
+  wait(3s)
+  expect tally(tab) == ["28 L", "0 L"] and tab.is_visible("Start pump")
+  expect tab.texts(css(".board-one p")) == ["200 L Pinot Noir, 30 L sediment"]
+  for label in [
+    "Tank 1's racking valve",
+    "Tank 1's vent",
+    "Tank 2's vent",
+    "Tank 2's bottom valve",
+  ] {
+    expect tab.is_checked(label)
+  }
+
+  // The rinse's own stop is still among the steps.
+  tab.click("Finish job")
+  expect tab.texts(css(".steps li"))[3..5] == ["Started the pump · 28 L pumped", "Stopped the pump"]
 }
 
 test "moving a hose from one valve to another is one move to undo" {
