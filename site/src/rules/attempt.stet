@@ -9,6 +9,10 @@ pub type Attempt { pub readonly exercise: Exercise, earlier: List<Exercise> = []
   // None is ever forgotten, so it's always possible to go back to the start.
   claim (@earlier.first() else @exercise).log.is_empty()
   claim every at, version in @earlier { leads_to(version, @earlier.get(at + 1) else @exercise) }
+  // So that each Undo takes back exactly one move that isn't a stop.
+  claim every at, version in @earlier {
+    is_one_move_on(version, @earlier.get(at + 1) else @exercise)
+  }
 
 pub fn Attempt.new(take job: Job) -> Attempt {
   claim identical(result.exercise, Exercise(job)) and result.earlier.is_empty()
@@ -165,5 +169,21 @@ spec fn leads_to(version: Exercise, next: Exercise) -> Bool {
     } else {
       step.move == :stop_pump or identical(next.cellars_before[at], version.cellar)
     }
+  }
+}
+
+// Whether the learner made exactly one move between these versions, not counting stops.
+spec fn is_one_move_on(version: Exercise, next: Exercise) -> Bool {
+  first = version.log.size
+  has_new_step = first < next.log.size and next.log[first].move != :stop_pump
+
+  // A run of nudges is one step of the log, and moving a hose between valves is two.
+  is_further_nudge = version.log.last()?.move == :nudge and next.strokes.size > version.strokes.size
+  (has_new_step or is_further_nudge) and every at in first + 1..next.log.size {
+    next.log[at].move == :stop_pump
+      or (at == first + 1
+        and next.log[first].move is :uncouple(end, _)
+        and next.log[at].move is :couple(same, _)
+        and same == end)
   }
 }
