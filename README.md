@@ -73,8 +73,9 @@ Then the debrief:
   needn't be what was drawn.
 - A finished job's stars go by those liters, so a clean job always earns three, and no other does.
   "Not a drop lost" also means that the whole batch was racked. A halted exercise earns none.
-- Undo brings back the whole exercise as it was before the learner's last move, with the pump off.
-  "Redo from step" brings back every liter as it was just before that step, however long ago.
+- Each Undo takes back exactly one move that isn't a stop, the last, and brings back the whole
+  exercise as it was before that move, with the pump off. "Redo from step" brings back every liter
+  as it was just before that step, however long ago.
 
 **Where the proofs stop.** They cover the functions in site/src/rules, for calls that return. That
 the page calls the right one for each control, and shows its answer, is only tested. So is the table
@@ -125,6 +126,8 @@ tank.
 - Three stars are for no loss, two for up to 6 L, and one for up to 40 L.
 - Time stands still while the tab is hidden or a dialog is open. Going back leaves the pump off.
   Moving a hose is one thing to undo, so going back to its coupling puts it where it came from.
+- Undo passes over a stop. It takes back the move before the stop, and all that flowed after that
+  move. A stop is still listed among the steps.
 
 ## The code
 

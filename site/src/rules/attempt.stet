@@ -4,12 +4,12 @@ import ./fitting { End, Valve, Vessel }
 import ./job { Job }
 import ./move { Move }
 
-// There's an earlier version from just before each thing that the learner did, oldest first.
+// There's an earlier version from just before each of the learner's moves but a stop, oldest first.
 pub type Attempt { pub readonly exercise: Exercise, earlier: List<Exercise> = [] }
   // None is ever forgotten, so it's always possible to go back to the start.
   claim (@earlier.first() else @exercise).log.is_empty()
   claim every at, version in @earlier { leads_to(version, @earlier.get(at + 1) else @exercise) }
-  // So that each Undo takes back exactly one move that isn't a stop.
+  // Each Undo takes back exactly one move that isn't a stop.
   claim every at, version in @earlier {
     is_one_move_on(version, @earlier.get(at + 1) else @exercise)
   }
@@ -24,11 +24,15 @@ pub fn Attempt.can_undo(self) -> Bool { not @earlier.is_empty() }
 
 pub fn Attempt.make(edit self, move: Move) {
   claim identical(@exercise, made(old @exercise, move))
-  claim is_remembered(old self, self)
+  claim if move == :stop_pump {
+    identical(@earlier, old @earlier)
+  } else {
+    is_remembered(old self, self)
+  }
 
   before = copy @exercise
   @exercise.make(move)
-  if @exercise.log != before.log { @earlier.push(before) }
+  if move != :stop_pump and @exercise.log != before.log { @earlier.push(before) }
 }
 
 // Moves a hose to a valve, or to its stand, as one thing to undo. It stays where it is if that
@@ -74,7 +78,7 @@ pub fn Attempt.run_leak(edit self, valve: Valve) {
   @exercise.run_leak(valve)
 }
 
-// Takes back the last thing that the learner did, and all that flowed after it.
+// Takes back the learner's last move that isn't a stop, and all that flowed after it.
 pub fn Attempt.undo(edit self) {
   claim if old @earlier.is_empty() {
     identical(self, old self)
@@ -86,7 +90,7 @@ pub fn Attempt.undo(edit self) {
   @pause()
 }
 
-// Goes back to just before this step of the log.
+// Goes back to just before this step of the log, which the debrief never asks of a stop.
 pub fn Attempt.go_back_to(edit self, step: Size) {
   require step < @exercise.log.size
   claim is_back_at(@earlier.size, old self, self)
@@ -96,7 +100,7 @@ pub fn Attempt.go_back_to(edit self, step: Size) {
     if at >= @earlier.size { (version.log.size <= step) == (at == @earlier.size) }
   }
 
-  // The stop that follows going back is the one step that has no version from just before it.
+  // A stop is the one step that has no version from just before it.
   claim if old @exercise.log[step].move != :stop_pump {
     identical(@exercise.cellar, old @exercise.cellars_before[step])
   }

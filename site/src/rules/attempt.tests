@@ -21,6 +21,17 @@ test "Undo takes back one nudge, and Redo takes back the whole run of them" {
   expect attempt.exercise.cellar.drain.size == 5 and moves(attempt).last() == :stop_pump
 }
 
+test "Undo passes over the stop that's left on top by Undo or Redo" {
+  var attempt = rinsing()
+  attempt.make(:stop_pump)
+  attempt.make(:nudge)
+  if each(true, false) { attempt.undo() } else { attempt.go_back_to(4) }
+  expect moves(attempt).last() == :stop_pump and attempt.exercise.cellar.drain.size == 5
+  attempt.undo()
+  expect moves(attempt) == [:couple(:intake, :water), :open_valve(:water)]
+  expect attempt.exercise.cellar.drain.is_empty()
+}
+
 test "a move that's refused, or a second nudge with nothing to draw, is nothing to undo" {
   var attempt = Attempt(first_racking())
   for move in [Move.stop_pump, :nudge, :nudge] { attempt.make(move) }

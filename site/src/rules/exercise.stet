@@ -198,6 +198,8 @@ pub fn Exercise.make(edit self, move: Move) {
       and @inlets == old @inlets
   }
 
+  // Only a stroke changes the log without adding a step.
+  claim if @log.size == old @log.size and @log != old @log { @strokes.size > old @strokes.size }
   claim if @status is :halted(_) or move != :nudge { identical(@cellar, old @cellar) }
   claim if old @is_over() { identical(self, old self) }
   claim identical(@job, old @job)
