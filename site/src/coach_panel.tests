@@ -1,5 +1,5 @@
 import test_tabs { BrowserTab, css, open_tab, wait }
-import ./page_helpers { tally }
+import ./page_helpers { couple, open_uncoached, start_rinsing, tally }
 
 with test_tabs
 
@@ -41,4 +41,43 @@ test "the coach slows the pump as a change nears, until it's switched off" {
   expect tab.is_visible("The coach slowed it to 1 L a second")
   tab.click("Coach me")
   expect tab.is_visible("Running at 5 L a second") and tab.count(css(".hinted")) == 0
+}
+
+// Rinses until the pump cuts out, with the outlet on this valve, and then turns the coach on.
+fn run_tub_dry(tab: BrowserTab, outlet: Str) {
+  couple(tab, "outlet", outlet)
+  tab.click("Fast")
+  start_rinsing(tab)
+  wait(13s)
+  expect tab.is_visible("Cut out: nothing to draw")
+  tab.click("Coach me")
+}
+
+test "once the tub is dry the coach says to go back, and from there the job can be done right" {
+  set_time_limit(3m)
+  tab = open_uncoached()
+  tab.click("Check Tank 2")
+  tab.click("Check Tank 3")
+  run_tub_dry(tab, "Tank 2's bottom valve")
+  expect tab.texts(css(".advice")) == [
+    "The water has run out, and this job needs more. Go back by Undo, to before it was wasted, or Start over.",
+  ]
+  expect tab.texts(css(".hinted")) == ["Undo"]
+  tab.click("Undo")
+  expect tab.texts(css(".board-tub p")) == ["240 L water"]
+  follow_hints_until(tab, "Debrief")
+  expect tab.count(css(".verdict .earned")) == 3
+}
+
+test "a dry tub is no matter where sediment can push the last of the wine" {
+  set_time_limit(3m)
+  tab = open_tab("/")
+  tab.click("Deep sediment")
+  run_tub_dry(tab, "Tank 1's bottom valve")
+  expect tab.has_text(css(".advice"), "Check Tank 1")
+  always(
+    () => not tab.has_text(css("main"), "The water has run out"),
+    () => follow_hints_until(tab, "Debrief"),
+  )
+  expect tab.count(css(".verdict .earned")) == 3
 }
