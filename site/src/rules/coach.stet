@@ -1,8 +1,11 @@
 // Works out the next right move from how things stand, however the learner got there.
+import ./cellar { Stroke }
 import ./exercise { Exercise }
 import ./fitting { End, Lever, Valve, Vessel }
 import ./glass { change_ahead, glass_liters, next_out }
+import ./liquid { Liquid }
 import ./move { Move }
+import ./rinse { is_rinsed_for }
 import ./tank { Tap }
 
 pub table Stage | label: Str {
@@ -21,6 +24,22 @@ pub data Advice { stage: Stage, move: Move? }
 data Plan { intake: Valve, outlet: Valve, lever: Lever }
 
 pub fn advice(exercise: Exercise) -> Advice {
+  spec job = exercise.job
+  spec is_to_pump = result.move is some(:start_pump | :nudge)
+    or (result.move is none and exercise.status == :pumping)
+
+  // The job's wine is drawn from a tank only if the line will be rinsed by the time it comes out.
+  claim if is_to_pump
+      and exercise.setup.intake != :water
+      and exercise.cellar.next_drawn(exercise.setup) == job.wine {
+    is_rinsed_for(job.wine, exercise.strokes + draining(exercise.cellar.line()))
+  }
+
+  // It's left in the hoses only if no tank has room for it.
+  claim if result.move == :finish and job.source != :tub and exercise.cellar.line().has(job.wine) {
+    every vessel in job.receivers() { exercise.cellar.tank(vessel).room() == 0 }
+  }
+
   stage = stage_of(exercise)
   Advice { stage, move: next_move(exercise, stage) }
 }
@@ -161,3 +180,6 @@ fn needs_rinse(exercise: Exercise) -> Bool {
   for liquid in exercise.cellar.line() { lining = lining.after(liquid) }
   not lining.is_fit_for(exercise.job.wine)
 }
+
+// The strokes that would bring these liters out of the line.
+spec fn draining(liters: [Liquid]) -> [Stroke] { liters.map(liquid => Stroke.drained(liquid)) }

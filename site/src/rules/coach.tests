@@ -2,20 +2,41 @@ import ./debrief { all_losses, grade }
 import ./helpers { Event, after, draw_from, play, run }
 import ./job { first_racking, jobs, night_shift }
 import ./ledger { liters_with }
-import ./liquid { Liquid }
 import ./tank { heel }
 
-// Does as the coach says until the exercise is over, or has clearly gone on too long.
+fn water_left(exercise: Exercise) -> Int { exercise.cellar.tank(:tub).amount(:water) }
+
+// Does the next thing that the coach says. It's false if there's nothing to do but go back.
+fn follow(edit exercise: Exercise) -> Bool {
+  if advice(exercise).move is some(move) {
+    expect exercise.allows(move)
+    exercise.make(move)
+  } else if exercise.status == :pumping {
+    exercise.run_pump()
+  } else {
+    return false
+  }
+
+  true
+}
+
+// Does as the coach says until the exercise is over, or until it says to go back. It may say so
+// only once the tub is dry, and then at once, with not a liter more pumped.
 fn obey(edit exercise: Exercise) {
+  var has_gone_on_dry = false
   for _ in 0..3000 {
     if exercise.is_over() { return }
-    if advice(exercise).move is some(move) {
-      expect exercise.allows(move)
-      exercise.make(move)
-    } else {
-      exercise.run_pump()
+    is_making_safe = advice(exercise).move == :stop_pump or not exercise.leaks().is_empty()
+    was_dry = water_left(exercise) == 0
+    if not follow(edit exercise) {
+      expect was_dry and not has_gone_on_dry
+      return
     }
+
+    if was_dry and not is_making_safe { has_gone_on_dry = true }
   }
+
+  panic("the coach goes round in circles")
 }
 
 test "the coach's way through every job loses nothing" {
@@ -90,7 +111,7 @@ test "the coach rinses again after sediment, whether the learner drew it or it h
   expect grade(exercise) == :flawless
 }
 
-test "from any mess, the coach gets to the end, with no halt and nothing more on the floor" (
+test "from any mess, the coach gets to the end or a dry tub, with no halt and no more spilled" (
   events: List<Event>,
 ) {
   set_time_limit(2m)
@@ -99,7 +120,8 @@ test "from any mess, the coach gets to the end, with no halt and nothing more on
   if exercise.is_over() { return }
   spilled = exercise.cellar.floor.size
   obey(edit exercise)
-  expect exercise.status == :finished and exercise.cellar.floor.size == spilled
+  expect exercise.status == :finished or (exercise.status == :resting and water_left(exercise) == 0)
+  expect exercise.cellar.floor.size == spilled
 }
 
 // The wine that a mess has left in the line, or in a tank where it doesn't belong.
@@ -140,4 +162,57 @@ test "with water and room enough, the coach loses no more wine than the mess lef
   most = exercise.losses.size + liters_astray(exercise)
   obey(edit exercise)
   expect all_losses(exercise).size <= most
+}
+
+// Stops the pump, and lets the tub run out on the floor until it has only this much water.
+fn waste_water(edit exercise: Exercise, keep: Int) {
+  exercise.make(:stop_pump)
+  for end in End.all { exercise.make(:uncouple(end, :water)) }
+  exercise.make(:open_valve(:water))
+  while water_left(exercise) > keep { exercise.run_leak(:water) }
+  exercise.make(:close_valve(:water))
+}
+
+type Steps = Int where 0 <= it <= 400
+type Puddle = Int where 0 <= it <= 90
+
+test "wherever the water runs short, the job is done right if it can be, and else not finished" (
+  steps: Steps,
+) {
+  set_time_limit(2m)
+
+  // A rinse is 28 L, and so is the push, less any sediment that's above the racking valve.
+  (job, needed) = each((jobs[0], 56), (jobs[1], 56), (jobs[2], 28), (jobs[3], 48))
+  var exercise = Exercise(job)
+  for _ in 0..steps {
+    if advice(exercise).move != :finish { _ = follow(edit exercise) }
+  }
+
+  still_needed = needed - (240 - water_left(exercise))
+  keep = each(0, max(still_needed - 1, 0), still_needed)
+  waste_water(edit exercise, keep)
+  obey(edit exercise)
+  expect (exercise.status == :finished) == (keep >= still_needed)
+  expect all_losses(exercise).all(loss => loss.harm == :leaked(:water))
+}
+
+test "from any mess with little water, the coach racks none unrinsed and leaves none in the hoses" (
+  events: List<Event>,
+  keep: Puddle,
+) {
+  set_time_limit(2m)
+  job = jobs[each(0..jobs.size)]
+  var exercise = Exercise(job)
+  for event in events { play(edit exercise, event) }
+  if exercise.is_over() { return }
+  waste_water(edit exercise, keep)
+
+  // No water can get ahead of wine that's in the line already, or that comes with the water.
+  past_saving =
+    exercise.cellar.line().count(it => it == job.wine) + exercise.cellar.tank(:tub).amount(job.wine)
+  before = exercise.losses.size
+  obey(edit exercise)
+  expect exercise.losses[before..].count(loss => loss.harm == :unrinsed) <= past_saving
+  has_room = job.receivers().any(vessel => exercise.cellar.tank(vessel).room() > 0)
+  if exercise.status == :finished and has_room { expect not exercise.cellar.line().has(job.wine) }
 }
