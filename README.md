@@ -20,9 +20,7 @@ The brief doesn't settle these. Each says what the page does today.
    checked, or with its valves and vents left open. Those could cost a star.
 2. **Is the last job's sediment a loss in the tank being racked?** It isn't, since it can't be told
    from that tank's own. In The night shift, 5 L of it can go into the Pinot Noir for nothing.
-3. **What should the coach say once the tub is dry?** It goes on with no warning, and so has wine
-   racked unrinsed or left in the hoses. It could tell the learner to go back.
-4. **Should an attempt outlast a reload?** It doesn't, and the browser only asks first. Its moves
+3. **Should an attempt outlast a reload?** It doesn't, and the browser only asks first. Its moves
    could be saved and played again.
 
 ## How to use it
@@ -77,6 +75,15 @@ Then the debrief:
   exercise as it was before that move, with the pump off. "Redo from step" brings back every liter
   as it was just before that step, however long ago.
 
+Then the coach:
+
+- It has the job's wine drawn from a tank only if the line will be rinsed when that wine comes out.
+  That leaves out wine that the learner has already let into the hoses or the water tub.
+- It advises finishing with the job's wine in the hoses only if no tank has room for it.
+- It says that the water has run out only if the tub has none. It then advises no move but closing a
+  leaking valve or stopping the pump. That it says so at once, and only if the job needs more water,
+  is only tested.
+
 **Where the proofs stop.** They cover the functions in site/src/rules, for calls that return. That
 the page calls the right one for each control, and shows its answer, is only tested. So is the table
 of which tank each valve is on, which the claims read too.
@@ -86,10 +93,10 @@ its wine, the drain and the floor start empty, and the job's wine starts in its 
 hose or other wine's tank. "Any job" means one that passes these, as all four do.
 
 **Only tested:** all that's drawn and worded, the liters pumped that each step shows, the timing of
-the pump and of leaks, dragging and the saved stars. The coach is tested too: its way through each
-job loses nothing, and from generated messes it reaches the end with no halt and no further spill.
-If there's water and room enough, it loses no more wine than the mess left in the line or in a wrong
-tank.
+the pump and of leaks, dragging and the saved stars. So is the rest of the coach: its way through
+each job loses nothing, even with just enough water, and from generated messes it reaches the end or
+a dry tub with no halt and no further spill. If there's water and room enough, it loses no more wine
+than the mess left in the line or in a wrong tank.
 
 ## What the brief left open
 
@@ -104,6 +111,11 @@ tank.
   tank through a line that isn't rinsed for it counts as a loss, even one that's only going back
   where it came from.
 - The coach ends a rinse once the hoses hold enough water, since that comes out ahead of the wine.
+- When the tub has no water left, and a rinse or a push with water is still to come, the coach says
+  to go back by Undo or Start over. It highlights Undo, once any leak is closed and the pump is off.
+  The learner is free to go on and finish. There's no warning while the tub has any water at all.
+- The coach pushes with sediment that's above the racking valve, or that the intake is already on.
+  It doesn't count on what lies below that valve.
 - Anything on the floor is a loss, even water. A stray liter in a tank stays a loss even if it's
   pumped out again. A blend is still counted, and pumped, as whole liters of its parts.
 - A loss is blamed on the coupling if a hose was on the wrong tank. For a tank's wine that isn't

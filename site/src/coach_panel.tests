@@ -69,6 +69,26 @@ test "once the tub is dry the coach says to go back, and from there the job can 
   expect tab.count(css(".verdict .earned")) == 3
 }
 
+test "the coach says at once that the water has run out, but has a leak and the pump stopped first" {
+  set_time_limit(2m)
+  tab = open_uncoached()
+  tab.click("Fast")
+  start_rinsing(tab)
+  wait(12020ms)
+  tab.click("Tank 1's racking valve")
+  tab.click("Coach me")
+  for advised in ["Close Tank 1's racking valve, which has no hose on it!", "Stop the pump."] {
+    expect tab.has_text(css(".advice"), "run out, and this job needs more. {advised} Then go back")
+    follow_hint(tab)
+  }
+
+  expect tab.texts(css(".hinted")) == ["Undo"]
+
+  // The learner needn't go back.
+  tab.click("Finish job")
+  expect tab.has_text(css(".summary"), "You racked 0 of 200 L")
+}
+
 test "a dry tub is no matter where sediment can push the last of the wine" {
   set_time_limit(3m)
   tab = open_tab("/")

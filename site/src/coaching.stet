@@ -2,6 +2,7 @@
 import ./rules/coach { Advice, Stage, advice }
 import ./rules/exercise { Exercise }
 import ./rules/fitting { End, Valve }
+import ./rules/move { Move }
 import ./rules/rinse { rinse_liters }
 
 // A hose is moved in one gesture, so advice to take it off is given as advice on where it goes.
@@ -19,11 +20,12 @@ pub fn shown_advice(exercise: Exercise) -> Advice {
 }
 
 pub fn in_words(given: Advice, exercise: Exercise) -> Text {
+  if given.is_out_of_water { return out_of_water(given.move) }
   move = given.move else return while_pumping(given.stage, exercise)
   wine = exercise.job.wine.label
   match move {
     :check(vessel) => "Check {vessel.label}, on the board above it. You need to know what each tank holds, and how much room it has."
-    :couple(end, valve) => "Move the {end.label} to {valve.label}. {reason_to_couple(end, valve)}"
+    :couple(end, valve) => "Move the {end.label} to {valve.label}. {reason_to_couple(end, valve, given.stage)}"
     :uncouple(end, _) => "Hang the {end.label} on its stand, out of the way."
     :open_valve(valve) => "Open {valve.label}. Its handle turns green, in line with the pipe."
     :close_valve(valve) => "Close {valve.label}. {reason_to_close(valve, given.stage, exercise)}"
@@ -38,12 +40,24 @@ pub fn in_words(given: Advice, exercise: Exercise) -> Text {
   }
 }
 
-fn reason_to_couple(end: End, valve: Valve) -> Str {
+fn out_of_water(first: Move?) -> Text {
+  start = match first {
+    some(:close_valve(valve)) => "Close {valve.label}, which has no hose on it! Then go"
+    some(_) => "Stop the pump. Then go"
+    none => "Go"
+  }
+
+  "The water has run out, and this job needs more. "
+    + "{start} back by Undo, to before it was wasted, or Start over."
+}
+
+fn reason_to_couple(end: End, valve: Valve, stage: Stage) -> Str {
   if end == :outlet { return "That tank has the most room for this wine." }
   if valve == :water {
     return "Drag its end there, or click it and then the ring under the valve."
   }
 
+  if stage == :push { return "Its sediment can push the last of the wine through." }
   if valve.tap == :racking {
     "It draws from above the sediment."
   } else {

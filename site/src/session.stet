@@ -30,8 +30,9 @@ pub live advice: Advice? = if @is_coached and not @exercise.is_over() {
   none
 }
 
-// The move whose control is highlighted.
+// The move whose control is highlighted, unless it's Undo that is.
 pub live hint: Move? = @advice?.move
+pub live is_undo_hinted = @advice?.is_to_go_back() == true
 
 // The coach holds the pump back whenever the learner needs time to react.
 pub live actual_speed = if @is_coached and needs_care(@exercise) { Speed.slow } else { @speed }

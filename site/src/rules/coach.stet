@@ -3,9 +3,9 @@ import ./cellar { Stroke }
 import ./exercise { Exercise }
 import ./fitting { End, Lever, Valve, Vessel }
 import ./glass { change_ahead, glass_liters, next_out }
-import ./liquid { Liquid }
+import ./liquid { Liquid, liters_of }
 import ./move { Move }
-import ./rinse { is_rinsed_for }
+import ./rinse { Lining, follows_the_rule, is_lining_of, is_rinsed_for }
 import ./tank { Tap }
 
 pub table Stage | label: Str {
@@ -17,8 +17,10 @@ pub table Stage | label: Str {
   close         | "Close up"
 }
 
-// There's no move while the right thing is to let the pump run.
-pub data Advice { stage: Stage, move: Move? }
+// There's no move while the right thing is to let the pump run, or to go back.
+pub data Advice { stage: Stage, move: Move?, is_out_of_water: Bool = false }
+
+pub fn Advice.is_to_go_back(self) -> Bool { @is_out_of_water and @move is none }
 
 // How the cellar should be set for the next liter.
 data Plan { intake: Valve, outlet: Valve, lever: Lever }
@@ -40,8 +42,18 @@ pub fn advice(exercise: Exercise) -> Advice {
     every vessel in job.receivers() { exercise.cellar.tank(vessel).room() == 0 }
   }
 
+  // The learner is sent back only from a dry tub, and is told nothing else but what can't wait.
+  claim if result.is_out_of_water {
+    not exercise.cellar.tank(:tub).liters.has(:water) and match result.move {
+      some(:close_valve(valve)) => exercise.leaks().has(valve)
+      some(move) => move == :stop_pump and exercise.status == :pumping
+      none => exercise.status != :pumping and exercise.leaks().is_empty()
+    }
+  }
+
   stage = stage_of(exercise)
-  Advice { stage, move: next_move(exercise, stage) }
+  is_out_of_water = not has_water(exercise) and needs_water(exercise)
+  Advice { stage, move: next_move(exercise, stage, is_out_of_water), is_out_of_water }
 }
 
 // Whether a move is due, or soon will be because of what's in the glass or a tank that's filling.
@@ -61,8 +73,12 @@ fn stage_of(exercise: Exercise) -> Stage {
   if exercise.setup.intake == :water and is_aimed(exercise) { :rinse } else { :couple }
 }
 
-fn next_move(exercise: Exercise, stage: Stage) -> Move? {
+fn next_move(exercise: Exercise, stage: Stage, is_out_of_water: Bool) -> Move? {
   if exercise.leaks().first() is some(valve) { return :close_valve(valve) }
+  if is_out_of_water {
+    return if exercise.status == :pumping { :stop_pump } else { none }
+  }
+
   if stage == :check {
     return when_stopped(exercise, :check(try unchecked(exercise)))
   }
@@ -78,7 +94,7 @@ fn when_stopped(exercise: Exercise, move: Move) -> Move {
   if exercise.status == :pumping { :stop_pump } else { move }
 }
 
-// There's no plan once the wine is moved, or if there's no room or no water left to go on with.
+// There's no plan once the wine is moved, or if there's no room left for it.
 fn plan(exercise: Exercise, stage: Stage) -> Plan? {
   if stage == :close { return none }
   intake = try intake_for(exercise, stage)
@@ -87,13 +103,12 @@ fn plan(exercise: Exercise, stage: Stage) -> Plan? {
 }
 
 fn intake_for(exercise: Exercise, stage: Stage) -> Valve? {
-  // Sediment pushes the last of the wine as well as water does.
-  if stage == :push and exercise.cellar.next_drawn(exercise.setup) == :sediment {
-    return exercise.setup.intake
-  }
+  if stage == :rack { return wine_valve(exercise) }
+  if stage != :push { return :water }
 
-  has_water = exercise.cellar.tank(:tub).amount(:water) > 0
-  if stage != :rack and has_water { :water } else { wine_valve(exercise) }
+  // Sediment pushes the last of the wine as well as water does.
+  if exercise.cellar.next_drawn(exercise.setup) == :sediment { return exercise.setup.intake }
+  if has_water(exercise) { :water } else { valve_of(exercise.job.source, :racking) }
 }
 
 fn outlet_for(exercise: Exercise) -> Valve? {
@@ -173,12 +188,69 @@ fn unchecked(exercise: Exercise) -> Vessel? {
   Vessel.all.first_where(vessel => not exercise.has_checked(vessel))
 }
 
-// Whether wine that was drawn now would come out of an unrinsed line. Water that's still in the
-// hoses counts, since it comes out first.
 fn needs_rinse(exercise: Exercise) -> Bool {
+  not lining_ahead(exercise).is_fit_for(exercise.job.wine)
+}
+
+// The lining that a liter will meet if it's drawn now, once all that's in the hoses has come out.
+fn lining_ahead(exercise: Exercise) -> Lining {
+  claim is_lining_of(result, exercise.strokes + draining(exercise.cellar.line()))
+
+  line = exercise.cellar.line()
   var lining = exercise.lining
-  for liquid in exercise.cellar.line() { lining = lining.after(liquid) }
-  not lining.is_fit_for(exercise.job.wine)
+  for at, liquid in line {
+    invariant is_lining_of(lining, exercise.strokes + draining(line[..at]))
+
+    proof follows_the_rule(lining, exercise.strokes + draining(line[..at]), :drained(liquid))
+    lining = lining.after(liquid)
+  }
+
+  lining
+}
+
+fn has_water(exercise: Exercise) -> Bool { exercise.cellar.tank(:tub).amount(:water) > 0 }
+
+// Whether a rinse, or a push with water, is still to come.
+fn needs_water(exercise: Exercise) -> Bool {
+  (job, cellar) = (exercise.job, exercise.cellar)
+  source = cellar.tank(job.source)
+  if source.amount(job.wine) == 0 and pushes_wine_out(sediment_on_tap(exercise), exercise) {
+    return false
+  }
+
+  // Wine that's below the racking valve is drawn last, so only water can follow it.
+  supply = source.all_at(:racking)
+  liters_of(job.wine, supply) < source.amount(job.wine)
+    or not stays_rinsed(supply, exercise)
+    or not pushes_wine_out(supply, exercise)
+}
+
+// The sediment that the intake will draw from where it is, before anything else.
+fn sediment_on_tap(exercise: Exercise) -> List<Liquid> {
+  valve = exercise.setup.intake else return []
+  supply = exercise.cellar.tank(valve.vessel).all_at(valve.tap)
+  supply[..supply.find_where(liquid => liquid != :sediment) else supply.size]
+}
+
+// Whether the line would be rinsed for all the job's wine among these liters, if they were drawn.
+fn stays_rinsed(supply: [Liquid], exercise: Exercise) -> Bool {
+  var lining = lining_ahead(exercise)
+  for liquid in supply {
+    if liquid == exercise.job.wine and not lining.is_fit_for(liquid) { return false }
+    lining = lining.after(liquid)
+  }
+
+  true
+}
+
+// Whether drawing these liters would push the last of the job's wine out, and with no other wine.
+fn pushes_wine_out(supply: [Liquid], exercise: Exercise) -> Bool {
+  cellar = exercise.cellar
+  line = cellar.line()
+  queue = line + supply
+  last = queue.find_last(exercise.job.wine) else return true
+  end = last + 1 + cellar.intake.capacity + cellar.outlet.capacity
+  end <= queue.size and queue[max(last + 1, line.size)..end].all(liquid => not liquid.is_wine)
 }
 
 // The strokes that would bring these liters out of the line.

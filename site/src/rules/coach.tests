@@ -1,6 +1,6 @@
 import ./debrief { all_losses, grade }
-import ./helpers { Event, after, draw_from, play, run }
-import ./job { first_racking, jobs, night_shift }
+import ./helpers { Event, after, draw_from, make_all, play, primed, run }
+import ./job { deep_sediment, first_racking, jobs, night_shift }
 import ./ledger { liters_with }
 import ./tank { heel }
 
@@ -215,4 +215,45 @@ test "from any mess with little water, the coach racks none unrinsed and leaves 
   expect exercise.losses[before..].count(loss => loss.harm == :unrinsed) <= past_saving
   has_room = job.receivers().any(vessel => exercise.cellar.tank(vessel).room() > 0)
   if exercise.status == :finished and has_room { expect not exercise.cellar.line().has(job.wine) }
+}
+
+test "with the tub dry, the coach takes the intake back to sediment that can do the pushing" {
+  var exercise = primed(deep_sediment(), :bottom_1)
+  make_all(edit exercise, [:turn(:tank)])
+  run(edit exercise, 192)
+  draw_from(edit exercise, :water)
+  waste_water(edit exercise, each(0, 5))
+  obey(edit exercise)
+  expect liters_with(exercise, :racked) == 220 and exercise.status == :finished
+}
+
+test "sediment from a bottom valve can do the pushing, if the learner has the intake there" {
+  var exercise = primed(first_racking(), :bottom_2)
+  make_all(edit exercise, [:turn(:tank)])
+  run(edit exercise, 172)
+  waste_water(edit exercise, 0)
+  expect advice(exercise).is_to_go_back()
+  draw_from(edit exercise, :bottom_1)
+  obey(edit exercise)
+  expect liters_with(exercise, :racked) == 200 and exercise.status == :finished
+}
+
+test "a liter of sediment in the line calls for water, though there's sediment to push with" {
+  var exercise = primed(deep_sediment(), :bottom_1)
+  waste_water(edit exercise, 0)
+  expect not advice(exercise).is_out_of_water
+  draw_from(edit exercise, :bottom_3)
+  run(edit exercise, 1)
+  expect advice(exercise).is_to_go_back()
+}
+
+test "34 L of sediment lie above the racking valve, so the push can spare 6" {
+  var exercise = primed(deep_sediment(), :bottom_1)
+  waste_water(edit exercise, 0)
+  for liters in 1..=7 {
+    make_all(edit exercise, [:open_valve(:bottom_3)])
+    exercise.run_leak(:bottom_3)
+    make_all(edit exercise, [:close_valve(:bottom_3)])
+    expect advice(exercise).is_out_of_water == (liters == 7)
+  }
 }

@@ -48,6 +48,16 @@ pub fn Tank.next_at(self, tap: Tap) -> Liquid? {
   }
 }
 
+// All the liters that this valve can give, in order.
+pub fn Tank.all_at(self, tap: Tap) -> List<Liquid> {
+  claim result.first() == @next_at(tap)
+
+  match tap {
+    :racking => if @liters.size > heel { @liters[heel..].reversed() } else { [] }
+    :bottom => @liters
+  }
+}
+
 pub fn Tank.draw(edit self, tap: Tap) -> Liquid? {
   claim result == (old self).next_at(tap)
   claim every liquid: Liquid {

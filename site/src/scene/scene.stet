@@ -8,7 +8,7 @@ import ./picture { Picture }
 pub view Scene() {
   // On a phone, the control that the coach points to may be off the screen.
   task reveal_hint {
-    restart on session.hint, hand.is_holding
+    restart on session.hint, session.is_undo_hinted, hand.is_holding
 
     if not Window.matches_media("(max-width: 732px)") { return }
     await next_draw()
