@@ -1,5 +1,5 @@
-import test_tabs { css, wait }
-import ./page_helpers { open_uncoached, start_rinsing, tally }
+import test_tabs { BrowserTab, css, wait }
+import ./page_helpers { open_uncoached, rinse, start_rinsing, tally }
 
 with test_tabs
 
@@ -16,6 +16,31 @@ test "the keys work the pump, its speed and the lever" {
   expect tally(tab) == ["10 L", "2 L"]
   tab.press("ctrl+z")
   expect tally(tab) == ["10 L", "1 L"]
+}
+
+// Holds these keys down until the last has repeated a few times.
+fn hold(tab: BrowserTab, keys: [Str]) {
+  for key in keys { tab.key_down(key) }
+  for _ in 0..3 { tab.key_repeat(keys[keys.size - 1]) }
+  for key in reverse keys { tab.key_up(key) }
+}
+
+test "Ctrl+Z undoes one move, however long it's held" {
+  set_time_limit(2m)
+  tab = open_uncoached()
+  rinse(tab, 28)
+  tab.click("Start pump")
+  wait(5700ms)
+  tab.click("Lever to tank")
+  wait(10s)
+  tab.click("Stop pump")
+  expect tab.texts(css(".board-one p")) == ["122 L Pinot Noir, 30 L sediment"]
+  hold(tab, ["ctrl", "z"])
+  wait(3s)
+  expect tab.attribute("Lever to drain", "aria-pressed") == "true" and tab.is_visible("Start pump")
+  expect tally(tab) == ["56 L", "0 L"]
+  tab.click("Check Tank 2")
+  expect tab.texts(css(".board p"))[1..] == ["172 L Pinot Noir, 30 L sediment", "Empty"]
 }
 
 test "the help says how long a rinse is, and that sediment undoes it" {
