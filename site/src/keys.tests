@@ -43,6 +43,35 @@ test "Ctrl+Z undoes one move, however long it's held" {
   expect tab.texts(css(".board p"))[1..] == ["172 L Pinot Noir, 30 L sediment", "Empty"]
 }
 
+// The first job, a few moves in and with the pump off.
+fn open_rinsed() -> BrowserTab {
+  tab = open_uncoached()
+  start_rinsing(tab)
+  wait(1100ms)
+  tab.click("Stop pump")
+  tab.click("Lever to tank")
+  tab
+}
+
+test "holding any shortcut but the one for a liter does just what pressing it does" {
+  set_time_limit(2m)
+  once = commands.filter(command => command.id != :nudge)
+  keys = once[each(0..once.size)].keys.replace("mod", "ctrl")
+  pressed = open_rinsed()
+  pressed.press(keys)
+  expected = pressed.screen()
+  held = open_rinsed()
+  hold(held, keys.split('+').list())
+  expect held.screen() == expected
+}
+
+test "holding a key on the Undo button undoes one move" {
+  tab = open_rinsed()
+  tab.focus("Undo")
+  hold(tab, [each("enter", "space")])
+  expect tab.attribute("Lever to drain", "aria-pressed") == "true" and tally(tab) == ["5 L", "0 L"]
+}
+
 test "the help says how long a rinse is, and that sediment undoes it" {
   tab = open_uncoached()
   tab.click("How to rack a wine")
