@@ -139,7 +139,8 @@ than the mess left in the line or in a wrong tank.
 - Time stands still while the tab is hidden or a dialog is open. Going back leaves the pump off.
   Moving a hose is one thing to undo, so going back to its coupling puts it where it came from.
 - Undo passes over a stop. It takes back the move before the stop, and all that flowed after that
-  move. A stop is still listed among the steps.
+  move. A stop is still listed among the steps. One press of Ctrl+Z is one Undo, however long it's
+  held.
 
 ## The code
 

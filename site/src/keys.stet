@@ -21,8 +21,9 @@ pub fn press(event: KeyEvent) {
   if session.is_debriefing { return }
   shortcut = @listener.press(event, commands) else return
 
-  // A key that's held down would otherwise flick the pump or the lever back and forth.
-  if event.repeat and shortcut is :pump | :lever { return }
+  // A key that's held down would otherwise flick the pump or the lever back and forth, or undo a
+  // whole attempt.
+  if event.repeat and shortcut is :pump | :lever | :undo { return }
   match shortcut {
     :pump => session.toggle_pump()
     :lever =>
