@@ -12,17 +12,6 @@ been tried only in Chromium.
     stet prove          # proves the claims
     stet release        # writes the site to site/dist
 
-## Questions for the owner
-
-The brief doesn't settle these. Each says what the page does today.
-
-1. **Should the stars go by method too?** They go by liters alone. A job earns three with no tank
-   checked, or with its valves and vents left open. Those could cost a star.
-2. **Is the last job's sediment a loss in the tank being racked?** It isn't, since it can't be told
-   from that tank's own. In The night shift, 5 L of it can go into the Pinot Noir for nothing.
-3. **Should an attempt outlast a reload?** It doesn't, and the browser only asks first. Its moves
-   could be saved and played again.
-
 ## How to use it
 
 Click a board to check its tank, and a handle to open or close a valve or a vent. Drag a hose's end
@@ -118,15 +107,18 @@ than the mess left in the line or in a wrong tank.
   It doesn't count on what lies below that valve.
 - Anything on the floor is a loss, even water. A stray liter in a tank stays a loss even if it's
   pumped out again. A blend is still counted, and pumped, as whole liters of its parts.
+- The last job's sediment is no loss in the tank being racked, since it can't be told from that
+  tank's own.
 - A loss is blamed on the coupling if a hose was on the wrong tank. For a tank's wine that isn't
   the job's kind, and for wine in an unrinsed line, that's the intake's coupling that drew that very
   liter. But if such another wine has strayed into a tank and is drawn from there, it's a coupling
-  that was blamed for sending it there. For the job's wine in a wrong tank, it's the outlet's last
-  coupling to that tank.
+  that was blamed for sending it there. If several couplings sent it, the last is blamed. For the
+  job's wine in a wrong tank, it's the outlet's last coupling to that tank.
 - Any other loss is blamed on the move that last set that liquid flowing. For a leak, that's opening
   the valve or taking its hose off. For the pump, it's a start, a liter pumped or a turn of the
   lever, or moving the outlet if that sent the liquid where it went. An overflow is traced by the
-  liquid that went in. Wine that's left behind is blamed on finishing.
+  liquid that went in. So if water or sediment overflows a tank after the outlet was coupled with
+  the pump running, that coupling is blamed. Wine that's left behind is blamed on finishing.
 - When the job's wine makes a tank overflow, that tank was the wrong one if it's the tank being
   racked, the water tub, or a tank kept for another wine. It was also wrong if, as the job began, it
   had too little room for all the wine to be moved, while another tank that may take that wine had
@@ -135,7 +127,9 @@ than the mess left in the line or in a wrong tank.
 - Wine that was in a receiving tank from the start can't be told from the batch. So only those
   tanks' gain counts as racked. If they end with less than they began with, the debrief's bar has
   those liters too, and a line under it says so.
-- Three stars are for no loss, two for up to 6 L, and one for up to 40 L.
+- The stars go by liters alone: three for no loss, two for up to 6 L, and one for up to 40 L. A tank
+  that wasn't checked, or a valve or vent that's left open, costs nothing.
+- An attempt doesn't outlast a reload.
 - Time stands still while the tab is hidden or a dialog is open. Going back leaves the pump off.
   Moving a hose is one thing to undo, so going back to its coupling puts it where it came from.
 - Undo passes over a stop. It takes back the move before the stop, and all that flowed after that

@@ -25,7 +25,8 @@ pub fn in_words(given: Advice, exercise: Exercise) -> Text {
   wine = exercise.job.wine.label
   match move {
     :check(vessel) => "Check {vessel.label}, on the board above it. You need to know what each tank holds, and how much room it has."
-    :couple(end, valve) => "Move the {end.label} to {valve.label}. {reason_to_couple(end, valve, given.stage)}"
+    :couple(end, valve) =>
+      "Move the {end.label} to {valve.label}. {reason_to_couple(end, valve, given.stage)}"
     :uncouple(end, _) => "Hang the {end.label} on its stand, out of the way."
     :open_valve(valve) => "Open {valve.label}. Its handle turns green, in line with the pipe."
     :close_valve(valve) => "Close {valve.label}. {reason_to_close(valve, given.stage, exercise)}"

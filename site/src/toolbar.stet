@@ -5,7 +5,12 @@ import ./session
 // The buttons that are about the exercise as a whole.
 pub view Toolbar() {
   <div class="toolbar">
-    <button class="ghost" disabled={not session.can_undo} class.hinted={session.is_undo_hinted} on.click={session.undo_move()}>
+    <button
+      class="ghost"
+      disabled={not session.can_undo}
+      class.hinted={session.is_undo_hinted}
+      on.click={session.undo_move()}
+    >
       <Icon name={icons.undo_2}/> "Undo"
     </button>
     <button

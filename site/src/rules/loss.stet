@@ -131,6 +131,14 @@ pub fn inlet_of(liquid: Liquid, vessel: Vessel, job: Job, log: [Step], losses: [
   } else if result is some(step) {
     losses.has(Loss { harm: :contaminated(vessel), liquid, step })
       and log[step].move is :couple(:intake, _)
+      and every at, loss in losses {
+        // Any other coupling that sent it there did so earlier.
+        if loss.harm == :contaminated(vessel)
+            and loss.liquid == liquid
+            and log[loss.step].move is :couple(:intake, _) {
+          any later in at..losses.size { losses[later] == Loss { ..loss, step } }
+        }
+      }
   } else {
     every loss in losses {
       loss.harm != :contaminated(vessel)

@@ -112,6 +112,18 @@ test "a right tank's coupling isn't blamed for an overflow, even if it's made wh
   expect step_numbers(exercise) == List.filled(5, 18)
 }
 
+test "water that overflows a tank is blamed on a coupling that was made with the pump running" {
+  var exercise = after(first_racking(), [:open_valve(:bottom_3), :open_vent(:three)])
+  draw_from(edit exercise, :water)
+  run(edit exercise, 28)
+  make_all(edit exercise, [:turn(:tank), :start_pump, :couple(:outlet, :bottom_3)])
+  pump(edit exercise, 52)
+  expect blamed(exercise) == [
+    (52, :contaminated(:three), :water, :couple(:outlet, :bottom_3)),
+    (2, :overflowed(:three), :chardonnay, :couple(:outlet, :bottom_3)),
+  ]
+}
+
 test "wine that makes the water tub overflow is blamed on the coupling" {
   var exercise = night_shift_into(:bottom_3)
   run(edit exercise, 28)
@@ -211,6 +223,39 @@ test "wine that strayed into the source is still blamed on the coupling that fir
     (3, :drained, :chardonnay, :couple(:intake, :racking_3)),
   ]
   expect step_numbers(exercise) == List.filled(6, 5)
+}
+
+test "of several couplings that sent a stray wine into a tank, the last is blamed as it's drawn" {
+  var exercise = after(first_racking(), [
+    :couple(:outlet, :bottom_1), :open_valve(:bottom_1), :open_vent(:one), :open_vent(:three),
+  ])
+  for (valve, liters) in [(Valve.racking_3, 2), (Valve.bottom_3, 1), (Valve.water, 25)] {
+    draw_from(edit exercise, valve)
+    run(edit exercise, liters)
+  }
+
+  make_all(edit exercise, [:turn(:tank)])
+  run(edit exercise, 3)
+  make_all(edit exercise, [:turn(:drain), :close_valve(:bottom_1), :uncouple(:outlet, :bottom_1)])
+  draw_from(edit exercise, :bottom_1)
+  run(edit exercise, 61)
+  expect blamed(exercise) == [
+    (2, :contaminated(:one), :chardonnay, :couple(:intake, :racking_3)),
+    (1, :contaminated(:one), :chardonnay, :couple(:intake, :bottom_3)),
+    (3, :drained, :chardonnay, :couple(:intake, :bottom_3)),
+  ]
+}
+
+test "the last job's sediment is no loss in the tank being racked" {
+  var exercise = after(night_shift(), [
+    :turn(:drain), :uncouple(:outlet, :bottom_1), :couple(:outlet, :bottom_2),
+    :open_valve(:bottom_2), :open_vent(:two),
+  ])
+  draw_from(edit exercise, :water)
+  run(edit exercise, 16)
+  make_all(edit exercise, [:turn(:tank)])
+  run(edit exercise, 5)
+  expect exercise.cellar.tank(:two).amount(:sediment) == 43 and exercise.losses.is_empty()
 }
 
 test "a leak is blamed on opening the valve, or on taking its hose off" {
