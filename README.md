@@ -68,7 +68,8 @@ Then the coach:
 
 - It has the job's wine drawn from a tank only if the line will be rinsed when that wine comes out.
   That leaves out wine that the learner has already let into the hoses or the water tub.
-- It advises finishing with the job's wine in the hoses only if no tank has room for it.
+- It advises finishing with the job's wine in the hoses only if no tank that may take it has room.
+  That leaves out a job that would rack the water tub, which none does.
 - It says that the water has run out only if the tub has none. It then advises no move but closing a
   leaking valve or stopping the pump. That it says so at once, and only if the job needs more water,
   is only tested.
@@ -102,7 +103,9 @@ than the mess left in the line or in a wrong tank.
 - The coach ends a rinse once the hoses hold enough water, since that comes out ahead of the wine.
 - When the tub has no water left, and a rinse or a push with water is still to come, the coach says
   to go back by Undo or Start over. It highlights Undo, once any leak is closed and the pump is off.
-  The learner is free to go on and finish. There's no warning while the tub has any water at all.
+  The learner is free to go on and finish.
+- There's no warning while the tub has any water at all, and it's for the learner to judge how far
+  back to go. One Undo may bring back too little water, or reopen a leak that was just closed.
 - The coach pushes with sediment that's above the racking valve, or that the intake is already on.
   It doesn't count on what lies below that valve.
 - Anything on the floor is a loss, even water. A stray liter in a tank stays a loss even if it's
