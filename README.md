@@ -23,6 +23,34 @@ control and slows the pump before a change. The browser keeps your best stars fo
 an attempt that's under way. So from the first move until the debrief, it asks before a reload,
 Start over or another job would lose one. A phone may not ask at a reload.
 
+## Own jobs
+
+"Set up a job" lets a winemaker enter tomorrow's racking, in whole liters, and send it to a helper.
+
+- The name has 1 to 40 characters (Unicode code points), once spaces at its ends are dropped. Each
+  tank holds 100 to 2,000 L, and is empty or has at least 1 L of one wine. The tank to rack has at
+  least 50 L, and its sediment has to fit too. Each hose holds 6 to 40 L, and the tub has 0 to
+  250 L. Both hoses are dry, or full of water, of sediment or of a wine that's in no tank.
+- A bad entry is refused with the reason beside it. If all are good, the job is still refused if the
+  tanks that may take the wine have too little room, or else if the tub has less water than the
+  coach would use. A refusal saves nothing and keeps what was typed.
+- The coach uses a rinse's worth of water first, unless the hoses are full of water. It uses another
+  if there's 1 to 29 L of sediment, which has to be drawn off ahead of the last wine. The push takes
+  one more, less any sediment that's above the racking valve.
+- Saving starts the job with the coach off. If an attempt is under way and you keep going, the job
+  is still saved. If that was an edit of the job that's showing, the attempt goes on with the old
+  entries, and its stars aren't kept.
+- The browser lists own jobs after the four, oldest first, with their best stars. "Next job" goes
+  through the four alone. An edited job keeps its place, and loses its stars if any entry changed.
+- A job that matches a saved one in every entry is that job. So if an edit makes it match another,
+  only the other is left, with its own place and stars.
+- Deleting asks first, and First racking starts if the job was showing.
+- "Copy link" copies and shows a link that holds the whole job, without stars. Opening it saves the
+  job and starts it. A link that's cut short, damaged or holds a job that the form would refuse
+  saves nothing, and the page says so and shows First racking. Either way it asks first if an
+  attempt is under way, and the job leaves the address, so a reload doesn't open it again.
+- Each tank is drawn to a scale of its own, so that one of any size fits and can be read.
+
 ## The rules that it keeps
 
 **Proved,** for any job and any order of moves. First, the cellar:
@@ -90,16 +118,17 @@ than the mess left in the line or in a wrong tank.
 
 ## What the brief left open
 
-- Each hose keeps one end on the pump, so it never runs backward. Together they hold 28 L. Their
-  couplings don't drip, and nothing siphons through a stopped pump.
+- Each hose keeps one end on the pump, so it never runs backward. In the four jobs they hold 28 L
+  together. Their couplings don't drip, and nothing siphons through a stopped pump.
 - An open valve with no hose pours 5 L a second. A full tank overflows from the top.
 - A racking valve draws from the surface, down to the last 30 L. A bottom valve draws sediment first.
 - A pump with nothing to draw cuts out, which isn't a fault.
-- The line is rinsed for a wine once 28 L of water in a row have come out of its far end, and until
-  sediment or another wine does. Stopping the pump or turning the lever doesn't break the row, but
-  any other liquid does. Water that the last job left counts like any other. Any wine that reaches a
-  tank through a line that isn't rinsed for it counts as a loss, even one that's only going back
-  where it came from.
+- The line is rinsed for a wine once as many liters of water in a row as the job's two hoses hold
+  have come out of its far end, and until sediment or another wine does. Stopping the pump or
+  turning the lever doesn't break the row, but any other liquid does. Water that the last job left
+  counts like any other. Any wine that reaches a tank through a line that isn't rinsed for it counts
+  as a loss, even one that's only going back where it came from.
+- The tub is never a place for wine, even if it starts empty.
 - The coach ends a rinse once the hoses hold enough water, since that comes out ahead of the wine.
 - When the tub has no water left, and a rinse or a push with water is still to come, the coach says
   to go back by Undo or Start over. It highlights Undo, once any leak is closed and the pump is off.
