@@ -3,7 +3,6 @@ import ./rules/coach { Advice, Stage, advice }
 import ./rules/exercise { Exercise }
 import ./rules/fitting { End, Valve }
 import ./rules/move { Move }
-import ./rules/rinse { rinse_liters }
 
 // A hose is moved in one gesture, so advice to take it off is given as advice on where it goes.
 pub fn shown_advice(exercise: Exercise) -> Advice {
@@ -88,7 +87,7 @@ fn reason_to_stop(stage: Stage, exercise: Exercise) -> Text {
 fn while_pumping(stage: Stage, exercise: Exercise) -> Text {
   wine = exercise.job.wine.label
   if stage == :rinse {
-    return "Water is pushing out whatever was in the hoses. Let it run, since a rinse is {rinse_liters} L in a row."
+    return "Water is pushing out whatever was in the hoses. Let it run, since a rinse is {exercise.job.line_liters()} L in a row."
   }
 
   if exercise.setup.lever == :drain {

@@ -2,13 +2,11 @@ import icons { Icon }
 import widgets/dialog
 import widgets/shortcuts
 import ./keys
-import ./rules/job { intake_liters, outlet_liters }
-import ./rules/rinse { rinse_liters }
 import ./session
 
-const line_liters = intake_liters + outlet_liters
-
 pub view Help() {
+  live line_liters = session.exercise.job.line_liters()
+
   <button
     class="ghost icon"
     aria-label="How to rack a wine"
@@ -21,7 +19,7 @@ pub view Help() {
     <dialog.Dialog class="help" aria-labelledby="help-title" on.close={session.set_reading(false)}>
       <h2 id="help-title" tabindex="-1" autofocus>"How to rack a wine"</h2>
       <p>
-        "Racking moves a wine off its sediment and into a clean tank. The hoses hold {line_liters} liters between them, and what goes in first comes out first."
+        "Racking moves a wine off its sediment and into a clean tank. The hoses hold {@line_liters} liters between them, and what goes in first comes out first."
       </p>
       <ol>
         <li><b>"Check. "</b> "Find a tank that's empty or holds the same wine, and has room."</li>
@@ -31,7 +29,7 @@ pub view Help() {
         </li>
         <li>
           <b>"Rinse. "</b>
-          "With the lever on the drain, pump at least {rinse_liters} L of water in a row ahead of the wine. Sediment or another wine in the line calls for another rinse."
+          "With the lever on the drain, pump at least {@line_liters} L of water in a row ahead of the wine. Sediment or another wine in the line calls for another rinse."
         </li>
         <li>
           <b>"Rack. "</b>

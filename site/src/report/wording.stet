@@ -2,7 +2,6 @@
 import ../rules/debrief { Finding }
 import ../rules/job { Job }
 import ../rules/loss { Loss }
-import ../rules/rinse { rinse_liters }
 
 pub fn what_happened(finding: Finding, job: Job) -> Text {
   amount = "{finding.liters} L of {finding.loss.liquid.label}"
@@ -31,7 +30,7 @@ pub fn lesson(loss: Loss, job: Job) -> Text {
     :drained =>
       "The lever was on the drain when the wine reached it. Slow down as the color changes."
     :spilled => "The lever was on the tank, but the outlet hose wasn't on any valve."
-    :unrinsed => "Run {rinse_liters} L of water in a row through both hoses before the wine. Sediment or another wine in the line calls for another rinse."
+    :unrinsed => "Run {job.line_liters()} L of water in a row through both hoses before the wine. Sediment or another wine in the line calls for another rinse."
     :left_in_hoses => "Follow the wine with water, to push the last of it into the tank."
     :contaminated(_) if loss.liquid == job.wine =>
       "Check what a tank holds before you couple to it."

@@ -34,7 +34,7 @@ pub fn advice(exercise: Exercise) -> Advice {
   claim if is_to_pump
       and exercise.setup.intake != :water
       and exercise.cellar.next_drawn(exercise.setup) == job.wine {
-    is_rinsed_for(job.wine, exercise.strokes + draining(exercise.cellar.line()))
+    is_rinsed_for(job.wine, exercise.strokes + draining(exercise.cellar.line()), job)
   }
 
   // It's left in the hoses only if no tank has room for it.
@@ -194,14 +194,19 @@ fn needs_rinse(exercise: Exercise) -> Bool {
 
 // The lining that a liter will meet if it's drawn now, once all that's in the hoses has come out.
 fn lining_ahead(exercise: Exercise) -> Lining {
-  claim is_lining_of(result, exercise.strokes + draining(exercise.cellar.line()))
+  claim is_lining_of(result, exercise.strokes + draining(exercise.cellar.line()), exercise.job)
 
   line = exercise.cellar.line()
   var lining = exercise.lining
   for at, liquid in line {
-    invariant is_lining_of(lining, exercise.strokes + draining(line[..at]))
+    invariant is_lining_of(lining, exercise.strokes + draining(line[..at]), exercise.job)
 
-    proof follows_the_rule(lining, exercise.strokes + draining(line[..at]), :drained(liquid))
+    proof follows_the_rule(
+      lining,
+      exercise.strokes + draining(line[..at]),
+      :drained(liquid),
+      exercise.job,
+    )
     lining = lining.after(liquid)
   }
 

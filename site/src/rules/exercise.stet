@@ -26,7 +26,7 @@ pub type Exercise {
   pub readonly status: Status = :resting,
   pub readonly log: List<Step> = [],
   pub readonly losses: List<Loss> = [],
-  pub readonly lining: Lining = Lining {},
+  pub readonly lining: Lining,
 
   // For each liter in the line, in order, the coupling that answers for its being there. There's
   // none for what the last job left.
@@ -89,7 +89,7 @@ pub type Exercise {
     }
   }
   // Each liter of wine that reached a tank through an unrinsed line is a loss.
-  claim is_lining_of(@lining, @strokes)
+  claim is_lining_of(@lining, @strokes, @job)
   claim every wine: Liquid {
     @losses.count(loss => loss.liquid == wine and loss.harm == :unrinsed)
       == unrinsed_liters(wine, @strokes, @job)
@@ -109,6 +109,7 @@ pub fn Exercise.new(take job: Job) -> Exercise {
   Exercise {
     cellar: job.cellar,
     setup: Setup { outlet: job.outlet, lever: job.lever },
+    lining: Lining { rinse_liters: job.line_liters() },
     inlets: List<Size?>.filled(job.cellar.line().size, none),
     job,
   }
@@ -298,7 +299,7 @@ fn Exercise.stroke(edit self) {
     == old @cellar.drain.count(liquid => @job.is_precious(liquid))
       + Int(stroke is :drained(it) and @job.is_precious(it))
   proof counts_one_more(old @strokes, stroke, @job)
-  proof follows_the_rule(@lining, old @strokes, stroke)
+  proof follows_the_rule(@lining, old @strokes, stroke, @job)
   if stroke.leaving() is some(liquid) { @lining = @lining.after(liquid) }
 }
 

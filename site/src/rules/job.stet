@@ -4,8 +4,9 @@ import ./hose { Hose }
 import ./liquid { Liquid, volume }
 import ./tank { Tank, heel }
 
-pub const intake_liters = 12
-pub const outlet_liters = 16
+// The hoses of the four jobs.
+const intake_liters = 12
+const outlet_liters = 16
 
 // A wine to move, and the cellar as the last shift left it. Every valve and vent starts closed.
 pub data Job {
@@ -40,6 +41,9 @@ pub fn Job.batch(self) -> Size {
 
   @cellar.tank(@source).amount(@wine)
 }
+
+// What the two hoses hold between them, which is also the water in a row that rinses them.
+pub fn Job.line_liters(self) -> Int { @cellar.intake.capacity + @cellar.outlet.capacity }
 
 // The tank that this liquid starts in, if it's one of the cellar's wines. What the last job left
 // in the hoses has no home, and belongs down the drain.

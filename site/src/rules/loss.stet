@@ -296,7 +296,7 @@ pub spec fn unrinsed_liters(wine: Liquid, strokes: [Stroke], job: Job) -> Int {
   stroke = strokes.last() else return 0
   before = strokes[..strokes.size - 1]
   unrinsed_liters(wine, before, job)
-    + Int(delivers(wine, stroke, job) and not is_rinsed_for(wine, before))
+    + Int(delivers(wine, stroke, job) and not is_rinsed_for(wine, before, job))
 }
 
 // Whether this stroke put a liter of this wine in a tank where it belongs.
@@ -317,13 +317,13 @@ pub proof fn counts_one_more(strokes: [Stroke], stroke: Stroke, job: Job) {
   claim every wine: Liquid {
     unrinsed_liters(wine, strokes + [stroke], job)
       == unrinsed_liters(wine, strokes, job)
-        + Int(delivers(wine, stroke, job) and not is_rinsed_for(wine, strokes))
+        + Int(delivers(wine, stroke, job) and not is_rinsed_for(wine, strokes, job))
   }
 
   claim Liquid.all.sum(wine => unrinsed_liters(wine, strokes + [stroke], job))
     == Liquid.all.sum(wine => unrinsed_liters(wine, strokes, job)) + Int(
       stroke.leaving() is some(wine)
         and delivers(wine, stroke, job)
-        and not is_rinsed_for(wine, strokes)
+        and not is_rinsed_for(wine, strokes, job)
     )
 }

@@ -24,11 +24,12 @@ fn rinsed(job: Job, outlet: Valve, liters: Int) -> Exercise {
 
 // Racks the wine that the intake is on, switching on the exact liter, and pushes it with water.
 fn rack(edit exercise: Exercise) {
-  run(edit exercise, 28)
+  line = exercise.cellar.line().size
+  run(edit exercise, line)
   make_all(edit exercise, [:turn(:tank)])
-  run(edit exercise, exercise.job.batch() - 28)
+  run(edit exercise, exercise.job.batch() - line)
   draw_from(edit exercise, :water)
-  run(edit exercise, 28)
+  run(edit exercise, line)
   make_all(edit exercise, [:finish])
 }
 
@@ -52,6 +53,21 @@ test "less than 28 L of water is no rinse" {
   rack(edit exercise)
   expect found(exercise) == [(200, :unrinsed, :pinot, :couple(:intake, :racking_1))]
   expect grade(exercise).stars == 0
+}
+
+test "a rinse is as long as the job's own two hoses" {
+  (intake, outlet, rinse) = each((6, 6, 12), (15, 25, 40), (40, 40, 80))
+  usual = first_racking().cellar
+  cellar = Cellar(
+    [usual.tank(:tub), usual.tank(:one), usual.tank(:two), usual.tank(:three)],
+    Hose.full_of(volume([(:rose, intake)])),
+    Hose.full_of(volume([(:rose, outlet)])),
+  )
+  (liters, stars) = each((rinse, 3), (rinse - 1, 0))
+  var exercise = rinsed(Job { ..first_racking(), cellar }, :bottom_2, liters)
+  draw_from(edit exercise, :racking_1)
+  rack(edit exercise)
+  expect grade(exercise).stars == stars
 }
 
 test "water on both sides of the last job's wine isn't in a row" {
