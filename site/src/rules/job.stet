@@ -62,9 +62,9 @@ pub fn Job.is_precious(self, liquid: Liquid) -> Bool {
   @home_of(liquid) is not none
 }
 
-// What a tank is kept for. An empty one is there for this job's wine.
+// What a tank is kept for. An empty one is there for this job's wine, unless it's the tub.
 pub fn Job.meant_for(self, vessel: Vessel) -> Liquid {
-  @cellar.tank(vessel).liters.last() else @wine
+  @cellar.tank(vessel).liters.last() else if vessel == :tub { :water } else { @wine }
 }
 
 // Whether this liquid can go into this tank without spoiling what the tank is kept for.
@@ -72,7 +72,7 @@ pub fn Job.belongs_in(self, vessel: Vessel, liquid: Liquid) -> Bool {
   spec began_with = @cellar.tank(vessel).liters
   claim result
     == if began_with.is_empty() {
-      liquid == @wine
+      liquid == if vessel == :tub { :water } else { @wine }
     } else {
       liquid == began_with[began_with.size - 1] or (liquid == :sediment and vessel == @source)
     }
@@ -82,6 +82,9 @@ pub fn Job.belongs_in(self, vessel: Vessel, liquid: Liquid) -> Bool {
     began_with.has(liquid)
   }
 
+  // Nor does wine belong in a tub that began with none, even if that has no water.
+  claim if result and vessel == :tub and liquid.is_wine { began_with.has(liquid) }
+
   liquid == @meant_for(vessel) or (liquid == :sediment and vessel == @source)
 }
 
@@ -89,7 +92,8 @@ pub fn Job.belongs_in(self, vessel: Vessel, liquid: Liquid) -> Bool {
 pub fn Job.receivers(self) -> List<Vessel> {
   claim every vessel: Vessel {
     began_with = @cellar.tank(vessel).liters
-    result.has(vessel) == (vessel != @source and (began_with.is_empty() or began_with.has(@wine)))
+    is_empty_tank = vessel != :tub and began_with.is_empty()
+    result.has(vessel) == (vessel != @source and (is_empty_tank or began_with.has(@wine)))
   }
 
   Vessel.all.filter(vessel => vessel != @source and @meant_for(vessel) == @wine)

@@ -21,3 +21,15 @@ test "only the night shift, where no tank holds all the wine, has two right tank
   expect jobs.map(job => Vessel.all.filter(vessel => not job.is_wrong_tank(vessel)))
     == [[:two], [:three], [:one], [:one, :three]]
 }
+
+test "a tub that starts empty is still for water, and no place for wine" {
+  usual = first_racking().cellar
+  cellar = Cellar(
+    [tank(250, []), usual.tank(:one), usual.tank(:two), usual.tank(:three)],
+    usual.intake,
+    usual.outlet,
+  )
+  job = Job { ..first_racking(), cellar }
+  expect job.receivers() == [:two] and job.is_wrong_tank(:tub)
+  expect Liquid.all.filter(liquid => job.belongs_in(:tub, liquid)) == [:water]
+}

@@ -190,7 +190,8 @@ spec fn wine_at(place: Place, exercise: Exercise) -> Int {
 }
 
 spec fn is_kept_for_wine(vessel: Vessel, job: Job) -> Bool {
-  job.cellar.tank(vessel).liters.is_empty() or job.cellar.tank(vessel).liters.has(job.wine)
+  began_with = job.cellar.tank(vessel).liters
+  (vessel != :tub and began_with.is_empty()) or began_with.has(job.wine)
 }
 
 spec fn held_by_receivers(job: Job, cellar: Cellar) -> Int {
