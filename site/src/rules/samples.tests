@@ -1,0 +1,92 @@
+// Own jobs for tests: the ticket's, and generated ones.
+import ./liquid { Liquid }
+import ./own_job { Entries, HoseLiters, OwnJob, TankEntry, TankIndex, Wine }
+
+pub fn empty(capacity: Int) -> TankEntry { TankEntry { capacity, wine: none, liters: 0 } }
+
+pub fn holding(capacity: Int, wine: Wine, liters: Int) -> TankEntry {
+  TankEntry { capacity, wine, liters }
+}
+
+pub fn fridays_syrah() -> OwnJob {
+  Entries {
+    name: "Friday's Syrah",
+    tanks: [holding(1000, :syrah, 800), empty(600), holding(1000, :syrah, 750)],
+    source: 0,
+    sediment: 40,
+    intake: 15,
+    outlet: 25,
+    leftover: :rose,
+    water: 200,
+  }
+}
+
+// Friday's Syrah, with this in Tank 3.
+pub fn with_tank_3(wine: Wine, liters: Int) -> Entries {
+  var entries: Entries = fridays_syrah()
+  entries.tanks[2] = holding(1000, wine, liters)
+  entries
+}
+
+pub fn the_largest() -> OwnJob {
+  Entries {
+    name: "The largest",
+    tanks: [holding(2000, :pinot, 1970), empty(2000), empty(100)],
+    source: 0,
+    sediment: 30,
+    intake: 40,
+    outlet: 40,
+    leftover: none,
+    water: 160,
+  }
+}
+
+// From 110 L on, sediment does all the pushing with any hoses.
+type Sediment = Int where 0 <= it <= 115
+type Extra = Int where 0 <= it <= 150
+
+// Any values of these make a job, once they're fitted together.
+pub data Seed {
+  wine: Wine,
+  source: TankIndex,
+  extra_wine: Extra,
+  sediment: Sediment,
+  intake: HoseLiters,
+  outlet: HoseLiters,
+  leftover: Liquid?,
+  first_room: Extra,
+  spare_room: Extra,
+  first_holds: Wine?,
+  is_second_empty: Bool,
+}
+
+// A job with just the water that it's said to need.
+pub fn grown(seed: Seed) -> OwnJob {
+  batch = 50 + seed.extra_wine
+  var tanks = [holding(max(100, batch + seed.sediment), seed.wine, batch); 3]
+  first = with_room(seed.first_room, seed.first_holds)
+  may_take = first.wine is none or first.wine == seed.wine
+  rest = max(0, batch - if may_take { first.capacity - first.liters } else { 0 })
+  tanks[(seed.source + 1) % 3] = first
+  tanks[(seed.source + 2) % 3] =
+    with_room(rest + seed.spare_room, if seed.is_second_empty { none } else { seed.wine })
+  with_just_enough(Entries {
+    name: "Generated",
+    tanks,
+    source: seed.source,
+    sediment: seed.sediment,
+    intake: seed.intake,
+    outlet: seed.outlet,
+    leftover: if tanks.any(tank => tank.wine == seed.leftover) { none } else { seed.leftover },
+    water: 0,
+  })
+}
+
+fn with_room(room: Int, wine: Wine?) -> TankEntry {
+  holding(100 + room, wine else return empty(max(100, room)), 100)
+}
+
+pub fn with_just_enough(entries: Entries) -> OwnJob {
+  dry = Entries { ..entries, water: 0 }
+  if dry.shortage() is some(:water(needed)) { Entries { ..dry, water: needed } } else { dry }
+}
