@@ -1,5 +1,5 @@
 // The coach's advice, in words.
-import ./rules/coach { Advice, Stage, advice }
+import ./rules/coach { Advice, Stage, advice, is_sediment_nearly_off }
 import ./rules/exercise { Exercise }
 import ./rules/fitting { End, Valve }
 import ./rules/move { Move }
@@ -88,6 +88,10 @@ fn while_pumping(stage: Stage, exercise: Exercise) -> Text {
   wine = exercise.job.wine.label
   if stage == :rinse {
     return "Water is pushing out whatever was in the hoses. Let it run, since a rinse is {exercise.job.line_liters()} L in a row."
+  }
+
+  if is_sediment_nearly_off(exercise) {
+    return "The sediment is nearly off. Be ready to stop the pump, since the last of the {wine} needs another rinse."
   }
 
   if exercise.setup.lever == :drain {

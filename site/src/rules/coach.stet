@@ -6,7 +6,7 @@ import ./glass { change_ahead, glass_liters, next_out }
 import ./liquid { Liquid, liters_of }
 import ./move { Move }
 import ./rinse { Lining, follows_the_rule, is_lining_of, is_rinsed_for }
-import ./tank { Tap }
+import ./tank { Tap, heel }
 
 pub table Stage | label: Str {
   check         | "Check"
@@ -56,11 +56,24 @@ pub fn advice(exercise: Exercise) -> Advice {
   Advice { stage, move: next_move(exercise, stage, is_out_of_water), is_out_of_water }
 }
 
-// Whether a move is due, or soon will be because of what's in the glass or a tank that's filling.
+// Whether a move is due, or soon will be because of what's in the glass or a tank's level.
 pub fn needs_care(exercise: Exercise) -> Bool {
   is_nearly_full = exercise.setup.receiving() is some(valve)
     and exercise.cellar.tank(valve.vessel).room() < glass_liters
-  is_nearly_full or change_ahead(exercise.cellar) is not none or advice(exercise).move is not none
+  is_nearly_full
+    or is_sediment_nearly_off(exercise)
+    or change_ahead(exercise.cellar) is not none
+    or advice(exercise).move is not none
+}
+
+// If a job has wine below its racking valve, the sediment is drawn off first. The pump has to stop
+// before that wine follows it, and the glass gives no warning of that.
+pub fn is_sediment_nearly_off(exercise: Exercise) -> Bool {
+  job = exercise.job
+  exercise.setup.intake == valve_of(job.source, :bottom)
+    and job.cellar.tank(job.source).amount(:sediment) < heel
+    and exercise.cellar.tank(job.source).amount(job.wine) > 0
+    and 0 < exercise.cellar.tank(job.source).amount(:sediment) < glass_liters
 }
 
 fn stage_of(exercise: Exercise) -> Stage {

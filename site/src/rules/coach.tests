@@ -1,7 +1,9 @@
 import ./debrief { all_losses, grade }
 import ./helpers { Event, after, draw_from, make_all, play, primed, run }
-import ./job { deep_sediment, first_racking, jobs, night_shift }
+import ./job { Job, deep_sediment, first_racking, jobs, night_shift }
 import ./ledger { liters_with }
+import ./own_job { Entries, job_of }
+import ./samples { Seed, grown }
 import ./tank { heel }
 
 fn water_left(exercise: Exercise) -> Int { exercise.cellar.tank(:tub).amount(:water) }
@@ -52,6 +54,25 @@ test "the coach takes care for some liters before each turn of the lever that ca
   while not exercise.is_over() {
     if advice(exercise).move is some(move) {
       if move is :turn(_) and exercise.status == :pumping { expect careful_liters >= 5 }
+      exercise.make(move)
+    } else {
+      careful_liters = if needs_care(exercise) { careful_liters + 1 } else { 0 }
+      exercise.run_pump()
+    }
+  }
+}
+
+test "in an own job, the coach takes care before each move that can't wait" (seed: Seed) {
+  var exercise = Exercise(job_of(grown(seed))), careful_liters = 0
+  while not exercise.is_over() {
+    if advice(exercise).move is some(move) {
+      // A pump with nothing to draw stops by itself.
+      if exercise.status == :pumping and exercise.cellar.next_drawn(exercise.setup) is not none {
+        expect careful_liters >= 5
+      }
+
+      // A run that's careful from its start can't be any more so.
+      if move == :start_pump { careful_liters = 5 }
       exercise.make(move)
     } else {
       careful_liters = if needs_care(exercise) { careful_liters + 1 } else { 0 }
@@ -111,11 +132,18 @@ test "the coach rinses again after sediment, whether the learner drew it or it h
   expect grade(exercise) == :flawless
 }
 
+// Each of the four jobs, and an own job both with just enough water and with a full tub.
+fn each_job(seed: Seed) -> Job {
+  own = grown(seed)
+  jobs.get(each(0..=jobs.size)) else job_of(Entries { ..own, water: each(own.water, 250) })
+}
+
 test "from any mess, the coach gets to the end or a dry tub, with no halt and no more spilled" (
   events: List<Event>,
+  seed: Seed,
 ) {
   set_time_limit(2m)
-  var exercise = Exercise(jobs[each(0..jobs.size)])
+  var exercise = Exercise(each_job(seed))
   for event in events { play(edit exercise, event) }
   if exercise.is_over() { return }
   spilled = exercise.cellar.floor.size
@@ -148,15 +176,16 @@ fn is_well_supplied(exercise: Exercise) -> Bool {
     + Int(is_sediment_due)
     + layers_in(exercise, job.source, it => it.is_wine and it != job.wine)
     + layers_in(exercise, :tub, it => it != :water)
-  cellar.tank(:tub).amount(:water) >= 28 * rinses + 28
+  cellar.tank(:tub).amount(:water) >= job.line_liters() * (rinses + 1)
     and job.receivers().sum(vessel => cellar.tank(vessel).room()) >= to_move
 }
 
 test "with water and room enough, the coach loses no more wine than the mess left astray" (
   events: List<Event>,
+  seed: Seed,
 ) {
   set_time_limit(2m)
-  var exercise = Exercise(jobs[each(0..jobs.size)])
+  var exercise = Exercise(each_job(seed))
   for event in events { play(edit exercise, event) }
   if exercise.is_over() or not is_well_supplied(exercise) { return }
   most = exercise.losses.size + liters_astray(exercise)
@@ -199,9 +228,10 @@ test "wherever the water runs short, the job is done right if it can be, and els
 test "from any mess with little water, the coach racks none unrinsed and leaves none in the hoses" (
   events: List<Event>,
   keep: Puddle,
+  seed: Seed,
 ) {
   set_time_limit(2m)
-  job = jobs[each(0..jobs.size)]
+  job = each_job(seed)
   var exercise = Exercise(job)
   for event in events { play(edit exercise, event) }
   if exercise.is_over() { return }
