@@ -3,7 +3,7 @@ import ../rules/fitting { Valve, Vessel }
 import ../rules/move { Move }
 import ../session
 import ../words { capitalized, contents_of }
-import ./layout { Point, center, level, percent_across, percent_down, valve_x, valve_y }
+import ./layout { Point, center, percent_across, percent_down, top_of, valve_x, valve_y }
 
 // A round button on a point of the picture.
 pub view Spot(at: Point, children: view(), ...button) {
@@ -55,7 +55,10 @@ pub view ValveSwitch(valve: Valve) {
 
 pub view VentSwitch(vessel: Vessel) {
   <Switch
-    at={Point { x: center(vessel), y: level(session.exercise.cellar.tank(vessel).capacity) - 38.0 }}
+    at={Point {
+      x: center(vessel),
+      y: top_of(session.exercise.cellar.tank(vessel).capacity) - 38.0,
+    }}
     label="{vessel.label}'s vent"
     is_open={session.exercise.setup.is_vented(vessel)}
     is_culprit={session.exercise.halted_by() is some(:closed_vent(_, it)) and it == vessel}

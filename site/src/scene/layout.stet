@@ -23,10 +23,22 @@ pub table center(vessel: Vessel) -> F64 {
   :three => 820.0
 }
 
-// The height of this many liters in a tank.
-pub fn depth(liters: Int) -> F64 { F64(liters) * height_per_liter }
+// The height of this many liters in a tank. A tank is drawn no shorter than one of 200 L, which has
+// room for a scale, and no taller than one of 400 L, whose vent just clears its board.
+pub fn depth(liters: Int, capacity: Int) -> F64 {
+  F64(liters) * height_per_liter * (F64(capacity.clamp(200, 400)) / F64(capacity))
+}
 
-pub fn level(liters: Int) -> F64 { tank_base - depth(liters) }
+pub fn level(liters: Int, capacity: Int) -> F64 { tank_base - depth(liters, capacity) }
+
+pub fn top_of(capacity: Int) -> F64 { level(capacity, capacity) }
+
+// The liters from one figure of a tank's scale to the next.
+pub fn scale_step(capacity: Int) -> Int {
+  if capacity < 200 { return 50 }
+  if capacity <= 500 { return 100 }
+  if capacity <= 1000 { 200 } else { 500 }
+}
 
 pub fn valve_x(valve: Valve) -> F64 {
   center(valve.vessel) + if valve.tap == :racking { 108.0 } else { 0.0 }

@@ -13,3 +13,16 @@ test "a hose that's let go anywhere in a ring goes to that ring's place" {
     }
   }
 }
+
+test "a tank of any size is drawn within bounds, with figures on its scale that stand apart" {
+  for capacity in 100..=2000 {
+    expect 154.9 < top_of(capacity) < 245.1
+    expect scale_step(capacity) < capacity and depth(scale_step(capacity), capacity) > 20.0
+  }
+}
+
+test "the four jobs' tanks, of 200 to 400 L, share one scale" {
+  for capacity in 200..=400 {
+    expect depth(100, capacity) == 45.0 and scale_step(capacity) == 100
+  }
+}

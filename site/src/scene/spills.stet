@@ -3,7 +3,7 @@ import ../colors { color_of }
 import ../rules/exercise { Exercise }
 import ../rules/liquid { Liquid }
 import ../rules/loss { Harm }
-import ./layout { center, coupling_y, drain_y, level, mouth, puddle_y, valve_x }
+import ./layout { center, coupling_y, drain_y, mouth, puddle_y, top_of, valve_x }
 
 // Each stream starts at a valve, a vent or the end of the line.
 pub view Streams(exercise: Exercise) {
@@ -21,7 +21,7 @@ pub view Streams(exercise: Exercise) {
       tank = exercise.cellar.tank(valve.vessel)
       if tank.room() == 0 and tank.liters.last() is some(top) {
         <Stream
-          path="M {center(valve.vessel)} {level(tank.capacity) - 36.0} q -80 -14 -86 44 V {puddle_y}"
+          path="M {center(valve.vessel)} {top_of(tank.capacity) - 36.0} q -80 -14 -86 44 V {puddle_y}"
           liquid={top}
         />
       }

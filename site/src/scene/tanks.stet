@@ -3,7 +3,7 @@ import ../colors { color_of }
 import ../rules/fitting { Vessel }
 import ../rules/setup { Hazard }
 import ../rules/tank { Tank, heel }
-import ./layout { center, depth, level, tank_base, valve_y }
+import ./layout { center, depth, level, scale_step, tank_base, top_of, valve_y }
 
 const foot_y = 524.0
 
@@ -15,7 +15,7 @@ pub view SteelTank(
   is_vented: Bool,
   hazard: Hazard?,
 ) {
-  live top = level(tank.capacity)
+  live top = top_of(tank.capacity)
 
   <g class="tank-{vessel.name}" transform="translate({center(vessel)} 0)">
     <ellipse cy={foot_y} rx="92" ry="8" fill="#000" opacity="0.25"/>
@@ -25,7 +25,7 @@ pub view SteelTank(
       stroke-width="9"
     />
     <Pipe path="M0 {tank_base} V {valve_y}"/>
-    <Pipe path="M60 {level(heel)} H 96 q 12 0 12 12 V {valve_y}"/>
+    <Pipe path="M60 {level(heel, tank.capacity)} H 96 q 12 0 12 12 V {valve_y}"/>
     <g
       class="wall"
       class.crumpled={hazard == :closed_vent(:intake, vessel)}
@@ -38,7 +38,7 @@ pub view SteelTank(
       />
       if is_cut_away {
         <Contents tank={tank} half_width={72.0}/>
-        <Float liters={tank.liters.size}/>
+        <Float liters={tank.liters.size} capacity={tank.capacity}/>
       } else {
         <path
           d="M-82 {@top + 12.0} h164 M-82 {tank_base - 12.0} h164"
@@ -66,7 +66,7 @@ pub view SteelTank(
 }
 
 pub view Tub(tank: Tank) {
-  live top = level(tank.capacity)
+  live top = top_of(tank.capacity)
 
   <g class="tank-tub" transform="translate({center(:tub)} 0)">
     <ellipse cy={foot_y} rx="72" ry="7" fill="#000" opacity="0.25"/>
@@ -80,7 +80,7 @@ pub view Tub(tank: Tank) {
       x="-62"
       y={@top - 4.0}
       width="124"
-      height={depth(tank.capacity) + 16.0}
+      height={depth(tank.capacity, tank.capacity) + 16.0}
       rx="5"
       fill="url(#oak)"
     />
@@ -102,17 +102,38 @@ view Pipe(path: Str) {
 view Contents(tank: Tank, half_width: F64) {
   live sediment = tank.amount(:sediment)
   live blend = tank.liters.size - @sediment
+  live step = scale_step(tank.capacity)
 
-  <Layer from={0} to={tank.capacity} half_width={half_width} fill="#2c2f34"/>
+  <Layer
+    from={0}
+    to={tank.capacity}
+    capacity={tank.capacity}
+    half_width={half_width}
+    fill="#2c2f34"
+  />
   for rank, (liquid, liters) in tank.contents() key liquid {
     if liquid == :sediment {
-      <Layer class="sediment" from={0} to={liters} half_width={half_width} fill={color_of(liquid)}/>
-      <Layer from={0} to={liters} half_width={half_width} fill="url(#grit)"/>
+      <Layer
+        class="sediment"
+        from={0}
+        to={liters}
+        capacity={tank.capacity}
+        half_width={half_width}
+        fill={color_of(liquid)}
+      />
+      <Layer
+        from={0}
+        to={liters}
+        capacity={tank.capacity}
+        half_width={half_width}
+        fill="url(#grit)"
+      />
     } else {
       <Layer
         class="blend"
         from={@sediment}
         to={tank.liters.size}
+        capacity={tank.capacity}
         half_width={half_width}
         fill={color_of(liquid)}
         opacity={if rank == 0 { 1.0 } else { F64(liters) / F64(@blend) }}
@@ -122,29 +143,38 @@ view Contents(tank: Tank, half_width: F64) {
   <Layer
     from={0}
     to={tank.capacity}
+    capacity={tank.capacity}
     half_width={half_width}
     fill="url(#sheen)"
     stroke="#3d4146"
     stroke-width="2"
   />
-  for liters in 50..tank.capacity by 50 {
-    <path d="M {-half_width} {level(liters)} h 9" stroke="#fff" opacity="0.7"/>
-    if liters % 100 == 0 {
-      <text class="scale" x={12.0 - half_width} y={level(liters) + 4.0}>"{liters}"</text>
+  for liters in @step / 2..tank.capacity by @step / 2 {
+    y = level(liters, tank.capacity)
+    <path d="M {-half_width} {y} h 9" stroke="#fff" opacity="0.7"/>
+    if liters % @step == 0 {
+      <text class="scale" x={12.0 - half_width} y={y + 4.0}>"{liters}"</text>
     }
   }
 }
 
-view Layer(from: Int, to: Int, half_width: F64, ...rect) {
-  <rect x={-half_width} y={level(to)} width={half_width * 2.0} height={depth(to - from)} .../>
+view Layer(from: Int, to: Int, capacity: Int, half_width: F64, ...rect) {
+  <rect
+    x={-half_width}
+    y={level(to, capacity)}
+    width={half_width * 2.0}
+    height={depth(to - from, capacity)}
+    ...
+  />
 }
 
 // The racking valve's pickup rides on the surface, until that sinks to the valve.
-view Float(liters: Int) {
-  live y = level(max(liters, heel))
+view Float(liters: Int, capacity: Int) {
+  live y = level(max(liters, heel), capacity)
+  live valve = level(heel, capacity)
 
   <path
-    d="M72 {level(heel)} Q 30 {level(heel)} 30 {@y}"
+    d="M72 {@valve} Q 30 {@valve} 30 {@y}"
     fill="none"
     stroke="#e8ebee"
     stroke-width="3.5"
