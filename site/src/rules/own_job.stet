@@ -1,6 +1,8 @@
 // A job that a winemaker has set up. Its types hold the rules, so they're kept wherever it's from.
+import bytes { Bytes }
 import unicode
 import ./cellar { Cellar }
+import ./code { code_of }
 import ./fitting { Vessel }
 import ./hose { Hose }
 import ./job { Job }
@@ -43,6 +45,8 @@ pub data Entries {
   where tanks[source].liters >= smallest_batch
     and tanks[source].liters + sediment <= tanks[source].capacity
     and (leftover is none or tanks.all(tank => tank.wine != leftover))
+
+pub Entries is Bytes
 
 // Why good entries don't make a job: the liters of room that are lacking, or the water it needs.
 pub type Shortage = room(lacking: Int) | water(needed: Int)
@@ -106,7 +110,7 @@ pub fn job_of(own: OwnJob) -> Job {
   hoses = if own.leftover is some(liquid) { "full of {liquid.label}" } else { "dry" }
   tub = Tank(tub_capacity, List.filled(own.water, Liquid.water))
   Job {
-    id: "own",
+    id: code_of(own),
     title: own.name,
     brief: "Rack the {wine.label} out of {source.label}. The hoses are {hoses}.",
     wine,
