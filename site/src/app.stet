@@ -2,8 +2,10 @@ import widgets/dialog
 import widgets/toasts
 import widgets/tooltips
 import ./help { Help }
+import ./job_form { JobForm }
 import ./job_picker { JobPicker }
 import ./keys
+import ./own_jobs
 import ./pump_panel { PumpPanel }
 import ./coach_panel { CoachPanel }
 import ./halt { Halt }
@@ -17,9 +19,11 @@ view Page() {
     <header>
       <h1>"Moving Wine Between Tanks"</h1>
       <JobPicker/>
+      <button on.click={own_jobs.open_form()}>"Set up a job"</button>
       <Help/>
     </header>
     if session.is_debriefing { <Report/> } else { <Cellar/> }
+    if own_jobs.is_form_open { <JobForm/> }
     <dialog.ConfirmDialog/>
     <toasts.ToastList/>
     <tooltips.Tooltips/>

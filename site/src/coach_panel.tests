@@ -1,21 +1,9 @@
 import test_tabs { BrowserTab, css, open_tab, wait }
-import ./page_helpers { couple, open_uncoached, start_rinsing, tally }
+import ./page_helpers {
+  couple, follow_hint, follow_hints_until, open_uncoached, start_rinsing, tally,
+}
 
 with test_tabs
-
-// Presses whatever is highlighted. If that's a hose, the place for it is highlighted next.
-fn follow_hint(tab: BrowserTab) {
-  if tab.count(css(".hinted")) == 0 { wait(500ms) } else { tab.click(css(".hinted")) }
-}
-
-fn follow_hints_until(tab: BrowserTab, words: Str) {
-  for _ in 0..400 {
-    if tab.has_text(css("main"), words) { return }
-    follow_hint(tab)
-  }
-
-  expect tab.has_text(css("main"), words)
-}
 
 test "someone who only presses what's highlighted racks the wine perfectly, even on Fast" {
   set_time_limit(2m)

@@ -1,21 +1,41 @@
+import browser
 import ./progress { best_stars }
 import ./report/verdict { Stars }
+import ./rules/code { code_of }
 import ./rules/job { jobs }
+import ./rules/own_job { job_of }
 import ./session
 
 pub view JobPicker() {
+  // The job that's showing may be past the end of what fits.
+  task reveal_current {
+    restart on session.job_id
+
+    await next_draw()
+    current = document.query_selector("nav [aria-current=page]") else return
+    current.scroll_into_view(block: :nearest, inline: :center)
+  }
+
   <nav aria-label="Jobs">
     for job in jobs {
-      is_current = job.id == session.exercise.job.id
-      <button
-        class="ghost"
-        aria-label={job.title}
-        aria-description="Your best is {best_stars(job)} of 3 stars."
-        aria-current={if is_current { "page" } else { "false" }}
-        on.click={if not is_current { session.ask_to_start(job) }}
-      >
-        {job.title} <Stars count={best_stars(job)}/>
-      </button>
+      <Choice id={job.id} title={job.title} on.choose={session.ask_to_start(job)}/>
+    }
+    for own in progress.own_jobs key code_of(own) {
+      <Choice id={code_of(own)} title={own.name} on.choose={session.ask_to_start(job_of(own))}/>
     }
   </nav>
+}
+
+view Choice(id: Str, title: Str, on.choose) {
+  live is_current = id == session.job_id
+
+  <button
+    class="ghost"
+    aria-label={title}
+    aria-description="Your best is {best_stars(id)} of 3 stars."
+    aria-current={if @is_current { "page" } else { "false" }}
+    on.click={if not @is_current { on.choose() }}
+  >
+    {title} <Stars count={best_stars(id)}/>
+  </button>
 }

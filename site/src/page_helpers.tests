@@ -60,3 +60,47 @@ pub fn open_uncoached() -> BrowserTab {
   tab.click("Coach me")
   tab
 }
+
+// Presses whatever is highlighted. If that's a hose, the place for it is highlighted next.
+pub fn follow_hint(tab: BrowserTab) {
+  if tab.count(css(".hinted")) == 0 { wait(500ms) } else { tab.click(css(".hinted")) }
+}
+
+pub fn follow_hints_until(tab: BrowserTab, words: Str) {
+  for _ in 0..600 {
+    if tab.has_text(css("main"), words) { return }
+    follow_hint(tab)
+  }
+
+  expect tab.has_text(css("main"), words)
+}
+
+// Follows the coach to the debrief, on Fast.
+pub fn earn_three_stars(tab: BrowserTab) {
+  if not tab.is_checked("Coach me") { tab.click("Coach me") }
+  tab.click("Fast")
+  follow_hints_until(tab, "Debrief")
+  expect tab.count(css(".verdict .earned")) == 3
+}
+
+// The ticket's job, as it's typed. Each entry is a field's label and its value.
+pub const syrah_entries: List<(Text, Text)> = [
+  ("Name", "Friday's Syrah"),
+  ("Tank 1 capacity", "1000"), ("Tank 1 contents", "syrah"), ("Tank 1 liters", "800"),
+  ("Tank 2 capacity", "600"), ("Tank 2 contents", ""),
+  ("Tank 3 capacity", "1000"), ("Tank 3 contents", "syrah"), ("Tank 3 liters", "750"),
+  ("Tank to rack", "0"), ("Sediment", "40"), ("Water in the tub", "200"),
+  ("Intake hose", "15"), ("Outlet hose", "25"), ("Left in the hoses", "rose"),
+]
+
+// Saves Friday's Syrah, with these entries changed.
+pub fn set_up(tab: BrowserTab, changes: [(Text, Text)]) {
+  tab.click("Set up a job")
+  for (label, text) in syrah_entries + changes { tab.type(label, text) }
+  tab.click("Save and start")
+}
+
+// The jobs that are listed after the four, each with its stars.
+pub fn own_listed(tab: BrowserTab) -> List<Text> {
+  tab.texts(css("nav [aria-current]"))[4..]
+}

@@ -2,6 +2,7 @@
 import router
 import widgets/dialog
 import ./coaching { shown_advice }
+import ./own_jobs
 import ./rules/attempt { Attempt }
 import ./rules/coach { Advice, needs_care }
 import ./rules/fitting { End, Valve }
@@ -18,6 +19,7 @@ pub table Speed | liters_a_second: Int {
 
 var attempt = Attempt(jobs[0])
 pub live exercise = @attempt.exercise
+pub live job_id = @exercise.job.id
 pub live can_undo = @attempt.can_undo()
 
 pub var speed = Speed.steady
@@ -47,15 +49,16 @@ live is_under_way = @can_undo and not @is_debriefing
 // This counts the times that the cellar has been swapped for another, or for an earlier one.
 pub var resets = 0
 
-fn start(job: Job) {
-  if job.id != @exercise.job.id { @is_coached = job.id == jobs[0].id }
+// Starting the same job over leaves the coach as it is, unless that's afresh.
+fn start(job: Job, is_afresh: Bool) {
+  if is_afresh or job.id != @job_id { @is_coached = job.id == jobs[0].id }
   @attempt = Attempt(job)
   @speed = :steady
   settle()
 }
 
 // Starts a job, after asking if that would throw away one that's under way.
-pub action ask_to_start(job: Job) {
+pub action ask_to_start(job: Job, is_afresh: Bool = false) {
   skip if running
 
   if @is_under_way {
@@ -68,7 +71,7 @@ pub action ask_to_start(job: Job) {
     if not is_sure { return }
   }
 
-  start(job)
+  start(job, is_afresh)
 }
 
 task ask_before_leaving {
@@ -133,5 +136,5 @@ task leak {
 
 // Nobody should lose wine while they can't see the cellar.
 fn is_time_passing() -> Bool {
-  Window.is_visible() and not @is_reading and not ask_to_start.running
+  Window.is_visible() and not @is_reading and not own_jobs.is_form_open and not ask_to_start.running
 }
