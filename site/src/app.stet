@@ -5,6 +5,7 @@ import ./help { Help }
 import ./job_form { JobForm }
 import ./job_picker { JobPicker }
 import ./keys
+import ./own_bar { OwnBar }
 import ./own_jobs
 import ./pump_panel { PumpPanel }
 import ./coach_panel { CoachPanel }
@@ -19,9 +20,10 @@ view Page() {
     <header>
       <h1>"Moving Wine Between Tanks"</h1>
       <JobPicker/>
-      <button on.click={own_jobs.open_form()}>"Set up a job"</button>
+      <button on.click={own_jobs.open_form(none)}>"Set up a job"</button>
       <Help/>
     </header>
+    if own_jobs.showing is some(own) { <OwnBar own={own}/> }
     if session.is_debriefing { <Report/> } else { <Cellar/> }
     if own_jobs.is_form_open { <JobForm/> }
     <dialog.ConfirmDialog/>

@@ -8,7 +8,7 @@ import ./words { capitalized }
 
 // It's an AlertDialog, so that a click outside it doesn't lose what was typed.
 pub view JobForm() {
-  var draft = draft_of(own_jobs.sample)
+  var draft = draft_of(own_jobs.edited else own_jobs.sample)
   var is_refused = false
 
   // Nothing is marked before the first refusal. From then on, the reasons follow the typing.
@@ -32,8 +32,11 @@ pub view JobForm() {
   >
     <form id="job-form" on.submit={save()}>
       <hgroup>
-        <h2 id="job-form-title">"Set up a job"</h2>
-        <p>"All numbers are whole liters."</p>
+        <h2 id="job-form-title">if own_jobs.edited is none { "Set up a job" } else { "Edit this job" }</h2>
+        <p>
+          "All numbers are whole liters."
+          if own_jobs.edited is not none { " Changing any entry clears its stars." }
+        </p>
       </hgroup>
       <Typed id="name" label="Name" text={edit @draft.name} fault={fault(:name)} mode="text"/>
       for at, vessel in steel_tanks key at {

@@ -1,4 +1,6 @@
 import browser
+import icons { Icon }
+import ./own_jobs
 import ./progress { best_stars }
 import ./report/verdict { Stars }
 import ./rules/code { code_of }
@@ -16,12 +18,20 @@ pub view JobPicker() {
     current.scroll_into_view(block: :nearest, inline: :center)
   }
 
-  <nav aria-label="Jobs">
+  <nav aria-label="Jobs" tabindex="-1">
     for job in jobs {
       <Choice id={job.id} title={job.title} on.choose={session.ask_to_start(job)}/>
     }
     for own in progress.own_jobs key code_of(own) {
       <Choice id={code_of(own)} title={own.name} on.choose={session.ask_to_start(job_of(own))}/>
+      <button
+        class="ghost icon"
+        aria-label="Delete {own.name}"
+        data-tip="Delete {own.name}"
+        on.click={own_jobs.ask_to_delete(own)}
+      >
+        <Icon name={icons.x}/>
+      </button>
     }
   </nav>
 }

@@ -1,5 +1,8 @@
-// Setting up own jobs.
+// Setting up, editing and deleting own jobs.
+import widgets/dialog
 import ./progress
+import ./rules/code { code_of }
+import ./rules/job { jobs }
 import ./rules/own_job { Entries, OwnJob, TankEntry, job_of }
 import ./session
 
@@ -19,15 +22,39 @@ pub const sample: OwnJob = Entries {
   water: 200,
 }
 
-pub var is_form_open = false
+// The job that's showing, if it's an own job that the browser keeps.
+pub live showing = progress.own_jobs.first_where(own => code_of(own) == session.job_id)
 
-pub fn open_form() { @is_form_open = true }
+pub var is_form_open = false
+pub var edited: OwnJob? = none
+
+pub live is_dialog_open = @is_form_open or ask_to_delete.running
+
+pub fn open_form(own: OwnJob?) {
+  @edited = own
+  @is_form_open = true
+}
 
 pub fn close_form() { @is_form_open = false }
 
 // The job is kept even if the learner then chooses to go on with another.
 pub fn save(own: OwnJob) {
-  progress.keep(own)
+  progress.keep(own, @edited)
   close_form()
   session.ask_to_start(job_of(own), is_afresh: true)
+}
+
+pub action ask_to_delete(own: OwnJob) {
+  skip if running
+
+  is_sure = await dialog.confirm(
+    "Delete “{own.name}”?",
+    detail: "Its stars will be lost too, and so will any attempt at it.",
+    accept: "Delete it",
+    decline: "Keep it",
+    is_destructive: true,
+  )
+  if not is_sure { return }
+  progress.remove(own)
+  if code_of(own) == session.job_id { session.start(jobs[0]) }
 }

@@ -19,7 +19,12 @@ pub fn best_stars(id: Str) -> Int {
   @shelf.value.stars_of(id) else @saved.value.stars_by_job.get(id) else 0
 }
 
-pub fn keep(own: OwnJob) { @shelf.change(it => it.keep(code_of(own), none)) }
+pub fn keep(own: OwnJob, edited: OwnJob?) {
+  replaced = edited.map(it => code_of(it))
+  @shelf.change(it => it.keep(code_of(own), replaced))
+}
+
+pub fn remove(own: OwnJob) { @shelf.change(it => it.remove(code_of(own))) }
 
 pub fn record(job: Job, stars: Stars) {
   if stars <= best_stars(job.id) { return }

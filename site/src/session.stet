@@ -50,7 +50,7 @@ live is_under_way = @can_undo and not @is_debriefing
 pub var resets = 0
 
 // Starting the same job over leaves the coach as it is, unless that's afresh.
-fn start(job: Job, is_afresh: Bool) {
+pub fn start(job: Job, is_afresh: Bool = false) {
   if is_afresh or job.id != @job_id { @is_coached = job.id == jobs[0].id }
   @attempt = Attempt(job)
   @speed = :steady
@@ -71,7 +71,7 @@ pub action ask_to_start(job: Job, is_afresh: Bool = false) {
     if not is_sure { return }
   }
 
-  start(job, is_afresh)
+  start(job, is_afresh: is_afresh)
 }
 
 task ask_before_leaving {
@@ -136,5 +136,5 @@ task leak {
 
 // Nobody should lose wine while they can't see the cellar.
 fn is_time_passing() -> Bool {
-  Window.is_visible() and not @is_reading and not own_jobs.is_form_open and not ask_to_start.running
+  Window.is_visible() and not @is_reading and not own_jobs.is_dialog_open and not ask_to_start.running
 }
