@@ -5,6 +5,7 @@ import ./help { Help }
 import ./job_form { JobForm }
 import ./job_picker { JobPicker }
 import ./keys
+import ./links { LinkDialog }
 import ./own_bar { OwnBar }
 import ./own_jobs
 import ./pump_panel { PumpPanel }
@@ -26,6 +27,7 @@ view Page() {
     if own_jobs.showing is some(own) { <OwnBar own={own}/> }
     if session.is_debriefing { <Report/> } else { <Cellar/> }
     if own_jobs.is_form_open { <JobForm/> }
+    <LinkDialog/>
     <dialog.ConfirmDialog/>
     <toasts.ToastList/>
     <tooltips.Tooltips/>

@@ -2,6 +2,7 @@
 import router
 import widgets/dialog
 import ./coaching { shown_advice }
+import ./links
 import ./own_jobs
 import ./rules/attempt { Attempt }
 import ./rules/coach { Advice, needs_care }
@@ -136,5 +137,5 @@ task leak {
 
 // Nobody should lose wine while they can't see the cellar.
 fn is_time_passing() -> Bool {
-  Window.is_visible() and not @is_reading and not own_jobs.is_dialog_open and not ask_to_start.running
+  Window.is_visible() and not @is_reading and not own_jobs.is_dialog_open and not links.is_showing and not ask_to_start.running
 }
