@@ -44,6 +44,9 @@
 
 h1, h2, h3 { font-family: var(--font-heading); }
 
+/* A question can have an own job's name in it, which may be one long word. */
+dialog.confirm { overflow-wrap: anywhere; }
+
 .picture { display: block; width: 100%; }
 
 /* The coach's ring is drawn outside the control, and leaves its outline free for the focus. */

@@ -32,7 +32,9 @@ pub view JobForm() {
   >
     <form id="job-form" on.submit={save()}>
       <hgroup>
-        <h2 id="job-form-title">if own_jobs.edited is none { "Set up a job" } else { "Edit this job" }</h2>
+        <h2 id="job-form-title">
+          if own_jobs.edited is none { "Set up a job" } else { "Edit this job" }
+        </h2>
         <p>
           "All numbers are whole liters."
           if own_jobs.edited is not none { " Changing any entry clears its stars." }

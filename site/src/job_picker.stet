@@ -23,15 +23,17 @@ pub view JobPicker() {
       <Choice id={job.id} title={job.title} on.choose={session.ask_to_start(job)}/>
     }
     for own in progress.own_jobs key code_of(own) {
-      <Choice id={code_of(own)} title={own.name} on.choose={session.ask_to_start(job_of(own))}/>
-      <button
-        class="ghost icon"
-        aria-label="Delete {own.name}"
-        data-tip="Delete {own.name}"
-        on.click={own_jobs.ask_to_delete(own)}
-      >
-        <Icon name={icons.x}/>
-      </button>
+      <span class="own">
+        <Choice id={code_of(own)} title={own.name} on.choose={session.ask_to_start(job_of(own))}/>
+        <button
+          class="ghost icon"
+          aria-label="Delete {own.name}"
+          data-tip="Delete {own.name}"
+          on.click={own_jobs.ask_to_delete(own)}
+        >
+          <Icon name={icons.x}/>
+        </button>
+      </span>
     }
   </nav>
 }

@@ -137,5 +137,9 @@ task leak {
 
 // Nobody should lose wine while they can't see the cellar.
 fn is_time_passing() -> Bool {
-  Window.is_visible() and not @is_reading and not own_jobs.is_dialog_open and not links.is_showing and not ask_to_start.running
+  Window.is_visible()
+    and not @is_reading
+    and not own_jobs.is_dialog_open
+    and not links.is_showing
+    and not ask_to_start.running
 }

@@ -1,5 +1,5 @@
 h2 { display: flex; flex-wrap: wrap; gap: 0 0.5em; margin: 0; outline: none; font-size: 2.2rem; }
-p { margin: 0; }
+p { margin: 0; overflow-wrap: anywhere; }
 .summary { font-size: 1.15rem; }
 
 .stars { color: #8a776a; white-space: nowrap; }
