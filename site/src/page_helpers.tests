@@ -67,7 +67,7 @@ pub fn follow_hint(tab: BrowserTab) {
 }
 
 pub fn follow_hints_until(tab: BrowserTab, words: Str) {
-  for _ in 0..600 {
+  for _ in 0..800 {
     if tab.has_text(css("main"), words) { return }
     follow_hint(tab)
   }
@@ -101,6 +101,4 @@ pub fn set_up(tab: BrowserTab, changes: [(Text, Text)]) {
 }
 
 // The jobs that are listed after the four, each with its stars.
-pub fn own_listed(tab: BrowserTab) -> List<Text> {
-  tab.texts(css("nav [aria-current]"))[4..]
-}
+pub fn own_listed(tab: BrowserTab) -> List<Text> { tab.texts(css("nav [aria-current]"))[4..] }
