@@ -207,11 +207,14 @@ type Puddle = Int where 0 <= it <= 90
 
 test "wherever the water runs short, the job is done right if it can be, and else not finished" (
   steps: Steps,
+  seed: Seed,
 ) {
   set_time_limit(2m)
 
-  // A rinse is 28 L, and so is the push, less any sediment that's above the racking valve.
-  (job, needed) = each((jobs[0], 56), (jobs[1], 56), (jobs[2], 28), (jobs[3], 48))
+  // In the four jobs a rinse is 28 L, and so is the push, less any sediment that's above the
+  // racking valve. An own job needs what the form asks for.
+  own = (job_of(Entries { ..grown(seed), water: 240 }), grown(seed).water)
+  (job, needed) = each((jobs[0], 56), (jobs[1], 56), (jobs[2], 28), (jobs[3], 48), own)
   var exercise = Exercise(job)
   for _ in 0..steps {
     if advice(exercise).move != :finish { _ = follow(edit exercise) }

@@ -41,7 +41,7 @@ pub fn draft_of(entries: Entries) -> Draft {
   // The form takes any good entries just as it shows them.
   claim result.entries() == entries
 
-  Draft {
+  draft = Draft {
     name: entries.name,
     tanks: [shown(entries.tanks[0]), shown(entries.tanks[1]), shown(entries.tanks[2])],
     source: entries.source,
@@ -51,9 +51,17 @@ pub fn draft_of(entries: Entries) -> Draft {
     leftover: entries.leftover,
     water: "{entries.water}",
   }
+
+  prove every at: TankIndex { draft.tanks[at].entry() == entries.tanks[at] }
+  prove draft.overfill() is none
+  prove every at: TankIndex { draft.fault_in_liters(at) is none }
+  prove every field: Field { draft.fault_in(field) is none }
+  draft
 }
 
 fn shown(tank: TankEntry) -> TankDraft {
+  claim result.entry() == tank
+
   liters = if tank.wine is none { "" } else { "{tank.liters}" }
   TankDraft { capacity: "{tank.capacity}", wine: tank.wine, liters }
 }
@@ -61,6 +69,7 @@ fn shown(tank: TankEntry) -> TankDraft {
 pub fn Draft.entries(self) -> Entries? {
   // It's refused just if there's a reason to show.
   claim (result is none) == any field: Field { @fault_in(field) is not none }
+  claim never panics
 
   if fields.any(field => @fault_in(field) is not none) { return none }
   Entries {
