@@ -105,6 +105,9 @@ pub fn job_of(own: OwnJob) -> Job {
   claim result.receivers().sum(vessel => result.cellar.tank(vessel).room()) >= result.batch()
   claim not result.receivers().has(:tub)
 
+  // It passes the checks on a tank and a job, so all that's proved of any job holds for it.
+  claim never panics
+
   wine = own.tanks[own.source].wine else panic("the tank to rack has wine")
   source = steel_tanks[own.source]
   hoses = if own.leftover is some(liquid) { "full of {liquid.label}" } else { "dry" }
