@@ -212,6 +212,7 @@ fn lining_ahead(exercise: Exercise) -> Lining {
   line = exercise.cellar.line()
   var lining = exercise.lining
   for at, liquid in line {
+    // The lining so far is the one that the liters ahead of this one would leave.
     invariant is_lining_of(lining, exercise.strokes + draining(line[..at]), exercise.job)
 
     proof follows_the_rule(

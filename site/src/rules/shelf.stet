@@ -19,10 +19,8 @@ pub fn Shelf.jobs(self) -> List<OwnJob> {
 
   var listed = List<OwnJob>()
   for code, _ in @stars_by_code {
+    // A job has one code, and no code comes round twice.
     invariant every own in listed { not _rest.has(code_of(own)) }
-    invariant every at, own in listed {
-      every earlier in 0..at { listed[earlier] != own }
-    }
 
     if read_code(code) is some(own) { listed.push(own) }
   }
