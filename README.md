@@ -49,7 +49,10 @@ Start over or another job would lose one. A phone may not ask at a reload.
   job and starts it. A link that's cut short, damaged or holds a job that the form would refuse
   saves nothing, and the page says so and shows First racking. Either way it asks first if an
   attempt is under way, and the job leaves the address, so a reload doesn't open it again.
-- Each tank is drawn to a scale of its own, so that one of any size fits and can be read.
+- A kept job that's been damaged isn't listed. If the whole list can't be read, none is.
+- Where the coach draws sediment off ahead of the last wine, it slows the pump for the last 5 L.
+- A tank of over 400 L is drawn as tall as one of 400 L, and one of under 200 L as one of 200 L.
+  Each has its own scale.
 
 ## The rules that it keeps
 
@@ -102,19 +105,36 @@ Then the coach:
   leaking valve or stopping the pump. That it says so at once, and only if the job needs more water,
   is only tested.
 
+Then own jobs:
+
+- An own job's cellar has the tanks, liters and hoses that were entered, and its tanks that may take
+  the wine have room for all of it. The tub is never one of them. That the water is enough, and the
+  liters that a refusal gives, are only tested.
+- The form's entries are refused just if one has a reason to show, and any good entries are taken
+  back just as the form shows them. Which entry has which reason is only tested.
+- A link's code gives back exactly the job that was sent, no other code gives that job, and a code
+  that's cut short is refused. That one with a changed character is refused is only tested.
+- No job is listed twice. A job that's new or changed has no stars, one that's saved again keeps
+  them, and saving, deleting or earning stars touches no other job. That each kept job is listed,
+  and in what order, is only tested.
+
 **Where the proofs stop.** They cover the functions in site/src/rules, for calls that return. That
 the page calls the right one for each control, and shows its answer, is only tested. So is the table
 of which tank each valve is on, which the claims read too.
 
 **Checked at run time,** as a job or a tank is made: no tank starts overfull or with sediment above
 its wine, the drain and the floor start empty, and the job's wine starts in its source and in no
-hose or other wine's tank. "Any job" means one that passes these, as all four do.
+hose or other wine's tank. "Any job" means one that passes these, as all four do, and as every
+own job is proved to. The limits on an own job's entries, its room and its water are checked as it's
+read, whether from the form, a link or what the browser kept.
 
 **Only tested:** all that's drawn and worded, the liters pumped that each step shows, the timing of
 the pump and of leaks, dragging and the saved stars. So is the rest of the coach: its way through
 each job loses nothing, even with just enough water, and from generated messes it reaches the end or
 a dry tub with no halt and no further spill. If there's water and room enough, it loses no more wine
-than the mess left in the line or in a wrong tank.
+than the mess left in the line or in a wrong tank. That it earns three stars in every own job, with
+just the water that the form asks for, is tested on generated jobs and at each edge of the sediment,
+the hoses and the room. The generated messes are made in own jobs too.
 
 ## What the brief left open
 
@@ -171,8 +191,9 @@ than the mess left in the line or in a wrong tank.
 ## The code
 
 In site/src, rules/ has the simulation and its claims, with no vars or views. Start with
-cellar.stet and exercise.stet. attempt.stet adds going back. session.stet has the state and the
-clock, scene/ draws the cellar, and report/ is the debrief.
+cellar.stet and exercise.stet. attempt.stet adds going back. An own job is typed as draft.stet, is
+checked by own_job.stet, is sent as code.stet and is kept on shelf.stet. session.stet has the state
+and the clock, scene/ draws the cellar, and report/ is the debrief.
 
 The page uses Stet's look, icons, dialog, toasts, tooltips, shortcuts and extra/data_table. It
 leaves three parts that might have fitted. extra/zoomable pans by dragging, which is how a hose is
