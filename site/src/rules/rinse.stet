@@ -16,8 +16,10 @@ pub fn Lining.is_fit_for(self, wine: Liquid) -> Bool {
 
 // The lining once this liter has come out of the line's far end.
 pub fn Lining.after(self, leaving: Liquid) -> Lining {
+  claim never panics
+
   if leaving == :water {
-    return Lining { ..self, water: min(@water + 1, @rinse_liters) }
+    return if @water == @rinse_liters { self } else { Lining { ..self, water: @water + 1 } }
   }
 
   is_still_rinsed = leaving.is_wine and @is_fit_for(leaving)
