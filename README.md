@@ -23,6 +23,23 @@ control and slows the pump before a change. The browser keeps your best stars fo
 an attempt that's under way. So from the first move until the debrief, it asks before a reload,
 Start over or another job would lose one. A phone may not ask at a reload.
 
+## Sweeping
+
+"Sweep the floor" sends all that's on the floor into the drain at once, and uses no water. It can be
+pressed when something is on the floor, the pump is off, no valve is pouring and the exercise isn't
+over. It's one step, and one Undo takes it back. The coach never advises it.
+
+- Swept water, sediment and wine that the last job left in the hoses are forgiven, whether they came
+  from a valve, a hose or an overflow. They have no finding, and cost no stars.
+- A tank's wine is swept too, but **isn't forgiven**. Its finding stays as it was, blamed on the step
+  that spilled it, and the debrief says why.
+- A later spill counts until it's swept too. No finding that isn't about the floor changes.
+
+**A question for the owner:** should swept wine be forgiven? The ticket for sweeping forgives any
+spill, but none of its cases sweeps a tank's wine, and it doesn't lift two older rules: a tank's wine
+in the drain is a loss, and "Not a drop lost" means that the whole batch was racked. So those are
+kept. Otherwise a helper could pour the whole batch on the floor, sweep, and earn three stars.
+
 ## Own jobs
 
 "Set up a job" lets a winemaker enter tomorrow's racking, in whole liters, and send it to a helper.
@@ -157,8 +174,8 @@ the hoses and the room. The generated messes are made in own jobs too.
   back to go. One Undo may bring back too little water, or reopen a leak that was just closed.
 - The coach pushes with sediment that's above the racking valve, or that the intake is already on.
   It doesn't count on what lies below that valve.
-- Anything on the floor is a loss, even water. A stray liter in a tank stays a loss even if it's
-  pumped out again. A blend is still counted, and pumped, as whole liters of its parts.
+- Anything that's left on the floor is a loss, even water. A stray liter in a tank stays a loss even
+  if it's pumped out again. A blend is still counted, and pumped, as whole liters of its parts.
 - The last job's sediment is no loss in the tank being racked, since it can't be told from that
   tank's own.
 - A loss is blamed on the coupling if a hose was on the wrong tank. For a tank's wine that isn't
