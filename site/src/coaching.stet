@@ -36,6 +36,7 @@ pub fn in_words(given: Advice, exercise: Exercise) -> Text {
     :turn(:drain) => "What's next out isn't your {wine}. Turn the lever to the drain now!"
     :start_pump | :nudge => "Start the pump, and watch the sight glass."
     :stop_pump => "Stop the pump. {reason_to_stop(given.stage, exercise)}"
+    :sweep => panic("the coach never advises sweeping")
     :finish => "Everything is closed. Finish the job, and see how it went."
   }
 }

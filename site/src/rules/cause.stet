@@ -28,7 +28,7 @@ pub spec fn could_cause(move: Move, loss: Loss, job: Job) -> Bool {
     :uncouple(end, valve) => harm == :leaked(valve) or (end == :outlet and harm == :spilled)
     :open_valve(valve) => harm == :leaked(valve)
     :finish => harm is :left_in_tank | :left_in_hoses
-    :check(_) | :close_valve(_) | :open_vent(_) | :close_vent(_) | :stop_pump => false
+    :check(_) | :close_valve(_) | :open_vent(_) | :close_vent(_) | :stop_pump | :sweep => false
   }
 }
 

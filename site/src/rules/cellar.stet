@@ -1,4 +1,4 @@
-// Where every liter is, and the two ways that one can move: by the pump, or out of an open valve.
+// Where every liter is, and the ways that one can move: by the pump, an open valve or a sweep.
 import ./fitting { Valve, Vessel }
 import ./hose { Hose, as_liters }
 import ./liquid { Liquid, liters_of }
@@ -115,6 +115,14 @@ pub fn Cellar.leak(edit self, setup: Setup, valve: Valve) -> Liquid? {
   liquid
 }
 
+pub fn Cellar.sweep(edit self) {
+  claim every liquid: Liquid { total(self, liquid) == total(old self, liquid) }
+  claim is_swept(old self, self)
+
+  @drain.extend(@floor)
+  @floor.clear()
+}
+
 // The liters of a liquid in the whole cellar.
 pub spec fn total(cellar: Cellar, liquid: Liquid) -> Int {
   in_tanks = cellar.tank(:tub).amount(liquid)
@@ -182,6 +190,15 @@ pub spec fn is_poured(before: Cellar, valve: Valve, poured: Liquid, after: Cella
   are_tanks_right
     and after.floor == before.floor + [poured]
     and after.drain == before.drain
+    and identical(after.intake, before.intake)
+    and identical(after.outlet, before.outlet)
+}
+
+// Whether all that was on the floor went into the drain, and nothing else moved.
+pub spec fn is_swept(before: Cellar, after: Cellar) -> Bool {
+  after.floor.is_empty()
+    and after.drain == before.drain + before.floor
+    and identical(after.tanks, before.tanks)
     and identical(after.intake, before.intake)
     and identical(after.outlet, before.outlet)
 }

@@ -37,6 +37,8 @@ pub fn advice(exercise: Exercise) -> Advice {
     is_rinsed_for(job.wine, exercise.strokes + draining(exercise.cellar.line()), job)
   }
 
+  claim result.move != :sweep
+
   // It's left in the hoses only if no tank has room for it.
   claim if result.move == :finish and job.source != :tub and exercise.cellar.line().has(job.wine) {
     every vessel in job.receivers() { exercise.cellar.tank(vessel).room() == 0 }

@@ -3,7 +3,8 @@ import ./cause {
   Draw, are_inlets_of, blame_is_fair, could_cause, drew_it, explains, is_inlet_of, next_draws,
 }
 import ./cellar {
-  Cellar, Stroke, is_bare_and_open, is_poured, is_pumped, sent_to_tank, total, within_reach,
+  Cellar, Stroke, is_bare_and_open, is_poured, is_pumped, is_swept, sent_to_tank, total,
+  within_reach,
 }
 import ./fitting { Valve, Vessel }
 import ./hose { as_liters }
@@ -38,6 +39,9 @@ pub type Exercise {
   // Every liter that the pump has drawn, for claims about which coupling let it in.
   pub readonly draws: ProofOnly<List<Draw>> = proof_only([]),
 
+  // Every liter that has been swept up, for claims about how the drain came by its wine.
+  pub readonly swept: ProofOnly<List<Liquid>> = proof_only([]),
+
   // The cellar as it was just before each step of the log, for claims about going back.
   pub readonly cellars_before: ProofOnly<List<Cellar>> = proof_only([]),
 }
@@ -69,15 +73,23 @@ pub type Exercise {
   // A finished job's last step is finishing, and stopping the pump never halts it.
   claim if @status == :finished { @log.last()?.move == :finish }
   claim if @status is :halted(_) { @log.last()?.move != :stop_pump }
-  // Each liter on the floor is a loss, and so is each liter of a tank's wine in the drain.
+  // Each liter on the floor is a loss, and so is each liter of a tank's wine in the drain. If that
+  // wine was swept there, its loss is still the spill.
   claim every liquid: Liquid {
-    liters_of(liquid, @cellar.floor)
-      == @losses.count(loss => loss.liquid == liquid and loss.harm.is_on_floor())
+    @losses.count(loss => loss.liquid == liquid and loss.harm.is_on_floor())
+      == liters_of(liquid, @cellar.floor)
+        + if @job.is_precious(liquid) { @swept.count(it => it == liquid) } else { 0 }
   }
   claim every liquid: Liquid {
     @losses.count(loss => loss.liquid == liquid and loss.harm == :drained)
-      == if @job.is_precious(liquid) { liters_of(liquid, @cellar.drain) } else { 0 }
+      == if @job.is_precious(liquid) {
+        liters_of(liquid, @cellar.drain) - @swept.count(it => it == liquid)
+      } else {
+        0
+      }
   }
+  // Nothing is forgiven in an attempt with no sweep.
+  claim @swept.is_empty() or @log.any(step => step.move == :sweep)
   // Nothing gets into a tank where it doesn't belong without a loss that says so.
   claim every vessel: Vessel {
     every liquid: Liquid {
@@ -149,6 +161,7 @@ pub fn Exercise.allows(self, move: Move) -> Bool {
     :turn(lever) => @setup.lever != lever
     :start_pump | :nudge => @status == :resting
     :stop_pump => @status == :pumping
+    :sweep => @status == :resting and @leaks().is_empty() and not @cellar.floor.is_empty()
     :finish => @status == :resting and @leaks().is_empty()
   }
 }
@@ -189,9 +202,11 @@ pub fn Exercise.make(edit self, move: Move) {
     }
   }
 
-  // A safe nudge is one stroke of the pump, and no other move shifts a liter.
+  // A safe nudge is one stroke of the pump, and no other move but a sweep shifts a liter.
   claim if move == :nudge and old @status == :resting and is_safe_to_pump(old @setup) {
     has_stroked(old self, self)
+  } else if move == :sweep and (old self).allows(move) {
+    has_swept(old self, self)
   } else {
     identical(@cellar, old @cellar)
       and @losses == old @losses
@@ -201,7 +216,7 @@ pub fn Exercise.make(edit self, move: Move) {
 
   // Only a stroke changes the log without adding a step.
   claim if @log.size == old @log.size and @log != old @log { @strokes.size > old @strokes.size }
-  claim if @status is :halted(_) or move != :nudge { identical(@cellar, old @cellar) }
+  claim if @status is :halted(_) or move is not :nudge | :sweep { identical(@cellar, old @cellar) }
   claim if old @is_over() { identical(self, old self) }
   claim identical(@job, old @job)
   claim identical(
@@ -220,6 +235,17 @@ pub fn Exercise.make(edit self, move: Move) {
   @setup.apply(move)
   @status = status_after(move, @status, @setup)
   if move == :nudge and @status == :resting { @stroke() }
+  if move == :sweep { @sweep() }
+}
+
+fn Exercise.sweep(edit self) {
+  proved require @log.any(step => step.move == :sweep)
+  claim has_swept(old self, self)
+  claim identical(self, Exercise { ..old self, cellar: @cellar, losses: @losses, swept: @swept })
+
+  @swept = proof_only(@swept + @cellar.floor)
+  @cellar.sweep()
+  @losses.retain(loss => not loss.is_forgiven_by_sweep(@job))
 }
 
 fn status_after(move: Move, status: Status, setup: Setup) -> Status {
@@ -345,6 +371,19 @@ spec fn has_stroked(before: Exercise, after: Exercise) -> Bool {
     and adds_losses(before, stroke.leaving(), inlets.first() else none, after)
 }
 
+// Whether the floor was swept, and the line and its rinse left alone. Every loss stays just as it
+// was, unless it's a spill of something other than a tank's wine.
+spec fn has_swept(before: Exercise, after: Exercise) -> Bool {
+  is_swept(before.cellar, after.cellar)
+    and after.lining == before.lining
+    and after.strokes == before.strokes
+    and after.inlets == before.inlets
+    and after.losses == before.losses.filter(
+      loss => loss.harm is not :spilled | :leaked(_) | :overflowed(_)
+        or before.job.is_precious(loss.liquid)
+    )
+}
+
 // The inlet of the liter that the next stroke draws, if it draws one.
 spec fn next_inlets(exercise: Exercise) -> [Size?] {
   valve = exercise.setup.intake else return []
@@ -383,8 +422,14 @@ spec fn is_possible(exercise: Exercise, move: Move) -> Bool {
       not is_applied(move, setup, setup)
     :start_pump | :nudge => exercise.status != :pumping
     :stop_pump => exercise.status == :pumping
-    :finish => exercise.status != :pumping and every valve: Valve {
-      not is_bare_and_open(setup, valve) or within_reach(exercise.cellar, valve) is none
-    }
+    :sweep => is_still(exercise) and exercise.cellar.floor.size > 0
+    :finish => is_still(exercise)
+  }
+}
+
+// Whether the pump is off, and no valve is pouring.
+spec fn is_still(exercise: Exercise) -> Bool {
+  exercise.status != :pumping and every valve: Valve {
+    not is_bare_and_open(exercise.setup, valve) or within_reach(exercise.cellar, valve) is none
   }
 }

@@ -30,8 +30,21 @@ pub fn draw_from(edit exercise: Exercise, valve: Valve) {
   make_all(edit exercise, [:couple(:intake, valve), :open_valve(valve)])
 }
 
+// Opens a valve with no hose on it, and closes it after this many liters.
+pub fn spill(edit exercise: Exercise, valve: Valve, liters: Int) {
+  make_all(edit exercise, [:open_valve(valve)])
+  for _ in 0..liters { exercise.run_leak(valve) }
+  make_all(edit exercise, [:close_valve(valve)])
+}
+
 // Anything that can happen in an exercise, for tests to generate.
-pub type Event = move(Move) | pump(u8) | leak(Valve) | hook_up(Valve, Valve)
+pub type Event =
+  | move(Move)
+  | pump(u8)
+  | leak(Valve)
+  | hook_up(Valve, Valve)
+  | slip(Valve)
+  | clean_up
 
 pub fn play(edit exercise: Exercise, event: Event) {
   match event {
@@ -39,7 +52,21 @@ pub fn play(edit exercise: Exercise, event: Event) {
     :pump(liters) => pump(edit exercise, liters)
     :leak(valve) => exercise.run_leak(valve)
     :hook_up(from, to) => hook_up(edit exercise, from, to)
+    :slip(valve) => {
+      exercise.make(:open_valve(valve))
+      for _ in 0..3 { exercise.run_leak(valve) }
+    }
+    :clean_up => {
+      stop_all(edit exercise)
+      exercise.make(:sweep)
+    }
   }
+}
+
+// Stops the pump, and closes each valve that's pouring.
+pub fn stop_all(edit exercise: Exercise) {
+  exercise.make(:stop_pump)
+  for valve in exercise.leaks() { exercise.make(:close_valve(valve)) }
 }
 
 // Single moves seldom get any liquid flowing by chance, so this makes all that it takes.

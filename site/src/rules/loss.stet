@@ -22,6 +22,11 @@ pub fn Harm.is_on_floor(self) -> Bool { self is :spilled | :leaked(_) | :overflo
 // One liter that went wrong. Its step is a position in the log.
 pub data Loss { harm: Harm, liquid: Liquid, step: Size }
 
+// Sweeping forgives a spill of anything that may go down the drain, which a tank's wine may not.
+pub fn Loss.is_forgiven_by_sweep(self, job: Job) -> Bool {
+  @harm.is_on_floor() and not job.is_precious(@liquid)
+}
+
 // The losses in one stroke of the pump. There are two if a stray liter makes a tank overflow.
 // `inlet` is the step that let the leaving liter into the line.
 pub fn losses_in(

@@ -13,6 +13,7 @@ pub type Move =
   | start_pump
   | stop_pump
   | nudge
+  | sweep
   | finish
 
 // A line of the log: a move, and what the pump did between it and the next.
@@ -31,6 +32,7 @@ pub fn Move.in_words(self) -> Text {
     :start_pump => "Started the pump"
     :stop_pump => "Stopped the pump"
     :nudge => "Pumped a liter at a time"
+    :sweep => "Swept the floor"
     :finish => "Finished the job"
   }
 }

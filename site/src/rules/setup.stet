@@ -40,7 +40,7 @@ pub fn Setup.apply(edit self, move: Move) {
     :open_vent(vessel) => _ = @open_vents.add(vessel)
     :close_vent(vessel) => _ = @open_vents.swap_remove(vessel)
     :turn(lever) => @lever = lever
-    :check(_) | :start_pump | :stop_pump | :nudge | :finish => {}
+    :check(_) | :start_pump | :stop_pump | :nudge | :sweep | :finish => {}
   }
 }
 
