@@ -26,6 +26,13 @@ pub fn pump(tab: BrowserTab, liters: Int) {
   tab.click("Stop pump")
 }
 
+// Opens a valve with no hose on it, and closes it after this many liters.
+pub fn spill(tab: BrowserTab, valve: Str, liters: Int) {
+  tab.click(valve)
+  wait(200ms * liters + 100ms)
+  tab.click(valve)
+}
+
 // Closes the valve that a hose is on, moves the hose, and opens its new valve.
 pub fn move_hose(tab: BrowserTab, hose: Str, from: Str, to: Str) {
   tab.click(capitalized(from))
@@ -44,8 +51,8 @@ pub fn rinse(tab: BrowserTab, liters: Int) {
 }
 
 // Does the whole first job, turning the lever these many liters late at each change.
-pub fn rack(tab: BrowserTab, late_to_tank: Int, late_to_drain: Int) {
-  rinse(tab, 30)
+pub fn rack(tab: BrowserTab, late_to_tank: Int, late_to_drain: Int, rinse_liters: Int = 30) {
+  rinse(tab, rinse_liters)
   pump(tab, 28 + late_to_tank)
   tab.click("Lever to tank")
   pump(tab, 172 - late_to_tank)

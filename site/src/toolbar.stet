@@ -6,6 +6,13 @@ import ./session
 pub view Toolbar() {
   <div class="toolbar">
     <button
+      class="sweep"
+      disabled={not session.exercise.allows(:sweep)}
+      on.click={session.make(:sweep)}
+    >
+      <Icon name={icons.brush_cleaning}/> "Sweep the floor"
+    </button>
+    <button
       class="ghost"
       disabled={not session.can_undo}
       class.hinted={session.is_undo_hinted}

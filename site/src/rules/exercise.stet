@@ -146,6 +146,12 @@ pub fn Exercise.leaks(self) -> List<Valve> {
   Valve.all.filter(valve => @cellar.leaking(@setup, valve) is not none)
 }
 
+// The losses that still lie on the floor. Any spill before those is of wine that's been swept.
+pub fn Exercise.unswept(self) -> List<Loss> {
+  spills = @losses.filter(loss => loss.harm.is_on_floor())
+  spills[spills.size - @cellar.floor.size..]
+}
+
 // A move is refused only if it's impossible or would change nothing. Mistakes are allowed.
 pub fn Exercise.allows(self, move: Move) -> Bool {
   claim result == (@status is :resting | :pumping and is_possible(self, move))

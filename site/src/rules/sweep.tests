@@ -172,6 +172,7 @@ test "beside a twin that never sweeps, only the floor, the drain and forgiven sp
   expect Vessel.all.all(vessel => tidy.cellar.tank(vessel) == twin.cellar.tank(vessel))
   expect tidy.cellar.line() == twin.cellar.line() and tidy.lining == twin.lining
   expect tidy.cellar.floor == twin.cellar.floor[swept..]
+  expect tidy.unswept().map(loss => loss.liquid) == tidy.cellar.floor
   expect tidy.cellar.drain.size == twin.cellar.drain.size + swept
   kept = blamed(twin)[..early].filter(((harm, liquid, _)) => {
     is_in_a_tank = Vessel.all.any(vessel => job.cellar.tank(vessel).amount(liquid) > 0)

@@ -44,10 +44,7 @@ data Puddle { x: F64, liquid: Liquid, liters: Int }
 // The largest is first, so that it doesn't hide the others.
 fn puddles(exercise: Exercise) -> List<Puddle> {
   var liters = Map<(Harm, Liquid), Int>()
-  for loss in exercise.losses {
-    if loss.harm.is_on_floor() { liters.get_or_insert((loss.harm, loss.liquid), 0) += 1 }
-  }
-
+  for loss in exercise.unswept() { liters.get_or_insert((loss.harm, loss.liquid), 0) += 1 }
   found = liters.map(((harm, liquid), n) => Puddle { x: landing(harm), liquid, liters: n })
   found.sorted_by(puddle => -puddle.liters)
 }
