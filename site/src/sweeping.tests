@@ -80,6 +80,30 @@ test "a puddle of wine goes too, and only a later spill is drawn" {
   expect puddle_colors(tab) == (0, 1) and tab.attribute(css(".puddle"), "rx") == "38"
 }
 
+test "the debrief says why swept wine still counts, and doesn't for wine that's left lying" {
+  set_time_limit(2m)
+  tab = open_spilled()
+  spill(tab, "Tank 1's racking valve", 9)
+  tab.click(sweep)
+  spill(tab, "Tank 1's racking valve", 4)
+  tab.click("Finish job")
+  expect tab.texts(css(".losses h3")) == [
+    "9 L of Pinot Noir poured out of Tank 1's racking valve",
+    "4 L of Pinot Noir poured out of Tank 1's racking valve",
+    "187 L of Pinot Noir was left in Tank 1",
+  ]
+  expect tab.texts(css(".swept")) == [
+    "You swept 9 L of a tank's wine into the drain. It still counts, since sweeping can't bring wine back.",
+  ]
+  expect tab.texts(css(".fates li"))[1..] == ["Down the drain: 9 L", "On the floor: 4 L"]
+
+  tab.click("Redo from step 3")
+  expect tally(tab) == ["0 L", "10 L"]
+  spill(tab, "Tank 1's racking valve", 9)
+  tab.click("Finish job")
+  expect tab.count(css(".losses h3")) == 3 and tab.count(css(".swept")) == 0
+}
+
 test "in an own job, the coach earns three stars after sediment is spilled and swept" {
   set_time_limit(4m)
   tab = open_tab("/")

@@ -1,6 +1,6 @@
 import icons { Icon }
 import ../colors { Swatch }
-import ../rules/debrief { all_losses, findings }
+import ../rules/debrief { all_losses, findings, wine_swept }
 import ../rules/exercise { Exercise }
 import ../session
 import ../words { explanation_of }
@@ -26,6 +26,11 @@ pub view Losses(exercise: Exercise) {
         <p class="muted">{lesson(finding.loss, exercise.job)}</p>
         <Cause exercise={exercise} step={finding.loss.step}/>
       </article>
+    }
+    if wine_swept(exercise) > 0 {
+      <p class="swept muted">
+        "You swept {wine_swept(exercise)} L of a tank's wine into the drain. It still counts, since sweeping can't bring wine back."
+      </p>
     }
   </section>
 }

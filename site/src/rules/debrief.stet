@@ -54,6 +54,13 @@ pub fn all_losses(exercise: Exercise) -> List<Loss> {
     + in_hoses.map(liquid => Loss { harm: :left_in_hoses, liquid, step })
 }
 
+// The liters that were swept up and still count, since they're a tank's wine.
+pub fn wine_swept(exercise: Exercise) -> Int {
+  claim result == exercise.swept.count(liquid => exercise.job.is_precious(liquid))
+
+  exercise.losses.count(loss => loss.harm.is_on_floor()) - exercise.cellar.floor.size
+}
+
 // Groups equal losses, in the order that they began.
 pub fn findings(losses: [Loss]) -> List<Finding> {
   claim result.sum(finding => finding.liters) == losses.size
