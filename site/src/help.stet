@@ -41,10 +41,7 @@ pub view Help() {
         </li>
       </ol>
       <p>
-        "A red handle is closed, and a green one is open. Pumping against a closed valve or vent stops the exercise. To switch on the exact liter, stop the pump and go a liter at a time."
-      </p>
-      <p>
-        "After a spill, stop the flow and sweep the floor, which forgives all of it but a tank's wine."
+        "A red handle is closed, and a green one is open. Pumping against a closed valve or vent stops the exercise. To switch on the exact liter, stop the pump and go a liter at a time. After a spill, stop the flow and sweep the floor, which forgives all of it but a tank's wine."
       </p>
       <shortcuts.Sheet commands={keys.commands}/>
       <button class="primary" on.click={session.set_reading(false)}>"Got it"</button>
