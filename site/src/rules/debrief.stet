@@ -4,7 +4,7 @@ import ./exercise { Exercise, liters_harmed }
 import ./fitting { Vessel }
 import ./ledger { fates_add_up, liters_with }
 import ./liquid { Liquid, liters_of }
-import ./loss { Harm, Loss }
+import ./loss { Harm, Loss, spills_add_up }
 
 // Liters that came to the same harm by the same move.
 pub data Finding { key loss: Loss, liters: Int }
@@ -58,6 +58,7 @@ pub fn all_losses(exercise: Exercise) -> List<Loss> {
 pub fn wine_swept(exercise: Exercise) -> Int {
   claim result == exercise.swept.count(liquid => exercise.job.is_precious(liquid))
 
+  proof spills_add_up(exercise.losses, exercise.cellar.floor, exercise.swept, exercise.job)
   exercise.losses.count(loss => loss.harm.is_on_floor()) - exercise.cellar.floor.size
 }
 

@@ -11,7 +11,8 @@ import ./hose { as_liters }
 import ./job { Job }
 import ./liquid { Liquid, liters_of }
 import ./loss {
-  Loss, counts_one_more, inlet_of, is_behind, is_stray, losses_in, step_behind, unrinsed_liters,
+  Loss, counts_one_more, inlet_of, is_behind, is_stray, losses_in, spills_add_up, step_behind,
+  unrinsed_liters,
 }
 import ./move { Move, Step }
 import ./rinse { Lining, follows_the_rule, is_lining_of }
@@ -148,6 +149,10 @@ pub fn Exercise.leaks(self) -> List<Valve> {
 
 // The losses that still lie on the floor. Any spill before those is of wine that's been swept.
 pub fn Exercise.unswept(self) -> List<Loss> {
+  claim never panics
+  claim result.size == @cellar.floor.size
+
+  proof spills_add_up(@losses, @cellar.floor, @swept, @job)
   spills = @losses.filter(loss => loss.harm.is_on_floor())
   spills[spills.size - @cellar.floor.size..]
 }
@@ -249,9 +254,15 @@ fn Exercise.sweep(edit self) {
   claim has_swept(old self, self)
   claim identical(self, Exercise { ..old self, cellar: @cellar, losses: @losses, swept: @swept })
 
+  proof spills_add_up(@losses, @cellar.floor, @swept, @job)
   @swept = proof_only(@swept + @cellar.floor)
   @cellar.sweep()
   @losses.retain(loss => not loss.is_forgiven_by_sweep(@job))
+  prove @losses.size
+    == old @losses.size - old @losses.count(loss => loss.is_forgiven_by_sweep(@job))
+  prove @cellar.drain.count(liquid => @job.is_precious(liquid))
+    == old @cellar.drain.count(liquid => @job.is_precious(liquid))
+      + old @cellar.floor.count(liquid => @job.is_precious(liquid))
 }
 
 fn status_after(move: Move, status: Status, setup: Setup) -> Status {

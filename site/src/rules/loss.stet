@@ -332,3 +332,47 @@ pub proof fn counts_one_more(strokes: [Stroke], stroke: Stroke, job: Job) {
         and not is_rinsed_for(wine, strokes, job)
     )
 }
+
+// If the spills match the floor and the swept wine liquid by liquid, then so do their totals.
+pub proof fn spills_add_up(losses: [Loss], floor: [Liquid], swept: [Liquid], job: Job) {
+  require every liquid: Liquid {
+    losses.count(loss => loss.liquid == liquid and loss.harm.is_on_floor())
+      == floor.count(it => it == liquid)
+        + if job.is_precious(liquid) { swept.count(it => it == liquid) } else { 0 }
+  }
+
+  claim losses.count(loss => loss.harm.is_on_floor())
+    == floor.size + swept.count(liquid => job.is_precious(liquid))
+  claim losses.count(loss => loss.is_forgiven_by_sweep(job))
+    == floor.size - floor.count(liquid => job.is_precious(liquid))
+
+  spills_split_by_liquid(losses, job)
+  liters_split_by_liquid(floor, job)
+  liters_split_by_liquid(swept, job)
+}
+
+proof fn spills_split_by_liquid(losses: [Loss], job: Job) {
+  claim losses.count(loss => loss.harm.is_on_floor()) == Liquid.all.sum(
+    liquid => losses.count(loss => loss.liquid == liquid and loss.harm.is_on_floor())
+  )
+  claim losses.count(loss => loss.is_forgiven_by_sweep(job))
+    == Liquid.all.sum(liquid => if job.is_precious(liquid) {
+      0
+    } else {
+      losses.count(loss => loss.liquid == liquid and loss.harm.is_on_floor())
+    })
+
+  if losses.size > 0 { spills_split_by_liquid(losses[..losses.size - 1], job) }
+}
+
+proof fn liters_split_by_liquid(liters: [Liquid], job: Job) {
+  claim liters.size == Liquid.all.sum(liquid => liters.count(it => it == liquid))
+  claim liters.count(liquid => job.is_precious(liquid))
+    == Liquid.all.sum(liquid => if job.is_precious(liquid) {
+      liters.count(it => it == liquid)
+    } else {
+      0
+    })
+
+  if liters.size > 0 { liters_split_by_liquid(liters[..liters.size - 1], job) }
+}
