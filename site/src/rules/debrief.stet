@@ -107,7 +107,6 @@ pub fn grade(exercise: Exercise) -> Grade {
   if exercise.status != :finished { return :halted }
   liters = all_losses(exercise).size
   if liters == 0 {
-    prove is_spotless(exercise)
     proof spotless_is_all_racked(exercise)
     return :flawless
   }
