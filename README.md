@@ -31,14 +31,14 @@ over. It's one step, and one Undo takes it back. The coach never advises it.
 
 - Swept water, sediment and wine that the last job left in the hoses are forgiven, whether they came
   from a valve, a hose or an overflow. They have no finding, and cost no stars.
-- A tank's wine is swept too, but **isn't forgiven**. Its finding stays as it was, blamed on the step
-  that spilled it, and the debrief says why.
+- A tank's wine is swept too, but **isn't forgiven**. Its finding stays as it was, blamed on the
+  same step, and the debrief says why. The table and the bar have those liters in the drain.
 - A later spill counts until it's swept too. No finding that isn't about the floor changes.
 
 **A question for the owner:** should swept wine be forgiven? The ticket for sweeping forgives any
-spill, but none of its cases sweeps a tank's wine, and it doesn't lift two older rules: a tank's wine
-in the drain is a loss, and "Not a drop lost" means that the whole batch was racked. So those are
-kept. Otherwise a helper could pour the whole batch on the floor, sweep, and earn three stars.
+spill, but none of its cases sweeps a tank's wine, and it doesn't lift two older rules: a tank's
+wine in the drain is a loss, and "Not a drop lost" means that the whole batch was racked. So those
+are kept. Otherwise a helper could pour the whole batch on the floor, sweep, and earn three stars.
 
 ## Own jobs
 
@@ -87,6 +87,9 @@ kept. Otherwise a helper could pour the whole batch on the floor, sweep, and ear
 - Each stroke of a running pump, and each safe "Pump 1 L", draws a liter from the intake's tank, or
   cuts out if there's none within reach. What leaves the line goes where the lever and the outlet
   lead. An open valve with no hose pours its tank's liquid on the floor, and no other valve does.
+- A sweep is allowed just when something is on the floor, the pump is off, no valve is pouring and
+  the exercise isn't over. It moves all that's on the floor to the drain, and changes nothing in a
+  tank or a hose, nor whether the line is rinsed.
 - Sediment lies at the bottom of a tank, so a bottom valve gives it first and a racking valve last.
   Which liter a full tank pushes out is only tested.
 - The sight glass has the outlet hose's last 6 L in order, and its count to the next change is true.
@@ -101,11 +104,14 @@ Then the debrief:
   every stray liter that enters a tank, and every liter of wine that reaches one through an
   unrinsed line. Finishing adds the wine that's left on its sediment or in the hoses. Nothing else
   is a loss, and grouping the losses drops none.
+- A sweep takes away the losses for spills of anything but a tank's wine, and leaves every other
+  just as it was. No other move takes a loss away, so an attempt with no sweep is forgiven nothing.
+  The debrief's figure for swept wine is true.
 - Each loss is blamed on the step that the rules below pick, and the blame never changes afterward.
   That step is also of a kind that could have caused it, so a turn to the tank is never blamed for
-  the drain, nor a check, a vent or a stop for anything. A coupling of the intake is blamed only if
-  it drew some of the wine that was lost. An overflow is left out of that, since what's pushed out
-  needn't be what was drawn.
+  the drain, nor a check, a vent, a stop or a sweep for anything. A coupling of the intake is blamed
+  only if it drew some of the wine that was lost. An overflow is left out of that, since what's
+  pushed out needn't be what was drawn.
 - A finished job's stars go by those liters, so a clean job always earns three, and no other does.
   "Not a drop lost" also means that the whole batch was racked. A halted exercise earns none.
 - Each Undo takes back exactly one move that isn't a stop, the last, and brings back the whole
@@ -121,6 +127,7 @@ Then the coach:
 - It says that the water has run out only if the tub has none. It then advises no move but closing a
   leaking valve or stopping the pump. That it says so at once, and only if the job needs more water,
   is only tested.
+- It never advises sweeping. That a sweep doesn't change its advice is only tested.
 
 Then own jobs:
 
@@ -151,7 +158,7 @@ each job loses nothing, even with just enough water, and from generated messes i
 a dry tub with no halt and no further spill. If there's water and room enough, it loses no more wine
 than the mess left in the line or in a wrong tank. That it earns three stars in every own job, with
 just the water that the form asks for, is tested on generated jobs and at each edge of the sediment,
-the hoses and the room. The generated messes are made in own jobs too.
+the hoses and the room. The generated messes are made in own jobs too, and have sweeps in them.
 
 ## What the brief left open
 
