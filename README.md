@@ -100,30 +100,30 @@ Then the debrief:
   job began with. Each place that held any has one row, with that place's own liters.
 - Each part of the bar has the right liters. They add up to the batch, plus any of that wine that
   the receiving tanks began with and no longer hold.
-- Every liter on the floor is recorded as a loss. So is every liter of a tank's wine in the drain,
-  every stray liter that enters a tank, and every liter of wine that reaches one through an
-  unrinsed line. Finishing adds the wine that's left on its sediment or in the hoses. Nothing else
-  is a loss, and grouping the losses drops none.
-- A sweep takes away the losses for spills of anything but a tank's wine, and leaves every other
-  just as it was. No other move takes a loss away, so an attempt with no sweep is forgiven nothing.
-  The debrief's figure for swept wine is true.
+- A liter is a loss if it's on the floor, if it's a tank's wine in the drain, if it enters a tank
+  where it doesn't belong, or if it's wine that reaches a tank through an unrinsed line. Finishing
+  adds the job's wine that's left on its sediment, and any tank's wine that's left in the hoses.
+  Nothing else is a loss, and the findings leave none out. "A tank's wine" is any that began in a
+  tank, as against what the last job left in the hoses.
+- A sweep forgives every spill but a tank's wine, and changes no other loss. No other move forgives
+  anything. The debrief's figure for swept wine is true.
 - Each loss is blamed on the step that the rules below pick, and the blame never changes afterward.
-  That step is also of a kind that could have caused it, so a turn to the tank is never blamed for
-  the drain, nor a check, a vent, a stop or a sweep for anything. A coupling of the intake is blamed
-  only if it drew some of the wine that was lost. An overflow is left out of that, since what's
-  pushed out needn't be what was drawn.
-- A finished job's stars go by those liters, so a clean job always earns three, and no other does.
-  "Not a drop lost" also means that the whole batch was racked. A halted exercise earns none.
+- The step that's blamed is of a kind that could have caused the loss. So a turn to the tank is
+  never blamed for the drain, nor a check, a vent, a stop or a sweep for anything. Except for an
+  overflow, a coupling of the intake is blamed only for a kind of wine that it really drew.
+- A finished job's stars go by the liters lost, so it earns three just if there are none. "Not a
+  drop lost" also means that the whole batch was racked. A halted exercise earns no stars.
 - Each Undo takes back exactly one move that isn't a stop, the last, and brings back the whole
   exercise as it was before that move, with the pump off. "Redo from step" brings back every liter
   as it was just before that step, however long ago.
 
-Then the coach:
+Then the coach. These are about what it advises, and not about how long you have to act. The pump
+runs on until you stop it, so wine can still be lost by following the coach a second late.
 
-- It has the job's wine drawn from a tank only if the line will be rinsed when that wine comes out.
-  That leaves out wine that the learner has already let into the hoses or the water tub.
+- It advises drawing the job's wine from a tank only if the line will be rinsed when that wine comes
+  out. Wine that you've already let into the hoses or the water tub may still go through unrinsed.
 - It advises finishing with the job's wine in the hoses only if no tank that may take it has room.
-  That leaves out a job that would rack the water tub, which none does.
+  (The proof leaves out a job that would rack the water tub, which none does.)
 - It says that the water has run out only if the tub has none. It then advises no move but closing a
   leaking valve or stopping the pump. That it says so at once, and only if the job needs more water,
   is only tested.
@@ -134,13 +134,13 @@ Then own jobs:
 - An own job's cellar has the tanks, liters and hoses that were entered, and its tanks that may take
   the wine have room for all of it. The tub is never one of them. That the water is enough, and the
   liters that a refusal gives, are only tested.
-- The form's entries are refused just if one has a reason to show, and any good entries are taken
-  back just as the form shows them. Which entry has which reason is only tested.
+- The form refuses its entries just if it has a reason to show for one. Which entry has which reason
+  is only tested. A job that's opened in the form and saved unchanged is the same job.
 - A link's code gives back exactly the job that was sent, no other code gives that job, and a code
   that's cut short is refused. That one with a changed character is refused is only tested.
-- No job is listed twice. A job that's new or changed has no stars, one that's saved again keeps
-  them, and saving, deleting or earning stars touches no other job. That each kept job is listed,
-  and in what order, is only tested.
+- No job is listed twice. A job that matches a saved one keeps that one's stars, and any other
+  starts with none. Saving, deleting or earning stars touches no other job. That each kept job is
+  listed, and in what order, is only tested.
 
 **Where the proofs stop.** They cover the functions in site/src/rules, for calls that return. That
 the page calls the right one for each control, and shows its answer, is only tested. So is the table
@@ -153,12 +153,15 @@ own job is proved to. The limits on an own job's entries, its room and its water
 read, whether from the form, a link or what the browser kept.
 
 **Only tested:** all that's drawn and worded, the liters pumped that each step shows, the timing of
-the pump and of leaks, dragging and the saved stars. So is the rest of the coach: its way through
-each job loses nothing, even with just enough water, and from generated messes it reaches the end or
-a dry tub with no halt and no further spill. If there's water and room enough, it loses no more wine
-than the mess left in the line or in a wrong tank. That it earns three stars in every own job, with
-just the water that the form asks for, is tested on generated jobs and at each edge of the sediment,
-the hoses and the room. The generated messes are made in own jobs too, and have sweeps in them.
+the pump and of leaks, dragging and the saved stars. So is the rest of the coach:
+
+- Following it from the start loses nothing, even with just enough water. For own jobs, that's
+  tested on generated jobs and at each edge of the sediment, the hoses and the room.
+- From a generated mess, in any job and with sweeps in it, the coach reaches the end or a dry tub
+  with no halt and no further spill. If there's water and room enough, it loses no more wine than
+  the mess left in the line or in a wrong tank.
+- It slows the pump before a move that can't wait. That's tested only for someone who has followed
+  it from the start, and REVIEWS.md has a case where it fails after a spill of sediment.
 
 ## What the brief left open
 
