@@ -1,7 +1,8 @@
-import test_tabs { BrowserTab, css, open_tab, wait }
+import test_tabs { BrowserTab, becomes_true, css, open_tab, wait }
 import ./page_helpers {
-  couple, follow_hint, follow_hints_until, open_uncoached, start_rinsing, tally,
+  couple, earn_three_stars, follow_hint, follow_hints_until, open_uncoached, start_rinsing, tally,
 }
+import ./words { capitalized }
 
 with test_tabs
 
@@ -88,4 +89,47 @@ test "a dry tub is no matter where sediment can push the last of the wine" {
     () => follow_hints_until(tab, "Debrief"),
   )
   expect tab.count(css(".verdict .earned")) == 3
+}
+
+fn is_told_to_close(tab: BrowserTab, valve: Str) -> Bool {
+  tab.texts(css(".advice")) == ["Close {valve}. There's no hose on it!"]
+    and tab.attribute(css(".hinted"), "aria-label") == capitalized(valve)
+}
+
+test "an open valve with no hose is closed first, though its tank is empty" {
+  set_time_limit(2m)
+  tab = open_tab("/")
+  tab.click("Fast")
+  follow_hints_until(tab, "Open Tank 2's bottom valve")
+  tab.click("Tank 2's racking valve")
+  expect is_told_to_close(tab, "Tank 2's racking valve")
+  follow_hints_until(tab, "Everything is closed")
+  expect tally(tab)[1] == "0 L"
+  earn_three_stars(tab)
+}
+
+test "the advice to close a valve, and its ring, stay while it pours by fits and starts" {
+  set_time_limit(2m)
+  tab = open_tab("/")
+  follow_hints_until(tab, "The Pinot Noir is going across")
+  expect becomes_true(5s, () => tab.texts(css(".board-two p")) == ["10 L Pinot Noir"])
+  tab.click("Tank 2's racking valve")
+
+  // The coach slows the pump, so it takes 20 s to reach the valve and 5 s more to spill 5 L.
+  for _ in 0..255 {
+    expect is_told_to_close(tab, "Tank 2's racking valve")
+    wait(100ms)
+  }
+
+  expect tally(tab)[1] == "5 L"
+}
+
+test "once the tub has poured dry, the coach says to go back and not to close its valve" {
+  set_time_limit(2m)
+  tab = open_tab("/")
+  tab.click("The water valve")
+  wait(49s)
+  expect tally(tab) == ["0 L", "240 L"]
+  expect tab.has_text(css(".advice"), "needs more. Go back by Undo")
+  expect tab.texts(css(".hinted")) == ["Undo"]
 }
