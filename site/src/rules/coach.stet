@@ -1,5 +1,5 @@
 // Works out the next right move from how things stand, however the learner got there.
-import ./cellar { Stroke }
+import ./cellar { Stroke, is_bare_and_open }
 import ./exercise { Exercise }
 import ./fitting { End, Lever, Valve, Vessel }
 import ./glass { change_ahead, glass_liters, next_out }
@@ -35,6 +35,15 @@ pub fn advice(exercise: Exercise) -> Advice {
       and exercise.setup.intake != :water
       and exercise.cellar.next_drawn(exercise.setup) == job.wine {
     is_rinsed_for(job.wine, exercise.strokes + draining(exercise.cellar.line()), job)
+  }
+
+  // The pump is never started, or left to run, while a valve is open with no hose on it.
+  spec has_bare_valve = any valve: Valve { is_bare_and_open(exercise.setup, valve) }
+  claim not (is_to_pump and has_bare_valve)
+
+  // Such a valve is closed before anything else, pouring or not, unless the water has run out.
+  claim if has_bare_valve and not result.is_out_of_water {
+    result.move is some(:close_valve(valve)) and is_bare_and_open(exercise.setup, valve)
   }
 
   claim result.move != :sweep

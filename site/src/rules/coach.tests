@@ -15,6 +15,9 @@ fn follow(edit exercise: Exercise) -> Bool {
     exercise.make(move)
   } else if exercise.status == :pumping {
     exercise.run_pump()
+
+    // That takes time, in which any open valve with no hose can pour.
+    for valve in exercise.leaks() { exercise.run_leak(valve) }
   } else {
     return false
   }
@@ -83,6 +86,20 @@ test "in an own job, the coach takes care before each move that can't wait" (see
 
 test "a leak comes before anything else" {
   expect advice(after(first_racking(), [:open_valve(:bottom_3)])).move == :close_valve(:bottom_3)
+}
+
+test "whatever else happens, advice to close a valve stays until it's closed or gets a hose" (
+  first: Valve,
+  events: List<Event>,
+) {
+  var exercise = after(first_racking(), [:open_valve(first)])
+  for event in events {
+    expect advice(exercise).move == :close_valve(first)
+    play(edit exercise, event)
+    was_seen_to =
+      exercise.log.any(step => step.move is :close_valve(it) | :couple(_, it) and it == first)
+    if was_seen_to or advice(exercise).is_out_of_water { return }
+  }
 }
 
 test "a lever that was left on the tank is turned before the rinse" {
