@@ -124,6 +124,9 @@ runs on until you stop it, so wine can still be lost by following the coach a se
   out. Wine that you've already let into the hoses or the water tub may still go through unrinsed.
 - It advises finishing with the job's wine in the hoses only if no tank that may take it has room.
   (The proof leaves out a job that would rack the water tub, which none does.)
+- It never advises starting the pump, or letting it run, while a valve is open with no hose. Unless
+  it says that the water has run out, it has such a valve closed first, pouring or not. That this
+  advice stays until that valve is closed or gets a hose is only tested.
 - It says that the water has run out only if the tub has none. It then advises no move but closing a
   leaking valve or stopping the pump. That it says so at once, and only if the job needs more water,
   is only tested.
@@ -176,6 +179,8 @@ the pump and of leaks, dragging and the saved stars. So is the rest of the coach
   counts like any other. Any wine that reaches a tank through a line that isn't rinsed for it counts
   as a loss, even one that's only going back where it came from.
 - The tub is never a place for wine, even if it starts empty.
+- Of several open valves with no hose, the coach names the one that's been so for longest, even if
+  only another is pouring. Once the water has run out, it names only one that's pouring.
 - The coach ends a rinse once the hoses hold enough water, since that comes out ahead of the wine.
 - When the tub has no water left, and a rinse or a push with water is still to come, the coach says
   to go back by Undo or Start over. It highlights Undo, once any leak is closed and the pump is off.

@@ -4,6 +4,7 @@ import ./exercise { Exercise }
 import ./fitting { End, Lever, Valve, Vessel }
 import ./glass { change_ahead, glass_liters, next_out }
 import ./liquid { Liquid, liters_of }
+import ./loss { last_uncovering }
 import ./move { Move }
 import ./rinse { Lining, follows_the_rule, is_lining_of, is_rinsed_for }
 import ./tank { Tap, heel }
@@ -98,11 +99,12 @@ fn stage_of(exercise: Exercise) -> Stage {
 }
 
 fn next_move(exercise: Exercise, stage: Stage, is_out_of_water: Bool) -> Move? {
-  if exercise.leaks().first() is some(valve) { return :close_valve(valve) }
   if is_out_of_water {
+    if exercise.leaks().first() is some(valve) { return :close_valve(valve) }
     return if exercise.status == :pumping { :stop_pump } else { none }
   }
 
+  if bare_valve(exercise) is some(valve) { return :close_valve(valve) }
   if stage == :check {
     return when_stopped(exercise, :check(try unchecked(exercise)))
   }
@@ -112,6 +114,14 @@ fn next_move(exercise: Exercise, stage: Stage, is_out_of_water: Bool) -> Move? {
   if preparation(exercise, wanted, stage) is some(move) { return when_stopped(exercise, move) }
   if exercise.setup.lever != wanted.lever { return :turn(wanted.lever) }
   if exercise.status == :pumping { none } else { :start_pump }
+}
+
+// The valve that's been open with no hose for longest. Neither what pours nor opening another valve
+// changes which that is, so the advice to close it stays put.
+fn bare_valve(exercise: Exercise) -> Valve? {
+  setup = exercise.setup
+  bare = Valve.all.filter(valve => setup.is_open(valve) and not setup.has_hose_on(valve))
+  bare.min_by(valve => last_uncovering(valve, exercise.log) else panic("a step opened it"))
 }
 
 fn when_stopped(exercise: Exercise, move: Move) -> Move {

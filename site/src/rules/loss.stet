@@ -199,7 +199,7 @@ fn last_aiming(vessel: Vessel, log: [Step]) -> Size? {
 }
 
 // A valve starts to pour when it's opened, or when its hose is taken off.
-fn last_uncovering(valve: Valve, log: [Step]) -> Size? {
+pub fn last_uncovering(valve: Valve, log: [Step]) -> Size? {
   log.find_last_where(step => step.move is :open_valve(it) | :uncouple(_, it) and it == valve)
 }
 
