@@ -1,6 +1,7 @@
 import test_tabs { BrowserTab, becomes_true, css, open_tab, wait }
 import ./page_helpers {
-  couple, earn_three_stars, follow_hint, follow_hints_until, open_uncoached, start_rinsing, tally,
+  couple, earn_three_stars, follow_hint, follow_hints_until, open_uncoached, pump, spill,
+  start_rinsing, tally,
 }
 import ./words { capitalized }
 
@@ -132,4 +133,67 @@ test "once the tub has poured dry, the coach says to go back and not to close it
   expect tally(tab) == ["0 L", "240 L"]
   expect tab.has_text(css(".advice"), "needs more. Go back by Undo")
   expect tab.texts(css(".hinted")) == ["Undo"]
+}
+
+// Follows the coach until a tank's board reads so. It mustn't say to be ready to stop before that.
+fn follow_unwarned(tab: BrowserTab, board: Literal, contents: Str) {
+  while tab.texts(css(board)) != [contents] {
+    expect not tab.has_text(css(".advice"), "ready to stop")
+    if tab.count(css(".hinted")) == 0 { wait(50ms) } else { tab.click(css(".hinted")) }
+  }
+}
+
+// The pump runs slowly with this warning for 5 s, and then the coach says to stop.
+fn expect_warning(tab: BrowserTab, warning: Str) {
+  for _ in 0..10 {
+    expect tab.is_visible("The coach slowed it to 1 L a second")
+    expect tab.texts(css(".advice")) == [warning]
+    wait(500ms)
+  }
+
+  expect tab.has_text(css(".advice"), "Stop the pump.")
+}
+
+test "after a spill of sediment, the coach warns before the wine follows the rest of it" {
+  set_time_limit(3m)
+  tab = open_tab("/")
+  spill(tab, "Tank 1's bottom valve", 10)
+  tab.click("Sweep the floor")
+  tab.click("Fast")
+  follow_hints_until(tab, "The wine is below the racking valve")
+  follow_unwarned(tab, ".board-one p", "10 L Pinot Noir, 5 L sediment")
+  expect_warning(
+    tab,
+    "The sediment is nearly off. Be ready to stop the pump, since the last of the Pinot Noir needs another rinse.",
+  )
+  earn_three_stars(tab)
+  rows = tab.texts(css(".accounts tbody tr"))
+  expect rows.has("Drain 0 30") and rows.has("Tub 240 156")
+}
+
+test "the coach warns before the wine follows a stray wine that lies on top of it" {
+  set_time_limit(4m)
+  tab = open_tab("/")
+  tab.click("The night shift")
+  couple(tab, "outlet", "Tank 2's bottom valve")
+  couple(tab, "intake", "Tank 1's bottom valve")
+  for label in [
+    "Tank 1's bottom valve",
+    "Tank 2's bottom valve",
+    "Tank 1's vent",
+    "Tank 2's vent",
+  ] {
+    tab.click(label)
+  }
+
+  pump(tab, 80)
+  tab.click("Coach me")
+  tab.click("Fast")
+  follow_unwarned(tab, ".board-two p", "52 L Pinot Noir, 5 L Syrah, 43 L sediment")
+  expect tab.texts(css(".board-three p")) == ["60 L Pinot Noir"]
+  expect_warning(
+    tab,
+    "Be ready to stop the pump, since a late stop would draw Pinot Noir from Tank 2 into an unrinsed line.",
+  )
+  expect tab.texts(css(".board-two p")) == ["52 L Pinot Noir, 43 L sediment"]
 }
