@@ -71,6 +71,15 @@ pub fn stop_all(edit exercise: Exercise) {
 
 // Single moves seldom get any liquid flowing by chance, so this makes all that it takes.
 fn hook_up(edit exercise: Exercise, from: Valve, to: Valve) {
+  connect(edit exercise, from, to)
+  exercise.make(:start_pump)
+  pump(edit exercise, 40)
+  exercise.make(:turn(:tank))
+  pump(edit exercise, 40)
+}
+
+// Stops the pump, moves both hoses, and opens their valves and vents.
+pub fn connect(edit exercise: Exercise, from: Valve, to: Valve) {
   exercise.make(:stop_pump)
   if exercise.setup.intake is some(valve) { exercise.make(:uncouple(:intake, valve)) }
   if exercise.setup.outlet is some(valve) { exercise.make(:uncouple(:outlet, valve)) }
@@ -80,11 +89,6 @@ fn hook_up(edit exercise: Exercise, from: Valve, to: Valve) {
     exercise.make(:open_valve(valve))
     exercise.make(:open_vent(valve.vessel))
   }
-
-  exercise.make(:start_pump)
-  pump(edit exercise, 40)
-  exercise.make(:turn(:tank))
-  pump(edit exercise, 40)
 }
 
 // A job with its line rinsed, its wine at the sight glass, and this valve open to receive it.

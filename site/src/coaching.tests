@@ -1,0 +1,91 @@
+import ./rules/coach { needs_care }
+import ./rules/fitting { Lever }
+import ./rules/helpers { connect, pump }
+import ./rules/job { jobs }
+import ./rules/own_job { Entries, job_of }
+import ./rules/samples { Seed, grown }
+
+type Liters = Int where 0 <= it <= 60
+
+// These leave layers of any thickness in any tank, at any point of a job.
+type Mishap = pipe(Valve, Valve, Lever, Liters) | pour(Valve, u8) | heed_coach(u8)
+type Mishaps = List<Mishap> where it.size <= 8
+
+fn heed(edit exercise: Exercise) {
+  if advice(exercise).move is some(move) { exercise.make(move) } else { exercise.run_pump() }
+}
+
+fn commit(edit exercise: Exercise, mishap: Mishap) {
+  match mishap {
+    :pipe(from, to, lever, liters) => {
+      connect(edit exercise, from, to)
+      exercise.make(:turn(lever))
+      exercise.make(:start_pump)
+      pump(edit exercise, liters)
+    }
+    :pour(valve, liters) => {
+      exercise.make(:open_valve(valve))
+      for _ in 0..liters { exercise.run_leak(valve) }
+    }
+    :heed_coach(steps) => for _ in 0..steps {
+      if advice(exercise).move != :finish { heed(edit exercise) }
+    }
+  }
+}
+
+// Whether stopping up to 5 L late would draw the job's wine into a line that isn't rinsed for it.
+fn is_harmful_if_late(exercise: Exercise) -> Bool {
+  var late = copy exercise
+  for _ in 0..5 {
+    var lining = late.lining
+    for liquid in late.cellar.line() { lining = lining.after(liquid) }
+    wine = late.job.wine
+    if late.cellar.next_drawn(late.setup) == wine and not lining.is_fit_for(wine) { return true }
+    late.run_pump()
+  }
+
+  false
+}
+
+// Follows the coach until the pump is off. It has to slow the pump and say to be ready for just the
+// last 5 L, if a late stop would be harmful, and otherwise never say so.
+fn expect_fair_warning(edit exercise: Exercise) {
+  var liters = 0, moments = List<(Int, Bool)>()
+  while exercise.status == :pumping and advice(exercise).move != :stop_pump {
+    given = shown_advice(exercise)
+    words = in_words(given, exercise)
+    moments.push((liters, needs_care(exercise) and words.contains("ready to stop")))
+    if words.contains("sediment") {
+      expect exercise.cellar.next_drawn(exercise.setup) == :sediment
+    }
+
+    if given.move is none { liters += 1 }
+    heed(edit exercise)
+  }
+
+  is_harmful = exercise.status == :pumping and is_harmful_if_late(exercise)
+  for (at, was_warned) in moments { expect was_warned == (is_harmful and liters - at <= 5) }
+  exercise.make(:stop_pump)
+}
+
+fn expect_fair_warnings(take mess: Exercise) {
+  var exercise = mess
+  while not exercise.is_over() and not advice(exercise).is_to_go_back() {
+    if exercise.status == :pumping {
+      expect_fair_warning(edit exercise)
+    } else {
+      heed(edit exercise)
+    }
+  }
+}
+
+test "whatever the helper did, the coach warns of just those stops that mustn't be late" (
+  mishaps: Mishaps,
+  seed: Seed,
+) {
+  set_time_limit(3m)
+  job = jobs.get(each(0..=jobs.size)) else job_of(Entries { ..grown(seed), water: 250 })
+  var exercise = Exercise(job)
+  for mishap in mishaps { commit(edit exercise, mishap) }
+  expect_fair_warnings(exercise)
+}
