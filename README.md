@@ -67,7 +67,6 @@ are kept. Otherwise a helper could pour the whole batch on the floor, sweep, and
   saves nothing, and the page says so and shows First racking. Either way it asks first if an
   attempt is under way, and the job leaves the address, so a reload doesn't open it again.
 - A kept job that's been damaged isn't listed. If the whole list can't be read, none is.
-- Where the coach draws sediment off ahead of the last wine, it slows the pump for the last 5 L.
 - A tank of over 400 L is drawn as tall as one of 400 L, and one of under 200 L as one of 200 L.
   Each has its own scale.
 
@@ -163,8 +162,9 @@ the pump and of leaks, dragging and the saved stars. So is the rest of the coach
 - From a generated mess, in any job and with sweeps in it, the coach reaches the end or a dry tub
   with no halt and no further spill. If there's water and room enough, it loses no more wine than
   the mess left in the line or in a wrong tank.
-- It slows the pump before a move that can't wait. That's tested only for someone who has followed
-  it from the start, and REVIEWS.md has a case where it fails after a spill of sediment.
+- It warns before each stop that mustn't be late, and at no other time, from any generated mess.
+- It slows the pump before any other move that can't wait. That's tested only for someone who has
+  followed it from the start.
 
 ## What the brief left open
 
@@ -181,6 +181,9 @@ the pump and of leaks, dragging and the saved stars. So is the rest of the coach
 - The tub is never a place for wine, even if it starts empty.
 - Of several open valves with no hose, the coach names the one that's been so for longest, even if
   only another is pouring. Once the water has run out, it names only one that's pouring.
+- A stop mustn't be late if any of the next 5 L would be the job's wine, drawn into an unrinsed
+  line. The coach runs the last 5 L before such a stop at 1 L a second, or all if there are fewer,
+  and says to be ready to stop, and why. It adds that to any other move that it advises meanwhile.
 - The coach ends a rinse once the hoses hold enough water, since that comes out ahead of the wine.
 - When the tub has no water left, and a rinse or a push with water is still to come, the coach says
   to go back by Undo or Start over. It highlights Undo, once any leak is closed and the pump is off.

@@ -1,5 +1,5 @@
 // The coach's advice, in words.
-import ./rules/coach { Advice, Stage, advice, is_sediment_nearly_off }
+import ./rules/coach { Advice, Stage, advice, is_urgent_stop_near }
 import ./rules/exercise { Exercise }
 import ./rules/fitting { End, Valve }
 import ./rules/move { Move }
@@ -20,22 +20,35 @@ pub fn shown_advice(exercise: Exercise) -> Advice {
 
 pub fn in_words(given: Advice, exercise: Exercise) -> Text {
   if given.is_out_of_water { return out_of_water(given.move) }
-  move = given.move else return while_pumping(given.stage, exercise)
+  is_stop_near = given.move != :stop_pump and is_urgent_stop_near(exercise)
+  move = given.move else {
+    return if is_stop_near {
+      warning_to_stop(exercise)
+    } else {
+      while_pumping(given.stage, exercise)
+    }
+  }
+
+  words = move_in_words(move, given.stage, exercise)
+  if is_stop_near { "{words} Then be ready to stop, as the line needs a rinse." } else { words }
+}
+
+fn move_in_words(move: Move, stage: Stage, exercise: Exercise) -> Text {
   wine = exercise.job.wine.label
   match move {
     :check(vessel) => "Check {vessel.label}, on the board above it. You need to know what each tank holds, and how much room it has."
     :couple(end, valve) =>
-      "Move the {end.label} to {valve.label}. {reason_to_couple(end, valve, given.stage)}"
+      "Move the {end.label} to {valve.label}. {reason_to_couple(end, valve, stage)}"
     :uncouple(end, _) => "Hang the {end.label} on its stand, out of the way."
     :open_valve(valve) => "Open {valve.label}. Its handle turns green, in line with the pipe."
-    :close_valve(valve) => "Close {valve.label}. {reason_to_close(valve, given.stage, exercise)}"
+    :close_valve(valve) => "Close {valve.label}. {reason_to_close(valve, stage, exercise)}"
     :open_vent(vessel) =>
       "Open {vessel.label}'s vent, on top. A tank has to breathe as its level changes."
     :close_vent(vessel) => "Close {vessel.label}'s vent, to keep air and flies out."
     :turn(:tank) => "The {wine} is next out. Turn the lever to the tank now!"
     :turn(:drain) => "What's next out isn't your {wine}. Turn the lever to the drain now!"
     :start_pump | :nudge => "Start the pump, and watch the sight glass."
-    :stop_pump => "Stop the pump. {reason_to_stop(given.stage, exercise)}"
+    :stop_pump => "Stop the pump. {reason_to_stop(stage, exercise)}"
     :sweep => panic("the coach never advises sweeping")
     :finish => "Everything is closed. Finish the job, and see how it went."
   }
@@ -85,14 +98,20 @@ fn reason_to_stop(stage: Stage, exercise: Exercise) -> Text {
   }
 }
 
+fn warning_to_stop(exercise: Exercise) -> Text {
+  wine = exercise.job.wine.label
+  vessel = exercise.setup.intake?.vessel else panic("the warning is about the intake's tank")
+  if vessel == exercise.job.source and exercise.cellar.next_drawn(exercise.setup) == :sediment {
+    return "The sediment is nearly off. Be ready to stop the pump, since the last of the {wine} needs another rinse."
+  }
+
+  "Be ready to stop the pump, since a late stop would draw {wine} from {vessel.label} into an unrinsed line."
+}
+
 fn while_pumping(stage: Stage, exercise: Exercise) -> Text {
   wine = exercise.job.wine.label
   if stage == :rinse {
     return "Water is pushing out whatever was in the hoses. Let it run, since a rinse is {exercise.job.line_liters()} L in a row."
-  }
-
-  if is_sediment_nearly_off(exercise) {
-    return "The sediment is nearly off. Be ready to stop the pump, since the last of the {wine} needs another rinse."
   }
 
   if exercise.setup.lever == :drain {

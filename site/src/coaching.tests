@@ -1,7 +1,7 @@
 import ./rules/coach { needs_care }
 import ./rules/fitting { Lever }
-import ./rules/helpers { connect, pump }
-import ./rules/job { jobs }
+import ./rules/helpers { connect, pump, spill }
+import ./rules/job { first_racking, jobs }
 import ./rules/own_job { Entries, job_of }
 import ./rules/samples { Seed, grown }
 
@@ -54,7 +54,12 @@ fn expect_fair_warning(edit exercise: Exercise) {
   while exercise.status == :pumping and advice(exercise).move != :stop_pump {
     given = shown_advice(exercise)
     words = in_words(given, exercise)
-    moments.push((liters, needs_care(exercise) and words.contains("ready to stop")))
+
+    // Once the water has run out, the coach says only to make things safe and go back.
+    if not given.is_out_of_water {
+      moments.push((liters, needs_care(exercise) and words.contains("ready to stop")))
+    }
+
     if words.contains("sediment") {
       expect exercise.cellar.next_drawn(exercise.setup) == :sediment
     }
@@ -88,4 +93,37 @@ test "whatever the helper did, the coach warns of just those stops that mustn't 
   var exercise = Exercise(job)
   for mishap in mishaps { commit(edit exercise, mishap) }
   expect_fair_warnings(exercise)
+}
+
+// The advice after each liter or move, from here until the pump has to stop.
+fn words_until_stop(take start: Exercise) -> List<Text> {
+  var exercise = start, said = List<Text>()
+  while advice(exercise).move != :stop_pump {
+    said.push(in_words(shown_advice(exercise), exercise))
+    heed(edit exercise)
+  }
+
+  said
+}
+
+// The first job with this much sediment left, followed until the pump starts to draw that off.
+fn drawing_sediment(liters: Int) -> Exercise {
+  var exercise = Exercise(first_racking())
+  spill(edit exercise, :bottom_1, 30 - liters)
+  while exercise.setup.intake != :bottom_1 or exercise.status != :pumping { heed(edit exercise) }
+  exercise
+}
+
+const sediment_warning = "The sediment is nearly off. Be ready to stop the pump, since the last of the Pinot Noir needs another rinse."
+
+test "with fewer than 5 L before the wine, all of them are warned of" {
+  expect words_until_stop(drawing_sediment(3)) == List<Text>.filled(3, sediment_warning)
+}
+
+test "a turn of the lever that's due in the last 5 L doesn't hide the warning" {
+  expect words_until_stop(drawing_sediment(29))[27..] == [
+    sediment_warning,
+    "What's next out isn't your Pinot Noir. Turn the lever to the drain now! Then be ready to stop, as the line needs a rinse.",
+    sediment_warning,
+  ]
 }

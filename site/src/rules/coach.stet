@@ -7,7 +7,11 @@ import ./liquid { Liquid, liters_of }
 import ./loss { last_uncovering }
 import ./move { Move }
 import ./rinse { Lining, follows_the_rule, is_lining_of, is_rinsed_for }
-import ./tank { Tap, heel }
+import ./tank { Tap }
+
+// The liters that are warned of before an urgent stop, and those that a late stop may still draw.
+const warning_liters = 5
+const late_liters = 5
 
 pub table Stage | label: Str {
   check         | "Check"
@@ -73,19 +77,48 @@ pub fn needs_care(exercise: Exercise) -> Bool {
   is_nearly_full = exercise.setup.receiving() is some(valve)
     and exercise.cellar.tank(valve.vessel).room() < glass_liters
   is_nearly_full
-    or is_sediment_nearly_off(exercise)
+    or is_urgent_stop_near(exercise)
     or change_ahead(exercise.cellar) is not none
     or advice(exercise).move is not none
 }
 
-// If a job has wine below its racking valve, the sediment is drawn off first. The pump has to stop
-// before that wine follows it, and the glass gives no warning of that.
-pub fn is_sediment_nearly_off(exercise: Exercise) -> Bool {
-  job = exercise.job
-  exercise.setup.intake == valve_of(job.source, :bottom)
-    and job.cellar.tank(job.source).amount(:sediment) < heel
-    and exercise.cellar.tank(job.source).amount(job.wine) > 0
-    and 0 < exercise.cellar.tank(job.source).amount(:sediment) < glass_liters
+// Whether the coach will say to stop within the warning's liters, and a late stop would draw the
+// job's wine into an unrinsed line. The glass can't show that coming, so the coach plays it out.
+pub fn is_urgent_stop_near(exercise: Exercise) -> Bool {
+  if exercise.status != :pumping or not may_draw_unrinsed_soon(exercise) { return false }
+  var later = copy exercise, liters = 0
+  while later.status == :pumping {
+    match advice(later).move {
+      some(:stop_pump) => return draws_unrinsed_if_late(later)
+      some(move) => later.make(move)
+      none if liters == warning_liters => return false
+      none => {
+        later.run_pump()
+        liters += 1
+      }
+    }
+  }
+
+  false
+}
+
+// This spares playing ahead at most liters. What's in a tank tells what it will give, unless the
+// outlet feeds that same tank.
+fn may_draw_unrinsed_soon(exercise: Exercise) -> Bool {
+  valve = exercise.setup.intake else return false
+  supply = exercise.cellar.tank(valve.vessel).all_at(valve.tap)
+  exercise.setup.outlet?.vessel == valve.vessel
+    or not stays_rinsed(supply[..min(warning_liters + late_liters, supply.size)], exercise)
+}
+
+fn draws_unrinsed_if_late(take exercise: Exercise) -> Bool {
+  var late = exercise
+  for _ in 0..late_liters {
+    if late.cellar.next_drawn(late.setup) == late.job.wine and needs_rinse(late) { return true }
+    late.run_pump()
+  }
+
+  false
 }
 
 fn stage_of(exercise: Exercise) -> Stage {
