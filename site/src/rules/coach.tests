@@ -288,6 +288,21 @@ test "sediment from a bottom valve can do the pushing, if the learner has the in
   expect liters_with(exercise, :racked) == 200 and exercise.status == :finished
 }
 
+test "the outlet isn't sent to the valve where the intake is drawing sediment for the push" {
+  // Tank 2 gets 10 L of sediment, and all the wine but what's in the hoses goes down the drain.
+  var exercise = primed(first_racking(), :bottom_2)
+  draw_from(edit exercise, :bottom_1)
+  run(edit exercise, 28)
+  make_all(edit exercise, [:turn(:tank)])
+  run(edit exercise, 10)
+  make_all(edit exercise, [:turn(:drain)])
+  run(edit exercise, 164)
+  make_all(edit exercise, [:close_valve(:bottom_2), :uncouple(:outlet, :bottom_2)])
+  draw_from(edit exercise, :bottom_2)
+  obey(edit exercise)
+  expect exercise.status == :finished and exercise.cellar.tank(:two).amount(:pinot) == 28
+}
+
 test "a liter of sediment in the line calls for water, though there's sediment to push with" {
   var exercise = primed(deep_sediment(), :bottom_1)
   waste_water(edit exercise, 0)
