@@ -12,7 +12,9 @@ type Mishap = pipe(Valve, Valve, Lever, Liters) | pour(Valve, u8) | heed_coach(u
 type Mishaps = List<Mishap> where it.size <= 8
 
 fn heed(edit exercise: Exercise) {
-  if advice(exercise).move is some(move) { exercise.make(move) } else { exercise.run_pump() }
+  move = advice(exercise).move else return exercise.run_pump()
+  expect exercise.allows(move)
+  exercise.make(move)
 }
 
 fn commit(edit exercise: Exercise, mishap: Mishap) {
@@ -28,7 +30,7 @@ fn commit(edit exercise: Exercise, mishap: Mishap) {
       for _ in 0..liters { exercise.run_leak(valve) }
     }
     :heed_coach(steps) => for _ in 0..steps {
-      if advice(exercise).move != :finish { heed(edit exercise) }
+      if not exercise.is_over() and advice(exercise).move != :finish { heed(edit exercise) }
     }
   }
 }

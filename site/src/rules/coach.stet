@@ -51,6 +51,11 @@ pub fn advice(exercise: Exercise) -> Advice {
     result.move is some(:close_valve(valve)) and is_bare_and_open(exercise.setup, valve)
   }
 
+  // The move that's advised can be made.
+  claim if result.move is some(move) and not exercise.is_over() and not job.receivers().has(:tub) {
+    exercise.allows(move)
+  }
+
   claim result.move != :sweep
 
   // It's left in the hoses only if no tank has room for it.
