@@ -129,6 +129,8 @@ runs on until you stop it, so wine can still be lost by following the coach a se
 - It says that the water has run out only if the tub has none. It then advises no move but closing a
   leaking valve or stopping the pump. That it says so at once, and only if the job needs more water,
   is only tested.
+- The move that it advises can be made. (The proof leaves out a job that keeps its wine in the water
+  tub, which none does.)
 - It never advises sweeping. That a sweep doesn't change its advice is only tested.
 
 Then own jobs:

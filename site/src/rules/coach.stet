@@ -171,7 +171,8 @@ fn plan(exercise: Exercise, stage: Stage) -> Plan? {
   if stage == :close { return none }
   intake = try intake_for(exercise, stage)
   is_wine_due = next_out(exercise.cellar) == exercise.job.wine
-  Plan { intake, outlet: try outlet_for(exercise), lever: if is_wine_due { :tank } else { :drain } }
+  outlet = try outlet_for(exercise, intake)
+  Plan { intake, outlet, lever: if is_wine_due { :tank } else { :drain } }
 }
 
 fn intake_for(exercise: Exercise, stage: Stage) -> Valve? {
@@ -183,10 +184,14 @@ fn intake_for(exercise: Exercise, stage: Stage) -> Valve? {
   if has_water(exercise) { :water } else { valve_of(exercise.job.source, :racking) }
 }
 
-fn outlet_for(exercise: Exercise) -> Valve? {
+fn outlet_for(exercise: Exercise, intake: Valve) -> Valve? {
   if is_aimed(exercise) { return exercise.setup.outlet }
   roomiest = try exercise.job.receivers().max_by(vessel => exercise.cellar.tank(vessel).room())
-  if exercise.cellar.tank(roomiest).room() > 0 { valve_of(roomiest, :bottom) } else { none }
+  if exercise.cellar.tank(roomiest).room() == 0 { return none }
+
+  // The intake may be at the bottom of that tank, drawing stray sediment for the push.
+  is_bottom_taken = intake != :water and intake == valve_of(roomiest, :bottom)
+  valve_of(roomiest, if is_bottom_taken { :racking } else { :bottom })
 }
 
 // Whether the outlet is on a tank that may take the wine and has room, for all of it if any has.
