@@ -106,3 +106,10 @@ test "after a spill of sediment, the lesson goes by what's left and the help by 
   push_and_finish(tab)
   expect_left(tab, 10, "{bottom_valve} {second_rinse}")
 }
+
+test "the help tells of the bottom valve just if some wine begins below the racking valve" {
+  sediment = each(0, 1, 29, 30, 31, 100)
+  said = help_on_racking(open_small_job(sediment))
+  expect said.contains(bottom_valve) == (sediment < 30)
+  expect said.contains(second_rinse) == (0 < sediment < 30)
+}

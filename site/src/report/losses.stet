@@ -23,7 +23,7 @@ pub view Losses(exercise: Exercise) {
     for finding in @found {
       <article class="panel">
         <h3><Swatch liquid={finding.loss.liquid}/> {what_happened(finding, exercise.job)}</h3>
-        <p class="muted">{lesson(finding.loss, exercise.job)}</p>
+        <p class="muted">{lesson(finding.loss, exercise)}</p>
         <Cause exercise={exercise} step={finding.loss.step}/>
       </article>
     }

@@ -1,5 +1,6 @@
 // How the debrief words each kind of loss.
 import ../rules/debrief { Finding }
+import ../rules/exercise { Exercise }
 import ../rules/job { Job }
 import ../rules/loss { Loss }
 
@@ -19,7 +20,8 @@ pub fn what_happened(finding: Finding, job: Job) -> Text {
   }
 }
 
-pub fn lesson(loss: Loss, job: Job) -> Text {
+pub fn lesson(loss: Loss, exercise: Exercise) -> Text {
+  job = exercise.job
   is_other_wine = loss.liquid != job.wine and job.is_precious(loss.liquid)
   match loss.harm {
     :leaked(_) =>

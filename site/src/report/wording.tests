@@ -1,10 +1,16 @@
-import ../rules/job { first_racking }
+import ../rules/debrief { all_losses }
+import ../rules/fitting { Valve }
+import ../rules/helpers { after, make_all, spill }
+import ../rules/job { first_racking, jobs }
 import ../rules/liquid { Liquid }
 import ../rules/loss { Harm }
+import ../rules/own_job { job_of }
+import ../rules/samples { Seed, grown }
 
 fn told(harm: Harm, liquid: Liquid) -> Text {
   loss = Loss { harm, liquid, step: 0 }
-  "{what_happened(Finding { loss, liters: 4 }, first_racking())}. {lesson(loss, first_racking())}"
+  exercise = after(first_racking(), [:nudge])
+  "{what_happened(Finding { loss, liters: 4 }, exercise.job)}. {lesson(loss, exercise)}"
 }
 
 test "each loss is told with the lesson that fits its liquid" {
@@ -24,4 +30,25 @@ test "each loss is told with the lesson that fits its liquid" {
       + "hoses before the wine. Sediment or another wine in the line calls for another rinse."
   expect told(:left_in_hoses, :pinot)
     .starts_with("4 L of Pinot Noir was left in the hoses. Follow the wine")
+}
+
+type Spill = Int where 0 <= it <= 40
+
+test "the lesson for wine left in the tank fits what its valves would give" (
+  seed: Seed,
+  liters: Spill,
+) {
+  job = jobs.get(each(0..=jobs.size)) else job_of(grown(seed))
+  var exercise = Exercise(job)
+  bottom = Valve.all.first_where(it => it.vessel == job.source and it.tap == :bottom)
+  spill(edit exercise, bottom else panic("no valve"), liters)
+  make_all(edit exercise, [:finish])
+  left = all_losses(exercise).first_where(loss => loss.harm == :left_in_tank)
+  said = lesson(left else panic("no wine is left"), exercise)
+
+  tank = exercise.cellar.tank(job.source)
+  is_in_reach = tank.all_at(:racking).count(it => it == job.wine) == tank.amount(job.wine)
+  expect said.contains("Keep pumping") == is_in_reach
+  expect said.contains("bottom valve") == not is_in_reach
+  expect said.contains("rinse") == (not is_in_reach and tank.next_at(:bottom) == :sediment)
 }
