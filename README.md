@@ -174,6 +174,9 @@ the pump and of leaks, dragging and the saved stars. So is the rest of the coach
   together. Their couplings don't drip, and nothing siphons through a stopped pump.
 - An open valve with no hose pours 5 L a second. A full tank overflows from the top.
 - A racking valve draws from the surface, down to the last 30 L. A bottom valve draws sediment first.
+- So with under 30 L of sediment, the last wine takes the bottom valve, and if there's any sediment,
+  a second rinse. The help says so by the sediment that the job begins with, and the lesson for wine
+  that's left in the tank by the sediment at the finish.
 - A pump with nothing to draw cuts out, which isn't a fault.
 - The line is rinsed for a wine once as many liters of water in a row as the job's two hoses hold
   have come out of its far end, and until sediment or another wine does. Stopping the pump or

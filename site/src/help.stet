@@ -3,9 +3,11 @@ import widgets/dialog
 import widgets/shortcuts
 import ./keys
 import ./session
+import ./words { how_to_reach_last_wine }
 
 pub view Help() {
-  live line_liters = session.exercise.job.line_liters()
+  live job = session.exercise.job
+  live line_liters = @job.line_liters()
 
   <button
     class="ghost icon"
@@ -34,6 +36,7 @@ pub view Help() {
         <li>
           <b>"Rack. "</b>
           "Move the intake to the wine's racking valve. Open both vents and both valves, and pump. Turn the lever to the tank when wine is next out."
+          if how_to_reach_last_wine(@job.cellar.tank(@job.source)) is some(how) { " {how}" }
         </li>
         <li>
           <b>"Push. "</b>

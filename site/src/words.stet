@@ -1,6 +1,6 @@
 // Sentences about the cellar.
 import ./rules/setup { Hazard }
-import ./rules/tank { Tank }
+import ./rules/tank { Tank, heel }
 
 pub fn capitalized(text: Str) -> Text {
   first = text.first_bytes(1)
@@ -12,6 +12,15 @@ expect capitalized("the tub") == "The tub" and capitalized("") == ""
 pub fn contents_of(tank: Tank) -> Text {
   if tank.liters.is_empty() { return "Empty" }
   tank.contents().map(((liquid, liters)) => "{liters} L {liquid.label}").join(", ")
+}
+
+// How to get the wine that lies below the racking valve, if there's too little sediment to lift it.
+pub fn how_to_reach_last_wine(tank: Tank) -> Text? {
+  sediment = tank.amount(:sediment)
+  if sediment >= heel { return none }
+  reach = "The racking valve leaves the last {heel} L, and the bottom valve gives the remaining wine."
+  if sediment == 0 { return reach }
+  "{reach} The sediment comes out first, and goes to the drain. Then rinse the line again, before you draw that wine. Have the lever on the tank just while wine is next out."
 }
 
 pub fn explanation_of(hazard: Hazard) -> Text {

@@ -3,6 +3,7 @@ import ../rules/debrief { Finding }
 import ../rules/exercise { Exercise }
 import ../rules/job { Job }
 import ../rules/loss { Loss }
+import ../words { how_to_reach_last_wine }
 
 pub fn what_happened(finding: Finding, job: Job) -> Text {
   amount = "{finding.liters} L of {finding.loss.liquid.label}"
@@ -27,7 +28,8 @@ pub fn lesson(loss: Loss, exercise: Exercise) -> Text {
     :leaked(_) =>
       "Couple a hose before you open a valve, and close the valve before you take it off."
     :overflowed(_) => "Check a tank's room first, and stop the pump when it's full."
-    :left_in_tank => "Keep pumping until there's nothing in the tank but sediment."
+    :left_in_tank => how_to_reach_last_wine(exercise.cellar.tank(job.source))
+      else "Keep pumping until there's nothing in the tank but sediment."
     _ if is_other_wine => "That wine was no part of this job. Check a tank before you draw from it."
     :drained =>
       "The lever was on the drain when the wine reached it. Slow down as the color changes."
