@@ -199,3 +199,46 @@ test "wine in the wrong tank, through an unrinsed line and left behind is each t
     "Step 19: Finished the job",
   ]
 }
+
+const wrong_tank_step = "Step 1: Coupled the intake hose to Tank 1's racking valve"
+const wrong_tank_lesson = "That Chardonnay was drawn from Tank 1, but the tank to rack is Tank 2. Check which tank the intake is on before you pump."
+
+// A tight fit, with the intake on the Chardonnay that's meant to stay where it is.
+fn open_on_wrong_tank() -> BrowserTab {
+  tab = open_tab("/")
+  tab.click("A tight fit")
+  couple(tab, "intake", "Tank 1's racking valve")
+  for label in ["Tank 1's racking valve", "Tank 1's vent"] { tab.click(label) }
+  tab
+}
+
+test "the job's kind of wine from the wrong tank is blamed on the intake, in the drain or spilled" {
+  set_time_limit(2m)
+  is_spilled = each(false, true)
+  tab = open_on_wrong_tank()
+  pump(tab, 28)
+  if is_spilled { tab.click("Lever to tank") }
+  pump(tab, 12)
+  tab.click("Finish job")
+  fate = if is_spilled { "was pumped onto the floor" } else { "went down the drain" }
+  expect tab.texts(css(".losses h3"))[0] == "12 L of Chardonnay {fate}"
+  expect tab.texts(css(".cause"))[0] == wrong_tank_step
+  expect tab.texts(css(".losses article .muted"))[0] == wrong_tank_lesson
+}
+
+test "wine from the wrong tank and from the right one are told apart, in one run to the drain" {
+  set_time_limit(2m)
+  tab = open_on_wrong_tank()
+  pump(tab, 10)
+  move_hose(tab, "intake", "Tank 1's racking valve", "Tank 2's racking valve")
+  tab.click("Tank 2's vent")
+  pump(tab, 33)
+  tab.click("Finish job")
+  expect tab.texts(css(".losses h3"))[..2]
+    == ["10 L of Chardonnay went down the drain", "5 L of Chardonnay went down the drain"]
+  expect tab.texts(css(".cause"))[..2] == [wrong_tank_step, "Step 11: Started the pump"]
+  expect tab.texts(css(".losses article .muted"))[..2] == [
+    wrong_tank_lesson,
+    "The lever was on the drain when the wine reached it. Slow down as the color changes.",
+  ]
+}
