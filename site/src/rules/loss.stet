@@ -237,7 +237,7 @@ pub spec fn is_behind(
 ) -> Bool {
   opaque
 
-  if inlet is some(coupling) and is_wrongly_drawn(harm, liquid, job) {
+  if inlet is some(coupling) and is_wrongly_drawn(harm, liquid, log[coupling].move, job) {
     at == coupling
   } else if log.any(step => is_wrong_aim(step.move, harm, liquid, job)) {
     is_last(at, log, move => is_wrong_aim(move, harm, liquid, job))
@@ -248,11 +248,16 @@ pub spec fn is_behind(
   }
 }
 
-// Whether the mistake was to let this liquid into the line at all.
-spec fn is_wrongly_drawn(harm: Harm, liquid: Liquid, job: Job) -> Bool {
+// Whether the mistake was to let this liquid into the line at all, by this coupling.
+spec fn is_wrongly_drawn(harm: Harm, liquid: Liquid, coupling: Move, job: Job) -> Bool {
+  is_from_other_tank = coupling is :couple(:intake, valve)
+    and valve.vessel is :one | :two | :three
+    and valve.vessel != job.source
   harm is not :leaked(_) | :left_in_tank | :left_in_hoses
     and job.is_precious(liquid)
-    and (liquid != job.wine or harm == :unrinsed)
+    and (liquid != job.wine
+      or harm == :unrinsed
+      or (is_from_other_tank and harm is :drained | :spilled))
 }
 
 spec fn is_wrong_aim(move: Move, harm: Harm, liquid: Liquid, job: Job) -> Bool {

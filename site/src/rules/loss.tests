@@ -1,5 +1,6 @@
 import ./cellar { Cellar }
 import ./exercise { Exercise }
+import ./fitting { Lever }
 import ./helpers { Event, after, draw_from, make_all, play, primed, pump, run }
 import ./job { deep_sediment, first_racking, jobs, night_shift, tight_fit }
 import ./liquid { volume }
@@ -407,4 +408,49 @@ test "each coupling to the wrong tank is blamed for just the liters that it drew
   draw_from(edit exercise, :water)
   run(edit exercise, 28)
   expect exercise.losses.map(loss => Int(loss.step)) == expected
+}
+
+type Sip = Int where 0 <= it <= 8
+type Sips = List<(Valve, Sip)> where it.size <= 8
+
+test "the job's wine that's pumped away is blamed on the intake just if it's from another tank" (
+  sips: Sips,
+  lever: Lever,
+) {
+  // Tank 3 and the tub get some of the Chardonnay too, and then the outlet is left loose.
+  var exercise = primed(tight_fit(), :bottom_3)
+  make_all(edit exercise, [:turn(:tank), :open_vent(:one)])
+  run(edit exercise, 50)
+  make_all(edit exercise, [
+    :uncouple(:outlet, :bottom_3), :couple(:outlet, :water), :open_valve(:water),
+  ])
+  run(edit exercise, 20)
+  make_all(edit exercise, [
+    :uncouple(:outlet, :water), :close_valve(:water), :close_valve(:bottom_3),
+  ])
+  exercise.make(:turn(lever))
+  before = exercise.losses.size
+
+  // For each liter of wine that's in the line or drawn, the coupling to blame, if it's one.
+  var expected = List<Int?>.filled(28, none)
+  for (valve, liters) in sips {
+    draw_from(edit exercise, valve)
+    coupling: Int? = if valve.vessel is :one | :three { exercise.log.size - 2 } else { none }
+    for _ in 0..liters {
+      if exercise.cellar.next_drawn(exercise.setup) == :chardonnay { expected.push(coupling) }
+      exercise.make(:nudge)
+    }
+  }
+
+  draw_from(edit exercise, :racking_2)
+  run(edit exercise, 28)
+  lost = exercise.losses[before..].filter(loss => loss.liquid == :chardonnay)
+  expect lost.size == expected.size
+  for at, loss in lost {
+    if expected[at] is some(coupling) {
+      expect loss.step == coupling
+    } else {
+      expect exercise.log[loss.step].move is :nudge | :start_pump
+    }
+  }
 }
