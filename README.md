@@ -206,6 +206,9 @@ the pump and of leaks, dragging and the saved stars. So is the rest of the coach
   liter. But if such another wine has strayed into a tank and is drawn from there, it's a coupling
   that was blamed for sending it there. If several couplings sent it, the last is blamed. For the
   job's wine in a wrong tank, it's the outlet's last coupling to that tank.
+- If the job's kind of wine is drawn from one of the three tanks that isn't the one to rack, and is
+  pumped down the drain or out of a loose outlet, the intake's coupling that drew that very liter is
+  blamed. The lesson names both tanks. That goes for wine that had already been racked, too.
 - Any other loss is blamed on the move that last set that liquid flowing. For a leak, that's opening
   the valve or taking its hose off. For the pump, it's a start, a liter pumped or a turn of the
   lever, or moving the outlet if that sent the liquid where it went. An overflow is traced by the

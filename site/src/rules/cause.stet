@@ -20,10 +20,11 @@ pub spec fn could_cause(move: Move, loss: Loss, job: Job) -> Bool {
       harm == :unrinsed or harm == :contaminated(valve.vessel) or harm == :overflowed(valve.vessel)
 
     // What overflows needn't be what was drawn. The job's wine can be drawn with no rinse from any
-    // tank that it has got to.
+    // tank that it has got to, and thrown away from one that it should have stayed in.
     :couple(:intake, valve) => is_by_pump
       and (harm is :overflowed(_)
         or (harm == :unrinsed and loss.liquid == job.wine)
+        or (harm is :drained | :spilled and loss.liquid == job.wine and valve != :water)
         or job.cellar.tank(valve.vessel).liters.has(loss.liquid))
     :uncouple(end, valve) => harm == :leaked(valve) or (end == :outlet and harm == :spilled)
     :open_valve(valve) => harm == :leaked(valve)

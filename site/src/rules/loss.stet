@@ -188,10 +188,17 @@ fn wrong_coupling(harm: Harm, liquid: Liquid, inlet: Size?, job: Job, log: [Step
   if liquid != job.wine { return inlet }
   match harm {
     :unrinsed => inlet
+    :drained | :spilled if wrong_source(log[try inlet].move, job) is not none => inlet
     :contaminated(vessel) => last_aiming(vessel, log)
     :overflowed(vessel) if job.is_wrong_tank(vessel) => last_aiming(vessel, log)
     else => none
   }
+}
+
+// The tank that this move put the intake on, if it's one of the three and not the one to rack.
+pub fn wrong_source(move: Move, job: Job) -> Vessel? {
+  :couple(:intake, valve) = move else return none
+  if valve.vessel == :tub or valve.vessel == job.source { none } else { valve.vessel }
 }
 
 fn last_aiming(vessel: Vessel, log: [Step]) -> Size? {
