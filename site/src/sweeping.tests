@@ -1,7 +1,7 @@
 // Sweeping the floor on the page. rules/sweep.tests has more of what it forgives.
 import test_tabs { BrowserTab, css, open_blank_tab, open_tab, wait }
 import ./page_helpers {
-  earn_three_stars, open_uncoached, rack, set_up, spill, start_rinsing, tally,
+  couple, earn_three_stars, open_uncoached, pump, rack, set_up, spill, start_rinsing, tally,
 }
 
 with test_tabs
@@ -36,6 +36,19 @@ test "swept water leaves no puddle and no finding, and is in the drain's row" {
   expect tab.texts(css(".steps li"))[..3]
     == ["Opened the water valve", "Closed the water valve", "Swept the floor"]
   expect rows_from(tab, "Water 240 240")[1..] == ["Tub 240 174", "Hoses 0 28", "Drain 0 38"]
+}
+
+test "after the old rosé is spilled and swept, the debrief doesn't say that no wine was spilled" {
+  set_time_limit(2m)
+  tab = open_uncoached()
+  couple(tab, "intake", "the water valve")
+  for label in ["Lever to tank", "The water valve"] { tab.click(label) }
+  pump(tab, 30)
+  expect tally(tab) == ["0 L", "30 L"]
+  tab.click(sweep)
+  earn_three_stars(tab)
+  expect tab.texts(css(".losses .panel"))
+    == ["Nothing that counts. You swept up what you spilled, and no tank's wine was lost."]
 }
 
 test "one Undo takes a sweep back, and the spill counts again" {

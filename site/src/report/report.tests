@@ -12,6 +12,8 @@ test "a job done right loses nothing" {
   expect tab.has_text(css(".verdict h2"), "Not a drop lost")
     and tab.count(css(".verdict .earned")) == 3
   expect tab.texts(css(".fates li")) == ["Racked: 200 L"] and tab.count(css(".cause")) == 0
+  expect tab.texts(css(".losses .panel"))
+    == ["Nothing. No wine was spilled, watered, mixed or left behind."]
 }
 
 test "two late switches are each traced to their step, and every liter is accounted for" {
