@@ -4,7 +4,7 @@ import ../rules/debrief { all_losses, findings, wine_swept }
 import ../rules/exercise { Exercise }
 import ../session
 import ../words { explanation_of }
-import ./wording { lesson, what_happened }
+import ./wording { all_clear, lesson, what_happened }
 
 pub view Losses(exercise: Exercise) {
   live found = findings(all_losses(exercise))
@@ -18,7 +18,7 @@ pub view Losses(exercise: Exercise) {
         <Cause exercise={exercise} step={exercise.log.size - 1}/>
       </article>
     } else if @found.is_empty() {
-      <p class="panel">"Nothing. No wine was spilled, watered, mixed or left behind."</p>
+      <p class="panel">{all_clear(exercise)}</p>
     }
     for finding in @found {
       <article class="panel">

@@ -5,6 +5,11 @@ import ../rules/job { Job }
 import ../rules/loss { Loss, wrong_source }
 import ../words { how_to_reach_last_wine }
 
+// What's said of a finished attempt that has no finding.
+pub fn all_clear(_exercise: Exercise) -> Str {
+  "Nothing. No wine was spilled, watered, mixed or left behind."
+}
+
 pub fn what_happened(finding: Finding, job: Job) -> Text {
   amount = "{finding.liters} L of {finding.loss.liquid.label}"
   match finding.loss.harm {

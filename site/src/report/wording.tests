@@ -1,6 +1,6 @@
 import ../rules/debrief { all_losses }
 import ../rules/fitting { Valve }
-import ../rules/helpers { after, make_all, spill }
+import ../rules/helpers { Event, after, make_all, play, spill }
 import ../rules/job { first_racking, jobs }
 import ../rules/liquid { Liquid }
 import ../rules/loss { Harm }
@@ -51,4 +51,18 @@ test "the lesson for wine left in the tank fits what its valves would give" (
   expect said.contains("Keep pumping") == is_in_reach
   expect said.contains("bottom valve") == not is_in_reach
   expect said.contains("rinse") == (not is_in_reach and tank.next_at(:bottom) == :sediment)
+}
+
+test "with no loss to show, the debrief says that nothing was spilled just if the floor stayed dry" (
+  events: List<Event>,
+) {
+  var exercise = Exercise(jobs[each(0..jobs.size)]), was_wet = false
+  for event in events {
+    play(edit exercise, event)
+    was_wet = was_wet or not exercise.cellar.floor.is_empty()
+    if exercise.losses.is_empty() {
+      expect all_clear(exercise).contains("No wine was spilled") == not was_wet
+      expect all_clear(exercise).contains("You swept up what you spilled") == was_wet
+    }
+  }
 }
