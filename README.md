@@ -34,6 +34,8 @@ over. It's one step, and one Undo takes it back. The coach never advises it.
 - A tank's wine is swept too, but **isn't forgiven**. Its finding stays as it was, blamed on the
   same step, and the debrief says why. The table and the bar have those liters in the drain.
 - A later spill counts until it's swept too. No finding that isn't about the floor changes.
+- A finished attempt with a sweep and no finding is told that nothing counts, and not that nothing
+  was spilled.
 
 **A question for the owner:** should swept wine be forgiven? The ticket for sweeping forgives any
 spill, but none of its cases sweeps a tank's wine, and it doesn't lift two older rules: a tank's

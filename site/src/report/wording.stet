@@ -6,7 +6,11 @@ import ../rules/loss { Loss, wrong_source }
 import ../words { how_to_reach_last_wine }
 
 // What's said of a finished attempt that has no finding.
-pub fn all_clear(_exercise: Exercise) -> Str {
+pub fn all_clear(exercise: Exercise) -> Str {
+  if exercise.log.any(step => step.move == :sweep) {
+    return "Nothing that counts. You swept up what you spilled, and no tank's wine was lost."
+  }
+
   "Nothing. No wine was spilled, watered, mixed or left behind."
 }
 
