@@ -37,11 +37,6 @@ over. It's one step, and one Undo takes it back. The coach never advises it.
 - A finished attempt with a sweep and no finding is told that nothing counts, and not that nothing
   was spilled.
 
-**A question for the owner:** should swept wine be forgiven? The ticket for sweeping forgives any
-spill, but none of its cases sweeps a tank's wine, and it doesn't lift two older rules: a tank's
-wine in the drain is a loss, and "Not a drop lost" means that the whole batch was racked. So those
-are kept. Otherwise a helper could pour the whole batch on the floor, sweep, and earn three stars.
-
 ## Own jobs
 
 "Set up a job" lets a winemaker enter tomorrow's racking, in whole liters, and send it to a helper.
@@ -169,6 +164,14 @@ the pump and of leaks, dragging and the saved stars. So is the rest of the coach
 - It warns before each stop that mustn't be late, and at no other time, from any generated mess.
 - It slows the pump before any other move that can't wait. That's tested only for someone who has
   followed it from the start.
+
+## Limits
+
+- The coach doesn't avoid a tank with a stray liquid. It may have the batch racked on top of one
+  while a clean tank stands empty.
+- On a phone that's held sideways, the coach's panel can hide what it points at.
+- On a phone that's held upright, a second tap on "Start pump" can take back a halt, since "Take
+  that step back" can appear in its place.
 
 ## What the brief left open
 
