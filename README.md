@@ -193,7 +193,8 @@ the pump and of leaks, dragging and the saved stars. So is the rest of the coach
   only another is pouring. Once the water has run out, it names only one that's pouring.
 - A stop mustn't be late if any of the next 5 L would be the job's wine, drawn into an unrinsed
   line. The coach runs the last 5 L before such a stop at 1 L a second, or all if there are fewer,
-  and says to be ready to stop, and why. It adds that to any other move that it advises meanwhile.
+  and says to be ready to stop, and why. It adds that to any other move that it advises meanwhile,
+  unless the water has run out.
 - The coach ends a rinse once the hoses hold enough water, since that comes out ahead of the wine.
 - When the tub has no water left, and a rinse or a push with water is still to come, the coach says
   to go back by Undo or Start over. It highlights Undo, once any leak is closed and the pump is off.

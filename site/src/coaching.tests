@@ -129,3 +129,37 @@ test "a turn of the lever that's due in the last 5 L doesn't hide the warning" {
     sediment_warning,
   ]
 }
+
+// The first job after these mishaps, followed until the coach has the pump running.
+fn pumping_after(mishaps: [Mishap]) -> Exercise {
+  var exercise = Exercise(first_racking())
+  for mishap in mishaps { commit(edit exercise, mishap) }
+  exercise.make(:stop_pump)
+  while exercise.status != :pumping { heed(edit exercise) }
+  exercise
+}
+
+test "the coach warns when the last of the tub's water has wine behind it" {
+  // The tub is emptied, and then gets 10 L of wine, with 8 L of water beneath it.
+  said = words_until_stop(pumping_after([
+    :pipe(:racking_1, :bottom_2, :drain, 10),
+    :pipe(:water, :bottom_2, :drain, 8),
+    :pipe(:racking_1, :bottom_2, :drain, 10),
+    :pour(:water, 232),
+    :pipe(:racking_1, :water, :tank, 18),
+  ]))
+  expect said.map(words => words.contains("would draw Pinot Noir from the water tub"))
+    == [false, false, false, true, true, true, true, true]
+}
+
+test "the coach warns of wine that has yet to reach the tank that the intake is on" {
+  // Tank 2 has only 4 L of sediment, and the last of the wine is 2 L from the end of the line.
+  said = words_until_stop(pumping_after([
+    :pipe(:bottom_1, :bottom_2, :drain, 28),
+    :pipe(:bottom_1, :bottom_2, :tank, 4),
+    :pipe(:bottom_1, :bottom_2, :drain, 24),
+    :pipe(:bottom_2, :racking_2, :drain, 0),
+    :pour(:bottom_1, 174),
+  ]))
+  expect said.size == 5 and said.all(words => words.contains("ready to stop"))
+}

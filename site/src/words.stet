@@ -18,7 +18,8 @@ pub fn contents_of(tank: Tank) -> Text {
 pub fn how_to_reach_last_wine(tank: Tank) -> Text? {
   sediment = tank.amount(:sediment)
   if sediment >= heel { return none }
-  reach = "The racking valve leaves the last {heel} L, and the bottom valve gives the remaining wine."
+  reach =
+    "The racking valve leaves the last {heel} L, and the bottom valve gives the remaining wine."
   if sediment == 0 { return reach }
   "{reach} The sediment comes out first, and goes to the drain. Then rinse the line again, before you draw that wine. Have the lever on the tank just while wine is next out."
 }

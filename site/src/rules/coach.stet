@@ -107,8 +107,8 @@ pub fn is_urgent_stop_near(exercise: Exercise) -> Bool {
   false
 }
 
-// This spares playing ahead at most liters. What's in a tank tells what it will give, unless the
-// outlet feeds that same tank.
+// A quick look, which usually spares playing ahead. What's in a tank tells what it will give,
+// unless the outlet feeds that same tank.
 fn may_draw_unrinsed_soon(exercise: Exercise) -> Bool {
   valve = exercise.setup.intake else return false
   supply = exercise.cellar.tank(valve.vessel).all_at(valve.tap)
