@@ -1,4 +1,5 @@
 import test_tabs { BrowserTab, becomes_true, css, open_tab, wait }
+import ./colors { color_of }
 import ./page_helpers {
   couple, earn_three_stars, follow_hint, follow_hints_until, open_uncoached, pump, spill,
   start_rinsing, tally,
@@ -23,6 +24,34 @@ test "the coach names the valve to move a hose to, and the stage" {
   follow_hint(tab)
   expect tab.has_text(css(".advice"), "Move the intake hose to Tank 1's racking valve.")
   expect tab.texts(css("[aria-current=step]")) == ["Rack"]
+}
+
+test "an outlet that's on the water valve is hung on its stand, and not sent to a tank" {
+  set_time_limit(2m)
+  tab = open_tab("/")
+  tab.click("Check Tank 2")
+  tab.click("Check Tank 3")
+  couple(tab, "outlet", "the water valve")
+  expect tab.texts(css(".advice")) == ["Hang the outlet hose on its stand, out of the way."]
+  earn_three_stars(tab)
+}
+
+test "the coach stops at a full tank in the night shift, whose hoses are black until the debrief" {
+  set_time_limit(4m)
+  tab = open_tab("/")
+  tab.click("The night shift")
+  tab.click("Coach me")
+  tab.click("Fast")
+  follow_hints_until(tab, "Tank 1 is full!")
+  expect tab.texts(css(".advice")) == ["Stop the pump. Tank 1 is full!"]
+  expect tab.texts(css(".board p"))[1..3] == ["320 L Pinot Noir", "132 L Pinot Noir, 38 L sediment"]
+  expect tab.count(css(".liter")) == 0 and tab.count(css("path[stroke='#0f0f11']")) == 2
+  earn_three_stars(tab)
+  rows = tab.texts(css(".accounts tbody tr"))
+  expect rows.has("Tank 3 0 160") and rows.has("Tub 240 192")
+  expect tab.count(css(".liter")) == 28
+  expect tab.count(css(".liter[stroke='{color_of(:water)}']")) == 20
+  expect tab.count(css(".liter[stroke='{color_of(:sediment)}']")) == 8
 }
 
 test "the coach slows the pump as a change nears, until it's switched off" {
@@ -123,6 +152,16 @@ test "the advice to close a valve, and its ring, stay while it pours by fits and
   }
 
   expect tally(tab)[1] == "5 L"
+}
+
+test "of two open valves with no hose, the older is closed first, though only the other pours" {
+  tab = open_tab("/")
+  tab.click("Tank 2's racking valve")
+  tab.click("Tank 1's racking valve")
+  wait(2100ms)
+  expect tally(tab) == ["0 L", "10 L"] and is_told_to_close(tab, "Tank 2's racking valve")
+  tab.click("Tank 2's racking valve")
+  expect is_told_to_close(tab, "Tank 1's racking valve")
 }
 
 test "once the tub has poured dry, the coach says to go back and not to close its valve" {

@@ -72,6 +72,18 @@ test "an edit that's refused or canceled changes nothing, and a new job is no ed
   expect own_listed(tab) == ["A ★☆☆", "Friday's Syrah ☆☆☆"]
 }
 
+test "an attempt that goes on after an edit has the old entries, and its stars aren't kept" {
+  set_time_limit(3m)
+  tab = open_tab("/")
+  for label in ["Set up a job", "Save and start", "Tank 1's vent"] { tab.click(label) }
+  change(tab, "Name", "Monday")
+  tab.click("Keep going")
+  earn_three_stars(tab)
+  expect tab.is_visible("Debrief · Our racking")
+  expect tab.texts(css(".summary")) == ["You racked 400 of 400 L of Pinot Noir."]
+  expect own_listed(tab) == ["Monday ☆☆☆"]
+}
+
 test "deleting asks first, while time stands still, and leaves another job's attempt alone" {
   tab = open_with([("A", 1), ("B", 2)])
   tab.click("A")

@@ -1,5 +1,5 @@
-import test_tabs { BrowserTab, css, role, wait }
-import ./page_helpers { couple, open_uncoached, start_rinsing, tally }
+import test_tabs { BrowserTab, css, open_tab, role, wait }
+import ./page_helpers { couple, open_uncoached, pump, start_rinsing, tally }
 
 with test_tabs
 
@@ -25,6 +25,19 @@ test "water follows the rosé down the hoses and into the glass" {
   expect colors(tab, ".hose-outlet .liter", "stroke", [3, 5, 6, 18]) == [rose, rose, water, water]
   for _ in 0..3 { tab.click("Pump 1 L") }
   expect tab.texts(css(".reading > *")) == ["Next out: water"]
+}
+
+test "dry hoses have air in the glass, and nothing leaves them until they're full" {
+  tab = open_tab("/")
+  tab.click("Deep sediment")
+  couple(tab, "intake", "the water valve")
+  tab.click("The water valve")
+  expect tab.texts(css(".reading > *")) == ["Next out: air"]
+  pump(tab, 23)
+  expect tab.texts(css(".reading > *")) == ["Next out: air", "water in 5 L"]
+  pump(tab, 5)
+  expect tab.texts(css(".reading > *")) == ["Next out: water"]
+  expect tab.texts(css(".board-tub p")) == ["212 L water"] and tally(tab) == ["0 L", "0 L"]
 }
 
 test "the pump runs at the speed that it shows" {

@@ -73,6 +73,13 @@ test "starting over stops the pump and any leak, and empties the hand" {
   expect tab.is_disabled("Undo")
 }
 
+test "starting over leaves the coach off, and puts back the speed and the checks" {
+  tab = open_uncoached()
+  for label in ["Fast", "Check Tank 2", "Start over", "Give it up"] { tab.click(label) }
+  expect not tab.is_checked("Coach me") and tab.attribute("Steady", "aria-pressed") == "true"
+  expect tab.is_visible("Check Tank 2")
+}
+
 test "starting over asks first after a halt, since that step can still be taken back" {
   tab = open_uncoached()
   start_rinsing(tab)

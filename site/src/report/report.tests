@@ -1,6 +1,6 @@
 import test_tabs { BrowserTab, css, open_tab, wait }
 import ../page_helpers {
-  couple, move_hose, place_of, pump, rack, open_uncoached, start_rinsing, tally,
+  couple, move_hose, place_of, pump, rack, rinse, open_uncoached, start_rinsing, tally,
 }
 
 with test_tabs
@@ -243,4 +243,44 @@ test "wine from the wrong tank and from the right one are told apart, in one run
     wrong_tank_lesson,
     "The lever was on the drain when the wine reached it. Slow down as the color changes.",
   ]
+}
+
+test "racked wine that's drawn out again and pumped away is blamed on the intake" {
+  set_time_limit(2m)
+  tab = open_uncoached()
+  rinse(tab, 28)
+  pump(tab, 28)
+  tab.click("Lever to tank")
+  pump(tab, 100)
+  tab.click("Lever to drain")
+  move_hose(tab, "intake", "Tank 1's racking valve", "Tank 2's racking valve")
+  pump(tab, 40)
+  tab.click("Finish job")
+  expect tab.count(css(".verdict .earned")) == 0
+  expect tab.texts(css(".summary")) == ["You racked 60 of 200 L of Pinot Noir."]
+  expect tab.texts(css(".losses h3")) == [
+    "28 L of Pinot Noir went down the drain",
+    "12 L of Pinot Noir went down the drain",
+    "72 L of Pinot Noir was left in Tank 1",
+    "28 L of Pinot Noir was left in the hoses",
+  ]
+  expect tab.texts(css(".cause"))[..2]
+    == ["Step 23: Started the pump", "Step 21: Coupled the intake hose to Tank 2's racking valve"]
+  expect tab.texts(css(".losses article .muted"))[1]
+    .starts_with("That Pinot Noir was drawn from Tank 2, but the tank to rack is Tank 1.")
+}
+
+test "wine that's pumped into the tub is blamed on the outlet, and is in the wrong tank" {
+  set_time_limit(2m)
+  tab = open_uncoached()
+  rinse(tab, 28)
+  pump(tab, 28)
+  move_hose(tab, "outlet", "Tank 2's bottom valve", "the water valve")
+  tab.click("Lever to tank")
+  pump(tab, 5)
+  tab.click("Finish job")
+  expect tab.texts(css(".losses h3"))[0] == "5 L of Pinot Noir went into the rinse water"
+  expect tab.texts(css(".cause"))[0] == "Step 17: Coupled the outlet hose to the water valve"
+  expect tab.texts(css(".fates li"))
+    == ["Still on its sediment: 167 L", "In the hoses: 28 L", "In the wrong tank: 5 L"]
 }
