@@ -1,9 +1,8 @@
 import ./rules/coach { needs_care }
 import ./rules/fitting { Lever }
-import ./rules/helpers { connect, pump, spill }
-import ./rules/job { first_racking, jobs }
-import ./rules/own_job { Entries, job_of }
-import ./rules/samples { Seed, grown }
+import ./rules/helpers { connect, let_flow, spill }
+import ./rules/job { first_racking }
+import ./rules/samples { Seed, each_job }
 
 type Liters = Int where 0 <= it <= 60
 
@@ -23,7 +22,7 @@ fn commit(edit exercise: Exercise, mishap: Mishap) {
       connect(edit exercise, from, to)
       exercise.make(:turn(lever))
       exercise.make(:start_pump)
-      pump(edit exercise, liters)
+      let_flow(edit exercise, liters)
     }
     :pour(valve, liters) => {
       exercise.make(:open_valve(valve))
@@ -91,8 +90,7 @@ test "whatever the helper did, the coach warns of just those stops that mustn't 
   seed: Seed,
 ) {
   set_time_limit(3m)
-  job = jobs.get(each(0..=jobs.size)) else job_of(Entries { ..grown(seed), water: 250 })
-  var exercise = Exercise(job)
+  var exercise = Exercise(each_job(seed))
   for mishap in mishaps { commit(edit exercise, mishap) }
   expect_fair_warnings(exercise)
 }

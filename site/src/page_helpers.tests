@@ -90,7 +90,7 @@ pub fn earn_three_stars(tab: BrowserTab) {
   expect tab.count(css(".verdict .earned")) == 3
 }
 
-// The ticket's job, as it's typed. Each entry is a field's label and its value.
+// Friday's Syrah from rules/samples.tests, as it's typed: each field's label and its value.
 pub const syrah_entries: List<(Text, Text)> = [
   ("Name", "Friday's Syrah"),
   ("Tank 1 capacity", "1000"), ("Tank 1 contents", "syrah"), ("Tank 1 liters", "800"),

@@ -4,8 +4,7 @@ import ../rules/helpers { Event, after, make_all, play, spill }
 import ../rules/job { first_racking, jobs }
 import ../rules/liquid { Liquid }
 import ../rules/loss { Harm }
-import ../rules/own_job { job_of }
-import ../rules/samples { Seed, grown }
+import ../rules/samples { Seed, each_job }
 
 fn told(harm: Harm, liquid: Liquid) -> Text {
   loss = Loss { harm, liquid, step: 0 }
@@ -38,7 +37,7 @@ test "the lesson for wine left in the tank fits what its valves would give" (
   seed: Seed,
   liters: Spill,
 ) {
-  job = jobs.get(each(0..=jobs.size)) else job_of(grown(seed))
+  job = each_job(seed)
   var exercise = Exercise(job)
   bottom = Valve.all.first_where(it => it.vessel == job.source and it.tap == :bottom)
   spill(edit exercise, bottom else panic("no valve"), liters)

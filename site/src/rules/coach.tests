@@ -1,9 +1,9 @@
 import ./debrief { all_losses, grade }
-import ./helpers { Event, after, draw_from, make_all, play, primed, run }
-import ./job { Job, deep_sediment, first_racking, jobs, night_shift }
+import ./helpers { Event, after, draw_from, make_all, play, primed, pump }
+import ./job { deep_sediment, first_racking, jobs, night_shift }
 import ./ledger { liters_with }
 import ./own_job { Entries, job_of }
-import ./samples { Seed, grown }
+import ./samples { Seed, each_job, grown }
 import ./tank { heel }
 
 fn water_left(exercise: Exercise) -> Int { exercise.cellar.tank(:tub).amount(:water) }
@@ -112,7 +112,7 @@ test "a little of the old rosé in the tub doesn't keep the coach from using its
     :couple(:outlet, :water), :open_valve(:water), :open_vent(:one), :turn(:tank),
   ])
   draw_from(edit exercise, :bottom_1)
-  run(edit exercise, 2)
+  pump(edit exercise, 2)
   obey(edit exercise)
   expect all_losses(exercise).map(loss => (loss.harm, loss.liquid))
     == [(:contaminated(:tub), :rose), (:contaminated(:tub), :rose)]
@@ -126,12 +126,12 @@ test "old wine that got into the source is drawn off before the coach rinses aga
     :open_vent(:two), :open_vent(:one), :turn(:drain),
   ])
   draw_from(edit exercise, :racking_1)
-  run(edit exercise, 7)
+  pump(edit exercise, 7)
   exercise.make(:turn(:tank))
-  run(edit exercise, 41)
+  pump(edit exercise, 41)
   exercise.make(:turn(:drain))
   draw_from(edit exercise, :water)
-  run(edit exercise, 29)
+  pump(edit exercise, 29)
   lost = exercise.losses.size
   obey(edit exercise)
   expect all_losses(exercise).size == lost
@@ -140,19 +140,13 @@ test "old wine that got into the source is drawn off before the coach rinses aga
 test "the coach rinses again after sediment, whether the learner drew it or it has to" {
   var exercise = after(first_racking(), [:open_vent(:one)])
   draw_from(edit exercise, :water)
-  run(edit exercise, 30)
+  pump(edit exercise, 30)
 
   // With less than all 30 L gone, the rest lies between the bottom valve and the last of the wine.
   draw_from(edit exercise, :bottom_1)
-  run(edit exercise, each(30, 10))
+  pump(edit exercise, each(30, 10))
   obey(edit exercise)
   expect grade(exercise) == :flawless
-}
-
-// Each of the four jobs, and an own job both with just enough water and with a full tub.
-fn each_job(seed: Seed) -> Job {
-  own = grown(seed)
-  jobs.get(each(0..=jobs.size)) else job_of(Entries { ..own, water: each(own.water, 250) })
 }
 
 test "from any mess, the coach gets to the end or a dry tub, with no halt and no more spilled" (
@@ -270,7 +264,7 @@ test "from any mess with little water, the coach racks none unrinsed and leaves 
 test "with the tub dry, the coach takes the intake back to sediment that can do the pushing" {
   var exercise = primed(deep_sediment(), :bottom_1)
   make_all(edit exercise, [:turn(:tank)])
-  run(edit exercise, 192)
+  pump(edit exercise, 192)
   draw_from(edit exercise, :water)
   waste_water(edit exercise, each(0, 5))
   obey(edit exercise)
@@ -280,7 +274,7 @@ test "with the tub dry, the coach takes the intake back to sediment that can do 
 test "sediment from a bottom valve can do the pushing, if the learner has the intake there" {
   var exercise = primed(first_racking(), :bottom_2)
   make_all(edit exercise, [:turn(:tank)])
-  run(edit exercise, 172)
+  pump(edit exercise, 172)
   waste_water(edit exercise, 0)
   expect advice(exercise).is_to_go_back()
   draw_from(edit exercise, :bottom_1)
@@ -292,11 +286,11 @@ test "the outlet isn't sent to the valve where the intake is drawing sediment fo
   // Tank 2 gets 10 L of sediment, and all the wine but what's in the hoses goes down the drain.
   var exercise = primed(first_racking(), :bottom_2)
   draw_from(edit exercise, :bottom_1)
-  run(edit exercise, 28)
+  pump(edit exercise, 28)
   make_all(edit exercise, [:turn(:tank)])
-  run(edit exercise, 10)
+  pump(edit exercise, 10)
   make_all(edit exercise, [:turn(:drain)])
-  run(edit exercise, 164)
+  pump(edit exercise, 164)
   make_all(edit exercise, [:close_valve(:bottom_2), :uncouple(:outlet, :bottom_2)])
   draw_from(edit exercise, :bottom_2)
   obey(edit exercise)
@@ -308,7 +302,7 @@ test "a liter of sediment in the line calls for water, though there's sediment t
   waste_water(edit exercise, 0)
   expect not advice(exercise).is_out_of_water
   draw_from(edit exercise, :bottom_3)
-  run(edit exercise, 1)
+  pump(edit exercise, 1)
   expect advice(exercise).is_to_go_back()
 }
 

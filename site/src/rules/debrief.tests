@@ -1,14 +1,14 @@
-import ./helpers { after, draw_from, make_all, primed, run }
+import ./helpers { after, draw_from, make_all, primed, pump }
 import ./job { first_racking }
 
 // The first job, done properly except that the lever is turned this many liters late.
 fn racked(late: Int) -> Exercise {
   var exercise = primed(first_racking(), :bottom_2)
-  run(edit exercise, late)
+  pump(edit exercise, late)
   make_all(edit exercise, [:turn(:tank)])
-  run(edit exercise, 172 - late)
+  pump(edit exercise, 172 - late)
   draw_from(edit exercise, :water)
-  run(edit exercise, 28)
+  pump(edit exercise, 28)
   make_all(edit exercise, [:finish])
   exercise
 }

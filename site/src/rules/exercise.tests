@@ -1,4 +1,4 @@
-import ./helpers { after, make_all, pump }
+import ./helpers { after, let_flow, make_all }
 import ./job { first_racking }
 
 const on_tank_1: List<Move> = [:couple(:intake, :racking_1), :open_valve(:racking_1)]
@@ -12,12 +12,12 @@ test "pumping from an unvented tank halts before a liter moves" {
 
 test "closing a valve on a running pump halts it for good" {
   var exercise = after(first_racking(), on_tank_1 + [:open_vent(:one), :start_pump])
-  pump(edit exercise, 3)
+  let_flow(edit exercise, 3)
   exercise.make(:close_valve(:racking_1))
   expect exercise.status == :halted(:closed_valve(:intake, :racking_1))
 
   exercise.make(:open_valve(:racking_1))
-  pump(edit exercise, 3)
+  let_flow(edit exercise, 3)
   expect exercise.is_over() and exercise.cellar.drain.size == 3
 }
 
@@ -29,7 +29,7 @@ test "turning the lever toward a closed valve halts a running pump" {
 
 test "the pump cuts out when the wine is down to the racking valve" {
   var exercise = after(first_racking(), on_tank_1 + [:open_vent(:one), :start_pump])
-  pump(edit exercise, 500)
+  let_flow(edit exercise, 500)
   expect exercise.status == :resting
   expect exercise.log.last() == Step { move: :start_pump, pumped: 200, ran_dry: true }
 }

@@ -1,6 +1,9 @@
+import ./debrief { all_losses, findings }
 import ./exercise { Exercise }
 import ./fitting { Valve }
 import ./job { Job }
+import ./liquid { Liquid }
+import ./loss { Harm }
 import ./move { Move }
 
 // Makes each move, and fails the test if one is refused.
@@ -17,8 +20,16 @@ pub fn after(job: Job, moves: [Move]) -> Exercise {
   exercise
 }
 
-pub fn pump(edit exercise: Exercise, liters: Int) {
+// Lets the time for this many liters pass. They move only if the pump is running.
+pub fn let_flow(edit exercise: Exercise, liters: Int) {
   for _ in 0..liters { exercise.run_pump() }
+}
+
+// Starts the pump, and stops it after this many liters.
+pub fn pump(edit exercise: Exercise, liters: Int) {
+  make_all(edit exercise, [:start_pump])
+  let_flow(edit exercise, liters)
+  exercise.make(:stop_pump)
 }
 
 // Closes the valve that the intake hose is on, moves the hose, and opens its new valve.
@@ -49,7 +60,7 @@ pub type Event =
 pub fn play(edit exercise: Exercise, event: Event) {
   match event {
     :move(move) => exercise.make(move)
-    :pump(liters) => pump(edit exercise, liters)
+    :pump(liters) => let_flow(edit exercise, liters)
     :leak(valve) => exercise.run_leak(valve)
     :hook_up(from, to) => hook_up(edit exercise, from, to)
     :slip(valve) => {
@@ -73,9 +84,9 @@ pub fn stop_all(edit exercise: Exercise) {
 fn hook_up(edit exercise: Exercise, from: Valve, to: Valve) {
   connect(edit exercise, from, to)
   exercise.make(:start_pump)
-  pump(edit exercise, 40)
+  let_flow(edit exercise, 40)
   exercise.make(:turn(:tank))
-  pump(edit exercise, 40)
+  let_flow(edit exercise, 40)
 }
 
 // Stops the pump, moves both hoses, and opens their valves and vents.
@@ -96,20 +107,25 @@ pub fn primed(job: Job, outlet: Valve) -> Exercise {
   var exercise =
     after(job, [:couple(:outlet, outlet), :open_valve(outlet), :open_vent(outlet.vessel)])
   draw_from(edit exercise, :water)
-  run(edit exercise, 28)
+  pump(edit exercise, 28)
   make_all(edit exercise, [:open_vent(job.source)])
   draw_from(
     edit exercise,
     Valve.all.first_where(it => it.vessel == job.source and it.tap == :racking)
       else panic("no valve"),
   )
-  run(edit exercise, 28)
+  pump(edit exercise, 28)
   exercise
 }
 
-// Starts the pump, and stops it after this many liters.
-pub fn run(edit exercise: Exercise, liters: Int) {
-  make_all(edit exercise, [:start_pump])
-  pump(edit exercise, liters)
-  exercise.make(:stop_pump)
+// Each finding's liters, harm and liquid, and the move that's blamed.
+pub fn blamed_moves(exercise: Exercise) -> List<(Int, Harm, Liquid, Move)> {
+  findings(all_losses(exercise))
+    .map(it => (it.liters, it.loss.harm, it.loss.liquid, exercise.log[it.loss.step].move))
+}
+
+// Each finding's liters, harm and liquid, and the step that's blamed, as the debrief numbers it.
+pub fn blamed_steps(exercise: Exercise) -> List<(Int, Harm, Liquid, Int)> {
+  findings(all_losses(exercise))
+    .map(it => (it.liters, it.loss.harm, it.loss.liquid, it.loss.step + 1))
 }

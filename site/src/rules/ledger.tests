@@ -1,11 +1,11 @@
-import ./helpers { Event, after, draw_from, make_all, play, primed, run }
+import ./helpers { Event, after, draw_from, make_all, play, primed, pump }
 import ./job { jobs, first_racking, tight_fit }
 
 test "the account lists each place that a liquid was or is" {
   var exercise = primed(first_racking(), :bottom_2)
-  run(edit exercise, 3)
+  pump(edit exercise, 3)
   make_all(edit exercise, [:turn(:tank)])
-  run(edit exercise, 50)
+  pump(edit exercise, 50)
   expect account_of(exercise, :pinot).map(it => (it.place, it.before, it.after))
     == [(:tank(:one), 200, 119), (:tank(:two), 0, 50), (:hoses, 0, 28), (:drain, 0, 3)]
   expect account_of(exercise, :syrah).is_empty()
@@ -15,7 +15,7 @@ test "the account lists each place that a liquid was or is" {
 test "wine that was already in the receiving tank isn't counted as racked" {
   var exercise = primed(tight_fit(), :bottom_1)
   make_all(edit exercise, [:turn(:tank)])
-  run(edit exercise, 175)
+  pump(edit exercise, 175)
   expect Fate.all.map(fate => liters_with(exercise, fate)) == [170, 37, 28, 0, 0, 5]
 }
 
@@ -23,14 +23,14 @@ test "wine that's only moved between the receiving tanks isn't counted as racked
   var exercise = primed(tight_fit(), :bottom_3)
   make_all(edit exercise, [:turn(:tank), :open_vent(:one)])
   draw_from(edit exercise, :racking_1)
-  run(edit exercise, 100)
+  pump(edit exercise, 100)
   expect Fate.all.map(fate => liters_with(exercise, fate)) == [0, 212, 28, 0, 0, 0]
 }
 
 test "wine that's drawn out of a receiving tank and lost is counted on top of the batch" {
   var exercise = after(tight_fit(), [:open_vent(:one)])
   draw_from(edit exercise, :racking_1)
-  run(edit exercise, 80)
+  pump(edit exercise, 80)
   expect Fate.all.map(fate => liters_with(exercise, fate)) == [0, 240, 28, 0, 52, 0]
   expect liters_taken(exercise) == 80
 }

@@ -1,18 +1,11 @@
 import ./cellar { Cellar }
 import ./exercise { Exercise }
 import ./fitting { Lever }
-import ./helpers { Event, after, draw_from, make_all, play, primed, pump, run }
+import ./helpers { Event, after, blamed_moves, draw_from, let_flow, make_all, play, primed, pump }
 import ./job { deep_sediment, first_racking, jobs, night_shift, tight_fit }
 import ./liquid { volume }
 import ./move { Move }
 import ./tank { Tank, heel }
-
-// Each run of equal losses, as its liters, its harm, its liquid and the move that's blamed.
-fn blamed(exercise: Exercise) -> List<(Int, Harm, Liquid, Move)> {
-  var liters = Map<Loss, Int>()
-  for loss in exercise.losses { liters.get_or_insert(loss, 0) += 1 }
-  liters.map((loss, n) => (n, loss.harm, loss.liquid, exercise.log[loss.step].move))
-}
 
 test "rinse water and the last job's wine go down the drain at no loss" {
   exercise = primed(first_racking(), :bottom_2)
@@ -23,7 +16,7 @@ test "a late switch is blamed on the run that sent wine to the drain, whatever w
   var exercise = primed(first_racking(), :bottom_2)
   started = exercise.log.size
   make_all(edit exercise, [:start_pump, :check(:three)])
-  pump(edit exercise, 2)
+  let_flow(edit exercise, 2)
   expect exercise.losses == List.filled(2, Loss { harm: :drained, liquid: :pinot, step: started })
 }
 
@@ -32,15 +25,15 @@ test "an early switch waters the wine, and is blamed on the lever" {
     after(deep_sediment(), [:couple(:outlet, :bottom_1), :open_valve(:bottom_1), :open_vent(:one)])
   draw_from(edit exercise, :water)
   make_all(edit exercise, [:start_pump, :turn(:tank)])
-  pump(edit exercise, 31)
-  expect blamed(exercise) == [(3, :contaminated(:one), :water, :turn(:tank))]
+  let_flow(edit exercise, 31)
+  expect blamed_moves(exercise) == [(3, :contaminated(:one), :water, :turn(:tank))]
 }
 
 test "wine sent to another wine's tank is blamed on the outlet's coupling" {
   var exercise = primed(first_racking(), :bottom_3)
   make_all(edit exercise, [:turn(:tank)])
-  run(edit exercise, 54)
-  expect blamed(exercise) == [
+  pump(edit exercise, 54)
+  expect blamed_moves(exercise) == [
     (54, :contaminated(:three), :pinot, :couple(:outlet, :bottom_3)),
     (4, :overflowed(:three), :chardonnay, :couple(:outlet, :bottom_3)),
   ]
@@ -50,8 +43,8 @@ test "an overflow is blamed on choosing a tank that's too small" {
   outlet = each(Valve.racking_1, Valve.bottom_1)
   var exercise = primed(tight_fit(), outlet)
   make_all(edit exercise, [:turn(:tank)])
-  run(edit exercise, 175)
-  expect blamed(exercise) == [(5, :overflowed(:one), :chardonnay, :couple(:outlet, outlet))]
+  pump(edit exercise, 175)
+  expect blamed_moves(exercise) == [(5, :overflowed(:one), :chardonnay, :couple(:outlet, outlet))]
   expect step_numbers(exercise) == List.filled(5, 1)
 }
 
@@ -60,7 +53,7 @@ fn night_shift_into(outlet: Valve) -> Exercise {
   var exercise =
     after(night_shift(), [:turn(:drain), :uncouple(:outlet, :bottom_1), :couple(:outlet, outlet)])
   draw_from(edit exercise, :water)
-  run(edit exercise, 30)
+  pump(edit exercise, 30)
   draw_from(edit exercise, :racking_2)
   make_all(edit exercise, [:open_vent(:two), :open_vent(outlet.vessel), :open_valve(outlet)])
   exercise
@@ -72,54 +65,54 @@ fn step_numbers(exercise: Exercise) -> List<Int> { exercise.losses.map(loss => l
 test "where no tank holds all the wine, an overflow is blamed on the run that went on too long" {
   (outlet, room) = each((Valve.bottom_3, 200), (Valve.racking_1, 140))
   var exercise = night_shift_into(outlet)
-  run(edit exercise, 28)
+  pump(edit exercise, 28)
   make_all(edit exercise, [:turn(:tank)])
-  run(edit exercise, room + 5)
-  expect blamed(exercise) == [(5, :overflowed(outlet.vessel), :pinot, :start_pump)]
+  pump(edit exercise, room + 5)
+  expect blamed_moves(exercise) == [(5, :overflowed(outlet.vessel), :pinot, :start_pump)]
   expect step_numbers(exercise) == List.filled(5, 18)
 }
 
 test "overfilling a right tank is blamed on the lever, if that's what set the wine flowing" {
   var exercise = night_shift_into(:bottom_3)
   make_all(edit exercise, [:start_pump])
-  pump(edit exercise, 28)
+  let_flow(edit exercise, 28)
   make_all(edit exercise, [:turn(:tank)])
-  pump(edit exercise, 205)
-  expect blamed(exercise) == [(5, :overflowed(:three), :pinot, :turn(:tank))]
+  let_flow(edit exercise, 205)
+  expect blamed_moves(exercise) == [(5, :overflowed(:three), :pinot, :turn(:tank))]
   expect step_numbers(exercise) == List.filled(5, 16)
 }
 
 test "overfilling a right tank a liter at a time is blamed on those liters" {
   var exercise = night_shift_into(:bottom_3)
-  run(edit exercise, 28)
+  pump(edit exercise, 28)
   make_all(edit exercise, [:turn(:tank)])
-  run(edit exercise, 200)
+  pump(edit exercise, 200)
   make_all(edit exercise, [:nudge, :nudge])
-  expect blamed(exercise) == [(2, :overflowed(:three), :pinot, :nudge)]
+  expect blamed_moves(exercise) == [(2, :overflowed(:three), :pinot, :nudge)]
   expect step_numbers(exercise) == [20, 20]
 }
 
 test "a right tank's coupling isn't blamed for an overflow, even if it's made while wine flows" {
   var exercise = night_shift_into(:bottom_3)
-  run(edit exercise, 28)
+  pump(edit exercise, 28)
   make_all(edit exercise, [:turn(:tank), :start_pump])
-  pump(edit exercise, 100)
+  let_flow(edit exercise, 100)
   make_all(edit exercise, [
     :open_vent(:one), :open_valve(:bottom_1),
     :uncouple(:outlet, :bottom_3), :couple(:outlet, :bottom_1),
   ])
-  pump(edit exercise, 145)
-  expect blamed(exercise) == [(5, :overflowed(:one), :pinot, :start_pump)]
+  let_flow(edit exercise, 145)
+  expect blamed_moves(exercise) == [(5, :overflowed(:one), :pinot, :start_pump)]
   expect step_numbers(exercise) == List.filled(5, 18)
 }
 
 test "water that overflows a tank is blamed on a coupling that was made with the pump running" {
   var exercise = after(first_racking(), [:open_valve(:bottom_3), :open_vent(:three)])
   draw_from(edit exercise, :water)
-  run(edit exercise, 28)
+  pump(edit exercise, 28)
   make_all(edit exercise, [:turn(:tank), :start_pump, :couple(:outlet, :bottom_3)])
-  pump(edit exercise, 52)
-  expect blamed(exercise) == [
+  let_flow(edit exercise, 52)
+  expect blamed_moves(exercise) == [
     (52, :contaminated(:three), :water, :couple(:outlet, :bottom_3)),
     (2, :overflowed(:three), :chardonnay, :couple(:outlet, :bottom_3)),
   ]
@@ -127,13 +120,13 @@ test "water that overflows a tank is blamed on a coupling that was made with the
 
 test "wine that makes the water tub overflow is blamed on the coupling" {
   var exercise = night_shift_into(:bottom_3)
-  run(edit exercise, 28)
+  pump(edit exercise, 28)
   make_all(edit exercise, [
     :close_valve(:bottom_3), :uncouple(:outlet, :bottom_3), :couple(:outlet, :water),
     :open_valve(:water), :turn(:tank),
   ])
-  run(edit exercise, 45)
-  expect blamed(exercise) == [
+  pump(edit exercise, 45)
+  expect blamed_moves(exercise) == [
     (45, :contaminated(:tub), :pinot, :couple(:outlet, :water)),
     (5, :overflowed(:tub), :water, :couple(:outlet, :water)),
   ]
@@ -147,10 +140,10 @@ test "wine that makes the tank being racked overflow is blamed on the coupling" 
     :open_valve(:bottom_2),
   ])
   draw_from(edit exercise, :racking_1)
-  run(edit exercise, 28)
+  pump(edit exercise, 28)
   make_all(edit exercise, [:turn(:tank)])
-  run(edit exercise, 45)
-  expect blamed(exercise) == [(3, :overflowed(:two), :pinot, :couple(:outlet, :bottom_2))]
+  pump(edit exercise, 45)
+  expect blamed_moves(exercise) == [(3, :overflowed(:two), :pinot, :couple(:outlet, :bottom_2))]
 }
 
 // A tank with a little of either wine, and room for just under, exactly or just over 40 L.
@@ -163,9 +156,9 @@ fn each_tank() -> Tank {
 fn racked_into(outlet: Valve, job: Job) -> Exercise {
   var exercise = primed(job, outlet)
   make_all(edit exercise, [:turn(:tank)])
-  run(edit exercise, job.batch() - 28)
+  pump(edit exercise, job.batch() - 28)
   draw_from(edit exercise, :water)
-  run(edit exercise, 28)
+  pump(edit exercise, 28)
   exercise
 }
 
@@ -189,20 +182,20 @@ test "a tank of the job's wine is called the wrong one only if another would hav
 test "wine from the wrong tank is blamed on the intake's coupling" {
   var exercise = after(first_racking(), [:open_vent(:three)])
   draw_from(edit exercise, :racking_3)
-  run(edit exercise, 10)
+  pump(edit exercise, 10)
   draw_from(edit exercise, :water)
-  run(edit exercise, 40)
-  expect blamed(exercise) == [(10, :drained, :chardonnay, :couple(:intake, :racking_3))]
+  pump(edit exercise, 40)
+  expect blamed_moves(exercise) == [(10, :drained, :chardonnay, :couple(:intake, :racking_3))]
 }
 
 test "a later coupling to the wrong tank isn't blamed for what an earlier one drew" {
   var exercise = after(first_racking(), [:open_vent(:three)])
   draw_from(edit exercise, :racking_3)
-  run(edit exercise, 10)
+  pump(edit exercise, 10)
   draw_from(edit exercise, :bottom_3)
   draw_from(edit exercise, :water)
-  run(edit exercise, 40)
-  expect blamed(exercise) == [(10, :drained, :chardonnay, :couple(:intake, :racking_3))]
+  pump(edit exercise, 40)
+  expect blamed_moves(exercise) == [(10, :drained, :chardonnay, :couple(:intake, :racking_3))]
 }
 
 test "wine that strayed into the source is still blamed on the coupling that first drew it" {
@@ -210,16 +203,16 @@ test "wine that strayed into the source is still blamed on the coupling that fir
     :couple(:outlet, :bottom_1), :open_valve(:bottom_1), :open_vent(:one), :open_vent(:three),
   ])
   draw_from(edit exercise, :racking_3)
-  run(edit exercise, 3)
+  pump(edit exercise, 3)
   draw_from(edit exercise, :water)
-  run(edit exercise, 25)
+  pump(edit exercise, 25)
   make_all(edit exercise, [:turn(:tank)])
-  run(edit exercise, 3)
+  pump(edit exercise, 3)
   make_all(edit exercise, [:turn(:drain), :close_valve(:bottom_1), :uncouple(:outlet, :bottom_1)])
   draw_from(edit exercise, :racking_3)
   draw_from(edit exercise, :bottom_1)
-  run(edit exercise, 61)
-  expect blamed(exercise) == [
+  pump(edit exercise, 61)
+  expect blamed_moves(exercise) == [
     (3, :contaminated(:one), :chardonnay, :couple(:intake, :racking_3)),
     (3, :drained, :chardonnay, :couple(:intake, :racking_3)),
   ]
@@ -232,15 +225,15 @@ test "of several couplings that sent a stray wine into a tank, the last is blame
   ])
   for (valve, liters) in [(Valve.racking_3, 2), (Valve.bottom_3, 1), (Valve.water, 25)] {
     draw_from(edit exercise, valve)
-    run(edit exercise, liters)
+    pump(edit exercise, liters)
   }
 
   make_all(edit exercise, [:turn(:tank)])
-  run(edit exercise, 3)
+  pump(edit exercise, 3)
   make_all(edit exercise, [:turn(:drain), :close_valve(:bottom_1), :uncouple(:outlet, :bottom_1)])
   draw_from(edit exercise, :bottom_1)
-  run(edit exercise, 61)
-  expect blamed(exercise) == [
+  pump(edit exercise, 61)
+  expect blamed_moves(exercise) == [
     (2, :contaminated(:one), :chardonnay, :couple(:intake, :racking_3)),
     (1, :contaminated(:one), :chardonnay, :couple(:intake, :bottom_3)),
     (3, :drained, :chardonnay, :couple(:intake, :bottom_3)),
@@ -253,9 +246,9 @@ test "the last job's sediment is no loss in the tank being racked" {
     :open_valve(:bottom_2), :open_vent(:two),
   ])
   draw_from(edit exercise, :water)
-  run(edit exercise, 16)
+  pump(edit exercise, 16)
   make_all(edit exercise, [:turn(:tank)])
-  run(edit exercise, 5)
+  pump(edit exercise, 5)
   expect exercise.cellar.tank(:two).amount(:sediment) == 43 and exercise.losses.is_empty()
 }
 
@@ -266,7 +259,7 @@ test "a leak is blamed on opening the valve, or on taking its hose off" {
     :couple(:intake, :racking_3), :uncouple(:intake, :racking_3), :open_valve(:water),
   ])
   exercise.run_leak(:racking_3)
-  expect blamed(exercise) == [
+  expect blamed_moves(exercise) == [
     (1, :leaked(:racking_3), :chardonnay, :open_valve(:racking_3)),
     (1, :leaked(:racking_3), :chardonnay, :uncouple(:intake, :racking_3)),
   ]
@@ -275,8 +268,8 @@ test "a leak is blamed on opening the valve, or on taking its hose off" {
 test "taking the outlet off while it flows is blamed for the spill" {
   var exercise = primed(first_racking(), :bottom_2)
   make_all(edit exercise, [:turn(:tank), :start_pump, :uncouple(:outlet, :bottom_2)])
-  pump(edit exercise, 2)
-  expect blamed(exercise) == [(2, :spilled, :pinot, :uncouple(:outlet, :bottom_2))]
+  let_flow(edit exercise, 2)
+  expect blamed_moves(exercise) == [(2, :spilled, :pinot, :uncouple(:outlet, :bottom_2))]
 }
 
 test "water ahead of the last job's wine is no rinse" {
@@ -284,10 +277,10 @@ test "water ahead of the last job's wine is no rinse" {
     :couple(:outlet, :bottom_3), :open_valve(:bottom_3), :open_vent(:three), :open_vent(:two),
   ])
   draw_from(edit exercise, :racking_2)
-  run(edit exercise, 28)
+  pump(edit exercise, 28)
   make_all(edit exercise, [:turn(:tank)])
-  run(edit exercise, 6)
-  expect blamed(exercise) == [(6, :unrinsed, :chardonnay, :couple(:intake, :racking_2))]
+  pump(edit exercise, 6)
+  expect blamed_moves(exercise) == [(6, :unrinsed, :chardonnay, :couple(:intake, :racking_2))]
 }
 
 test "unrinsed wine is blamed on the coupling that drew it, even from a tank that wasn't the job's" {
@@ -298,10 +291,10 @@ test "unrinsed wine is blamed on the coupling that drew it, even from a tank tha
   // The hose may have been on the right tank first, with nothing drawn.
   if each(false, true) { draw_from(edit exercise, :racking_2) }
   draw_from(edit exercise, :racking_1)
-  run(edit exercise, 28)
+  pump(edit exercise, 28)
   make_all(edit exercise, [:turn(:tank)])
-  run(edit exercise, 6)
-  expect blamed(exercise) == [(6, :unrinsed, :chardonnay, :couple(:intake, :racking_1))]
+  pump(edit exercise, 6)
+  expect blamed_moves(exercise) == [(6, :unrinsed, :chardonnay, :couple(:intake, :racking_1))]
 }
 
 test "wine that's drawn before the rinse isn't blamed on the coupling that follows the rinse" {
@@ -309,26 +302,26 @@ test "wine that's drawn before the rinse isn't blamed on the coupling that follo
     :couple(:outlet, :bottom_2), :open_valve(:bottom_2), :open_vent(:two), :open_vent(:one),
   ])
   draw_from(edit exercise, :racking_1)
-  run(edit exercise, 6)
+  pump(edit exercise, 6)
   draw_from(edit exercise, :water)
-  run(edit exercise, 20)
+  pump(edit exercise, 20)
   draw_from(edit exercise, :racking_1)
-  run(edit exercise, 2)
+  pump(edit exercise, 2)
   make_all(edit exercise, [:turn(:tank)])
-  run(edit exercise, 6)
-  expect blamed(exercise) == [(6, :unrinsed, :pinot, :couple(:intake, :racking_1))]
+  pump(edit exercise, 6)
+  expect blamed_moves(exercise) == [(6, :unrinsed, :pinot, :couple(:intake, :racking_1))]
   expect step_numbers(exercise) == List.filled(6, 5)
 }
 
 test "racked wine that's drawn again with no rinse isn't blamed on the coupling that racked it" {
   var exercise = primed(first_racking(), :bottom_2)
   make_all(edit exercise, [:turn(:tank), :open_vent(:three)])
-  run(edit exercise, 50)
+  pump(edit exercise, 50)
   draw_from(edit exercise, :racking_3)
-  run(edit exercise, 1)
+  pump(edit exercise, 1)
   draw_from(edit exercise, :racking_2)
-  run(edit exercise, 32)
-  expect blamed(exercise) == [
+  pump(edit exercise, 32)
+  expect blamed_moves(exercise) == [
     (1, :contaminated(:two), :chardonnay, :couple(:intake, :racking_3)),
     (4, :unrinsed, :pinot, :couple(:intake, :racking_2)),
   ]
@@ -340,38 +333,38 @@ fn chardonnay_going_home(rinse: Int) -> Exercise {
     :couple(:outlet, :bottom_3), :open_valve(:bottom_3), :open_vent(:three),
   ])
   draw_from(edit exercise, :water)
-  run(edit exercise, rinse)
+  pump(edit exercise, rinse)
   draw_from(edit exercise, :racking_3)
-  run(edit exercise, 28)
+  pump(edit exercise, 28)
   make_all(edit exercise, [:turn(:tank)])
-  run(edit exercise, 6)
+  pump(edit exercise, 6)
   exercise
 }
 
 test "another tank's wine is no safer in an unrinsed line than the job's is" {
-  expect blamed(chardonnay_going_home(each(0, 1, 27)))
+  expect blamed_moves(chardonnay_going_home(each(0, 1, 27)))
     == [(6, :unrinsed, :chardonnay, :couple(:intake, :racking_3))]
-  expect blamed(chardonnay_going_home(28)).is_empty()
+  expect blamed_moves(chardonnay_going_home(28)).is_empty()
 }
 
 test "after another wine, the line needs a new rinse" {
   var exercise = chardonnay_going_home(28)
   draw_from(edit exercise, :racking_1)
   make_all(edit exercise, [:open_vent(:one)])
-  run(edit exercise, 28)
+  pump(edit exercise, 28)
   make_all(edit exercise, [
     :close_valve(:bottom_3), :uncouple(:outlet, :bottom_3), :couple(:outlet, :bottom_2),
     :open_valve(:bottom_2), :open_vent(:two),
   ])
-  run(edit exercise, 4)
-  expect blamed(exercise) == [(4, :unrinsed, :pinot, :couple(:intake, :racking_1))]
+  pump(edit exercise, 4)
+  expect blamed_moves(exercise) == [(4, :unrinsed, :pinot, :couple(:intake, :racking_1))]
 }
 
 test "sediment that follows the wine into the clean tank is a loss" {
   var exercise = primed(deep_sediment(), :bottom_1)
   make_all(edit exercise, [:turn(:tank)])
-  run(edit exercise, 222)
-  expect blamed(exercise) == [(2, :contaminated(:one), :sediment, :start_pump)]
+  pump(edit exercise, 222)
+  expect blamed_moves(exercise) == [(2, :contaminated(:one), :sediment, :start_pump)]
 }
 
 test "whatever happens, a loss is blamed on a move that lets liquid flow" (events: List<Event>) {
@@ -402,11 +395,11 @@ test "each coupling to the wrong tank is blamed for just the liters that it drew
     draw_from(edit exercise, supply.valve)
     coupling = exercise.log.size - 2
     if supply != :water { expected.append(List.filled(liters, coupling)) }
-    run(edit exercise, liters)
+    pump(edit exercise, liters)
   }
 
   draw_from(edit exercise, :water)
-  run(edit exercise, 28)
+  pump(edit exercise, 28)
   expect exercise.losses.map(loss => Int(loss.step)) == expected
 }
 
@@ -420,11 +413,11 @@ test "the job's wine that's pumped away is blamed on the intake just if it's fro
   // Tank 3 and the tub get some of the Chardonnay too, and then the outlet is left loose.
   var exercise = primed(tight_fit(), :bottom_3)
   make_all(edit exercise, [:turn(:tank), :open_vent(:one)])
-  run(edit exercise, 50)
+  pump(edit exercise, 50)
   make_all(edit exercise, [
     :uncouple(:outlet, :bottom_3), :couple(:outlet, :water), :open_valve(:water),
   ])
-  run(edit exercise, 20)
+  pump(edit exercise, 20)
   make_all(edit exercise, [
     :uncouple(:outlet, :water), :close_valve(:water), :close_valve(:bottom_3),
   ])
@@ -443,7 +436,7 @@ test "the job's wine that's pumped away is blamed on the intake just if it's fro
   }
 
   draw_from(edit exercise, :racking_2)
-  run(edit exercise, 28)
+  pump(edit exercise, 28)
   lost = exercise.losses[before..].filter(loss => loss.liquid == :chardonnay)
   expect lost.size == expected.size
   for at, loss in lost {

@@ -1,13 +1,9 @@
 import ./coach { advice }
-import ./debrief { all_losses, findings, grade }
+import ./debrief { grade }
 import ./exercise { Exercise }
-import ./helpers { after, draw_from, make_all, run }
+import ./helpers { after, blamed_moves, draw_from, make_all, pump }
 import ./ledger { liters_with }
-import ./loss { Harm }
-import ./move { Move }
-import ./samples {
-  Seed, empty, fridays_syrah, grown, holding, the_largest, with_just_enough, with_tank_3,
-}
+import ./samples { Seed, fridays_syrah, grown, holding, the_largest, with_just_enough, with_tank_3 }
 
 // Does as the coach says from the start. It never has to say that the water has run out.
 fn coached(own: OwnJob) -> Exercise {
@@ -38,28 +34,25 @@ fn by_hand(rinse: Int) -> Exercise {
     :open_valve(:bottom_2),
   ])
   draw_from(edit exercise, :water)
-  run(edit exercise, rinse)
+  pump(edit exercise, rinse)
   draw_from(edit exercise, :racking_1)
-  run(edit exercise, 40)
+  pump(edit exercise, 40)
   make_all(edit exercise, [:turn(:tank)])
-  run(edit exercise, 600)
+  pump(edit exercise, 600)
   make_all(edit exercise, [
     :close_valve(:bottom_2), :uncouple(:outlet, :bottom_2), :couple(:outlet, :bottom_3),
     :open_valve(:bottom_3),
   ])
-  run(edit exercise, 170)
+  pump(edit exercise, 170)
   draw_from(edit exercise, :water)
-  run(edit exercise, 30)
+  pump(edit exercise, 30)
   make_all(edit exercise, [:finish])
   exercise
 }
 
 test "by hand, Friday's Syrah takes a rinse of 40 L, and 39 L is none" {
   expect grade(by_hand(40)).stars == 3
-  exercise = by_hand(39)
-  found = findings(all_losses(exercise))
-  expect found.map(it => (it.liters, it.loss.harm, it.loss.liquid, exercise.log[it.loss.step].move))
-    == [(800, Harm.unrinsed, Liquid.syrah, Move.couple(:intake, :racking_1))]
+  expect blamed_moves(by_hand(39)) == [(800, :unrinsed, :syrah, :couple(:intake, :racking_1))]
 }
 
 test "the room is counted in the tanks that may take the wine, to the liter" {

@@ -1,13 +1,11 @@
 import ./cellar { Cellar }
-import ./debrief { all_losses, findings, grade }
+import ./debrief { grade }
 import ./exercise { Exercise }
 import ./fitting { Valve }
-import ./helpers { after, draw_from, make_all, run }
+import ./helpers { after, blamed_moves, draw_from, make_all, pump }
 import ./hose { Hose }
 import ./job { Job, first_racking, tight_fit }
 import ./liquid { volume }
-import ./loss { Harm }
-import ./move { Move }
 
 // A job with this tank ready to receive, and these liters of water pumped toward the drain.
 fn rinsed(job: Job, outlet: Valve, liters: Int) -> Exercise {
@@ -18,40 +16,35 @@ fn rinsed(job: Job, outlet: Valve, liters: Int) -> Exercise {
     :open_vent(job.source),
   ])
   draw_from(edit exercise, :water)
-  run(edit exercise, liters)
+  pump(edit exercise, liters)
   exercise
 }
 
 // Racks the wine that the intake is on, switching on the exact liter, and pushes it with water.
 fn rack(edit exercise: Exercise) {
   line = exercise.cellar.line().size
-  run(edit exercise, line)
+  pump(edit exercise, line)
   make_all(edit exercise, [:turn(:tank)])
-  run(edit exercise, exercise.job.batch() - line)
+  pump(edit exercise, exercise.job.batch() - line)
   draw_from(edit exercise, :water)
-  run(edit exercise, line)
+  pump(edit exercise, line)
   make_all(edit exercise, [:finish])
-}
-
-fn found(exercise: Exercise) -> List<(Int, Harm, Liquid, Move)> {
-  findings(all_losses(exercise))
-    .map(it => (it.liters, it.loss.harm, it.loss.liquid, exercise.log[it.loss.step].move))
 }
 
 test "28 L of water are a rinse, even with a stop among them" {
   first_run = each(28, 14)
   var exercise = rinsed(first_racking(), :bottom_2, first_run)
-  run(edit exercise, 28 - first_run)
+  pump(edit exercise, 28 - first_run)
   draw_from(edit exercise, :racking_1)
   rack(edit exercise)
-  expect found(exercise).is_empty() and grade(exercise).stars == 3
+  expect blamed_moves(exercise).is_empty() and grade(exercise).stars == 3
 }
 
 test "less than 28 L of water is no rinse" {
   var exercise = rinsed(first_racking(), :bottom_2, each(27, 1))
   draw_from(edit exercise, :racking_1)
   rack(edit exercise)
-  expect found(exercise) == [(200, :unrinsed, :pinot, :couple(:intake, :racking_1))]
+  expect blamed_moves(exercise) == [(200, :unrinsed, :pinot, :couple(:intake, :racking_1))]
   expect grade(exercise).stars == 0
 }
 
@@ -74,41 +67,41 @@ test "water on both sides of the last job's wine isn't in a row" {
   var exercise = rinsed(tight_fit(), :bottom_3, 9)
   draw_from(edit exercise, :racking_2)
   rack(edit exercise)
-  expect found(exercise) == [(240, :unrinsed, :chardonnay, :couple(:intake, :racking_2))]
+  expect blamed_moves(exercise) == [(240, :unrinsed, :chardonnay, :couple(:intake, :racking_2))]
 }
 
 // The first job, with all its sediment drawn into the line behind this much water.
 fn with_sediment_behind(rinse: Int) -> Exercise {
   var exercise = rinsed(first_racking(), :bottom_2, rinse)
   draw_from(edit exercise, :bottom_1)
-  run(edit exercise, 30)
+  pump(edit exercise, 30)
   exercise
 }
 
 test "sediment ahead of the wine undoes any rinse" {
   var exercise = with_sediment_behind(each(30, 1))
   rack(edit exercise)
-  expect found(exercise) == [(200, :unrinsed, :pinot, :couple(:intake, :bottom_1))]
+  expect blamed_moves(exercise) == [(200, :unrinsed, :pinot, :couple(:intake, :bottom_1))]
 }
 
 test "another rinse after the sediment loses nothing" {
   var exercise = with_sediment_behind(30)
   draw_from(edit exercise, :water)
-  run(edit exercise, 28)
+  pump(edit exercise, 28)
   draw_from(edit exercise, :bottom_1)
   rack(edit exercise)
-  expect found(exercise).is_empty() and grade(exercise).stars == 3
+  expect blamed_moves(exercise).is_empty() and grade(exercise).stars == 3
 }
 
 test "turning the lever doesn't break the row" {
   var exercise = rinsed(first_racking(), :bottom_2, 28)
   draw_from(edit exercise, :racking_1)
-  run(edit exercise, 14)
+  pump(edit exercise, 14)
   make_all(edit exercise, [:turn(:tank), :turn(:drain)])
-  run(edit exercise, 14)
+  pump(edit exercise, 14)
   make_all(edit exercise, [:turn(:tank)])
-  run(edit exercise, 6)
-  expect found(exercise).is_empty()
+  pump(edit exercise, 6)
+  expect blamed_moves(exercise).is_empty()
 }
 
 test "water that the last job left counts toward the rinse" {
@@ -129,12 +122,12 @@ test "a little water amid the wine leaves the line rinsed, and a liter of sedime
   (valve, unrinsed) = each((Valve.water, 0), (Valve.bottom_1, 5))
   var exercise = rinsed(first_racking(), :bottom_2, 28)
   draw_from(edit exercise, :racking_1)
-  run(edit exercise, 10)
+  pump(edit exercise, 10)
   draw_from(edit exercise, valve)
-  run(edit exercise, 1)
+  pump(edit exercise, 1)
   draw_from(edit exercise, :racking_1)
-  run(edit exercise, 28)
+  pump(edit exercise, 28)
   make_all(edit exercise, [:turn(:tank)])
-  run(edit exercise, 5)
+  pump(edit exercise, 5)
   expect exercise.losses.count(loss => loss.harm == :unrinsed) == unrinsed
 }

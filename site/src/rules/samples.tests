@@ -1,6 +1,7 @@
-// Own jobs for tests: the ticket's, and generated ones.
+// Jobs for tests: two own jobs that are written out, and generated ones.
+import ./job { Job, jobs }
 import ./liquid { Liquid }
-import ./own_job { Entries, HoseLiters, OwnJob, TankEntry, TankIndex, Wine }
+import ./own_job { Entries, HoseLiters, OwnJob, TankEntry, TankIndex, Wine, job_of }
 
 pub fn empty(capacity: Int) -> TankEntry { TankEntry { capacity, wine: none, liters: 0 } }
 
@@ -8,6 +9,7 @@ pub fn holding(capacity: Int, wine: Wine, liters: Int) -> TankEntry {
   TankEntry { capacity, wine, liters }
 }
 
+// Its batch takes both other tanks, and its hoses and sediment differ from the four jobs'.
 pub fn fridays_syrah() -> OwnJob {
   Entries {
     name: "Friday's Syrah",
@@ -80,6 +82,12 @@ pub fn grown(seed: Seed) -> OwnJob {
     leftover: if tanks.any(tank => tank.wine == seed.leftover) { none } else { seed.leftover },
     water: 0,
   })
+}
+
+// Each of the four jobs, and an own job both with just enough water and with a full tub.
+pub fn each_job(seed: Seed) -> Job {
+  own = grown(seed)
+  jobs.get(each(0..=jobs.size)) else job_of(Entries { ..own, water: each(own.water, 250) })
 }
 
 fn with_room(room: Int, wine: Wine?) -> TankEntry {

@@ -1,16 +1,18 @@
 // Sweeping the floor, and what it does and doesn't forgive.
 import ./coach { advice }
-import ./debrief { all_losses, findings, grade }
+import ./debrief { all_losses, grade }
 import ./exercise { Exercise }
 import ./fitting { Valve, Vessel }
-import ./helpers { Event, after, draw_from, make_all, play, primed, run, spill, stop_all }
-import ./job { first_racking, jobs, tight_fit }
+import ./helpers {
+  Event, after, blamed_steps, draw_from, make_all, play, primed, pump, spill, stop_all,
+}
+import ./job { first_racking, tight_fit }
 import ./ledger { Place, account_of, liters_with }
 import ./liquid { Liquid }
 import ./loss { Harm }
 import ./move { Move }
 import ./own_job { Entries, job_of }
-import ./samples { Seed, fridays_syrah, grown }
+import ./samples { Seed, each_job, fridays_syrah }
 
 fn spilled(valve: Valve, liters: Int) -> Exercise {
   var exercise = Exercise(first_racking())
@@ -26,21 +28,15 @@ fn rack(edit exercise: Exercise, rinse: Int = 28, push: Int = 28, sweeps_last: B
     :couple(:outlet, :bottom_2), :open_valve(:bottom_2), :open_vent(:one), :open_vent(:two),
   ])
   draw_from(edit exercise, :water)
-  run(edit exercise, rinse)
+  pump(edit exercise, rinse)
   draw_from(edit exercise, :racking_1)
-  run(edit exercise, 28)
+  pump(edit exercise, 28)
   make_all(edit exercise, [:turn(:tank)])
-  run(edit exercise, 172)
+  pump(edit exercise, 172)
   draw_from(edit exercise, :water)
-  run(edit exercise, push)
+  pump(edit exercise, push)
   if sweeps_last { sweep(edit exercise) }
   make_all(edit exercise, [:finish])
-}
-
-// Each finding's liters, harm and liquid, and its step as the debrief numbers it.
-fn found(exercise: Exercise) -> List<(Int, Harm, Liquid, Int)> {
-  findings(all_losses(exercise))
-    .map(it => (it.liters, it.loss.harm, it.loss.liquid, it.loss.step + 1))
 }
 
 fn ends_as(exercise: Exercise, liquid: Liquid) -> List<(Place, Int)> {
@@ -51,14 +47,14 @@ test "swept water goes down the drain, and is forgiven" {
   var exercise = spilled(:water, 10)
   sweep(edit exercise)
   rack(edit exercise)
-  expect grade(exercise).stars == 3 and found(exercise).is_empty()
+  expect grade(exercise).stars == 3 and blamed_steps(exercise).is_empty()
   expect ends_as(exercise, :water) == [(:tank(:tub), 174), (:hoses, 28), (:drain, 38)]
 }
 
 test "water that's left on the floor still counts" {
   var exercise = spilled(:water, 10)
   rack(edit exercise)
-  expect grade(exercise).stars == 1 and found(exercise) == [(10, :leaked(:water), :water, 1)]
+  expect grade(exercise).stars == 1 and blamed_steps(exercise) == [(10, :leaked(:water), :water, 1)]
 }
 
 fn spilled_twice(sweeps_last: Bool) -> Exercise {
@@ -71,7 +67,7 @@ fn spilled_twice(sweeps_last: Bool) -> Exercise {
 
 test "a later spill counts until it's swept too" {
   left = spilled_twice(false)
-  expect grade(left).stars == 2 and found(left) == [(4, :leaked(:water), :water, 4)]
+  expect grade(left).stars == 2 and blamed_steps(left) == [(4, :leaked(:water), :water, 4)]
   expect ends_as(left, :water)[2..] == [(:drain, 38), (:floor, 4)]
   swept = spilled_twice(true)
   expect grade(swept).stars == 3 and ends_as(swept, :water)[2..] == [(:drain, 42)]
@@ -80,8 +76,8 @@ test "a later spill counts until it's swept too" {
 test "the last job's wine is forgiven off a loose hose, and the rinse behind it still counts" {
   var exercise = after(first_racking(), [:turn(:tank)])
   draw_from(edit exercise, :water)
-  run(edit exercise, 30)
-  expect found(exercise) == [(28, :spilled, :rose, 4), (2, :spilled, :water, 4)]
+  pump(edit exercise, 30)
+  expect blamed_steps(exercise) == [(28, :spilled, :rose, 4), (2, :spilled, :water, 4)]
   make_all(edit exercise, [:sweep, :turn(:drain)])
   rack(edit exercise, rinse: 0)
   expect grade(exercise).stars == 3
@@ -95,7 +91,8 @@ test "water in the wine isn't forgiven, by a sweep before it or after" {
   if not sweeps_last { sweep(edit exercise) }
   rack(edit exercise, push: 31, sweeps_last: sweeps_last)
   expect grade(exercise).stars == 2
-  expect found(exercise) == [(3, :contaminated(:two), :water, if sweeps_last { 24 } else { 25 })]
+  expect blamed_steps(exercise)
+    == [(3, :contaminated(:two), :water, if sweeps_last { 24 } else { 25 })]
 }
 
 test "water that overflows is forgiven, and what went into the tub to push it out isn't" {
@@ -103,10 +100,11 @@ test "water that overflows is forgiven, and what went into the tub to push it ou
     :couple(:outlet, :water), :open_valve(:water), :open_vent(:one), :turn(:tank),
   ])
   draw_from(edit exercise, :bottom_1)
-  run(edit exercise, 5)
-  expect found(exercise) == [(5, :contaminated(:tub), :rose, 7), (5, :overflowed(:tub), :water, 7)]
+  pump(edit exercise, 5)
+  expect blamed_steps(exercise)
+    == [(5, :contaminated(:tub), :rose, 7), (5, :overflowed(:tub), :water, 7)]
   sweep(edit exercise)
-  expect found(exercise) == [(5, :contaminated(:tub), :rose, 7)]
+  expect blamed_steps(exercise) == [(5, :contaminated(:tub), :rose, 7)]
 }
 
 test "a tank's wine is still lost once it's swept, whether or not it's the job's" {
@@ -116,7 +114,7 @@ test "a tank's wine is still lost once it's swept, whether or not it's the job's
   spill(edit exercise, :water, 35)
   sweep(edit exercise)
   rack(edit exercise)
-  expect grade(exercise).stars == 1 and found(exercise) == [(10, :leaked(valve), wine, 1)]
+  expect grade(exercise).stars == 1 and blamed_steps(exercise) == [(10, :leaked(valve), wine, 1)]
   expect ends_as(exercise, wine).last() == (:drain, 10)
   expect liters_with(exercise, :racked) == racked
 }
@@ -130,10 +128,10 @@ test "pouring out the whole batch and sweeping it away earns nothing" {
 test "wine that overflows before and after a sweep is one finding" {
   var exercise = primed(tight_fit(), :bottom_1)
   make_all(edit exercise, [:turn(:tank)])
-  run(edit exercise, 175)
+  pump(edit exercise, 175)
   sweep(edit exercise)
-  run(edit exercise, 2)
-  expect found(exercise) == [(7, :overflowed(:one), :chardonnay, 1)]
+  pump(edit exercise, 2)
+  expect blamed_steps(exercise) == [(7, :overflowed(:one), :chardonnay, 1)]
 }
 
 test "an open valve with nothing to pour doesn't hold up a sweep" {
@@ -143,7 +141,7 @@ test "an open valve with nothing to pour doesn't hold up a sweep" {
 }
 
 // Each loss with the move that's blamed for it, since a sweep renumbers the steps.
-fn blamed(exercise: Exercise) -> List<(Harm, Liquid, Move)> {
+fn each_loss(exercise: Exercise) -> List<(Harm, Liquid, Move)> {
   all_losses(exercise).map(loss => (loss.harm, loss.liquid, exercise.log[loss.step].move))
 }
 
@@ -152,7 +150,7 @@ test "beside a twin that never sweeps, only the floor, the drain and forgiven sp
   seed: Seed,
 ) {
   set_time_limit(2m)
-  job = jobs.get(each(0..=jobs.size)) else job_of(grown(seed))
+  job = each_job(seed)
   var tidy = Exercise(job), twin = Exercise(job)
 
   // The twin's losses from before the last sweep, and the liters on its floor by then.
@@ -174,10 +172,10 @@ test "beside a twin that never sweeps, only the floor, the drain and forgiven sp
   expect tidy.cellar.floor == twin.cellar.floor[swept..]
   expect tidy.unswept().map(loss => loss.liquid) == tidy.cellar.floor
   expect tidy.cellar.drain.size == twin.cellar.drain.size + swept
-  kept = blamed(twin)[..early].filter(((harm, liquid, _)) => {
+  kept = each_loss(twin)[..early].filter(((harm, liquid, _)) => {
     is_in_a_tank = Vessel.all.any(vessel => job.cellar.tank(vessel).amount(liquid) > 0)
     not harm.is_on_floor() or (liquid.is_wine and is_in_a_tank)
   })
 
-  expect blamed(tidy) == kept + blamed(twin)[early..]
+  expect each_loss(tidy) == kept + each_loss(twin)[early..]
 }
