@@ -29,7 +29,7 @@ test "leaving a job that's under way asks first, and the pump waits for the answ
 test "the best result outlasts a worse one and a reload, and the next job is offered" {
   set_time_limit(2m)
   tab = open_uncoached()
-  rack(tab, 1, 0)
+  rack(tab, rinse_liters: 30, late_to_tank: 1)
   tab.click("Redo from step 13")
   tab.click("Finish job")
   expect tab.has_text(css(".verdict h2"), "Call the winemaker")

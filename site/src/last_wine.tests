@@ -1,7 +1,7 @@
 // What the help and the debrief say of wine that lies below the racking valve.
 import test_tabs { BrowserTab, css, open_tab }
 import ./own_jobs { sample }
-import ./page_helpers { move_hose, open_uncoached, pump, rinse, spill }
+import ./page_helpers { draw_off, move_hose, open_uncoached, pump, rack, rinse, spill }
 import ./rules/code { code_of }
 import ./rules/own_job { Entries }
 import ./rules/samples { holding }
@@ -28,20 +28,6 @@ fn help_on_racking(tab: BrowserTab) -> Text {
   said
 }
 
-// Rinses, and draws this many liters from Tank 1's racking valve for Tank 2.
-fn draw_off(tab: BrowserTab, liters: Int) {
-  rinse(tab, 28)
-  pump(tab, 28)
-  tab.click("Lever to tank")
-  pump(tab, liters - 28)
-}
-
-fn push_and_finish(tab: BrowserTab) {
-  move_hose(tab, "intake", "Tank 1's racking valve", "the water valve")
-  pump(tab, 28)
-  tab.click("Finish job")
-}
-
 fn expect_left(tab: BrowserTab, liters: Int, lesson: Str) {
   expect tab.texts(css(".losses h3")) == ["{liters} L of Pinot Noir was left in Tank 1"]
   expect tab.texts(css(".losses article .muted")) == [lesson]
@@ -52,14 +38,14 @@ test "on 10 L of sediment, the help and the lesson tell of the bottom valve and 
   set_time_limit(2m)
   tab = open_small_job(10)
   expect help_on_racking(tab) == "{racking_valve} {bottom_valve} {second_rinse}"
-  draw_off(tab, 80)
-  push_and_finish(tab)
+  rack(tab, liters: 80)
   expect_left(tab, 20, "{bottom_valve} {second_rinse}")
 }
 
 test "doing as they say earns three stars" {
   set_time_limit(2m)
   tab = open_small_job(10)
+  rinse(tab, 28)
   draw_off(tab, 80)
   move_hose(tab, "intake", "Tank 1's racking valve", "Tank 1's bottom valve")
   pump(tab, 10)
@@ -82,8 +68,7 @@ test "with no sediment, they tell of the bottom valve and of no second rinse" {
   set_time_limit(2m)
   tab = open_small_job(0)
   expect help_on_racking(tab) == "{racking_valve} {bottom_valve}"
-  draw_off(tab, 70)
-  push_and_finish(tab)
+  rack(tab, liters: 70)
   expect_left(tab, 30, bottom_valve)
 }
 
@@ -91,8 +76,7 @@ test "on 30 L of sediment, the help has no bottom valve and the lesson is to kee
   set_time_limit(2m)
   tab = open_uncoached()
   expect help_on_racking(tab) == racking_valve
-  draw_off(tab, 190)
-  push_and_finish(tab)
+  rack(tab, liters: 190)
   expect_left(tab, 10, "Keep pumping until there's nothing in the tank but sediment.")
 }
 
@@ -102,8 +86,7 @@ test "after a spill of sediment, the lesson goes by what's left and the help by 
   spill(tab, "Tank 1's bottom valve", 10)
   tab.click("Sweep the floor")
   expect help_on_racking(tab) == racking_valve
-  draw_off(tab, 190)
-  push_and_finish(tab)
+  rack(tab, liters: 190)
   expect_left(tab, 10, "{bottom_valve} {second_rinse}")
 }
 

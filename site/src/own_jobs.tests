@@ -1,6 +1,6 @@
 // Playing an own job on the page.
 import test_tabs { BrowserTab, css, open_blank_tab, open_tab, wait }
-import ./page_helpers { couple, earn_three_stars, follow_hints_until, move_hose, pump, set_up }
+import ./page_helpers { earn_three_stars, follow_hints_until, move_hose, pump, rinse, set_up }
 import ./rules/samples { fridays_syrah, the_largest }
 
 with test_tabs
@@ -18,15 +18,8 @@ fn help_says(tab: BrowserTab, liters: Int) -> Bool {
 test "a rinse of 39 L is the one finding, and the lesson and the help give the job's 40 L" {
   set_time_limit(4m)
   tab = open_job(fridays_syrah())
-  couple(tab, "intake", "the water valve")
-  couple(tab, "outlet", "Tank 2's bottom valve")
-  tab.click("The water valve")
-  pump(tab, 39)
-  move_hose(tab, "intake", "the water valve", "Tank 1's racking valve")
-  for label in ["Tank 1's vent", "Tank 2's vent", "Tank 3's vent", "Tank 2's bottom valve"] {
-    tab.click(label)
-  }
-
+  rinse(tab, 39)
+  tab.click("Tank 3's vent")
   pump(tab, 40)
   tab.click("Lever to tank")
   pump(tab, 600)

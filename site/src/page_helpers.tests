@@ -40,7 +40,9 @@ pub fn move_hose(tab: BrowserTab, hose: Str, from: Str, to: Str) {
   tab.click(capitalized(to))
 }
 
-// Rinses the first job's line with these liters, and opens the way from Tank 1 to Tank 2.
+// Racking by hand is `rinse`, `draw_off` and `push`, here and in rules/helpers.tests.
+
+// Rinses with these liters, and opens the way from Tank 1 to Tank 2.
 pub fn rinse(tab: BrowserTab, liters: Int) {
   couple(tab, "intake", "the water valve")
   couple(tab, "outlet", "Tank 2's bottom valve")
@@ -50,14 +52,31 @@ pub fn rinse(tab: BrowserTab, liters: Int) {
   for label in ["Tank 1's vent", "Tank 2's vent", "Tank 2's bottom valve"] { tab.click(label) }
 }
 
-// Does the whole first job, turning the lever these many liters late at each change.
-pub fn rack(tab: BrowserTab, late_to_tank: Int, late_to_drain: Int, rinse_liters: Int = 30) {
-  rinse(tab, rinse_liters)
-  pump(tab, 28 + late_to_tank)
+// Draws these liters through hoses of 28 L, and turns the lever to the tank this many liters after
+// the first is next out.
+pub fn draw_off(tab: BrowserTab, liters: Int, late: Int = 0) {
+  pump(tab, 28 + late)
   tab.click("Lever to tank")
-  pump(tab, 172 - late_to_tank)
+  pump(tab, liters - 28 - late)
+}
+
+// Pushes what's in those hoses out with water, and stops this many liters late.
+pub fn push(tab: BrowserTab, late: Int = 0) {
   move_hose(tab, "intake", "Tank 1's racking valve", "the water valve")
-  pump(tab, 28 + late_to_drain)
+  pump(tab, 28 + late)
+}
+
+// Racks these liters from Tank 1 into Tank 2, and finishes. 200 L is all of the first job's.
+pub fn rack(
+  tab: BrowserTab,
+  liters: Int = 200,
+  rinse_liters: Int = 28,
+  late_to_tank: Int = 0,
+  late_to_stop: Int = 0,
+) {
+  rinse(tab, rinse_liters)
+  draw_off(tab, liters, late: late_to_tank)
+  push(tab, late: late_to_stop)
   tab.click("Finish job")
 }
 

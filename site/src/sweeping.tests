@@ -31,7 +31,7 @@ test "swept water leaves no puddle and no finding, and is in the drain's row" {
   tab.click(sweep)
   expect tally(tab) == ["10 L", "0 L"] and tab.count(css(".puddle")) == 0
   expect tab.texts(css(".board-tub p")) == ["230 L water"] and tab.is_disabled(sweep)
-  rack(tab, 0, 0, rinse_liters: 28)
+  rack(tab)
   expect tab.count(css(".verdict .earned")) == 3 and tab.count(css(".cause")) == 0
   expect tab.texts(css(".steps li"))[..3]
     == ["Opened the water valve", "Closed the water valve", "Swept the floor"]
@@ -58,7 +58,7 @@ test "one Undo takes a sweep back, and the spill counts again" {
   tab.click("Undo")
   expect tally(tab) == ["0 L", "10 L"] and tab.count(css(".puddle")) == 1
   expect not tab.is_checked("The water valve")
-  rack(tab, 0, 0, rinse_liters: 28)
+  rack(tab)
   expect tab.count(css(".verdict .earned")) == 1
   expect tab.texts(css(".losses h3")) == ["10 L of water poured out of the water valve"]
   expect tab.texts(css(".cause")) == ["Step 1: Opened the water valve"]

@@ -1,6 +1,6 @@
 import test_tabs { BrowserTab, css, open_tab, wait }
 import ../page_helpers {
-  couple, move_hose, place_of, pump, rack, rinse, open_uncoached, start_rinsing, tally,
+  couple, draw_off, move_hose, place_of, pump, rack, rinse, open_uncoached, start_rinsing, tally,
 }
 
 with test_tabs
@@ -8,7 +8,7 @@ with test_tabs
 test "a job done right loses nothing" {
   set_time_limit(2m)
   tab = open_uncoached()
-  rack(tab, 0, 0)
+  rack(tab, rinse_liters: 30)
   expect tab.has_text(css(".verdict h2"), "Not a drop lost")
     and tab.count(css(".verdict .earned")) == 3
   expect tab.texts(css(".fates li")) == ["Racked: 200 L"] and tab.count(css(".cause")) == 0
@@ -19,7 +19,7 @@ test "a job done right loses nothing" {
 test "two late switches are each traced to their step, and every liter is accounted for" {
   set_time_limit(2m)
   tab = open_uncoached()
-  rack(tab, 3, 5)
+  rack(tab, rinse_liters: 30, late_to_tank: 3, late_to_stop: 5)
   expect tab.has_text(css(".verdict h2"), "A costly lesson")
     and tab.count(css(".verdict .earned")) == 1
   expect tab.texts(css(".summary")) == ["You racked 197 of 200 L of Pinot Noir."]
@@ -47,7 +47,7 @@ test "two late switches are each traced to their step, and every liter is accoun
 test "a loss can be done over from the step behind it" {
   set_time_limit(2m)
   tab = open_uncoached()
-  rack(tab, 3, 5)
+  rack(tab, rinse_liters: 30, late_to_tank: 3, late_to_stop: 5)
   tab.click("Redo from step 13")
   expect tally(tab) == ["30 L", "0 L"]
     and place_of(tab, "intake") == "It's on Tank 1's racking valve."
@@ -249,9 +249,7 @@ test "racked wine that's drawn out again and pumped away is blamed on the intake
   set_time_limit(2m)
   tab = open_uncoached()
   rinse(tab, 28)
-  pump(tab, 28)
-  tab.click("Lever to tank")
-  pump(tab, 100)
+  draw_off(tab, 128)
   tab.click("Lever to drain")
   move_hose(tab, "intake", "Tank 1's racking valve", "Tank 2's racking valve")
   pump(tab, 40)

@@ -4,7 +4,7 @@ import ./exercise { Exercise, liters_harmed }
 import ./fitting { Vessel }
 import ./ledger { fates_add_up, liters_with }
 import ./liquid { Liquid, liters_of }
-import ./loss { Harm, Loss, spills_add_up }
+import ./loss { Loss, spills_add_up }
 
 // Liters that came to the same harm by the same move.
 pub data Finding { key loss: Loss, liters: Int }

@@ -1,21 +1,12 @@
-import ./helpers { after, draw_from, make_all, primed, pump }
+import ./helpers { after, make_all, primed, rack }
 import ./job { first_racking }
 
-// The first job, done properly except that the lever is turned this many liters late.
-fn racked(late: Int) -> Exercise {
-  var exercise = primed(first_racking(), :bottom_2)
-  pump(edit exercise, late)
-  make_all(edit exercise, [:turn(:tank)])
-  pump(edit exercise, 172 - late)
-  draw_from(edit exercise, :water)
-  pump(edit exercise, 28)
-  make_all(edit exercise, [:finish])
-  exercise
-}
-
 test "the grade goes by the liters lost" {
-  expect [0, 1, 6, 7, 40, 41].map(late => grade(racked(late)))
-    == [Grade.flawless, :close, :close, :costly, :costly, :failed]
+  (late, expected) =
+    each((0, Grade.flawless), (1, :close), (6, :close), (7, :costly), (40, :costly), (41, :failed))
+  var exercise = Exercise(first_racking())
+  rack(edit exercise, :bottom_2, late_to_tank: late)
+  expect grade(exercise) == expected
 }
 
 test "a halted exercise earns nothing, though it lost nothing" {

@@ -102,19 +102,54 @@ pub fn connect(edit exercise: Exercise, from: Valve, to: Valve) {
   }
 }
 
+// Couples the outlet to this valve and opens it, with the vents of its tank and the one to rack.
+pub fn open_way_to(edit exercise: Exercise, outlet: Valve) {
+  make_all(edit exercise, [
+    :couple(:outlet, outlet),
+    :open_valve(outlet),
+    :open_vent(outlet.vessel),
+    :open_vent(exercise.job.source),
+  ])
+}
+
+// Racking by hand is `rinse`, `draw_off` and `push`, here and in page_helpers.tests.
+
+// Rinses with these liters, and opens the way from the wine's racking valve to this one.
+pub fn rinse(edit exercise: Exercise, outlet: Valve, liters: Int) {
+  open_way_to(edit exercise, outlet)
+  draw_from(edit exercise, :water)
+  pump(edit exercise, liters)
+  racking = Valve.all.first_where(it => it.vessel == exercise.job.source and it.tap == :racking)
+  draw_from(edit exercise, racking else panic("no valve"))
+}
+
+// Draws these liters, and turns the lever to the tank this many liters after the first is next out.
+pub fn draw_off(edit exercise: Exercise, liters: Int, late: Int = 0) {
+  to_drain = exercise.job.line_liters() + late
+  pump(edit exercise, to_drain)
+  make_all(edit exercise, [:turn(:tank)])
+  pump(edit exercise, liters - to_drain)
+}
+
+// Pushes what's in the hoses out with water, and stops this many liters late.
+pub fn push(edit exercise: Exercise, late: Int = 0) {
+  draw_from(edit exercise, :water)
+  pump(edit exercise, exercise.job.line_liters() + late)
+}
+
+// Racks the whole batch into this valve, and finishes.
+pub fn rack(edit exercise: Exercise, outlet: Valve, rinse_liters: Int = 28, late_to_tank: Int = 0) {
+  rinse(edit exercise, outlet, rinse_liters)
+  draw_off(edit exercise, exercise.job.batch(), late: late_to_tank)
+  push(edit exercise)
+  make_all(edit exercise, [:finish])
+}
+
 // A job with its line rinsed, its wine at the sight glass, and this valve open to receive it.
 pub fn primed(job: Job, outlet: Valve) -> Exercise {
-  var exercise =
-    after(job, [:couple(:outlet, outlet), :open_valve(outlet), :open_vent(outlet.vessel)])
-  draw_from(edit exercise, :water)
-  pump(edit exercise, 28)
-  make_all(edit exercise, [:open_vent(job.source)])
-  draw_from(
-    edit exercise,
-    Valve.all.first_where(it => it.vessel == job.source and it.tap == :racking)
-      else panic("no valve"),
-  )
-  pump(edit exercise, 28)
+  var exercise = Exercise(job)
+  rinse(edit exercise, outlet, job.line_liters())
+  pump(edit exercise, job.line_liters())
   exercise
 }
 

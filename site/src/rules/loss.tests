@@ -1,7 +1,9 @@
 import ./cellar { Cellar }
 import ./exercise { Exercise }
 import ./fitting { Lever }
-import ./helpers { Event, after, blamed_moves, draw_from, let_flow, make_all, play, primed, pump }
+import ./helpers {
+  Event, after, blamed_moves, draw_from, let_flow, make_all, play, primed, pump, rack,
+}
 import ./job { deep_sediment, first_racking, jobs, night_shift, tight_fit }
 import ./liquid { volume }
 import ./move { Move }
@@ -152,16 +154,6 @@ fn each_tank() -> Tank {
   Tank(10 + room, volume([(wine, 10)]))
 }
 
-// Does the job properly, except that all its wine goes to this valve.
-fn racked_into(outlet: Valve, job: Job) -> Exercise {
-  var exercise = primed(job, outlet)
-  make_all(edit exercise, [:turn(:tank)])
-  pump(edit exercise, job.batch() - 28)
-  draw_from(edit exercise, :water)
-  pump(edit exercise, 28)
-  exercise
-}
-
 test "a tank of the job's wine is called the wrong one only if another would have lost nothing" {
   usual = night_shift()
   source = Tank(100, volume([(:sediment, heel), (:pinot, 40)]))
@@ -172,8 +164,10 @@ test "a tank of the job's wine is called the wrong one only if another would hav
   )
   job = Job { ..usual, cellar, outlet: none, lever: :drain }
   (chosen, other) = each((Valve.bottom_1, Valve.bottom_3), (Valve.bottom_3, Valve.bottom_1))
-  exercise = racked_into(chosen, job)
-  was_other_better = racked_into(other, job).losses.is_empty()
+  var exercise = Exercise(job), alternative = Exercise(job)
+  rack(edit exercise, chosen)
+  rack(edit alternative, other)
+  was_other_better = alternative.losses.is_empty()
   has_mixed = cellar.tank(chosen.vessel).amount(:chardonnay) > 0
   culprit: Move = if has_mixed or was_other_better { :couple(:outlet, chosen) } else { :start_pump }
   for loss in exercise.losses { expect exercise.log[loss.step].move == culprit }

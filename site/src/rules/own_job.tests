@@ -1,7 +1,7 @@
 import ./coach { advice }
 import ./debrief { grade }
 import ./exercise { Exercise }
-import ./helpers { after, blamed_moves, draw_from, make_all, pump }
+import ./helpers { after, blamed_moves, draw_from, draw_off, make_all, pump, rinse }
 import ./ledger { liters_with }
 import ./samples { Seed, fridays_syrah, grown, holding, the_largest, with_just_enough, with_tank_3 }
 
@@ -28,31 +28,26 @@ test "the coach racks Friday's Syrah into both tanks" {
   expect levels(exercise) == [130, 30, 600, 950]
 }
 
-fn by_hand(rinse: Int) -> Exercise {
-  var exercise = after(job_of(fridays_syrah()), [
-    :open_vent(:one), :open_vent(:two), :open_vent(:three), :couple(:outlet, :bottom_2),
-    :open_valve(:bottom_2),
-  ])
-  draw_from(edit exercise, :water)
-  pump(edit exercise, rinse)
-  draw_from(edit exercise, :racking_1)
-  pump(edit exercise, 40)
-  make_all(edit exercise, [:turn(:tank)])
-  pump(edit exercise, 600)
+test "by hand, Friday's Syrah takes a rinse of 40 L, and 39 L is none" {
+  rinse_liters = each(40, 39)
+  var exercise = after(job_of(fridays_syrah()), [:open_vent(:three)])
+  rinse(edit exercise, :bottom_2, rinse_liters)
+  draw_off(edit exercise, 640)
   make_all(edit exercise, [
     :close_valve(:bottom_2), :uncouple(:outlet, :bottom_2), :couple(:outlet, :bottom_3),
     :open_valve(:bottom_3),
   ])
+
+  // 10 L of sediment follow the last of the wine, so the push takes only 30 L of water.
   pump(edit exercise, 170)
   draw_from(edit exercise, :water)
   pump(edit exercise, 30)
   make_all(edit exercise, [:finish])
-  exercise
-}
-
-test "by hand, Friday's Syrah takes a rinse of 40 L, and 39 L is none" {
-  expect grade(by_hand(40)).stars == 3
-  expect blamed_moves(by_hand(39)) == [(800, :unrinsed, :syrah, :couple(:intake, :racking_1))]
+  if rinse_liters == 40 {
+    expect grade(exercise).stars == 3
+  } else {
+    expect blamed_moves(exercise) == [(800, :unrinsed, :syrah, :couple(:intake, :racking_1))]
+  }
 }
 
 test "the room is counted in the tanks that may take the wine, to the liter" {

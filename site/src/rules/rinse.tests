@@ -2,77 +2,58 @@ import ./cellar { Cellar }
 import ./debrief { grade }
 import ./exercise { Exercise }
 import ./fitting { Valve }
-import ./helpers { after, blamed_moves, draw_from, make_all, pump }
+import ./helpers {
+  blamed_moves, draw_from, draw_off, make_all, open_way_to, pump, push, rack, rinse,
+}
 import ./hose { Hose }
 import ./job { Job, first_racking, tight_fit }
 import ./liquid { volume }
 
-// A job with this tank ready to receive, and these liters of water pumped toward the drain.
-fn rinsed(job: Job, outlet: Valve, liters: Int) -> Exercise {
-  var exercise = after(job, [
-    :couple(:outlet, outlet),
-    :open_valve(outlet),
-    :open_vent(outlet.vessel),
-    :open_vent(job.source),
-  ])
-  draw_from(edit exercise, :water)
-  pump(edit exercise, liters)
-  exercise
-}
-
-// Racks the wine that the intake is on, switching on the exact liter, and pushes it with water.
-fn rack(edit exercise: Exercise) {
-  line = exercise.cellar.line().size
-  pump(edit exercise, line)
-  make_all(edit exercise, [:turn(:tank)])
-  pump(edit exercise, exercise.job.batch() - line)
-  draw_from(edit exercise, :water)
-  pump(edit exercise, line)
-  make_all(edit exercise, [:finish])
-}
-
 test "28 L of water are a rinse, even with a stop among them" {
   first_run = each(28, 14)
-  var exercise = rinsed(first_racking(), :bottom_2, first_run)
+  var exercise = Exercise(first_racking())
+  open_way_to(edit exercise, :bottom_2)
+  draw_from(edit exercise, :water)
+  pump(edit exercise, first_run)
   pump(edit exercise, 28 - first_run)
   draw_from(edit exercise, :racking_1)
-  rack(edit exercise)
+  draw_off(edit exercise, 200)
+  push(edit exercise)
+  make_all(edit exercise, [:finish])
   expect blamed_moves(exercise).is_empty() and grade(exercise).stars == 3
 }
 
 test "less than 28 L of water is no rinse" {
-  var exercise = rinsed(first_racking(), :bottom_2, each(27, 1))
-  draw_from(edit exercise, :racking_1)
-  rack(edit exercise)
+  var exercise = Exercise(first_racking())
+  rack(edit exercise, :bottom_2, rinse_liters: each(27, 1))
   expect blamed_moves(exercise) == [(200, :unrinsed, :pinot, :couple(:intake, :racking_1))]
   expect grade(exercise).stars == 0
 }
 
 test "a rinse is as long as the job's own two hoses" {
-  (intake, outlet, rinse) = each((6, 6, 12), (15, 25, 40), (40, 40, 80))
+  (intake, outlet, line) = each((6, 6, 12), (15, 25, 40), (40, 40, 80))
   usual = first_racking().cellar
   cellar = Cellar(
     [usual.tank(:tub), usual.tank(:one), usual.tank(:two), usual.tank(:three)],
     Hose.full_of(volume([(:rose, intake)])),
     Hose.full_of(volume([(:rose, outlet)])),
   )
-  (liters, stars) = each((rinse, 3), (rinse - 1, 0))
-  var exercise = rinsed(Job { ..first_racking(), cellar }, :bottom_2, liters)
-  draw_from(edit exercise, :racking_1)
-  rack(edit exercise)
+  (liters, stars) = each((line, 3), (line - 1, 0))
+  var exercise = Exercise(Job { ..first_racking(), cellar })
+  rack(edit exercise, :bottom_2, rinse_liters: liters)
   expect grade(exercise).stars == stars
 }
 
 test "water on both sides of the last job's wine isn't in a row" {
-  var exercise = rinsed(tight_fit(), :bottom_3, 9)
-  draw_from(edit exercise, :racking_2)
-  rack(edit exercise)
+  var exercise = Exercise(tight_fit())
+  rack(edit exercise, :bottom_3, rinse_liters: 9)
   expect blamed_moves(exercise) == [(240, :unrinsed, :chardonnay, :couple(:intake, :racking_2))]
 }
 
 // The first job, with all its sediment drawn into the line behind this much water.
-fn with_sediment_behind(rinse: Int) -> Exercise {
-  var exercise = rinsed(first_racking(), :bottom_2, rinse)
+fn with_sediment_behind(water: Int) -> Exercise {
+  var exercise = Exercise(first_racking())
+  rinse(edit exercise, :bottom_2, water)
   draw_from(edit exercise, :bottom_1)
   pump(edit exercise, 30)
   exercise
@@ -80,7 +61,9 @@ fn with_sediment_behind(rinse: Int) -> Exercise {
 
 test "sediment ahead of the wine undoes any rinse" {
   var exercise = with_sediment_behind(each(30, 1))
-  rack(edit exercise)
+  draw_off(edit exercise, 200)
+  push(edit exercise)
+  make_all(edit exercise, [:finish])
   expect blamed_moves(exercise) == [(200, :unrinsed, :pinot, :couple(:intake, :bottom_1))]
 }
 
@@ -89,13 +72,15 @@ test "another rinse after the sediment loses nothing" {
   draw_from(edit exercise, :water)
   pump(edit exercise, 28)
   draw_from(edit exercise, :bottom_1)
-  rack(edit exercise)
+  draw_off(edit exercise, 200)
+  push(edit exercise)
+  make_all(edit exercise, [:finish])
   expect blamed_moves(exercise).is_empty() and grade(exercise).stars == 3
 }
 
 test "turning the lever doesn't break the row" {
-  var exercise = rinsed(first_racking(), :bottom_2, 28)
-  draw_from(edit exercise, :racking_1)
+  var exercise = Exercise(first_racking())
+  rinse(edit exercise, :bottom_2, 28)
   pump(edit exercise, 14)
   make_all(edit exercise, [:turn(:tank), :turn(:drain)])
   pump(edit exercise, 14)
@@ -111,17 +96,16 @@ test "water that the last job left counts toward the rinse" {
     Hose.full_of(volume([(:water, 12)])),
     usual.outlet,
   )
-  (rinse, stars) = each((16, 3), (15, 0))
-  var exercise = rinsed(Job { ..first_racking(), cellar }, :bottom_2, rinse)
-  draw_from(edit exercise, :racking_1)
-  rack(edit exercise)
+  (liters, stars) = each((16, 3), (15, 0))
+  var exercise = Exercise(Job { ..first_racking(), cellar })
+  rack(edit exercise, :bottom_2, rinse_liters: liters)
   expect grade(exercise).stars == stars
 }
 
 test "a little water amid the wine leaves the line rinsed, and a liter of sediment doesn't" {
   (valve, unrinsed) = each((Valve.water, 0), (Valve.bottom_1, 5))
-  var exercise = rinsed(first_racking(), :bottom_2, 28)
-  draw_from(edit exercise, :racking_1)
+  var exercise = Exercise(first_racking())
+  rinse(edit exercise, :bottom_2, 28)
   pump(edit exercise, 10)
   draw_from(edit exercise, valve)
   pump(edit exercise, 1)

@@ -4,7 +4,8 @@ import ./debrief { all_losses, grade }
 import ./exercise { Exercise }
 import ./fitting { Valve, Vessel }
 import ./helpers {
-  Event, after, blamed_steps, draw_from, make_all, play, primed, pump, spill, stop_all,
+  Event, after, blamed_steps, draw_from, draw_off, make_all, play, primed, pump, push, rack, rinse,
+  spill, stop_all,
 }
 import ./job { first_racking, tight_fit }
 import ./ledger { Place, account_of, liters_with }
@@ -22,23 +23,6 @@ fn spilled(valve: Valve, liters: Int) -> Exercise {
 
 fn sweep(edit exercise: Exercise) { make_all(edit exercise, [:sweep]) }
 
-// Racks all the wine that's left in the first job's Tank 1, and finishes.
-fn rack(edit exercise: Exercise, rinse: Int = 28, push: Int = 28, sweeps_last: Bool = false) {
-  make_all(edit exercise, [
-    :couple(:outlet, :bottom_2), :open_valve(:bottom_2), :open_vent(:one), :open_vent(:two),
-  ])
-  draw_from(edit exercise, :water)
-  pump(edit exercise, rinse)
-  draw_from(edit exercise, :racking_1)
-  pump(edit exercise, 28)
-  make_all(edit exercise, [:turn(:tank)])
-  pump(edit exercise, 172)
-  draw_from(edit exercise, :water)
-  pump(edit exercise, push)
-  if sweeps_last { sweep(edit exercise) }
-  make_all(edit exercise, [:finish])
-}
-
 fn ends_as(exercise: Exercise, liquid: Liquid) -> List<(Place, Int)> {
   account_of(exercise, liquid).map(entry => (entry.place, entry.after))
 }
@@ -46,30 +30,29 @@ fn ends_as(exercise: Exercise, liquid: Liquid) -> List<(Place, Int)> {
 test "swept water goes down the drain, and is forgiven" {
   var exercise = spilled(:water, 10)
   sweep(edit exercise)
-  rack(edit exercise)
+  rack(edit exercise, :bottom_2)
   expect grade(exercise).stars == 3 and blamed_steps(exercise).is_empty()
   expect ends_as(exercise, :water) == [(:tank(:tub), 174), (:hoses, 28), (:drain, 38)]
 }
 
 test "water that's left on the floor still counts" {
   var exercise = spilled(:water, 10)
-  rack(edit exercise)
+  rack(edit exercise, :bottom_2)
   expect grade(exercise).stars == 1 and blamed_steps(exercise) == [(10, :leaked(:water), :water, 1)]
 }
 
-fn spilled_twice(sweeps_last: Bool) -> Exercise {
-  var exercise = spilled(:water, 10)
-  sweep(edit exercise)
-  spill(edit exercise, :water, 4)
-  rack(edit exercise, sweeps_last: sweeps_last)
-  exercise
-}
-
 test "a later spill counts until it's swept too" {
-  left = spilled_twice(false)
+  var left = spilled(:water, 10)
+  sweep(edit left)
+  spill(edit left, :water, 4)
+  rinse(edit left, :bottom_2, 28)
+  draw_off(edit left, 200)
+  push(edit left)
+  var swept = copy left
+  make_all(edit left, [:finish])
   expect grade(left).stars == 2 and blamed_steps(left) == [(4, :leaked(:water), :water, 4)]
   expect ends_as(left, :water)[2..] == [(:drain, 38), (:floor, 4)]
-  swept = spilled_twice(true)
+  make_all(edit swept, [:sweep, :finish])
   expect grade(swept).stars == 3 and ends_as(swept, :water)[2..] == [(:drain, 42)]
 }
 
@@ -79,7 +62,7 @@ test "the last job's wine is forgiven off a loose hose, and the rinse behind it 
   pump(edit exercise, 30)
   expect blamed_steps(exercise) == [(28, :spilled, :rose, 4), (2, :spilled, :water, 4)]
   make_all(edit exercise, [:sweep, :turn(:drain)])
-  rack(edit exercise, rinse: 0)
+  rack(edit exercise, :bottom_2, rinse_liters: 0)
   expect grade(exercise).stars == 3
   expect ends_as(exercise, :rose) == [(:hoses, 0), (:drain, 28)]
   expect ends_as(exercise, :water).last() == (:drain, 30)
@@ -89,7 +72,11 @@ test "water in the wine isn't forgiven, by a sweep before it or after" {
   var exercise = spilled(:water, 10)
   sweeps_last = each(false, true)
   if not sweeps_last { sweep(edit exercise) }
-  rack(edit exercise, push: 31, sweeps_last: sweeps_last)
+  rinse(edit exercise, :bottom_2, 28)
+  draw_off(edit exercise, 200)
+  push(edit exercise, late: 3)
+  if sweeps_last { sweep(edit exercise) }
+  make_all(edit exercise, [:finish])
   expect grade(exercise).stars == 2
   expect blamed_steps(exercise)
     == [(3, :contaminated(:two), :water, if sweeps_last { 24 } else { 25 })]
@@ -113,7 +100,7 @@ test "a tank's wine is still lost once it's swept, whether or not it's the job's
   var exercise = spilled(valve, 10)
   spill(edit exercise, :water, 35)
   sweep(edit exercise)
-  rack(edit exercise)
+  rack(edit exercise, :bottom_2)
   expect grade(exercise).stars == 1 and blamed_steps(exercise) == [(10, :leaked(valve), wine, 1)]
   expect ends_as(exercise, wine).last() == (:drain, 10)
   expect liters_with(exercise, :racked) == racked

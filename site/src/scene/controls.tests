@@ -1,4 +1,4 @@
-import test_tabs { css, open_tab, role, wait }
+import test_tabs { open_tab, role, wait }
 import ../rules/job { jobs }
 
 with test_tabs
