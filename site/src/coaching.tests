@@ -1,6 +1,6 @@
 import ./rules/coach { needs_care }
 import ./rules/fitting { Lever }
-import ./rules/helpers { connect, let_flow, spill }
+import ./rules/helpers { connect, heed, let_flow, spill }
 import ./rules/job { first_racking }
 import ./rules/samples { Seed, each_job }
 
@@ -9,12 +9,6 @@ type Liters = Int where 0 <= it <= 60
 // These leave layers of any thickness in any tank, at any point of a job.
 type Mishap = pipe(Valve, Valve, Lever, Liters) | pour(Valve, u8) | heed_coach(u8)
 type Mishaps = List<Mishap> where it.size <= 8
-
-fn heed(edit exercise: Exercise) {
-  move = advice(exercise).move else return exercise.run_pump()
-  expect exercise.allows(move)
-  exercise.make(move)
-}
 
 fn commit(edit exercise: Exercise, mishap: Mishap) {
   match mishap {

@@ -1,87 +1,49 @@
 import ./debrief { all_losses, grade }
-import ./helpers { Event, after, draw_from, make_all, play, primed, pump }
+import ./helpers {
+  Event, after, draw_from, follow_coach, heed, make_all, play, primed, pump, water_left,
+}
 import ./job { deep_sediment, first_racking, jobs, night_shift }
 import ./ledger { liters_with }
 import ./own_job { Entries, job_of }
 import ./samples { Seed, each_job, grown }
 import ./tank { heel }
 
-fn water_left(exercise: Exercise) -> Int { exercise.cellar.tank(:tub).amount(:water) }
-
-// Does the next thing that the coach says. It's false if there's nothing to do but go back.
-fn follow(edit exercise: Exercise) -> Bool {
-  if advice(exercise).move is some(move) {
-    expect exercise.allows(move)
-    exercise.make(move)
-  } else if exercise.status == :pumping {
-    exercise.run_pump()
-
-    // That takes time, in which any open valve with no hose can pour.
-    for valve in exercise.leaks() { exercise.run_leak(valve) }
-  } else {
-    return false
-  }
-
-  true
-}
-
-// Does as the coach says until the exercise is over, or until it says to go back. It may say so
-// only once the tub is dry, and then at once, with not a liter more pumped.
-fn obey(edit exercise: Exercise) {
-  var has_gone_on_dry = false
-  for _ in 0..3000 {
-    if exercise.is_over() { return }
-    is_making_safe = advice(exercise).move == :stop_pump or not exercise.leaks().is_empty()
-    was_dry = water_left(exercise) == 0
-    if not follow(edit exercise) {
-      expect was_dry and not has_gone_on_dry
-      return
-    }
-
-    if was_dry and not is_making_safe { has_gone_on_dry = true }
-  }
-
-  panic("the coach goes round in circles")
-}
-
 test "the coach's way through every job loses nothing" {
   job = jobs[each(0..jobs.size)]
   var exercise = Exercise(job)
-  obey(edit exercise)
+  follow_coach(edit exercise)
   expect all_losses(exercise).is_empty() and grade(exercise) == :flawless
   expect liters_with(exercise, :racked) == job.batch()
 }
 
 test "the coach takes care for some liters before each turn of the lever that can't wait" {
   var exercise = Exercise(jobs[each(0..jobs.size)]), careful_liters = 0
-  while not exercise.is_over() {
-    if advice(exercise).move is some(move) {
-      if move is :turn(_) and exercise.status == :pumping { expect careful_liters >= 5 }
-      exercise.make(move)
-    } else {
-      careful_liters = if needs_care(exercise) { careful_liters + 1 } else { 0 }
-      exercise.run_pump()
+  follow_coach(edit exercise, watch: (now, given) => {
+    if given.move is none {
+      careful_liters = if needs_care(now) { careful_liters + 1 } else { 0 }
     }
-  }
+
+    if given.move is some(:turn(_)) and now.status == :pumping { expect careful_liters >= 5 }
+  })
+
+  expect exercise.is_over()
 }
 
 test "in an own job, the coach takes care before each move that can't wait" (seed: Seed) {
   var exercise = Exercise(job_of(grown(seed))), careful_liters = 0
-  while not exercise.is_over() {
-    if advice(exercise).move is some(move) {
-      // A pump with nothing to draw stops by itself.
-      if exercise.status == :pumping and exercise.cellar.next_drawn(exercise.setup) is not none {
-        expect careful_liters >= 5
-      }
-
+  follow_coach(edit exercise, watch: (now, given) => {
+    if given.move is none {
+      careful_liters = if needs_care(now) { careful_liters + 1 } else { 0 }
+    } else if given.move == :start_pump {
       // A run that's careful from its start can't be any more so.
-      if move == :start_pump { careful_liters = 5 }
-      exercise.make(move)
-    } else {
-      careful_liters = if needs_care(exercise) { careful_liters + 1 } else { 0 }
-      exercise.run_pump()
+      careful_liters = 5
+    } else if now.status == :pumping and now.cellar.next_drawn(now.setup) is not none {
+      // A pump with nothing to draw would stop by itself.
+      expect careful_liters >= 5
     }
-  }
+  })
+
+  expect exercise.is_over()
 }
 
 test "a leak comes before anything else" {
@@ -113,7 +75,7 @@ test "a little of the old rosé in the tub doesn't keep the coach from using its
   ])
   draw_from(edit exercise, :bottom_1)
   pump(edit exercise, 2)
-  obey(edit exercise)
+  follow_coach(edit exercise)
   expect all_losses(exercise).map(loss => (loss.harm, loss.liquid))
     == [(:contaminated(:tub), :rose), (:contaminated(:tub), :rose)]
   expect liters_with(exercise, :racked) == 200
@@ -133,7 +95,7 @@ test "old wine that got into the source is drawn off before the coach rinses aga
   draw_from(edit exercise, :water)
   pump(edit exercise, 29)
   lost = exercise.losses.size
-  obey(edit exercise)
+  follow_coach(edit exercise)
   expect all_losses(exercise).size == lost
 }
 
@@ -145,7 +107,7 @@ test "the coach rinses again after sediment, whether the learner drew it or it h
   // With less than all 30 L gone, the rest lies between the bottom valve and the last of the wine.
   draw_from(edit exercise, :bottom_1)
   pump(edit exercise, each(30, 10))
-  obey(edit exercise)
+  follow_coach(edit exercise)
   expect grade(exercise) == :flawless
 }
 
@@ -158,7 +120,7 @@ test "from any mess, the coach gets to the end or a dry tub, with no halt and no
   for event in events { play(edit exercise, event) }
   if exercise.is_over() { return }
   spilled = exercise.cellar.floor.size
-  obey(edit exercise)
+  follow_coach(edit exercise)
   expect exercise.status == :finished or (exercise.status == :resting and water_left(exercise) == 0)
   expect exercise.cellar.floor.size == spilled
 }
@@ -200,7 +162,7 @@ test "with water and room enough, the coach loses no more wine than the mess lef
   for event in events { play(edit exercise, event) }
   if exercise.is_over() or not is_well_supplied(exercise) { return }
   most = exercise.losses.size + liters_astray(exercise)
-  obey(edit exercise)
+  follow_coach(edit exercise)
   expect all_losses(exercise).size <= most
 }
 
@@ -228,13 +190,13 @@ test "wherever the water runs short, the job is done right if it can be, and els
   (job, needed) = each((jobs[0], 56), (jobs[1], 56), (jobs[2], 28), (jobs[3], 48), own)
   var exercise = Exercise(job)
   for _ in 0..steps {
-    if advice(exercise).move != :finish { _ = follow(edit exercise) }
+    if advice(exercise).move != :finish { heed(edit exercise) }
   }
 
   still_needed = needed - (240 - water_left(exercise))
   keep = each(0, max(still_needed - 1, 0), still_needed)
   waste_water(edit exercise, keep)
-  obey(edit exercise)
+  follow_coach(edit exercise)
   expect (exercise.status == :finished) == (keep >= still_needed)
   expect all_losses(exercise).all(loss => loss.harm == :leaked(:water))
 }
@@ -255,7 +217,7 @@ test "from any mess with little water, the coach racks none unrinsed and leaves 
   past_saving =
     exercise.cellar.line().count(it => it == job.wine) + exercise.cellar.tank(:tub).amount(job.wine)
   before = exercise.losses.size
-  obey(edit exercise)
+  follow_coach(edit exercise)
   expect exercise.losses[before..].count(loss => loss.harm == :unrinsed) <= past_saving
   has_room = job.receivers().any(vessel => exercise.cellar.tank(vessel).room() > 0)
   if exercise.status == :finished and has_room { expect not exercise.cellar.line().has(job.wine) }
@@ -267,7 +229,7 @@ test "with the tub dry, the coach takes the intake back to sediment that can do 
   pump(edit exercise, 192)
   draw_from(edit exercise, :water)
   waste_water(edit exercise, each(0, 5))
-  obey(edit exercise)
+  follow_coach(edit exercise)
   expect liters_with(exercise, :racked) == 220 and exercise.status == :finished
 }
 
@@ -278,7 +240,7 @@ test "sediment from a bottom valve can do the pushing, if the learner has the in
   waste_water(edit exercise, 0)
   expect advice(exercise).is_to_go_back()
   draw_from(edit exercise, :bottom_1)
-  obey(edit exercise)
+  follow_coach(edit exercise)
   expect liters_with(exercise, :racked) == 200 and exercise.status == :finished
 }
 
@@ -293,7 +255,7 @@ test "the outlet isn't sent to the valve where the intake is drawing sediment fo
   pump(edit exercise, 164)
   make_all(edit exercise, [:close_valve(:bottom_2), :uncouple(:outlet, :bottom_2)])
   draw_from(edit exercise, :bottom_2)
-  obey(edit exercise)
+  follow_coach(edit exercise)
   expect exercise.status == :finished and exercise.cellar.tank(:two).amount(:pinot) == 28
 }
 

@@ -1,3 +1,4 @@
+import ./coach { Advice, advice }
 import ./debrief { all_losses, findings }
 import ./exercise { Exercise }
 import ./fitting { Valve }
@@ -152,6 +153,40 @@ pub fn primed(job: Job, outlet: Valve) -> Exercise {
   pump(edit exercise, job.line_liters())
   exercise
 }
+
+// Does the next thing that the coach says, which has to be possible. If that's to wait, the time
+// for a liter passes, in which any open valve with no hose can pour.
+pub fn heed(edit exercise: Exercise) {
+  if advice(exercise).move is some(move) { return make_all(edit exercise, [move]) }
+  exercise.run_pump()
+  for valve in exercise.leaks() { exercise.run_leak(valve) }
+}
+
+// Heeds the coach until the exercise is over, or until it says to go back. It may say so only once
+// the tub is dry, and then at once, with not a liter more pumped. `watch` sees each turn first.
+pub fn follow_coach(edit exercise: Exercise, watch: fn(Exercise, Advice) = look_away) {
+  var has_gone_on_dry = false
+  for _ in 0..3000 {
+    if exercise.is_over() { return }
+    given = advice(exercise)
+    watch(exercise, given)
+    is_dry = water_left(exercise) == 0
+    if given.move is none and exercise.status != :pumping {
+      expect is_dry and not has_gone_on_dry
+      return
+    }
+
+    is_making_safe = given.move == :stop_pump or not exercise.leaks().is_empty()
+    if is_dry and not is_making_safe { has_gone_on_dry = true }
+    heed(edit exercise)
+  }
+
+  panic("the coach goes round in circles")
+}
+
+pub fn look_away(_exercise: Exercise, _given: Advice) {}
+
+pub fn water_left(exercise: Exercise) -> Int { exercise.cellar.tank(:tub).amount(:water) }
 
 // Each finding's liters, harm and liquid, and the move that's blamed.
 pub fn blamed_moves(exercise: Exercise) -> List<(Int, Harm, Liquid, Move)> {

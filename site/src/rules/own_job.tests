@@ -1,21 +1,15 @@
-import ./coach { advice }
 import ./debrief { grade }
 import ./exercise { Exercise }
-import ./helpers { after, blamed_moves, draw_from, draw_off, make_all, pump, rinse }
+import ./helpers { after, blamed_moves, draw_from, draw_off, follow_coach, make_all, pump, rinse }
 import ./ledger { liters_with }
 import ./samples { Seed, fridays_syrah, grown, holding, the_largest, with_just_enough, with_tank_3 }
 
-// Does as the coach says from the start. It never has to say that the water has run out.
+// This job, done as the coach says. It never has to say that the water has run out.
 fn coached(own: OwnJob) -> Exercise {
   var exercise = Exercise(job_of(own))
-  for _ in 0..3000 {
-    if exercise.is_over() { return exercise }
-    given = advice(exercise)
-    expect not given.is_out_of_water
-    if given.move is some(move) { make_all(edit exercise, [move]) } else { exercise.run_pump() }
-  }
-
-  panic("the coach goes round in circles")
+  follow_coach(edit exercise, watch: (_, given) => { expect not given.is_out_of_water })
+  expect exercise.is_over()
+  exercise
 }
 
 fn levels(exercise: Exercise) -> List<Int> {
