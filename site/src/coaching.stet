@@ -1,8 +1,9 @@
 // The coach's advice, in words.
-import ./rules/coach { Advice, Stage, advice, is_urgent_stop_near }
+import ./rules/coach { Advice, Stage, advice }
 import ./rules/exercise { Exercise }
 import ./rules/fitting { End, Valve }
 import ./rules/move { Move }
+import ./rules/warning { is_urgent_stop_near }
 
 // A hose is moved in one gesture, so advice to take it off is given as advice on where it goes.
 pub fn shown_advice(exercise: Exercise) -> Advice {

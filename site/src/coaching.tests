@@ -1,8 +1,8 @@
-import ./rules/coach { needs_care }
 import ./rules/fitting { Lever }
 import ./rules/helpers { connect, heed, let_flow, spill }
 import ./rules/job { first_racking }
 import ./rules/samples { Seed, each_job }
+import ./rules/warning { needs_care }
 
 type Liters = Int where 0 <= it <= 60
 

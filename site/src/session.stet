@@ -5,10 +5,11 @@ import ./coaching { shown_advice }
 import ./links
 import ./own_jobs
 import ./rules/attempt { Attempt }
-import ./rules/coach { Advice, needs_care }
+import ./rules/coach { Advice }
 import ./rules/fitting { End, Valve }
 import ./rules/job { Job, jobs }
 import ./rules/move { Move }
+import ./rules/warning { needs_care }
 
 const leak_interval = 200ms
 

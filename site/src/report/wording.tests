@@ -1,5 +1,5 @@
 import ../rules/debrief { all_losses }
-import ../rules/fitting { Valve }
+import ../rules/fitting { valve_of }
 import ../rules/helpers { Event, after, make_all, play, spill }
 import ../rules/job { first_racking, jobs }
 import ../rules/liquid { Liquid }
@@ -39,8 +39,7 @@ test "the lesson for wine left in the tank fits what its valves would give" (
 ) {
   job = each_job(seed)
   var exercise = Exercise(job)
-  bottom = Valve.all.first_where(it => it.vessel == job.source and it.tap == :bottom)
-  spill(edit exercise, bottom else panic("no valve"), liters)
+  spill(edit exercise, valve_of(job.source, :bottom) else panic("no valve"), liters)
   make_all(edit exercise, [:finish])
   left = all_losses(exercise).first_where(loss => loss.harm == :left_in_tank)
   said = lesson(left else panic("no wine is left"), exercise)

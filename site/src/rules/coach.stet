@@ -1,17 +1,12 @@
 // Works out the next right move from how things stand, however the learner got there.
-import ./cellar { Stroke, is_bare_and_open }
+import ./cellar { is_bare_and_open }
 import ./exercise { Exercise }
-import ./fitting { End, Lever, Valve, Vessel }
-import ./glass { change_ahead, glass_liters, next_out }
-import ./liquid { Liquid, liters_of }
+import ./fitting { End, Lever, Valve, Vessel, valve_of }
+import ./forecast { draining, has_water, needs_rinse, needs_water }
+import ./glass { next_out }
 import ./loss { last_uncovering }
 import ./move { Move }
-import ./rinse { Lining, follows_the_rule, is_lining_of, is_rinsed_for }
-import ./tank { Tap }
-
-// The liters that are warned of before an urgent stop, and those that a late stop may still draw.
-const warning_liters = 5
-const late_liters = 5
+import ./rinse { is_rinsed_for }
 
 pub table Stage | label: Str {
   check         | "Check"
@@ -75,55 +70,6 @@ pub fn advice(exercise: Exercise) -> Advice {
   stage = stage_of(exercise)
   is_out_of_water = not has_water(exercise) and needs_water(exercise)
   Advice { stage, move: next_move(exercise, stage, is_out_of_water), is_out_of_water }
-}
-
-// Whether a move is due, or soon will be because of what's in the glass or a tank's level.
-pub fn needs_care(exercise: Exercise) -> Bool {
-  is_nearly_full = exercise.setup.receiving() is some(valve)
-    and exercise.cellar.tank(valve.vessel).room() < glass_liters
-  is_nearly_full
-    or is_urgent_stop_near(exercise)
-    or change_ahead(exercise.cellar) is not none
-    or advice(exercise).move is not none
-}
-
-// Whether the coach will say to stop within the warning's liters, and a late stop would draw the
-// job's wine into an unrinsed line. The glass can't show that coming, so the coach plays it out.
-pub fn is_urgent_stop_near(exercise: Exercise) -> Bool {
-  if exercise.status != :pumping or not may_draw_unrinsed_soon(exercise) { return false }
-  var later = copy exercise, liters = 0
-  while later.status == :pumping {
-    match advice(later).move {
-      some(:stop_pump) => return draws_unrinsed_if_late(later)
-      some(move) => later.make(move)
-      none if liters == warning_liters => return false
-      none => {
-        later.run_pump()
-        liters += 1
-      }
-    }
-  }
-
-  false
-}
-
-// A quick look, which usually spares playing ahead. What's in a tank tells what it will give,
-// unless the outlet feeds that same tank.
-fn may_draw_unrinsed_soon(exercise: Exercise) -> Bool {
-  valve = exercise.setup.intake else return false
-  supply = exercise.cellar.tank(valve.vessel).all_at(valve.tap)
-  exercise.setup.outlet?.vessel == valve.vessel
-    or not stays_rinsed(supply[..min(warning_liters + late_liters, supply.size)], exercise)
-}
-
-fn draws_unrinsed_if_late(take exercise: Exercise) -> Bool {
-  var late = exercise
-  for _ in 0..late_liters {
-    if late.cellar.next_drawn(late.setup) == late.job.wine and needs_rinse(late) { return true }
-    late.run_pump()
-  }
-
-  false
 }
 
 fn stage_of(exercise: Exercise) -> Stage {
@@ -257,84 +203,6 @@ fn is_stray_next(exercise: Exercise) -> Bool {
   exercise.cellar.tank(valve.vessel).next_at(valve.tap) != exercise.job.wine
 }
 
-fn valve_of(vessel: Vessel, tap: Tap) -> Valve? {
-  Valve.all.first_where(valve => valve.vessel == vessel and valve.tap == tap)
-}
-
 fn unchecked(exercise: Exercise) -> Vessel? {
   Vessel.all.first_where(vessel => not exercise.has_checked(vessel))
 }
-
-fn needs_rinse(exercise: Exercise) -> Bool {
-  not lining_ahead(exercise).is_fit_for(exercise.job.wine)
-}
-
-// The lining that a liter will meet if it's drawn now, once all that's in the hoses has come out.
-fn lining_ahead(exercise: Exercise) -> Lining {
-  claim is_lining_of(result, exercise.strokes + draining(exercise.cellar.line()), exercise.job)
-
-  line = exercise.cellar.line()
-  var lining = exercise.lining
-  for at, liquid in line {
-    // The lining so far is the one that the liters ahead of this one would leave.
-    invariant is_lining_of(lining, exercise.strokes + draining(line[..at]), exercise.job)
-
-    proof follows_the_rule(
-      lining,
-      exercise.strokes + draining(line[..at]),
-      :drained(liquid),
-      exercise.job,
-    )
-    lining = lining.after(liquid)
-  }
-
-  lining
-}
-
-fn has_water(exercise: Exercise) -> Bool { exercise.cellar.tank(:tub).amount(:water) > 0 }
-
-// Whether a rinse, or a push with water, is still to come.
-fn needs_water(exercise: Exercise) -> Bool {
-  (job, cellar) = (exercise.job, exercise.cellar)
-  source = cellar.tank(job.source)
-  if source.amount(job.wine) == 0 and pushes_wine_out(sediment_on_tap(exercise), exercise) {
-    return false
-  }
-
-  // Wine that's below the racking valve is drawn last, so only water can follow it.
-  supply = source.all_at(:racking)
-  liters_of(job.wine, supply) < source.amount(job.wine)
-    or not stays_rinsed(supply, exercise)
-    or not pushes_wine_out(supply, exercise)
-}
-
-// The sediment that the intake will draw from where it is, before anything else.
-fn sediment_on_tap(exercise: Exercise) -> List<Liquid> {
-  valve = exercise.setup.intake else return []
-  supply = exercise.cellar.tank(valve.vessel).all_at(valve.tap)
-  supply[..supply.find_where(liquid => liquid != :sediment) else supply.size]
-}
-
-// Whether the line would be rinsed for all the job's wine among these liters, if they were drawn.
-fn stays_rinsed(supply: [Liquid], exercise: Exercise) -> Bool {
-  var lining = lining_ahead(exercise)
-  for liquid in supply {
-    if liquid == exercise.job.wine and not lining.is_fit_for(liquid) { return false }
-    lining = lining.after(liquid)
-  }
-
-  true
-}
-
-// Whether drawing these liters would push the last of the job's wine out, and with no other wine.
-fn pushes_wine_out(supply: [Liquid], exercise: Exercise) -> Bool {
-  cellar = exercise.cellar
-  line = cellar.line()
-  queue = line + supply
-  last = queue.find_last(exercise.job.wine) else return true
-  end = last + 1 + cellar.intake.capacity + cellar.outlet.capacity
-  end <= queue.size and queue[max(last + 1, line.size)..end].all(liquid => not liquid.is_wine)
-}
-
-// The strokes that would bring these liters out of the line.
-spec fn draining(liters: [Liquid]) -> [Stroke] { liters.map(liquid => Stroke.drained(liquid)) }

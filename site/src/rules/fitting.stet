@@ -20,6 +20,11 @@ pub table Valve | vessel: Vessel | tap: Tap | label: Str {
   racking_3     | :three         | :racking | "Tank 3's racking valve"
 }
 
+// The tub has no racking valve.
+pub fn valve_of(vessel: Vessel, tap: Tap) -> Valve? {
+  Valve.all.first_where(valve => valve.vessel == vessel and valve.tap == tap)
+}
+
 // The free end of each hose. Their other ends stay on the pump, so neither can run backward.
 pub table End | label: Str {
   intake      | "intake hose"

@@ -1,7 +1,7 @@
 import ./coach { Advice, advice }
 import ./debrief { all_losses, findings }
 import ./exercise { Exercise }
-import ./fitting { Valve }
+import ./fitting { Valve, valve_of }
 import ./job { Job }
 import ./liquid { Liquid }
 import ./loss { Harm }
@@ -120,8 +120,7 @@ pub fn rinse(edit exercise: Exercise, outlet: Valve, liters: Int) {
   open_way_to(edit exercise, outlet)
   draw_from(edit exercise, :water)
   pump(edit exercise, liters)
-  racking = Valve.all.first_where(it => it.vessel == exercise.job.source and it.tap == :racking)
-  draw_from(edit exercise, racking else panic("no valve"))
+  draw_from(edit exercise, valve_of(exercise.job.source, :racking) else panic("no valve"))
 }
 
 // Draws these liters, and turns the lever to the tank this many liters after the first is next out.
