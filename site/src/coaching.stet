@@ -1,29 +1,14 @@
 // The coach's advice, in words.
-import ./rules/coach { Advice, Stage, advice }
+import ./rules/advice { Advice }
+import ./rules/coach { Stage }
 import ./rules/exercise { Exercise }
 import ./rules/fitting { End, Valve }
 import ./rules/move { Move }
-import ./rules/warning { is_urgent_stop_near }
-
-// A hose is moved in one gesture, so advice to take it off is given as advice on where it goes.
-pub fn shown_advice(exercise: Exercise) -> Advice {
-  first = advice(exercise)
-  some(:uncouple(end, valve)) = first.move else return first
-  var later = copy exercise
-  later.make(:uncouple(end, valve))
-  next = advice(later).move
-  if next is some(:couple(moved, _)) and moved == end {
-    Advice { ..first, move: next }
-  } else {
-    first
-  }
-}
 
 pub fn in_words(given: Advice, exercise: Exercise) -> Text {
   if given.is_out_of_water { return out_of_water(given.move) }
-  is_stop_near = given.move != :stop_pump and is_urgent_stop_near(exercise)
   move = given.move else {
-    return if is_stop_near {
+    return if given.is_stop_near {
       warning_to_stop(exercise)
     } else {
       while_pumping(given.stage, exercise)
@@ -31,7 +16,11 @@ pub fn in_words(given: Advice, exercise: Exercise) -> Text {
   }
 
   words = move_in_words(move, given.stage, exercise)
-  if is_stop_near { "{words} Then be ready to stop, as the line needs a rinse." } else { words }
+  if given.is_stop_near {
+    "{words} Then be ready to stop, as the line needs a rinse."
+  } else {
+    words
+  }
 }
 
 fn move_in_words(move: Move, stage: Stage, exercise: Exercise) -> Text {

@@ -1,8 +1,9 @@
+import ./rules/advice { advice_for }
+import ./rules/coach { next_move }
 import ./rules/fitting { Lever }
 import ./rules/helpers { connect, heed, let_flow, spill }
 import ./rules/job { first_racking }
 import ./rules/samples { Seed, each_job }
-import ./rules/warning { needs_care }
 
 type Liters = Int where 0 <= it <= 60
 
@@ -23,7 +24,7 @@ fn commit(edit exercise: Exercise, mishap: Mishap) {
       for _ in 0..liters { exercise.run_leak(valve) }
     }
     :heed_coach(steps) => for _ in 0..steps {
-      if not exercise.is_over() and advice(exercise).move != :finish { heed(edit exercise) }
+      if not exercise.is_over() and next_move(exercise).move != :finish { heed(edit exercise) }
     }
   }
 }
@@ -46,13 +47,13 @@ fn is_harmful_if_late(exercise: Exercise) -> Bool {
 // last 5 L, if a late stop would be harmful, and otherwise never say so.
 fn expect_fair_warning(edit exercise: Exercise) {
   var liters = 0, moments = List<(Int, Bool)>()
-  while exercise.status == :pumping and advice(exercise).move != :stop_pump {
-    given = shown_advice(exercise)
+  while exercise.status == :pumping and next_move(exercise).move != :stop_pump {
+    given = advice_for(exercise)
     words = in_words(given, exercise)
 
     // Once the water has run out, the coach says only to make things safe and go back.
     if not given.is_out_of_water {
-      moments.push((liters, needs_care(exercise) and words.contains("ready to stop")))
+      moments.push((liters, given.needs_care and words.contains("ready to stop")))
     }
 
     if words.contains("sediment") {
@@ -70,7 +71,7 @@ fn expect_fair_warning(edit exercise: Exercise) {
 
 fn expect_fair_warnings(take mess: Exercise) {
   var exercise = mess
-  while not exercise.is_over() and not advice(exercise).is_to_go_back() {
+  while not exercise.is_over() and not advice_for(exercise).is_to_go_back() {
     if exercise.status == :pumping {
       expect_fair_warning(edit exercise)
     } else {
@@ -92,8 +93,8 @@ test "whatever the helper did, the coach warns of just those stops that mustn't 
 // The advice after each liter or move, from here until the pump has to stop.
 fn words_until_stop(take start: Exercise) -> List<Text> {
   var exercise = start, said = List<Text>()
-  while advice(exercise).move != :stop_pump {
-    said.push(in_words(shown_advice(exercise), exercise))
+  while next_move(exercise).move != :stop_pump {
+    said.push(in_words(advice_for(exercise), exercise))
     heed(edit exercise)
   }
 

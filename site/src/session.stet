@@ -1,15 +1,13 @@
 // The exercise that's under way, and the clock that moves its liquid.
 import router
 import widgets/dialog
-import ./coaching { shown_advice }
 import ./links
 import ./own_jobs
+import ./rules/advice { Advice, advice_for }
 import ./rules/attempt { Attempt }
-import ./rules/coach { Advice }
 import ./rules/fitting { End, Valve }
 import ./rules/job { Job, jobs }
 import ./rules/move { Move }
-import ./rules/warning { needs_care }
 
 const leak_interval = 200ms
 
@@ -29,7 +27,7 @@ pub var is_coached = true
 pub var is_reading = false
 
 pub live advice: Advice? = if @is_coached and not @exercise.is_over() {
-  shown_advice(@exercise)
+  advice_for(@exercise)
 } else {
   none
 }
@@ -39,7 +37,7 @@ pub live hint: Move? = @advice?.move
 pub live is_undo_hinted = @advice?.is_to_go_back() == true
 
 // The coach holds the pump back whenever the learner needs time to react.
-pub live actual_speed = if @is_coached and needs_care(@exercise) { Speed.slow } else { @speed }
+pub live actual_speed = if @advice?.needs_care == true { Speed.slow } else { @speed }
 
 // A halt is explained in the cellar first, and the debrief follows when the learner asks for it.
 var has_seen_halt = false

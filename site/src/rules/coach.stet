@@ -1,4 +1,5 @@
 // Works out the next right move from how things stand, however the learner got there.
+// advice.stet makes the page's advice of it.
 import ./cellar { is_bare_and_open }
 import ./exercise { Exercise }
 import ./fitting { End, Lever, Valve, Vessel, valve_of }
@@ -18,14 +19,12 @@ pub table Stage | label: Str {
 }
 
 // There's no move while the right thing is to let the pump run, or to go back.
-pub data Advice { stage: Stage, move: Move?, is_out_of_water: Bool = false }
-
-pub fn Advice.is_to_go_back(self) -> Bool { @is_out_of_water and @move is none }
+pub data NextMove { stage: Stage, move: Move?, is_out_of_water: Bool = false }
 
 // How the cellar should be set for the next liter.
 data Plan { intake: Valve, outlet: Valve, lever: Lever }
 
-pub fn advice(exercise: Exercise) -> Advice {
+pub fn next_move(exercise: Exercise) -> NextMove {
   spec job = exercise.job
   spec is_to_pump = result.move is some(:start_pump | :nudge)
     or (result.move is none and exercise.status == :pumping)
@@ -69,7 +68,7 @@ pub fn advice(exercise: Exercise) -> Advice {
 
   stage = stage_of(exercise)
   is_out_of_water = not has_water(exercise) and needs_water(exercise)
-  Advice { stage, move: next_move(exercise, stage, is_out_of_water), is_out_of_water }
+  NextMove { stage, move: move_in(exercise, stage, is_out_of_water), is_out_of_water }
 }
 
 fn stage_of(exercise: Exercise) -> Stage {
@@ -82,7 +81,7 @@ fn stage_of(exercise: Exercise) -> Stage {
   if exercise.setup.intake == :water and is_aimed(exercise) { :rinse } else { :couple }
 }
 
-fn next_move(exercise: Exercise, stage: Stage, is_out_of_water: Bool) -> Move? {
+fn move_in(exercise: Exercise, stage: Stage, is_out_of_water: Bool) -> Move? {
   if is_out_of_water {
     if exercise.leaks().first() is some(valve) { return :close_valve(valve) }
     return if exercise.status == :pumping { :stop_pump } else { none }

@@ -3,10 +3,8 @@ import ./helpers { Event, after, draw_from, follow_coach, make_all, play, primed
 import ./job { first_racking, jobs, night_shift }
 import ./ledger { liters_with }
 import ./liquid { Liquid }
-import ./own_job { job_of }
-import ./samples { Seed, each_job, grown }
+import ./samples { Seed, each_job }
 import ./tank { heel }
-import ./warning { needs_care }
 
 test "the coach's way through every job loses nothing" {
   job = jobs[each(0..jobs.size)]
@@ -16,38 +14,8 @@ test "the coach's way through every job loses nothing" {
   expect liters_with(exercise, :racked) == job.batch()
 }
 
-test "the coach takes care for some liters before each turn of the lever that can't wait" {
-  var exercise = Exercise(jobs[each(0..jobs.size)]), careful_liters = 0
-  follow_coach(edit exercise, watch: (now, given) => {
-    if given.move is none {
-      careful_liters = if needs_care(now) { careful_liters + 1 } else { 0 }
-    }
-
-    if given.move is some(:turn(_)) and now.status == :pumping { expect careful_liters >= 5 }
-  })
-
-  expect exercise.is_over()
-}
-
-test "in an own job, the coach takes care before each move that can't wait" (seed: Seed) {
-  var exercise = Exercise(job_of(grown(seed))), careful_liters = 0
-  follow_coach(edit exercise, watch: (now, given) => {
-    if given.move is none {
-      careful_liters = if needs_care(now) { careful_liters + 1 } else { 0 }
-    } else if given.move == :start_pump {
-      // A run that's careful from its start can't be any more so.
-      careful_liters = 5
-    } else if now.status == :pumping and now.cellar.next_drawn(now.setup) is not none {
-      // A pump with nothing to draw would stop by itself.
-      expect careful_liters >= 5
-    }
-  })
-
-  expect exercise.is_over()
-}
-
 test "a leak comes before anything else" {
-  expect advice(after(first_racking(), [:open_valve(:bottom_3)])).move == :close_valve(:bottom_3)
+  expect next_move(after(first_racking(), [:open_valve(:bottom_3)])).move == :close_valve(:bottom_3)
 }
 
 test "whatever else happens, advice to close a valve stays until it's closed or gets a hose" (
@@ -56,17 +24,17 @@ test "whatever else happens, advice to close a valve stays until it's closed or 
 ) {
   var exercise = after(first_racking(), [:open_valve(first)])
   for event in events {
-    expect advice(exercise).move == :close_valve(first)
+    expect next_move(exercise).move == :close_valve(first)
     play(edit exercise, event)
     was_seen_to =
       exercise.log.any(step => step.move is :close_valve(it) | :couple(_, it) and it == first)
-    if was_seen_to or advice(exercise).is_out_of_water { return }
+    if was_seen_to or next_move(exercise).is_out_of_water { return }
   }
 }
 
 test "a lever that was left on the tank is turned before the rinse" {
   moves: List<Move> = [:check(:one), :check(:three), :couple(:intake, :water), :open_valve(:water)]
-  expect advice(after(night_shift(), moves)) == Advice { stage: :rinse, move: :turn(:drain) }
+  expect next_move(after(night_shift(), moves)) == NextMove { stage: :rinse, move: :turn(:drain) }
 }
 
 test "a little of the old rosé in the tub doesn't keep the coach from using its water" {

@@ -1,5 +1,6 @@
 // What the coach does as the water runs short.
-import ./coach { advice }
+import ./advice { advice_for }
+import ./coach { next_move }
 import ./debrief { all_losses }
 import ./fitting { End }
 import ./helpers { Event, draw_from, follow_coach, heed, make_all, play, primed, pump, water_left }
@@ -32,7 +33,7 @@ test "wherever the water runs short, the job is done right if it can be, and els
   (job, needed) = each((jobs[0], 56), (jobs[1], 56), (jobs[2], 28), (jobs[3], 48), own)
   var exercise = Exercise(job)
   for _ in 0..steps {
-    if advice(exercise).move != :finish { heed(edit exercise) }
+    if next_move(exercise).move != :finish { heed(edit exercise) }
   }
 
   still_needed = needed - (240 - water_left(exercise))
@@ -80,7 +81,7 @@ test "sediment from a bottom valve can do the pushing, if the learner has the in
   make_all(edit exercise, [:turn(:tank)])
   pump(edit exercise, 172)
   waste_water(edit exercise, 0)
-  expect advice(exercise).is_to_go_back()
+  expect advice_for(exercise).is_to_go_back()
   draw_from(edit exercise, :bottom_1)
   follow_coach(edit exercise)
   expect liters_with(exercise, :racked) == 200 and exercise.status == :finished
@@ -89,10 +90,10 @@ test "sediment from a bottom valve can do the pushing, if the learner has the in
 test "a liter of sediment in the line calls for water, though there's sediment to push with" {
   var exercise = primed(deep_sediment(), :bottom_1)
   waste_water(edit exercise, 0)
-  expect not advice(exercise).is_out_of_water
+  expect not next_move(exercise).is_out_of_water
   draw_from(edit exercise, :bottom_3)
   pump(edit exercise, 1)
-  expect advice(exercise).is_to_go_back()
+  expect advice_for(exercise).is_to_go_back()
 }
 
 test "34 L of sediment lie above the racking valve, so the push can spare 6" {
@@ -102,6 +103,6 @@ test "34 L of sediment lie above the racking valve, so the push can spare 6" {
     make_all(edit exercise, [:open_valve(:bottom_3)])
     exercise.run_leak(:bottom_3)
     make_all(edit exercise, [:close_valve(:bottom_3)])
-    expect advice(exercise).is_out_of_water == (liters == 7)
+    expect next_move(exercise).is_out_of_water == (liters == 7)
   }
 }

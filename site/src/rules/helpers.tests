@@ -1,4 +1,4 @@
-import ./coach { Advice, advice }
+import ./coach { NextMove, next_move }
 import ./debrief { all_losses, findings }
 import ./exercise { Exercise }
 import ./fitting { Valve, valve_of }
@@ -156,18 +156,18 @@ pub fn primed(job: Job, outlet: Valve) -> Exercise {
 // Does the next thing that the coach says, which has to be possible. If that's to wait, the time
 // for a liter passes, in which any open valve with no hose can pour.
 pub fn heed(edit exercise: Exercise) {
-  if advice(exercise).move is some(move) { return make_all(edit exercise, [move]) }
+  if next_move(exercise).move is some(move) { return make_all(edit exercise, [move]) }
   exercise.run_pump()
   for valve in exercise.leaks() { exercise.run_leak(valve) }
 }
 
 // Heeds the coach until the exercise is over, or until it says to go back. It may say so only once
 // the tub is dry, and then at once, with not a liter more pumped. `watch` sees each turn first.
-pub fn follow_coach(edit exercise: Exercise, watch: fn(Exercise, Advice) = look_away) {
+pub fn follow_coach(edit exercise: Exercise, watch: fn(Exercise, NextMove) = look_away) {
   var has_gone_on_dry = false
   for _ in 0..3000 {
     if exercise.is_over() { return }
-    given = advice(exercise)
+    given = next_move(exercise)
     watch(exercise, given)
     is_dry = water_left(exercise) == 0
     if given.move is none and exercise.status != :pumping {
@@ -183,7 +183,7 @@ pub fn follow_coach(edit exercise: Exercise, watch: fn(Exercise, Advice) = look_
   panic("the coach goes round in circles")
 }
 
-pub fn look_away(_exercise: Exercise, _given: Advice) {}
+pub fn look_away(_exercise: Exercise, _given: NextMove) {}
 
 pub fn water_left(exercise: Exercise) -> Int { exercise.cellar.tank(:tub).amount(:water) }
 

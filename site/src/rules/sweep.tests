@@ -1,5 +1,6 @@
 // Sweeping the floor, and what it does and doesn't forgive.
-import ./coach { advice }
+import ./advice { advice_for }
+import ./coach { next_move }
 import ./debrief { all_losses, grade }
 import ./exercise { Exercise }
 import ./fitting { Valve, Vessel }
@@ -151,7 +152,7 @@ test "beside a twin that never sweeps, only the floor, the drain and forgiven sp
       (early, swept) = (twin.losses.size, twin.cellar.floor.size)
     }
 
-    expect advice(tidy) == advice(twin)
+    expect next_move(tidy) == next_move(twin) and advice_for(tidy) == advice_for(twin)
   }
 
   expect Vessel.all.all(vessel => tidy.cellar.tank(vessel) == twin.cellar.tank(vessel))

@@ -1,22 +1,11 @@
 // Plays ahead of the pump, to warn of a stop that mustn't be late.
-import ./coach { advice }
+import ./coach { next_move }
 import ./exercise { Exercise }
 import ./forecast { needs_rinse, stays_rinsed }
-import ./glass { change_ahead, glass_liters }
 
 // The liters that are warned of before an urgent stop, and those that a late stop may still draw.
 const warning_liters = 5
 const late_liters = 5
-
-// Whether a move is due, or soon will be because of what's in the glass or a tank's level.
-pub fn needs_care(exercise: Exercise) -> Bool {
-  is_nearly_full = exercise.setup.receiving() is some(valve)
-    and exercise.cellar.tank(valve.vessel).room() < glass_liters
-  is_nearly_full
-    or is_urgent_stop_near(exercise)
-    or change_ahead(exercise.cellar) is not none
-    or advice(exercise).move is not none
-}
 
 // Whether the coach will say to stop within the warning's liters, and a late stop would draw the
 // job's wine into an unrinsed line. The glass can't show that coming, so the coach plays it out.
@@ -24,7 +13,7 @@ pub fn is_urgent_stop_near(exercise: Exercise) -> Bool {
   if exercise.status != :pumping or not may_draw_unrinsed_soon(exercise) { return false }
   var later = copy exercise, liters = 0
   while later.status == :pumping {
-    match advice(later).move {
+    match next_move(later).move {
       some(:stop_pump) => return draws_unrinsed_if_late(later)
       some(move) => later.make(move)
       none if liters == warning_liters => return false
