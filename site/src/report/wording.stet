@@ -1,8 +1,9 @@
 // How the debrief words each kind of loss.
+import ../rules/blame { wrong_source }
 import ../rules/debrief { Finding }
 import ../rules/exercise { Exercise }
 import ../rules/job { Job }
-import ../rules/loss { Loss, wrong_source }
+import ../rules/loss { Loss }
 import ../words { how_to_reach_last_wine }
 
 // What's said of a finished attempt that has no finding.

@@ -1,11 +1,11 @@
 // Works out the next right move from how things stand, however the learner got there.
 // advice.stet makes the page's advice of it.
+import ./blame { last_uncovering }
 import ./cellar { is_bare_and_open }
 import ./exercise { Exercise }
 import ./fitting { End, Lever, Valve, Vessel, valve_of }
 import ./forecast { draining, has_water, needs_rinse, needs_water }
 import ./glass { next_out }
-import ./loss { last_uncovering }
 import ./move { Move }
 import ./rinse { is_rinsed_for }
 

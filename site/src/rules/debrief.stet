@@ -1,10 +1,11 @@
 // What went wrong in an exercise, and how well it went overall.
-import ./cause { could_cause }
+import ./blame_spec { could_cause }
 import ./exercise { Exercise, liters_harmed }
 import ./fitting { Vessel }
 import ./ledger { fates_add_up, liters_with }
 import ./liquid { Liquid, liters_of }
-import ./loss { Loss, spills_add_up }
+import ./loss { Loss }
+import ./loss_counts { spills_add_up }
 
 // Liters that came to the same harm by the same move.
 pub data Finding { key loss: Loss, liters: Int }

@@ -1,6 +1,8 @@
 // One attempt at a job. It changes by the learner's moves, and by time passing.
-import ./cause {
-  Draw, are_inlets_of, blame_is_fair, could_cause, drew_it, explains, is_inlet_of, next_draws,
+import ./blame { inlet_of, step_behind }
+import ./blame_spec {
+  Draw, are_inlets_of, blame_is_fair, could_cause, drew_it, explains, is_behind, is_inlet_of,
+  next_draws,
 }
 import ./cellar {
   Cellar, Stroke, is_bare_and_open, is_poured, is_pumped, is_swept, sent_to_tank, total,
@@ -10,10 +12,8 @@ import ./fitting { Valve, Vessel }
 import ./hose { as_liters }
 import ./job { Job }
 import ./liquid { Liquid, liters_of }
-import ./loss {
-  Loss, counts_one_more, inlet_of, is_behind, is_stray, losses_in, spills_add_up, step_behind,
-  unrinsed_liters,
-}
+import ./loss { Loss, losses_in }
+import ./loss_counts { counts_one_more, is_stray, spills_add_up, unrinsed_liters }
 import ./move { Move, Step }
 import ./rinse { Lining, follows_the_rule, is_lining_of }
 import ./setup { Hazard, Setup, is_applied, is_safe_to_pump }

@@ -1,13 +1,89 @@
-// What a learner would say against a debrief: "that step can't have done that". could_cause knows
-// nothing of how the step is picked, so it doesn't share that rule's mistakes.
+// What the claims say of blame: is_behind is the rule, could_cause and drew_it say that it's fair,
+// and blame_is_fair proves that the one gives the other. Nothing here calls blame.stet, since a
+// slip would then change both the code and its check.
 import ./cellar { Cellar, within_reach }
-import ./fitting { Valve }
+import ./fitting { Valve, Vessel }
 import ./job { Job }
 import ./liquid { Liquid }
-import ./loss { Harm, Loss, is_behind }
+import ./loss { Harm, Loss }
 import ./move { Move, Step }
 import ./setup { Setup }
 
+// Whether this is the step to blame, when this liquid's moving did this harm.
+pub spec fn is_behind(
+  at: Size,
+  harm: Harm,
+  liquid: Liquid,
+  inlet: Size?,
+  job: Job,
+  log: [Step],
+) -> Bool {
+  opaque
+
+  if inlet is some(coupling) and is_wrongly_drawn(harm, liquid, log[coupling].move, job) {
+    at == coupling
+  } else if log.any(step => is_wrong_aim(step.move, harm, liquid, job)) {
+    is_last(at, log, move => is_wrong_aim(move, harm, liquid, job))
+  } else if log.any(step => is_release(step.move, harm, liquid, job)) {
+    is_last(at, log, move => is_release(move, harm, liquid, job))
+  } else {
+    at == log.size - 1
+  }
+}
+
+// Whether the mistake was to let this liquid into the line at all, by this coupling.
+spec fn is_wrongly_drawn(harm: Harm, liquid: Liquid, coupling: Move, job: Job) -> Bool {
+  is_from_other_tank = coupling is :couple(:intake, valve)
+    and valve.vessel is :one | :two | :three
+    and valve.vessel != job.source
+  harm is not :leaked(_) | :left_in_tank | :left_in_hoses
+    and job.is_precious(liquid)
+    and (liquid != job.wine
+      or harm == :unrinsed
+      or (is_from_other_tank and harm is :drained | :spilled))
+}
+
+spec fn is_wrong_aim(move: Move, harm: Harm, liquid: Liquid, job: Job) -> Bool {
+  liquid == job.wine and match harm {
+    :contaminated(vessel) => aims_at(vessel, move)
+    :overflowed(vessel) => aims_at(vessel, move) and not is_good_choice(vessel, job)
+    else => false
+  }
+}
+
+// Whether a move of this kind sets liquid flowing toward this harm.
+spec fn is_release(move: Move, harm: Harm, liquid: Liquid, job: Job) -> Bool {
+  is_run = move is :start_pump | :nudge | :turn(_)
+  match harm {
+    :left_in_tank | :left_in_hoses => false
+    :leaked(valve) => move is :open_valve(it) | :uncouple(_, it) and it == valve
+    :drained => is_run
+    :spilled => is_run or move is :couple(:outlet, _) | :uncouple(:outlet, _)
+    :overflowed(_) if liquid == job.wine => is_run
+    else => is_run or move is :couple(:outlet, _)
+  }
+}
+
+// A tank that may take the wine, and that holds all of it if any such tank does.
+pub spec fn is_good_choice(vessel: Vessel, job: Job) -> Bool {
+  job.receivers().has(vessel) and every other in job.receivers() {
+    if job.cellar.tank(other).room() >= job.batch() {
+      job.cellar.tank(vessel).room() >= job.batch()
+    }
+  }
+}
+
+pub spec fn aims_at(vessel: Vessel, move: Move) -> Bool {
+  move is :couple(:outlet, valve) and valve.vessel == vessel
+}
+
+// Whether this step is the last of its kind in the log.
+pub spec fn is_last(at: Size, log: [Step], is_kind: fn(Move) -> Bool) -> Bool {
+  is_kind(log[at].move) and every later in at + 1..log.size { not is_kind(log[later].move) }
+}
+
+// What a learner would say against a debrief: "that step can't have done that". This knows nothing
+// of how the step is picked, so it doesn't share that rule's mistakes.
 pub spec fn could_cause(move: Move, loss: Loss, job: Job) -> Bool {
   harm = loss.harm
   is_past_lever = harm is :spilled | :overflowed(_) | :contaminated(_) | :unrinsed
