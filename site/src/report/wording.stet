@@ -1,5 +1,4 @@
 // How the debrief words each kind of loss.
-import ../rules/blame { wrong_source }
 import ../rules/debrief { Finding }
 import ../rules/exercise { Exercise }
 import ../rules/job { Job }
@@ -41,7 +40,7 @@ pub fn lesson(loss: Loss, exercise: Exercise) -> Text {
     :left_in_tank => how_to_reach_last_wine(exercise.cellar.tank(job.source))
       else "Keep pumping until there's nothing in the tank but sediment."
     _ if is_other_wine => "That wine was no part of this job. Check a tank before you draw from it."
-    :drained | :spilled if wrong_source(exercise.log[loss.step].move, job) is some(vessel) => "That {job.wine.label} was drawn from {vessel.label}, but the tank to rack is {job.source.label}. Check which tank the intake is on before you pump."
+    _ if loss.misdraw is some(:other_tank(vessel)) => "That {job.wine.label} was drawn from {vessel.label}, but the tank to rack is {job.source.label}. Check which tank the intake is on before you pump."
     :drained =>
       "The lever was on the drain when the wine reached it. Slow down as the color changes."
     :spilled => "The lever was on the tank, but the outlet hose wasn't on any valve."

@@ -2,7 +2,7 @@ import ./cellar { Cellar }
 import ./exercise { Exercise }
 import ./fitting { Lever }
 import ./helpers {
-  Event, after, blamed_moves, draw_from, let_flow, make_all, play, primed, pump, rack,
+  Event, after, blamed_moves, blamed_steps, draw_from, let_flow, make_all, play, primed, pump, rack,
 }
 import ./job { deep_sediment, first_racking, jobs, night_shift, tight_fit }
 import ./liquid { volume }
@@ -306,6 +306,19 @@ test "whatever happens, a loss is blamed on a move that lets liquid flow" (event
   }
 }
 
+test "whatever happens, a loss has a misdraw just if it's the intake's, and that splits no finding" (
+  events: List<Event>,
+) {
+  var exercise = Exercise(jobs[each(0..jobs.size)])
+  for event in events { play(edit exercise, event) }
+  for loss in exercise.losses {
+    expect (loss.misdraw is not none) == (exercise.log[loss.step].move is :couple(:intake, _))
+  }
+
+  told = blamed_steps(exercise).map(((_, harm, liquid, step)) => (harm, liquid, step))
+  expect Set.of(told).size == told.size
+}
+
 type Gulp = Int where 0 <= it <= 20
 type Gulps = List<(Supply, Gulp)> where it.size <= 8
 
@@ -367,7 +380,7 @@ test "the job's wine that's pumped away is blamed on the intake just if it's fro
   expect lost.size == expected.size
   for at, loss in lost {
     if expected[at] is some(coupling) {
-      expect loss.step == coupling
+      expect loss.step == coupling and loss.misdraw is some(:other_tank(_))
     } else {
       expect exercise.log[loss.step].move is :nudge | :start_pump
     }

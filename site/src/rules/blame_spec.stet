@@ -82,6 +82,11 @@ pub spec fn is_last(at: Size, log: [Step], is_kind: fn(Move) -> Bool) -> Bool {
   is_kind(log[at].move) and every later in at + 1..log.size { not is_kind(log[later].move) }
 }
 
+// Whether this loss is a liter of this liquid that went into this tank, where it doesn't belong.
+pub spec fn is_straying(loss: Loss, liquid: Liquid, vessel: Vessel) -> Bool {
+  loss.harm == :contaminated(vessel) and loss.liquid == liquid
+}
+
 // What a learner would say against a debrief: "that step can't have done that". This knows nothing
 // of how the step is picked, so it doesn't share that rule's mistakes.
 pub spec fn could_cause(move: Move, loss: Loss, job: Job) -> Bool {

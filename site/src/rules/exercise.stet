@@ -1,5 +1,5 @@
 // One attempt at a job. It changes by the learner's moves, and by time passing.
-import ./blame { inlet_of, step_behind }
+import ./blame { blamed_loss, inlet_of }
 import ./blame_spec {
   Draw, are_inlets_of, blame_is_fair, could_cause, drew_it, explains, is_behind, is_inlet_of,
   next_draws,
@@ -362,8 +362,7 @@ pub fn Exercise.run_leak(edit self, valve: Valve) {
 
   if @is_over() { return }
   liquid = @cellar.leak(@setup, valve) else return
-  step = step_behind(:leaked(valve), liquid, none, @job, @log)
-  @losses.push(Loss { harm: :leaked(valve), liquid, step })
+  @losses.push(blamed_loss(:leaked(valve), liquid, none, @job, @log))
 }
 
 // What has been spilled, drained, mixed or sent through an unrinsed line, going by where the liquid

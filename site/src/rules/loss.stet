@@ -1,5 +1,5 @@
 // What counts as a loss. blame.stet finds the step behind it.
-import ./blame { step_behind }
+import ./blame { blamed_loss }
 import ./blame_spec { aims_at, is_behind, is_good_choice, is_last }
 import ./cellar { Stroke, sent_to_drain, sent_to_floor, sent_to_tank }
 import ./fitting { Valve, Vessel }
@@ -22,8 +22,13 @@ pub type Harm =
 
 pub fn Harm.is_on_floor(self) -> Bool { self is :spilled | :leaked(_) | :overflowed(_) }
 
-// One liter that went wrong. Its step is a position in the log.
-pub data Loss { harm: Harm, liquid: Liquid, step: Size }
+// Why a liter shouldn't have been drawn: it's a tank's wine that's no part of the job, or the line
+// wasn't rinsed for it, or it's the job's kind from a tank that isn't the one to rack.
+pub type Misdraw = other_wine | no_rinse | other_tank(Vessel)
+
+// One liter that went wrong. Its step is a position in the log, and it has a misdraw if that step
+// is a coupling of the intake.
+pub data Loss { harm: Harm, liquid: Liquid, step: Size, misdraw: Misdraw? = none }
 
 // Sweeping forgives a spill of anything that may go down the drain, which a tank's wine may not.
 pub fn Loss.is_forgiven_by_sweep(self, job: Job) -> Bool {
@@ -100,13 +105,12 @@ pub fn losses_in(
 
   var losses = List<Loss>()
   if stroke.leaving() is some(liquid) and harm_in(stroke, job, lining) is some(harm) {
-    losses.push(Loss { harm, liquid, step: step_behind(harm, liquid, inlet, job, log) })
+    losses.push(blamed_loss(harm, liquid, inlet, job, log))
   }
 
   if stroke is :overflowed(vessel, entering, pushed_out) {
-    harm = Harm.overflowed(vessel)
-    step = step_behind(harm, entering, inlet, job, log)
-    losses.push(Loss { harm, liquid: pushed_out, step })
+    overflow = blamed_loss(:overflowed(vessel), entering, inlet, job, log)
+    losses.push(Loss { ..overflow, liquid: pushed_out })
   }
 
   losses
