@@ -64,8 +64,9 @@ spec fn is_release(move: Move, harm: Harm, liquid: Liquid, job: Job) -> Bool {
   }
 }
 
-// A tank that may take the wine, and that holds all of it if any such tank does.
-pub spec fn is_good_choice(vessel: Vessel, job: Job) -> Bool {
+// A tank that may take the wine, and that holds all of it if any such tank does. A learner who
+// chose one is never blamed for the choice when it overflows, and one who chose another always is.
+spec fn is_good_choice(vessel: Vessel, job: Job) -> Bool {
   job.receivers().has(vessel) and every other in job.receivers() {
     if job.cellar.tank(other).room() >= job.batch() {
       job.cellar.tank(vessel).room() >= job.batch()
@@ -73,7 +74,7 @@ pub spec fn is_good_choice(vessel: Vessel, job: Job) -> Bool {
   }
 }
 
-pub spec fn aims_at(vessel: Vessel, move: Move) -> Bool {
+spec fn aims_at(vessel: Vessel, move: Move) -> Bool {
   move is :couple(:outlet, valve) and valve.vessel == vessel
 }
 

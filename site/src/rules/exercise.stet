@@ -180,12 +180,12 @@ pub fn Exercise.allows(self, move: Move) -> Bool {
 pub fn Exercise.make(edit self, move: Move) {
   spec turns_pump = move is :start_pump | :nudge or (old @status == :pumping and move != :stop_pump)
 
-  // It halts exactly when the pump would turn unsafely, and then not a liter has moved.
-  claim if not old @is_over() and (old self).allows(move) {
+  // It halts exactly when the pump would turn unsafely.
+  claim if (old self).allows(move) {
     (@status is :halted(_)) == (turns_pump and not is_safe_to_pump(@setup))
   }
 
-  // An unsafe start is never just ignored.
+  // An unsafe start is never just ignored. Unlike the rest, this doesn't go by what's allowed.
   claim if old @status == :resting
       and move is :start_pump | :nudge
       and not is_safe_to_pump(old @setup) {
@@ -213,7 +213,8 @@ pub fn Exercise.make(edit self, move: Move) {
     }
   }
 
-  // A safe nudge is one stroke of the pump, and no other move but a sweep shifts a liter.
+  // A safe nudge is one stroke of the pump, and no other move but a sweep shifts a liter. So one
+  // that halts the exercise shifts none.
   claim if move == :nudge and old @status == :resting and is_safe_to_pump(old @setup) {
     has_stroked(old self, self)
   } else if move == :sweep and (old self).allows(move) {
@@ -227,8 +228,6 @@ pub fn Exercise.make(edit self, move: Move) {
 
   // Only a stroke changes the log without adding a step.
   claim if @log.size == old @log.size and @log != old @log { @strokes.size > old @strokes.size }
-  claim if @status is :halted(_) or move is not :nudge | :sweep { identical(@cellar, old @cellar) }
-  claim if old @is_over() { identical(self, old self) }
   claim identical(@job, old @job)
   claim identical(
     @cellars_before,

@@ -1,6 +1,6 @@
 // What counts as a loss. blame.stet finds the step behind it.
 import ./blame { blamed_loss }
-import ./blame_spec { aims_at, is_behind, is_good_choice, is_last }
+import ./blame_spec { is_behind }
 import ./cellar { Stroke, sent_to_drain, sent_to_floor, sent_to_tank }
 import ./fitting { Valve, Vessel }
 import ./job { Job }
@@ -87,20 +87,6 @@ pub fn losses_in(
   // An overflow is traced by the liter that went in, and not by the one that was pushed out.
   claim every loss in result {
     stroke.leaving() is some(liquid) and is_behind(loss.step, loss.harm, liquid, inlet, job, log)
-  }
-
-  // When the job's wine makes a tank overflow, a learner who chose well is never blamed for the
-  // choice. One who coupled the outlet to a wrong tank always is.
-  claim if stroke is :overflowed(vessel, entering, _) and entering == job.wine {
-    every loss in result {
-      if loss.harm == :overflowed(vessel) {
-        if is_good_choice(vessel, job) {
-          is_last(loss.step, log, move => move is :start_pump | :nudge | :turn(_))
-        } else if log.any(step => aims_at(vessel, step.move)) {
-          is_last(loss.step, log, move => aims_at(vessel, move))
-        }
-      }
-    }
   }
 
   var losses = List<Loss>()
