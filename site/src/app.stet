@@ -25,7 +25,7 @@ view Page() {
       <Help/>
     </header>
     if own_jobs.showing is some(own) { <OwnBar own={own}/> }
-    if session.is_debriefing { <Report/> } else { <Cellar/> }
+    if session.is_debriefing { <Report/> } else { <CellarScreen/> }
     if own_jobs.is_form_open { <JobForm/> }
     <LinkDialog/>
     <dialog.ConfirmDialog/>
@@ -34,7 +34,7 @@ view Page() {
   </div>
 }
 
-view Cellar() {
+view CellarScreen() {
   <main class="cellar">
     <p class="brief">{session.exercise.job.brief}</p>
     <Scene/>

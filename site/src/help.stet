@@ -13,12 +13,16 @@ pub view Help() {
     class="ghost icon"
     aria-label="How to rack a wine"
     data-tip="How to rack a wine"
-    on.click={session.set_reading(true)}
+    on.click={session.set_help_open(true)}
   >
     <Icon name={icons.circle_question_mark}/>
   </button>
-  if session.is_reading {
-    <dialog.Dialog class="help" aria-labelledby="help-title" on.close={session.set_reading(false)}>
+  if session.is_help_open {
+    <dialog.Dialog
+      class="help"
+      aria-labelledby="help-title"
+      on.close={session.set_help_open(false)}
+    >
       <h2 id="help-title" tabindex="-1" autofocus>"How to rack a wine"</h2>
       <p>
         "Racking moves a wine off its sediment and into a clean tank. The hoses hold {@line_liters} liters between them, and what goes in first comes out first."
@@ -47,7 +51,7 @@ pub view Help() {
         "A red handle is closed, and a green one is open. Pumping against a closed valve or vent stops the exercise. To switch on the exact liter, stop the pump and go a liter at a time. After a spill, stop the flow and sweep the floor, which forgives all of it but a tank's wine."
       </p>
       <shortcuts.Sheet commands={keys.commands}/>
-      <button class="primary" on.click={session.set_reading(false)}>"Got it"</button>
+      <button class="primary" on.click={session.set_help_open(false)}>"Got it"</button>
     </dialog.Dialog>
   }
 }

@@ -69,7 +69,7 @@ pub view JobForm() {
         </div>
       }
       <div class="entries">
-        <Entry id="source" label="Tank to rack" fault={fault(:source)}>
+        <Labeled id="source" label="Tank to rack" fault={fault(:source)}>
           <select
             value={edit @draft.source}
             aria-invalid={fault(:source) is not none}
@@ -77,14 +77,14 @@ pub view JobForm() {
           >
             for at, vessel in steel_tanks key at { <option value="{at}">{vessel.label}</option> }
           </select>
-        </Entry>
+        </Labeled>
         <Typed id="sediment" label="Sediment" text={edit @draft.sediment} fault={fault(:sediment)}/>
         <Typed id="water" label="Water in the tub" text={edit @draft.water} fault={fault(:water)}/>
       </div>
       <div class="entries">
         <Typed id="intake" label="Intake hose" text={edit @draft.intake} fault={fault(:intake)}/>
         <Typed id="outlet" label="Outlet hose" text={edit @draft.outlet} fault={fault(:outlet)}/>
-        <Entry id="leftover" label="Left in the hoses" fault={fault(:leftover)}>
+        <Labeled id="leftover" label="Left in the hoses" fault={fault(:leftover)}>
           <select
             value={edit @draft.leftover}
             aria-invalid={fault(:leftover) is not none}
@@ -95,7 +95,7 @@ pub view JobForm() {
               <option value={liquid.name}>{capitalized(liquid.label)}</option>
             }
           </select>
-        </Entry>
+        </Labeled>
       </div>
       if @is_refused and @draft.entries()?.shortage() is some(shortage) {
         <p id="shortage" class="alert danger" role="alert" tabindex="-1">{in_words(shortage)}</p>
@@ -109,7 +109,7 @@ pub view JobForm() {
 }
 
 // A field, with the reason under it if it's refused.
-view Entry(id: Str, label: Str, fault: Text?, children: view()) {
+view Labeled(id: Str, label: Str, fault: Text?, children: view()) {
   <div class="entry">
     <label>{label} children()</label>
     if fault is some(reason) {
@@ -120,7 +120,7 @@ view Entry(id: Str, label: Str, fault: Text?, children: view()) {
 
 // It's tied to text even for a number, so that whatever is typed stays as it is.
 view Typed(id: Str, label: Str, edit text: Text, fault: Text?, mode: Str = "numeric") {
-  <Entry id={id} label={label} fault={fault}>
+  <Labeled id={id} label={label} fault={fault}>
     <input
       inputmode={mode}
       autocomplete="off"
@@ -128,7 +128,7 @@ view Typed(id: Str, label: Str, edit text: Text, fault: Text?, mode: Str = "nume
       aria-invalid={fault is not none}
       aria-describedby="fault-{id}"
     />
-  </Entry>
+  </Labeled>
 }
 
 fn in_words(shortage: Shortage) -> Text {

@@ -2,7 +2,7 @@ import browser
 import icons { Icon }
 import ./own_jobs
 import ./progress { best_stars }
-import ./report/verdict { Stars }
+import ./report/verdict { StarRating }
 import ./rules/code { code_of }
 import ./rules/job { jobs }
 import ./rules/own_job { job_of }
@@ -22,7 +22,7 @@ pub view JobPicker() {
     for job in jobs {
       <Choice id={job.id} title={job.title} on.choose={session.ask_to_start(job)}/>
     }
-    for own in progress.own_jobs key code_of(own) {
+    for own in progress.kept_jobs key code_of(own) {
       <span class="own">
         <Choice id={code_of(own)} title={own.name} on.choose={session.ask_to_start(job_of(own))}/>
         <button
@@ -48,6 +48,6 @@ view Choice(id: Str, title: Str, on.choose) {
     aria-current={if @is_current { "page" } else { "false" }}
     on.click={if not @is_current { on.choose() }}
   >
-    {title} <Stars count={best_stars(id)}/>
+    {title} <StarRating count={best_stars(id)}/>
   </button>
 }

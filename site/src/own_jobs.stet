@@ -23,7 +23,7 @@ pub const sample: OwnJob = Entries {
 }
 
 // The job that's showing, if it's an own job that the browser keeps.
-pub live showing = progress.own_jobs.first_where(own => code_of(own) == session.job_id)
+pub live showing = progress.kept_jobs.first_where(own => code_of(own) == session.job_id)
 
 pub var is_form_open = false
 pub var edited: OwnJob? = none

@@ -13,7 +13,7 @@ Progress is Json
 live saved = storage.slot("wine-progress", Progress {})
 live shelf = storage.slot("wine-own-jobs", Shelf())
 
-pub live own_jobs = @shelf.value.jobs()
+pub live kept_jobs = @shelf.value.jobs()
 
 pub fn best_stars(id: Str) -> Int {
   @shelf.value.stars_of(id) else @saved.value.stars_by_job.get(id) else 0

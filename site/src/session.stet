@@ -24,7 +24,7 @@ pub live can_undo = @attempt.can_undo()
 
 pub var speed = Speed.steady
 pub var is_coached = true
-pub var is_reading = false
+pub var is_help_open = false
 
 pub live advice: Advice? = if @is_coached and not @exercise.is_over() {
   advice_for(@exercise)
@@ -109,7 +109,7 @@ pub fn set_speed(chosen: Speed) { @speed = chosen }
 
 pub fn set_coached(is_on: Bool) { @is_coached = is_on }
 
-pub fn set_reading(is_on: Bool) { @is_reading = is_on }
+pub fn set_help_open(is_on: Bool) { @is_help_open = is_on }
 
 pub fn move_hose(end: End, to: Valve?) { @attempt.move_hose(end, to) }
 
@@ -137,7 +137,7 @@ task leak {
 // Nobody should lose wine while they can't see the cellar.
 fn is_time_passing() -> Bool {
   Window.is_visible()
-    and not @is_reading
+    and not @is_help_open
     and not own_jobs.is_dialog_open
     and not links.is_showing
     and not ask_to_start.running

@@ -9,11 +9,11 @@ data Row { liquid: Text, place: Text, before: Int, after: Int }
 Row is fields.Fields
 
 fn rows(exercise: Exercise) -> List<Row> {
-  Liquid.all.flat_map(liquid => account_of(exercise, liquid)).map(entry => Row {
-    liquid: capitalized(entry.liquid.label),
-    place: name_of(entry.place),
-    before: entry.before,
-    after: entry.after,
+  Liquid.all.flat_map(liquid => account_of(exercise, liquid)).map(it => Row {
+    liquid: capitalized(it.liquid.label),
+    place: name_of(it.place),
+    before: it.before,
+    after: it.after,
   })
 }
 

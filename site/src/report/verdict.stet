@@ -4,7 +4,7 @@ import ../rules/exercise { Exercise }
 import ../rules/ledger { Fate, liters_taken, liters_with }
 import ../rules/liquid { Liquid }
 
-pub view Stars(count: Int) {
+pub view StarRating(count: Int) {
   <span class="stars" role="img" aria-label="{count} of 3 stars">
     for star in 0..3 {
       if star < count { <span class="earned">"★"</span> } else { "☆" }
@@ -18,7 +18,9 @@ pub view Verdict(exercise: Exercise) {
   live fates = Fate.all.filter(fate => liters_with(exercise, fate) > 0)
 
   <p class="muted">"Debrief · {@job.title}"</p>
-  <h2 tabindex="-1" autofocus>{grade(exercise).title} <Stars count={grade(exercise).stars}/></h2>
+  <h2 tabindex="-1" autofocus>
+    {grade(exercise).title} <StarRating count={grade(exercise).stars}/>
+  </h2>
   <p class="summary">
     "You racked {liters_with(exercise, :racked)} of {@job.batch()} L of {@job.wine.label}."
   </p>

@@ -32,7 +32,7 @@ pub fn what_happened(finding: Finding, job: Job) -> Text {
 
 pub fn lesson(loss: Loss, exercise: Exercise) -> Text {
   job = exercise.job
-  is_other_wine = loss.liquid != job.wine and job.is_precious(loss.liquid)
+  is_other_wine = loss.liquid != job.wine and job.is_tank_wine(loss.liquid)
   match loss.harm {
     :leaked(_) =>
       "Couple a hose before you open a valve, and close the valve before you take it off."

@@ -32,7 +32,7 @@ pub fn blamed_loss(harm: Harm, liquid: Liquid, inlet: Size?, job: Job, log: [Ste
 
 // Why this coupling of the intake shouldn't have drawn the liter, if that's the mistake.
 fn misdraw_by(coupling: Move, harm: Harm, liquid: Liquid, job: Job) -> Misdraw? {
-  if not job.is_precious(liquid) { return none }
+  if not job.is_tank_wine(liquid) { return none }
   match harm {
     :leaked(_) | :left_in_tank | :left_in_hoses => none
     _ if liquid != job.wine => :other_wine

@@ -37,7 +37,7 @@ spec fn is_wrongly_drawn(harm: Harm, liquid: Liquid, coupling: Move, job: Job) -
     and valve.vessel is :one | :two | :three
     and valve.vessel != job.source
   harm is not :leaked(_) | :left_in_tank | :left_in_hoses
-    and job.is_precious(liquid)
+    and job.is_tank_wine(liquid)
     and (liquid != job.wine
       or harm == :unrinsed
       or (is_from_other_tank and harm is :drained | :spilled))

@@ -96,8 +96,8 @@ test "from any mess, the coach gets to the end or a dry tub, with no halt and no
 // The wine that a mess has left in the line, or in a tank where it doesn't belong.
 fn liters_astray(exercise: Exercise) -> Int {
   (job, cellar) = (exercise.job, exercise.cellar)
-  cellar.line().count(liquid => job.is_precious(liquid)) + Vessel.all.sum(vessel => {
-    cellar.tank(vessel).liters.count(it => job.is_precious(it) and not job.belongs_in(vessel, it))
+  cellar.line().count(liquid => job.is_tank_wine(liquid)) + Vessel.all.sum(vessel => {
+    cellar.tank(vessel).liters.count(it => job.is_tank_wine(it) and not job.belongs_in(vessel, it))
   })
 }
 

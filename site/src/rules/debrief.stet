@@ -34,7 +34,7 @@ pub fn all_losses(exercise: Exercise) -> List<Loss> {
 
   // What finishing adds is named for its own wine and place.
   spec in_tank = exercise.cellar.tank(exercise.job.source).amount(exercise.job.wine)
-  spec in_line = exercise.cellar.line().filter(liquid => exercise.job.is_precious(liquid))
+  spec in_line = exercise.cellar.line().filter(liquid => exercise.job.is_tank_wine(liquid))
   claim every at, loss in result[exercise.losses.size..] {
     if at < in_tank {
       loss.harm == :left_in_tank and loss.liquid == exercise.job.wine
@@ -47,9 +47,9 @@ pub fn all_losses(exercise: Exercise) -> List<Loss> {
   (job, cellar) = (exercise.job, exercise.cellar)
   step = exercise.log.size - 1
   in_source = cellar.tank(job.source).liters.filter(liquid => liquid == job.wine)
-  in_hoses = cellar.line().filter(liquid => job.is_precious(liquid))
+  in_hoses = cellar.line().filter(liquid => job.is_tank_wine(liquid))
   prove in_hoses.size
-    == (cellar.outlet.liters + cellar.intake.liters).count(liquid => job.is_precious(liquid))
+    == (cellar.outlet.liters + cellar.intake.liters).count(liquid => job.is_tank_wine(liquid))
   exercise.losses
     + in_source.map(liquid => Loss { harm: :left_in_tank, liquid, step })
     + in_hoses.map(liquid => Loss { harm: :left_in_hoses, liquid, step })
@@ -57,7 +57,7 @@ pub fn all_losses(exercise: Exercise) -> List<Loss> {
 
 // The liters that were swept up and still count, since they're a tank's wine.
 pub fn wine_swept(exercise: Exercise) -> Int {
-  claim result == exercise.swept.count(liquid => exercise.job.is_precious(liquid))
+  claim result == exercise.swept.count(liquid => exercise.job.is_tank_wine(liquid))
 
   proof spills_add_up(exercise.losses, exercise.cellar.floor, exercise.swept, exercise.job)
   exercise.losses.count(loss => loss.harm.is_on_floor()) - exercise.cellar.floor.size
@@ -121,8 +121,8 @@ spec fn liters_lost(exercise: Exercise) -> Int {
   (job, cellar) = (exercise.job, exercise.cellar)
   liters_harmed(job, cellar, exercise.strokes)
     + cellar.tank(job.source).amount(job.wine)
-    + cellar.intake.liters.count(liquid => job.is_precious(liquid))
-    + cellar.outlet.liters.count(liquid => job.is_precious(liquid))
+    + cellar.intake.liters.count(liquid => job.is_tank_wine(liquid))
+    + cellar.outlet.liters.count(liquid => job.is_tank_wine(liquid))
 }
 
 spec fn is_spotless(exercise: Exercise) -> Bool {
@@ -138,7 +138,7 @@ spec fn is_spotless(exercise: Exercise) -> Bool {
 
     liters_of(liquid, cellar.floor) == 0
       and not has_strayed
-      and not (job.is_precious(liquid) and is_wasted)
+      and not (job.is_tank_wine(liquid) and is_wasted)
   }
 }
 
@@ -148,7 +148,7 @@ proof fn spotless_is_all_racked(exercise: Exercise) {
 
   (job, cellar) = (exercise.job, exercise.cellar)
   fates_add_up(exercise)
-  prove job.is_precious(job.wine) and job.batch() > 0
+  prove job.is_tank_wine(job.wine) and job.batch() > 0
   prove liters_with(exercise, :in_source) == 0
   prove liters_with(exercise, :spilled) == 0
   prove liters_with(exercise, :drained) == 0

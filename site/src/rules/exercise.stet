@@ -79,11 +79,11 @@ pub type Exercise {
   claim every liquid: Liquid {
     @losses.count(loss => loss.liquid == liquid and loss.harm.is_on_floor())
       == liters_of(liquid, @cellar.floor)
-        + if @job.is_precious(liquid) { @swept.count(it => it == liquid) } else { 0 }
+        + if @job.is_tank_wine(liquid) { @swept.count(it => it == liquid) } else { 0 }
   }
   claim every liquid: Liquid {
     @losses.count(loss => loss.liquid == liquid and loss.harm == :drained)
-      == if @job.is_precious(liquid) {
+      == if @job.is_tank_wine(liquid) {
         liters_of(liquid, @cellar.drain) - @swept.count(it => it == liquid)
       } else {
         0
@@ -259,9 +259,9 @@ fn Exercise.sweep(edit self) {
   @losses.retain(loss => not loss.is_forgiven_by_sweep(@job))
   prove @losses.size
     == old @losses.size - old @losses.count(loss => loss.is_forgiven_by_sweep(@job))
-  prove @cellar.drain.count(liquid => @job.is_precious(liquid))
-    == old @cellar.drain.count(liquid => @job.is_precious(liquid))
-      + old @cellar.floor.count(liquid => @job.is_precious(liquid))
+  prove @cellar.drain.count(liquid => @job.is_tank_wine(liquid))
+    == old @cellar.drain.count(liquid => @job.is_tank_wine(liquid))
+      + old @cellar.floor.count(liquid => @job.is_tank_wine(liquid))
 }
 
 fn status_after(move: Move, status: Status, setup: Setup) -> Status {
@@ -337,9 +337,9 @@ fn Exercise.stroke(edit self) {
   }
 
   @losses.append(lost)
-  prove @cellar.drain.count(liquid => @job.is_precious(liquid))
-    == old @cellar.drain.count(liquid => @job.is_precious(liquid))
-      + Int(stroke is :drained(it) and @job.is_precious(it))
+  prove @cellar.drain.count(liquid => @job.is_tank_wine(liquid))
+    == old @cellar.drain.count(liquid => @job.is_tank_wine(liquid))
+      + Int(stroke is :drained(it) and @job.is_tank_wine(it))
   proof counts_one_more(old @strokes, stroke, @job)
   proof follows_the_rule(@lining, old @strokes, stroke, @job)
   if stroke.leaving() is some(liquid) { @lining = @lining.after(liquid) }
@@ -368,7 +368,7 @@ pub fn Exercise.run_leak(edit self, valve: Valve) {
 // went and not by the losses that were recorded.
 pub spec fn liters_harmed(job: Job, cellar: Cellar, strokes: [Stroke]) -> Int {
   cellar.floor.size
-    + cellar.drain.count(liquid => job.is_precious(liquid))
+    + cellar.drain.count(liquid => job.is_tank_wine(liquid))
     + strokes.count(stroke => is_stray(stroke, job))
     + Liquid.all.sum(wine => unrinsed_liters(wine, strokes, job))
 }
@@ -395,7 +395,7 @@ spec fn has_swept(before: Exercise, after: Exercise) -> Bool {
     and after.inlets == before.inlets
     and after.losses == before.losses.filter(
       loss => loss.harm is not :spilled | :leaked(_) | :overflowed(_)
-        or before.job.is_precious(loss.liquid)
+        or before.job.is_tank_wine(loss.liquid)
     )
 }
 

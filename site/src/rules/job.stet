@@ -53,7 +53,9 @@ pub fn Job.home_of(self, liquid: Liquid) -> Vessel? {
   Vessel.all.first_where(vessel => @cellar.tank(vessel).amount(liquid) > 0)
 }
 
-pub fn Job.is_precious(self, liquid: Liquid) -> Bool {
+// Whether this is "a tank's wine": any that began in a tank, as against what the last job left in
+// the hoses.
+pub fn Job.is_tank_wine(self, liquid: Liquid) -> Bool {
   claim result
     == (liquid != :water
       and liquid != :sediment

@@ -6,10 +6,10 @@ test "every job has the same two hoses, and room for its wine" {
   }
 }
 
-test "the wine in the tanks is precious, and what the hoses were left with is not" {
+test "a tank's wine is any that began in a tank, and not what the hoses were left with" {
   job = first_racking()
-  expect Liquid.all.filter(liquid => job.is_precious(liquid)) == [:pinot, :chardonnay]
-  expect jobs.all(it => it.cellar.line().all(liquid => not it.is_precious(liquid)))
+  expect Liquid.all.filter(liquid => job.is_tank_wine(liquid)) == [:pinot, :chardonnay]
+  expect jobs.all(it => it.cellar.line().all(liquid => not it.is_tank_wine(liquid)))
 }
 
 test "an empty tank, or one of the same wine, may take the wine" {

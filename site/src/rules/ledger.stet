@@ -11,7 +11,7 @@ const places: List<Place> = [
   :tank(:tub), :tank(:one), :tank(:two), :tank(:three), :hoses, :drain, :floor,
 ]
 
-pub data Entry { liquid: Liquid, place: Place, before: Int, after: Int }
+pub data LedgerRow { liquid: Liquid, place: Place, before: Int, after: Int }
 
 fn amount(cellar: Cellar, place: Place, liquid: Liquid) -> Int {
   claim result == held_at(place, liquid, cellar)
@@ -24,44 +24,44 @@ fn amount(cellar: Cellar, place: Place, liquid: Liquid) -> Int {
   }
 }
 
-// An entry for each place that held this liquid at the start, or holds it now.
-pub fn account_of(exercise: Exercise, liquid: Liquid) -> List<Entry> {
+// A row for each place that held this liquid at the start, or holds it now.
+pub fn account_of(exercise: Exercise, liquid: Liquid) -> List<LedgerRow> {
   // Both columns add up to what the job began with.
-  claim result.sum(entry => entry.before) == total(exercise.job.cellar, liquid)
-  claim result.sum(entry => entry.after) == total(exercise.job.cellar, liquid)
+  claim result.sum(row => row.before) == total(exercise.job.cellar, liquid)
+  claim result.sum(row => row.after) == total(exercise.job.cellar, liquid)
 
   // Each row has its own place's liters, and each place that held any has just one row.
-  claim every entry in result {
-    entry.liquid == liquid
-      and entry.before == held_at(entry.place, liquid, exercise.job.cellar)
-      and entry.after == held_at(entry.place, liquid, exercise.cellar)
+  claim every row in result {
+    row.liquid == liquid
+      and row.before == held_at(row.place, liquid, exercise.job.cellar)
+      and row.after == held_at(row.place, liquid, exercise.cellar)
   }
 
   claim every place: Place {
     has_held =
       held_at(place, liquid, exercise.job.cellar) + held_at(place, liquid, exercise.cellar) > 0
-    result.count(entry => entry.place == place) == if has_held { 1 } else { 0 }
+    result.count(row => row.place == place) == if has_held { 1 } else { 0 }
   }
 
   (opening, closing) = (exercise.job.cellar, exercise.cellar)
-  var entries = List<Entry>()
+  var rows = List<LedgerRow>()
   for at, place in places {
-    invariant entries.sum(it => it.before) == places[..at].sum(it => amount(opening, it, liquid))
-    invariant entries.sum(it => it.after) == places[..at].sum(it => amount(closing, it, liquid))
-    invariant every entry in entries {
-      entry.liquid == liquid
-        and entry.before == amount(opening, entry.place, liquid)
-        and entry.after == amount(closing, entry.place, liquid)
+    invariant rows.sum(it => it.before) == places[..at].sum(it => amount(opening, it, liquid))
+    invariant rows.sum(it => it.after) == places[..at].sum(it => amount(closing, it, liquid))
+    invariant every row in rows {
+      row.liquid == liquid
+        and row.before == amount(opening, row.place, liquid)
+        and row.after == amount(closing, row.place, liquid)
     }
 
     invariant every it: Place {
       has_held = amount(opening, it, liquid) + amount(closing, it, liquid) > 0
-      entries.count(entry => entry.place == it)
+      rows.count(row => row.place == it)
         == if has_held { places[..at].count(done => done == it) } else { 0 }
     }
 
     (before, after) = (amount(opening, place, liquid), amount(closing, place, liquid))
-    if before > 0 or after > 0 { entries.push(Entry { liquid, place, before, after }) }
+    if before > 0 or after > 0 { rows.push(LedgerRow { liquid, place, before, after }) }
   }
 
   prove every it: Place { places.count(listed => listed == it) == 1 } by { is_listed_once(it) }
@@ -69,7 +69,7 @@ pub fn account_of(exercise: Exercise, liquid: Liquid) -> List<Entry> {
 
   // The closing cellar has the same totals as the opening one, by the claim on Exercise.
   proof places_hold_everything(closing, liquid)
-  entries
+  rows
 }
 
 spec fn held_at(place: Place, liquid: Liquid, cellar: Cellar) -> Int {

@@ -32,7 +32,7 @@ pub data Loss { harm: Harm, liquid: Liquid, step: Size, misdraw: Misdraw? = none
 
 // Sweeping forgives a spill of anything that may go down the drain, which a tank's wine may not.
 pub fn Loss.is_forgiven_by_sweep(self, job: Job) -> Bool {
-  @harm.is_on_floor() and not job.is_precious(@liquid)
+  @harm.is_on_floor() and not job.is_tank_wine(@liquid)
 }
 
 // The losses in one stroke of the pump. There are two if a stray liter makes a tank overflow.
@@ -54,7 +54,7 @@ pub fn losses_in(
 
   claim every liquid: Liquid {
     result.count(loss => loss.liquid == liquid and loss.harm == :drained)
-      == if job.is_precious(liquid) { one_if(sent_to_drain(stroke), liquid) } else { 0 }
+      == if job.is_tank_wine(liquid) { one_if(sent_to_drain(stroke), liquid) } else { 0 }
   }
 
   claim every vessel: Vessel {
@@ -75,7 +75,7 @@ pub fn losses_in(
 
   claim result.size
     == Int(sent_to_floor(stroke) is not none)
-      + Int(stroke is :drained(liquid) and job.is_precious(liquid))
+      + Int(stroke is :drained(liquid) and job.is_tank_wine(liquid))
       + Int(is_stray(stroke, job))
       + Int(
         stroke.leaving() is some(wine)
@@ -106,7 +106,7 @@ pub fn losses_in(
 fn harm_in(stroke: Stroke, job: Job, lining: Lining) -> Harm? {
   match stroke {
     :sucked_air | :filled_hose => none
-    :drained(liquid) => if job.is_precious(liquid) { :drained } else { none }
+    :drained(liquid) => if job.is_tank_wine(liquid) { :drained } else { none }
     :spilled(_) => :spilled
     :entered(vessel, liquid) | :overflowed(vessel, liquid, _) => {
       if not job.belongs_in(vessel, liquid) { return :contaminated(vessel) }

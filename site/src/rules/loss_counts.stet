@@ -49,13 +49,13 @@ pub proof fn spills_add_up(losses: [Loss], floor: [Liquid], swept: [Liquid], job
   require every liquid: Liquid {
     losses.count(loss => loss.liquid == liquid and loss.harm.is_on_floor())
       == floor.count(it => it == liquid)
-        + if job.is_precious(liquid) { swept.count(it => it == liquid) } else { 0 }
+        + if job.is_tank_wine(liquid) { swept.count(it => it == liquid) } else { 0 }
   }
 
   claim losses.count(loss => loss.harm.is_on_floor())
-    == floor.size + swept.count(liquid => job.is_precious(liquid))
+    == floor.size + swept.count(liquid => job.is_tank_wine(liquid))
   claim losses.count(loss => loss.is_forgiven_by_sweep(job))
-    == floor.size - floor.count(liquid => job.is_precious(liquid))
+    == floor.size - floor.count(liquid => job.is_tank_wine(liquid))
 
   spills_split_by_liquid(losses, job)
   liters_split_by_liquid(floor, job)
@@ -67,7 +67,7 @@ proof fn spills_split_by_liquid(losses: [Loss], job: Job) {
     liquid => losses.count(loss => loss.liquid == liquid and loss.harm.is_on_floor())
   )
   claim losses.count(loss => loss.is_forgiven_by_sweep(job))
-    == Liquid.all.sum(liquid => if job.is_precious(liquid) {
+    == Liquid.all.sum(liquid => if job.is_tank_wine(liquid) {
       0
     } else {
       losses.count(loss => loss.liquid == liquid and loss.harm.is_on_floor())
@@ -78,8 +78,8 @@ proof fn spills_split_by_liquid(losses: [Loss], job: Job) {
 
 proof fn liters_split_by_liquid(liters: [Liquid], job: Job) {
   claim liters.size == Liquid.all.sum(liquid => liters.count(it => it == liquid))
-  claim liters.count(liquid => job.is_precious(liquid))
-    == Liquid.all.sum(liquid => if job.is_precious(liquid) {
+  claim liters.count(liquid => job.is_tank_wine(liquid))
+    == Liquid.all.sum(liquid => if job.is_tank_wine(liquid) {
       liters.count(it => it == liquid)
     } else {
       0

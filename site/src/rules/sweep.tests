@@ -25,7 +25,7 @@ fn spilled(valve: Valve, liters: Int) -> Exercise {
 fn sweep(edit exercise: Exercise) { make_all(edit exercise, [:sweep]) }
 
 fn ends_as(exercise: Exercise, liquid: Liquid) -> List<(Place, Int)> {
-  account_of(exercise, liquid).map(entry => (entry.place, entry.after))
+  account_of(exercise, liquid).map(row => (row.place, row.after))
 }
 
 test "swept water goes down the drain, and is forgiven" {
