@@ -17,9 +17,7 @@ pub view JobForm() {
   }
 
   fn save() {
-    if @draft.entries() is some(entries) and OwnJob.of(entries) is some(own) {
-      return own_jobs.save(own)
-    }
+    if @draft.sheet() is some(sheet) and OwnJob.of(sheet) is some(own) { return own_jobs.save(own) }
 
     @is_refused = true
     Window.focus_match("#job-form [aria-invalid=true], #shortage", 0)
@@ -97,7 +95,7 @@ pub view JobForm() {
           </select>
         </Labeled>
       </div>
-      if @is_refused and @draft.entries()?.shortage() is some(shortage) {
+      if @is_refused and @draft.sheet()?.shortage() is some(shortage) {
         <p id="shortage" class="alert danger" role="alert" tabindex="-1">{in_words(shortage)}</p>
       }
       <footer>

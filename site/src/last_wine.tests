@@ -3,7 +3,7 @@ import test_tabs { BrowserTab, css, open_tab }
 import ./own_jobs { sample }
 import ./page_helpers { draw_off, move_hose, open_uncoached, pump, rack, rinse, spill }
 import ./rules/code { code_of }
-import ./rules/own_job { Entries }
+import ./rules/own_job { JobSheet }
 import ./rules/samples { holding }
 
 with test_tabs
@@ -16,9 +16,9 @@ const racking_valve = "Rack. Move the intake to the wine's racking valve. Open b
 
 // The form's own job, with 100 L of wine on this much sediment.
 fn open_small_job(sediment: Int) -> BrowserTab {
-  var entries = Entries { ..sample, sediment }
-  entries.tanks[0] = holding(500, :pinot, 100)
-  open_tab("/#{code_of(entries)}")
+  var sheet = JobSheet { ..sample, sediment }
+  sheet.tanks[0] = holding(500, :pinot, 100)
+  open_tab("/#{code_of(sheet)}")
 }
 
 fn help_on_racking(tab: BrowserTab) -> Text {

@@ -1,7 +1,7 @@
 import test_tabs { BrowserTab, css, open_tab, wait }
 import ./page_helpers { earn_three_stars, own_listed, set_up, start_rinsing, tally }
 import ./rules/code { code_of }
-import ./rules/own_job { Entries }
+import ./rules/own_job { JobSheet }
 import ./rules/samples { fridays_syrah }
 
 with test_tabs
@@ -15,7 +15,7 @@ fn change(tab: BrowserTab, label: Str, text: Str) {
 // A page whose browser has kept jobs with these names and stars, which are otherwise alike.
 fn open_with(kept: [(Text, Int)]) -> BrowserTab {
   tab = open_tab("/")
-  items = kept.map(((name, stars)) => "\"{code_of(Entries { ..fridays_syrah(), name })}\":{stars}")
+  items = kept.map(((name, stars)) => "\"{code_of(JobSheet { ..fridays_syrah(), name })}\":{stars}")
   tab.store(:local, "wine-own-jobs", "\{\"stars_by_code\":\{{items.join(",")}}}")
   tab.reload()
   tab

@@ -3,16 +3,16 @@ import widgets/dialog
 import ./progress
 import ./rules/code { code_of }
 import ./rules/job { jobs }
-import ./rules/own_job { Entries, OwnJob, TankEntry, job_of }
+import ./rules/own_job { JobSheet, OwnJob, TankSheet, job_of }
 import ./session
 
 // What a new form is filled in with.
-pub const sample: OwnJob = Entries {
+pub const sample: OwnJob = JobSheet {
   name: "Our racking",
   tanks: [
-    TankEntry { capacity: 500, wine: :pinot, liters: 400 },
-    TankEntry { capacity: 500, wine: none, liters: 0 },
-    TankEntry { capacity: 300, wine: none, liters: 0 },
+    TankSheet { capacity: 500, wine: :pinot, liters: 400 },
+    TankSheet { capacity: 500, wine: none, liters: 0 },
+    TankSheet { capacity: 300, wine: none, liters: 0 },
   ],
   source: 0,
   sediment: 30,

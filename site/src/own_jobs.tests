@@ -64,7 +64,7 @@ test "the largest and smallest tanks fit the picture, with scales to read, on a 
   set_time_limit(2m)
   tab = open_blank_tab()
   tab.resize(each(1280, 390), 800)
-  tab.visit("/#{code_of(Entries { ..the_largest(), name: "W".repeat(40) })}")
+  tab.visit("/#{code_of(JobSheet { ..the_largest(), name: "W".repeat(40) })}")
   tab.click("Check Tank 2")
   tab.click("Check Tank 3")
   expect tab.texts(css(".tank-one .scale")) == ["500", "1000", "1500"]

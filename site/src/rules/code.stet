@@ -2,11 +2,11 @@
 import bytes
 import codec
 import crc
-import ./own_job { Entries, OwnJob }
+import ./own_job { JobSheet, OwnJob }
 
 // A checksum follows the job, so that a damaged code isn't taken for another job.
 pub fn code_of(own: OwnJob) -> Text {
-  body = codec.base64_url(bytes.encode<Entries>(own))
+  body = codec.base64_url(bytes.encode<JobSheet>(own))
   var checksum = List<u8>()
   checksum.put_be32(crc.crc32(0, body))
   "{body}.{codec.hex(checksum)}"
@@ -18,7 +18,7 @@ pub fn read_code(code: Str) -> OwnJob? {
 
   (body, _) = code.cut('.')
   encoded = try codec.from_base64_exact(body, codec.base64_url_safe)
-  own = try OwnJob.of(try bytes.try_decode<Entries>(encoded))
+  own = try OwnJob.of(try bytes.try_decode<JobSheet>(encoded))
   if code_of(own) == code { own } else { none }
 }
 

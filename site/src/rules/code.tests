@@ -4,7 +4,7 @@ import ./samples { Seed, fridays_syrah, grown }
 
 test "a job reads back from its code, which needs no escaping in a link" (seed: Seed) {
   name = each("Zoë's \"B&B\" #2 <b>", "100% . ?=/", "🍷".repeat(40))
-  own = Entries { ..grown(seed), name }
+  own = JobSheet { ..grown(seed), name }
   expect read_code(code_of(own)) == own
   expect code_of(own).bytes.all(it => it is 'a'..='z' | 'A'..='Z' | '0'..='9' | '-' | '_' | '.')
 }
@@ -28,7 +28,7 @@ test "a code is refused if it's cut short, runs on, or has any one character cha
   }
 }
 
-// The same fields as Entries has, with none of its rules.
+// The same fields as JobSheet has, with none of its rules.
 data LooseTank { capacity: Int, wine: Liquid?, liters: Int }
 
 data Loose {
@@ -46,7 +46,7 @@ Loose is Bytes
 
 // The code of Friday's Syrah, with this change and a checksum that's right.
 fn forged(change: fn(edit Loose)) -> Text {
-  var loose = bytes.try_decode<Loose>(bytes.encode<Entries>(fridays_syrah())) else panic("unread")
+  var loose = bytes.try_decode<Loose>(bytes.encode<JobSheet>(fridays_syrah())) else panic("unread")
   change(edit loose)
   body = codec.base64_url(bytes.encode(loose))
   "{body}.{crc.crc32(0, body).hex(8)}"

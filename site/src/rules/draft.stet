@@ -2,7 +2,7 @@
 import unicode
 import ./liquid { Liquid }
 import ./own_job {
-  Capacity, Entries, TankEntry, TankIndex, Wine, largest_tank, longest_hose, longest_name,
+  Capacity, JobSheet, TankIndex, TankSheet, Wine, largest_tank, longest_hose, longest_name,
   shortest_hose, smallest_batch, smallest_tank, steel_tanks, tub_capacity,
 }
 
@@ -37,44 +37,44 @@ const fields: List<Field> = [
   :sediment, :intake, :outlet, :leftover, :water,
 ]
 
-pub fn draft_of(entries: Entries) -> Draft {
+pub fn draft_of(sheet: JobSheet) -> Draft {
   // The form takes any good entries just as it shows them.
-  claim result.entries() == entries
+  claim result.sheet() == sheet
 
   draft = Draft {
-    name: entries.name,
-    tanks: [shown(entries.tanks[0]), shown(entries.tanks[1]), shown(entries.tanks[2])],
-    source: entries.source,
-    sediment: "{entries.sediment}",
-    intake: "{entries.intake}",
-    outlet: "{entries.outlet}",
-    leftover: entries.leftover,
-    water: "{entries.water}",
+    name: sheet.name,
+    tanks: [shown(sheet.tanks[0]), shown(sheet.tanks[1]), shown(sheet.tanks[2])],
+    source: sheet.source,
+    sediment: "{sheet.sediment}",
+    intake: "{sheet.intake}",
+    outlet: "{sheet.outlet}",
+    leftover: sheet.leftover,
+    water: "{sheet.water}",
   }
 
-  prove every at: TankIndex { draft.tanks[at].entry() == entries.tanks[at] }
+  prove every at: TankIndex { draft.tanks[at].sheet() == sheet.tanks[at] }
   prove draft.overfill() is none
   prove every at: TankIndex { draft.fault_in_liters(at) is none }
   prove every field: Field { draft.fault_in(field) is none }
   draft
 }
 
-fn shown(tank: TankEntry) -> TankDraft {
-  claim result.entry() == tank
+fn shown(tank: TankSheet) -> TankDraft {
+  claim result.sheet() == tank
 
   liters = if tank.wine is none { "" } else { "{tank.liters}" }
   TankDraft { capacity: "{tank.capacity}", wine: tank.wine, liters }
 }
 
-pub fn Draft.entries(self) -> Entries? {
+pub fn Draft.sheet(self) -> JobSheet? {
   // It's refused just if there's a reason to show.
   claim (result is none) == any field: Field { @fault_in(field) is not none }
   claim never panics
 
   if fields.any(field => @fault_in(field) is not none) { return none }
-  Entries {
+  JobSheet {
     name: unicode.trim(@name),
-    tanks: [try @tanks[0].entry(), try @tanks[1].entry(), try @tanks[2].entry()],
+    tanks: [try @tanks[0].sheet(), try @tanks[1].sheet(), try @tanks[2].sheet()],
     source: @source,
     sediment: try whole_number(@sediment),
     intake: try whole_number(@intake),
@@ -84,9 +84,9 @@ pub fn Draft.entries(self) -> Entries? {
   }
 }
 
-fn TankDraft.entry(self) -> TankEntry? {
+fn TankDraft.sheet(self) -> TankSheet? {
   liters = if @wine is none { 0 } else { try whole_number(@liters) }
-  TankEntry { capacity: try whole_number(@capacity), wine: @wine, liters }
+  TankSheet { capacity: try whole_number(@capacity), wine: @wine, liters }
 }
 
 pub fn Draft.fault_in(self, field: Field) -> Text? {

@@ -5,7 +5,7 @@ fn faults(change: fn(edit Draft)) -> List<(Field, Text)> {
   var draft = draft_of(fridays_syrah())
   change(edit draft)
   found = fields.filter_map(field => (field, try draft.fault_in(field)))
-  expect (draft.entries() is none) == not found.is_empty()
+  expect (draft.sheet() is none) == not found.is_empty()
   found
 }
 
@@ -13,7 +13,7 @@ test "a name has 1 to 40 characters, once the spaces at its ends are dropped" {
   expect faults(it => it.name = each("", "   ", "\u{a0}\u{3000}", "n".repeat(41)))
     == [(:name, "Enter a name of 1 to 40 characters.")]
   name = each("n", "é".repeat(40), "a  b")
-  expect Draft { ..draft_of(fridays_syrah()), name: "  {name}\u{a0}" }.entries()?.name == name
+  expect Draft { ..draft_of(fridays_syrah()), name: "  {name}\u{a0}" }.sheet()?.name == name
 }
 
 test "a capacity is a whole number from 100 to 2,000" {

@@ -6,7 +6,7 @@ import ./fitting { End }
 import ./helpers { Event, draw_from, follow_coach, heed, make_all, play, primed, pump, water_left }
 import ./job { deep_sediment, first_racking, jobs }
 import ./ledger { liters_with }
-import ./own_job { Entries, job_of }
+import ./own_job { JobSheet, job_of }
 import ./samples { Seed, each_job, grown }
 
 // Stops the pump, and lets the tub run out on the floor until it has only this much water.
@@ -29,7 +29,7 @@ test "wherever the water runs short, the job is done right if it can be, and els
 
   // In the four jobs a rinse is 28 L, and so is the push, less any sediment that's above the
   // racking valve. An own job needs what the form asks for.
-  own = (job_of(Entries { ..grown(seed), water: 240 }), grown(seed).water)
+  own = (job_of(JobSheet { ..grown(seed), water: 240 }), grown(seed).water)
   (job, needed) = each((jobs[0], 56), (jobs[1], 56), (jobs[2], 28), (jobs[3], 48), own)
   var exercise = Exercise(job)
   for _ in 0..steps {

@@ -28,13 +28,13 @@ pub type Wine = Liquid where it.is_wine
 pub type TankIndex = Int where 0 <= it < 3
 pub const steel_tanks: [Vessel; 3] = [:one, :two, :three]
 
-pub data TankEntry { capacity: Capacity, wine: Wine?, liters: Liters }
+pub data TankSheet { capacity: Capacity, wine: Wine?, liters: Liters }
   where liters <= capacity and (wine is none) == (liters == 0)
 
-// The form's entries, once every one is good. Dry hoses have no leftover.
-pub data Entries {
+// What's entered in the form, once every entry is good. Dry hoses have no leftover.
+pub data JobSheet {
   name: Name,
-  tanks: [TankEntry; 3],
+  tanks: [TankSheet; 3],
   source: TankIndex,
   sediment: Liters,
   intake: HoseLiters,
@@ -46,28 +46,28 @@ pub data Entries {
     and tanks[source].liters + sediment <= tanks[source].capacity
     and (leftover is none or tanks.all(tank => tank.wine != leftover))
 
-pub Entries is Bytes
+pub JobSheet is Bytes
 
 // Why good entries don't make a job: the liters of room that are lacking, or the water it needs.
 pub type Shortage = room(lacking: Int) | water(needed: Int)
 
-pub type OwnJob = Entries where it.shortage() is none
+pub type OwnJob = JobSheet where it.shortage() is none
 
-pub fn Entries.shortage(self) -> Shortage? {
+pub fn JobSheet.shortage(self) -> Shortage? {
   lacking = @tanks[@source].liters - @room_in(0) - @room_in(1) - @room_in(2)
   if lacking > 0 { return :room(lacking) }
   if @water < @water_needed() { :water(@water_needed()) } else { none }
 }
 
 // The room that this tank has for the wine, which is none if it may not take it.
-fn Entries.room_in(self, at: TankIndex) -> Int {
+fn JobSheet.room_in(self, at: TankIndex) -> Int {
   tank = @tanks[at]
   may_take = at != @source and (tank.wine is none or tank.wine == @tanks[@source].wine)
   if may_take { tank.capacity - tank.liters } else { 0 }
 }
 
 // The water that the coach would use. It's worked out, since playing a large job takes too long.
-fn Entries.water_needed(self) -> Int {
+fn JobSheet.water_needed(self) -> Int {
   // Nobody is asked for more than the tub can hold.
   claim 0 <= result <= tub_capacity
 
@@ -86,13 +86,13 @@ pub fn job_of(own: OwnJob) -> Job {
   // The cellar is the one that was entered.
   claim result.title == own.name and result.source == steel_tanks[own.source]
   claim result.wine == own.tanks[own.source].wine and result.batch() == own.tanks[own.source].liters
-  claim every at, entry in own.tanks {
+  claim every at, sheet in own.tanks {
     is_filled(
       result.cellar.tank(steel_tanks[at]),
-      entry.capacity,
+      sheet.capacity,
       if at == own.source { own.sediment } else { 0 },
-      entry.wine,
-      entry.liters,
+      sheet.wine,
+      sheet.liters,
     )
   }
 
@@ -126,14 +126,14 @@ pub fn job_of(own: OwnJob) -> Job {
   }
 }
 
-fn Entries.tank(self, at: TankIndex) -> Tank {
-  entry = @tanks[at]
-  wine = entry.wine else return Tank(entry.capacity, [])
+fn JobSheet.tank(self, at: TankIndex) -> Tank {
+  sheet = @tanks[at]
+  wine = sheet.wine else return Tank(sheet.capacity, [])
   sediment = List.filled(if at == @source { @sediment } else { 0 }, Liquid.sediment)
-  Tank(entry.capacity, sediment + List<Liquid>.filled(entry.liters, wine))
+  Tank(sheet.capacity, sediment + List<Liquid>.filled(sheet.liters, wine))
 }
 
-fn Entries.hose(self, liters: HoseLiters) -> Hose {
+fn JobSheet.hose(self, liters: HoseLiters) -> Hose {
   Hose.full_of(List.filled(liters, @leftover else return Hose.dry(liters)))
 }
 

@@ -50,20 +50,20 @@ test "the room is counted in the tanks that may take the wine, to the liter" {
   expect grade(coached(with_tank_3(:syrah, 800))).stars == 3
 
   // It comes before the water.
-  expect Entries { ..with_tank_3(:syrah, 801), water: 0 }.shortage() == :room(1)
+  expect JobSheet { ..with_tank_3(:syrah, 801), water: 0 }.shortage() == :room(1)
 }
 
 test "the water that's needed goes by the sediment" {
   (sediment, needed) = each((40, 70), (0, 80), (10, 120), (70, 40))
-  entries = Entries { ..fridays_syrah(), sediment, water: needed }
-  expect Entries { ..entries, water: needed - 1 }.shortage() == :water(needed)
-  expect grade(coached(entries)).stars == 3
+  sheet = JobSheet { ..fridays_syrah(), sediment, water: needed }
+  expect JobSheet { ..sheet, water: needed - 1 }.shortage() == :water(needed)
+  expect grade(coached(sheet)).stars == 3
 }
 
 test "an empty tub can do, and is no room for wine" {
-  exercise = coached(Entries { ..fridays_syrah(), sediment: 70, leftover: :water, water: 0 })
+  exercise = coached(JobSheet { ..fridays_syrah(), sediment: 70, leftover: :water, water: 0 })
   expect grade(exercise).stars == 3 and levels(exercise) == [0, 30, 600, 950]
-  expect Entries {
+  expect JobSheet {
     ..with_tank_3(:chardonnay, 750),
     sediment: 70,
     leftover: :water,
@@ -78,7 +78,7 @@ test "the coach racks the largest job" {
 
 // The coach earns three stars with the water that's asked for and with more, and uses just that.
 fn expect_coached(own: OwnJob, spare: Int) {
-  exercise = coached(Entries { ..own, water: own.water + spare })
+  exercise = coached(JobSheet { ..own, water: own.water + spare })
   expect grade(exercise).stars == 3 and levels(exercise)[0] == spare
 }
 
@@ -101,7 +101,7 @@ test "the coach earns three stars at each edge of the sediment, the hoses and th
           holding(300, :syrah, batch),
           holding(200, :syrah, 200 - batch + room),
         ]
-        entries = Entries {
+        sheet = JobSheet {
           name: "Edge",
           tanks,
           source: 1,
@@ -112,7 +112,7 @@ test "the coach earns three stars at each edge of the sediment, the hoses and th
           water: 0,
         }
 
-        expect_coached(with_just_enough(entries), 0)
+        expect_coached(with_just_enough(sheet), 0)
       }
     }
   }

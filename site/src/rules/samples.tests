@@ -1,17 +1,17 @@
 // Jobs for tests: two own jobs that are written out, and generated ones.
 import ./job { Job, jobs }
 import ./liquid { Liquid }
-import ./own_job { Entries, HoseLiters, OwnJob, TankEntry, TankIndex, Wine, job_of }
+import ./own_job { HoseLiters, JobSheet, OwnJob, TankIndex, TankSheet, Wine, job_of }
 
-pub fn empty(capacity: Int) -> TankEntry { TankEntry { capacity, wine: none, liters: 0 } }
+pub fn empty(capacity: Int) -> TankSheet { TankSheet { capacity, wine: none, liters: 0 } }
 
-pub fn holding(capacity: Int, wine: Wine, liters: Int) -> TankEntry {
-  TankEntry { capacity, wine, liters }
+pub fn holding(capacity: Int, wine: Wine, liters: Int) -> TankSheet {
+  TankSheet { capacity, wine, liters }
 }
 
 // Its batch takes both other tanks, and its hoses and sediment differ from the four jobs'.
 pub fn fridays_syrah() -> OwnJob {
-  Entries {
+  JobSheet {
     name: "Friday's Syrah",
     tanks: [holding(1000, :syrah, 800), empty(600), holding(1000, :syrah, 750)],
     source: 0,
@@ -24,14 +24,14 @@ pub fn fridays_syrah() -> OwnJob {
 }
 
 // Friday's Syrah, with this in Tank 3.
-pub fn with_tank_3(wine: Wine, liters: Int) -> Entries {
-  var entries: Entries = fridays_syrah()
-  entries.tanks[2] = holding(1000, wine, liters)
-  entries
+pub fn with_tank_3(wine: Wine, liters: Int) -> JobSheet {
+  var sheet: JobSheet = fridays_syrah()
+  sheet.tanks[2] = holding(1000, wine, liters)
+  sheet
 }
 
 pub fn the_largest() -> OwnJob {
-  Entries {
+  JobSheet {
     name: "The largest",
     tanks: [holding(2000, :pinot, 1970), empty(2000), empty(100)],
     source: 0,
@@ -72,7 +72,7 @@ pub fn grown(seed: Seed) -> OwnJob {
   tanks[(seed.source + 1) % 3] = first
   tanks[(seed.source + 2) % 3] =
     with_room(rest + seed.spare_room, if seed.is_second_empty { none } else { seed.wine })
-  with_just_enough(Entries {
+  with_just_enough(JobSheet {
     name: "Generated",
     tanks,
     source: seed.source,
@@ -87,14 +87,14 @@ pub fn grown(seed: Seed) -> OwnJob {
 // Each of the four jobs, and an own job both with just enough water and with a full tub.
 pub fn each_job(seed: Seed) -> Job {
   own = grown(seed)
-  jobs.get(each(0..=jobs.size)) else job_of(Entries { ..own, water: each(own.water, 250) })
+  jobs.get(each(0..=jobs.size)) else job_of(JobSheet { ..own, water: each(own.water, 250) })
 }
 
-fn with_room(room: Int, wine: Wine?) -> TankEntry {
+fn with_room(room: Int, wine: Wine?) -> TankSheet {
   holding(100 + room, wine else return empty(max(100, room)), 100)
 }
 
-pub fn with_just_enough(entries: Entries) -> OwnJob {
-  dry = Entries { ..entries, water: 0 }
-  if dry.shortage() is some(:water(needed)) { Entries { ..dry, water: needed } } else { dry }
+pub fn with_just_enough(sheet: JobSheet) -> OwnJob {
+  dry = JobSheet { ..sheet, water: 0 }
+  if dry.shortage() is some(:water(needed)) { JobSheet { ..dry, water: needed } } else { dry }
 }

@@ -1,10 +1,10 @@
-import ./own_job { Entries }
+import ./own_job { JobSheet }
 import ./samples { fridays_syrah }
 
 type Name = a | b | c | d
 type Change = add(Name) | change(Name, Name) | remove(Name) | earn(Name, Stars)
 
-fn code(name: Name) -> Text { code_of(Entries { ..fridays_syrah(), name: name.name }) }
+fn code(name: Name) -> Text { code_of(JobSheet { ..fridays_syrah(), name: name.name }) }
 
 test "the shelf agrees with a plain list, in its order too, and after it's saved" (
   changes: List<Change>,

@@ -13,7 +13,7 @@ import ./ledger { Place, account_of, liters_with }
 import ./liquid { Liquid }
 import ./loss { Harm }
 import ./move { Move }
-import ./own_job { Entries, job_of }
+import ./own_job { JobSheet, job_of }
 import ./samples { Seed, each_job, fridays_syrah }
 
 fn spilled(valve: Valve, liters: Int) -> Exercise {
@@ -84,7 +84,7 @@ test "water in the wine isn't forgiven, by a sweep before it or after" {
 }
 
 test "water that overflows is forgiven, and what went into the tub to push it out isn't" {
-  var exercise = after(job_of(Entries { ..fridays_syrah(), water: 250 }), [
+  var exercise = after(job_of(JobSheet { ..fridays_syrah(), water: 250 }), [
     :couple(:outlet, :water), :open_valve(:water), :open_vent(:one), :turn(:tank),
   ])
   draw_from(edit exercise, :bottom_1)
