@@ -2,8 +2,9 @@
 import widgets/dialog
 import ./own_jobs
 import ./rules/draft { Field, draft_of }
+import ./rules/fitting { steel_tanks }
 import ./rules/liquid { Liquid }
-import ./rules/own_job { OwnJob, Shortage, steel_tanks }
+import ./rules/own_job { OwnJob, Shortage }
 import ./words { capitalized }
 
 // It's an AlertDialog, so that a click outside it doesn't lose what was typed.

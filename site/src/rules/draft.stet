@@ -1,10 +1,12 @@
 // The form for an own job as it's typed, and what's wrong with each entry.
 import unicode
+import ./fitting { steel_tanks }
 import ./liquid { Liquid }
 import ./own_job {
   Capacity, JobSheet, TankIndex, TankSheet, Wine, largest_tank, longest_hose, longest_name,
-  shortest_hose, smallest_batch, smallest_tank, steel_tanks, tub_capacity,
+  shortest_hose, smallest_batch, smallest_tank,
 }
+import ./tank { tub_capacity }
 
 // An empty tank's liters aren't read.
 pub data TankDraft { capacity: Text, wine: Wine?, liters: Text }

@@ -9,6 +9,8 @@ pub table Vessel | label: Str {
   three          | "Tank 3"
 }
 
+pub const steel_tanks: [Vessel; 3] = [:one, :two, :three]
+
 // Each valve has a coupling for one hose.
 pub table Valve | vessel: Vessel | tap: Tap | label: Str {
   water         | :tub           | :bottom  | "the water valve"

@@ -2,7 +2,7 @@ import ./cellar { Cellar }
 import ./fitting { Lever, Valve, Vessel }
 import ./hose { Hose }
 import ./liquid { Liquid, volume }
-import ./tank { Tank, heel }
+import ./tank { Tank, heel, tub_capacity }
 
 // The hoses of the four jobs.
 const intake_liters = 12
@@ -202,7 +202,7 @@ pub fn night_shift() -> Job {
   }
 }
 
-fn tub() -> Tank { tank(250, [(:water, 240)]) }
+fn tub() -> Tank { tank(tub_capacity, [(:water, 240)]) }
 
 fn tank(capacity: Size, parts: [(Liquid, Size)]) -> Tank { Tank(capacity, volume(parts)) }
 

@@ -3,11 +3,11 @@ import bytes { Bytes }
 import unicode
 import ./cellar { Cellar }
 import ./code { code_of }
-import ./fitting { Vessel }
+import ./fitting { steel_tanks }
 import ./hose { Hose }
 import ./job { Job }
 import ./liquid { Liquid }
-import ./tank { Tank, heel }
+import ./tank { Tank, heel, tub_capacity }
 
 pub const longest_name = 40
 pub const smallest_tank = 100
@@ -15,7 +15,6 @@ pub const largest_tank = 2000
 pub const smallest_batch = 50
 pub const shortest_hose = 6
 pub const longest_hose = 40
-pub const tub_capacity = 250
 
 pub type Name = Text where 1 <= it.char_count() <= longest_name and unicode.trim(it) == it
 pub type Capacity = Int where smallest_tank <= it <= largest_tank
@@ -24,9 +23,8 @@ pub type HoseLiters = Int where shortest_hose <= it <= longest_hose
 pub type Water = Int where 0 <= it <= tub_capacity
 pub type Wine = Liquid where it.is_wine
 
-// A position among the three tanks.
+// A position in steel_tanks.
 pub type TankIndex = Int where 0 <= it < 3
-pub const steel_tanks: [Vessel; 3] = [:one, :two, :three]
 
 pub data TankSheet { capacity: Capacity, wine: Wine?, liters: Liters }
   where liters <= capacity and (wine is none) == (liters == 0)

@@ -1,5 +1,6 @@
 import ./debrief { grade }
 import ./exercise { Exercise }
+import ./fitting { Vessel }
 import ./helpers { after, blamed_moves, draw_from, draw_off, follow_coach, make_all, pump, rinse }
 import ./ledger { liters_with }
 import ./samples { Seed, fridays_syrah, grown, holding, the_largest, with_just_enough, with_tank_3 }

@@ -4,6 +4,9 @@ import ./liquid { Liquid, liters_of }
 // The liters below a tank's racking valve, which only its bottom valve can reach.
 pub const heel = 30
 
+// The liters that the water tub holds, in any job.
+pub const tub_capacity = 250
+
 // A racking valve draws from the surface through a float. A bottom valve draws sediment first.
 pub type Tap = racking | bottom
 

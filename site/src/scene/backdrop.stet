@@ -1,5 +1,5 @@
 import ./layout { center, drain_y, height, width }
-import ../rules/fitting { Vessel }
+import ../rules/fitting { steel_tanks }
 
 const wall_foot = 486.0
 
@@ -46,7 +46,7 @@ pub view Backdrop() {
     </pattern>
   </defs>
   <rect width={width} height={wall_foot} fill="#3b2c25"/>
-  for vessel in [Vessel.one, Vessel.two, Vessel.three] {
+  for vessel in steel_tanks {
     <path
       d="M {center(vessel) - 116.0} {wall_foot} V 150 a 116 116 0 0 1 232 0 V {wall_foot}"
       fill="url(#lamplight)"

@@ -1,4 +1,5 @@
 import test_tabs { open_tab, role, wait }
+import ../rules/fitting { steel_tanks }
 import ../rules/job { jobs }
 
 with test_tabs
@@ -9,15 +10,15 @@ test "no handle's tooltip covers a ring or a tank's Check button" {
   tab = open_tab("/")
   tab.click(job.title)
   tab.click("Move the intake hose")
-  tanks = Vessel.all.filter(vessel => vessel != :tub)
   controls = Valve.all.map(valve => if valve == job.outlet {
     "Move the outlet hose"
   } else {
     "Couple to {valve.label}"
-  }) + tanks.filter(vessel => vessel != job.source).map(vessel => "Check {vessel.label}")
+  }) + steel_tanks.filter(vessel => vessel != job.source).map(vessel => "Check {vessel.label}")
 
   boxes = controls.map(label => tab.bounding_box(label))
-  handles = Valve.all.map(valve => capitalized(valve.label)) + tanks.map(it => "{it.label}'s vent")
+  handles =
+    Valve.all.map(valve => capitalized(valve.label)) + steel_tanks.map(it => "{it.label}'s vent")
   for handle in handles {
     tab.hover(handle)
     wait(500ms)

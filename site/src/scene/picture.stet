@@ -1,5 +1,6 @@
 import ../rules/exercise { Exercise }
-import ../rules/fitting { End, Valve, Vessel }
+import ../rules/fitting { End, Valve, steel_tanks }
+import ../rules/glass { next_out }
 import ./backdrop { Backdrop }
 import ./layout { Point, height, mouth, width }
 import ./plumbing { HoseRun, IntakeEnd, OutletEnd, Pump, Stand, ValveBody }
@@ -32,7 +33,7 @@ pub view Picture(exercise: Exercise, carried: (End, Point)?) {
     <Backdrop/>
     <Puddles exercise={exercise}/>
     <Tub tank={exercise.cellar.tank(:tub)}/>
-    for vessel in [Vessel.one, Vessel.two, Vessel.three] {
+    for vessel in steel_tanks {
       <SteelTank
         vessel={vessel}
         tank={exercise.cellar.tank(vessel)}
@@ -62,6 +63,6 @@ pub view Picture(exercise: Exercise, carried: (End, Point)?) {
     />
     <Pump is_running={@is_pumping}/>
     <IntakeEnd mouth={@intake}/>
-    <OutletEnd mouth={@outlet} lever={exercise.setup.lever} hose={exercise.cellar.outlet}/>
+    <OutletEnd mouth={@outlet} lever={exercise.setup.lever} next_out={next_out(exercise.cellar)}/>
   </svg>
 }

@@ -1,4 +1,4 @@
-import test_tabs { css, wait }
+import test_tabs { css, open_tab, wait }
 import ../page_helpers { couple, open_uncoached, start_rinsing, tally }
 
 with test_tabs
@@ -49,4 +49,16 @@ test "the handles, the vents and the lever are drawn as they're set" {
   expect tab.attribute(css("g:has(> .handle.open)"), "transform") == "translate(555 368)"
   expect tab.count(css(".lid.open")) == 1 and tab.count(css(".tank-three .lid.open")) == 1
   expect tab.count(css(".pointer.to-tank")) == 2
+}
+
+test "the outlet's end, and the stream from it, have the color of what's next out" {
+  tab = open_tab("/")
+  tab.click("Deep sediment")
+  start_rinsing(tab)
+  window = css("rect[y='40'][width='24']:not([stroke])")
+  wait(5500ms)
+  expect tab.attribute(window, "fill") == "#e3e0d8" and tab.count(css(".stream")) == 0
+  wait(200ms)
+  expect tab.attribute(window, "fill") == "#62c3ec"
+  expect tab.attribute(css(".stream"), "stroke") == "#62c3ec"
 }

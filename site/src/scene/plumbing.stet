@@ -2,6 +2,7 @@
 import ../colors { color_of }
 import ../rules/fitting { End, Lever, Valve }
 import ../rules/hose { Hose }
+import ../rules/liquid { Liquid }
 import ./layout { Point, hose_curve, pump, valve_x, valve_y }
 
 // As on a real valve, the handle lies along the pipe when it's open, and across it when closed.
@@ -53,12 +54,12 @@ pub view IntakeEnd(mouth: Point) {
 }
 
 // The three-way valve, with its spout over the drain. The lever points to where liquid will go.
-pub view OutletEnd(mouth: Point, lever: Lever, hose: Hose) {
+pub view OutletEnd(mouth: Point, lever: Lever, next_out: Liquid?) {
   <g transform="translate({mouth.x} {mouth.y})">
     <path d="M0 24 H22 q8 0 8 8 V46" fill="none" stroke="#aeb4ba" stroke-width="10"/>
     <rect x="-10" y="6" width="20" height="32" fill="url(#steel)"/>
     <rect x="-15" width="30" height="11" rx="3" fill="#f0b34a"/>
-    <rect x="-12" y="40" width="24" height="30" fill={color_of(hose.slots().first() else none)}/>
+    <rect x="-12" y="40" width="24" height="30" fill={color_of(next_out)}/>
     <rect
       x="-12"
       y="40"

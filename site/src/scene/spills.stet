@@ -1,6 +1,7 @@
 // Liquid that's out in the open: streams, and the puddles that they leave.
 import ../colors { color_of }
 import ../rules/exercise { Exercise }
+import ../rules/glass { next_out }
 import ../rules/liquid { Liquid }
 import ../rules/loss { Harm }
 import ./layout { center, coupling_y, drain_y, mouth, puddle_y, top_of, valve_x }
@@ -14,7 +15,7 @@ pub view Streams(exercise: Exercise) {
       <Stream path="M {valve_x(valve)} {coupling_y} V {puddle_y}" liquid={liquid}/>
     }
   }
-  if exercise.status == :pumping and exercise.cellar.outlet.slots().first() is some(some(liquid)) {
+  if exercise.status == :pumping and next_out(exercise.cellar) is some(liquid) {
     if exercise.setup.lever == :drain {
       <Stream path="M {@end.x + 30.0} {@end.y + 46.0} V {drain_y}" liquid={liquid}/>
     } else if exercise.setup.outlet is some(valve) {
