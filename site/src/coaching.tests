@@ -1,8 +1,8 @@
 import ./rules/advice { advice_for }
 import ./rules/coach { next_move }
 import ./rules/fitting { Lever }
+import ./rules/four_jobs { first_racking }
 import ./rules/helpers { connect, heed, let_flow, spill }
-import ./rules/job { first_racking }
 import ./rules/samples { Seed, each_job }
 
 type Liters = Int where 0 <= it <= 60

@@ -4,7 +4,7 @@ import ./own_jobs
 import ./progress { best_stars }
 import ./report/verdict { StarRating }
 import ./rules/code { code_of }
-import ./rules/job { jobs }
+import ./rules/four_jobs { jobs }
 import ./rules/own_job { job_of }
 import ./session
 

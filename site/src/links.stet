@@ -5,7 +5,7 @@ import widgets/dialog
 import widgets/toasts
 import ./progress
 import ./rules/code { code_of, read_code }
-import ./rules/job { jobs }
+import ./rules/four_jobs { jobs }
 import ./rules/own_job { OwnJob, job_of }
 import ./session
 

@@ -2,7 +2,7 @@
 import widgets/dialog
 import ./progress
 import ./rules/code { code_of }
-import ./rules/job { jobs }
+import ./rules/four_jobs { jobs }
 import ./rules/own_job { JobSheet, OwnJob, TankSheet, job_of }
 import ./session
 

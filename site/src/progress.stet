@@ -2,7 +2,8 @@
 import json { Json }
 import storage
 import ./rules/code { code_of }
-import ./rules/job { Job, jobs }
+import ./rules/four_jobs { jobs }
+import ./rules/job { Job }
 import ./rules/own_job { OwnJob }
 import ./rules/shelf { Shelf, Stars }
 

@@ -6,7 +6,8 @@ import ./own_jobs
 import ./rules/advice { Advice, advice_for }
 import ./rules/attempt { Attempt }
 import ./rules/fitting { End, Valve }
-import ./rules/job { Job, jobs }
+import ./rules/four_jobs { jobs }
+import ./rules/job { Job }
 import ./rules/move { Move }
 
 const leak_interval = 200ms

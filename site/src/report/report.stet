@@ -1,6 +1,7 @@
 // The debrief.
 import ../progress
 import ../rules/debrief { grade }
+import ../rules/four_jobs { job_after }
 import ../scene/picture { Picture }
 import ../session
 import ./accounts { Accounts }
@@ -17,7 +18,7 @@ pub view Report() {
       <Verdict exercise={session.exercise}/>
       <div class="row">
         <button on.click={session.ask_to_start(session.exercise.job)}>"Try this job again"</button>
-        if session.exercise.job.next() is some(next) {
+        if job_after(session.exercise.job) is some(next) {
           <button
             class.primary={grade(session.exercise).stars > 0}
             on.click={session.ask_to_start(next)}

@@ -1,7 +1,7 @@
 import ../rules/debrief { all_losses }
 import ../rules/fitting { valve_of }
+import ../rules/four_jobs { first_racking, jobs }
 import ../rules/helpers { Event, after, make_all, play, spill }
-import ../rules/job { first_racking, jobs }
 import ../rules/liquid { Liquid }
 import ../rules/loss { Harm }
 import ../rules/samples { Seed, each_job }

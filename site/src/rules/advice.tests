@@ -1,5 +1,5 @@
+import ./four_jobs { first_racking, jobs }
 import ./helpers { after, follow_coach }
-import ./job { first_racking, jobs }
 import ./own_job { job_of }
 import ./samples { Seed, grown }
 

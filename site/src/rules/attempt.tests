@@ -1,4 +1,4 @@
-import ./job { first_racking }
+import ./four_jobs { first_racking }
 
 fn rinsing() -> Attempt {
   var attempt = Attempt(first_racking())

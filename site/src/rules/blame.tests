@@ -1,10 +1,10 @@
 import ./cellar { Cellar }
 import ./exercise { Exercise }
 import ./fitting { Lever }
+import ./four_jobs { deep_sediment, first_racking, jobs, night_shift, tight_fit }
 import ./helpers {
   Event, after, blamed_moves, blamed_steps, draw_from, let_flow, make_all, play, primed, pump, rack,
 }
-import ./job { deep_sediment, first_racking, jobs, night_shift, tight_fit }
 import ./liquid { volume }
 import ./move { Move }
 import ./tank { Tank, heel }

@@ -1,6 +1,6 @@
 import ./debrief { all_losses, grade }
+import ./four_jobs { first_racking, jobs, night_shift }
 import ./helpers { Event, after, draw_from, follow_coach, make_all, play, primed, pump, water_left }
-import ./job { first_racking, jobs, night_shift }
 import ./ledger { liters_with }
 import ./liquid { Liquid }
 import ./samples { Seed, each_job }

@@ -1,5 +1,5 @@
+import ./four_jobs { first_racking }
 import ./helpers { after, make_all, primed, rack }
-import ./job { first_racking }
 
 test "the grade goes by the liters lost" {
   (late, expected) =

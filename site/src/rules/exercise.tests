@@ -1,5 +1,5 @@
+import ./four_jobs { first_racking }
 import ./helpers { after, let_flow, make_all }
-import ./job { first_racking }
 
 const on_tank_1: List<Move> = [:couple(:intake, :racking_1), :open_valve(:racking_1)]
 

@@ -3,8 +3,8 @@ import ./advice { advice_for }
 import ./coach { next_move }
 import ./debrief { all_losses }
 import ./fitting { End }
+import ./four_jobs { deep_sediment, first_racking, jobs }
 import ./helpers { Event, draw_from, follow_coach, heed, make_all, play, primed, pump, water_left }
-import ./job { deep_sediment, first_racking, jobs }
 import ./ledger { liters_with }
 import ./own_job { JobSheet, job_of }
 import ./samples { Seed, each_job, grown }

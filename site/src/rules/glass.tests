@@ -1,6 +1,6 @@
+import ./four_jobs { deep_sediment, first_racking }
 import ./helpers { draw_from, pump }
 import ./exercise { Exercise }
-import ./job { deep_sediment, first_racking }
 
 test "a change is seen five liters before it's due, and not sooner" {
   var exercise = Exercise(each(first_racking(), deep_sediment()))

@@ -1,5 +1,5 @@
+import ./four_jobs { first_racking, jobs, tight_fit }
 import ./helpers { Event, after, draw_from, make_all, play, primed, pump }
-import ./job { jobs, first_racking, tight_fit }
 
 test "the account lists each place that a liquid was or is" {
   var exercise = primed(first_racking(), :bottom_2)

@@ -1,6 +1,6 @@
 import ./exercise { Exercise }
+import ./four_jobs { deep_sediment, first_racking, night_shift, tight_fit }
 import ./helpers { after, blamed_moves, draw_from, make_all, primed, pump }
-import ./job { deep_sediment, first_racking, night_shift, tight_fit }
 
 test "rinse water and the last job's wine go down the drain at no loss" {
   exercise = primed(first_racking(), :bottom_2)

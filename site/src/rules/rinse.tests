@@ -2,11 +2,12 @@ import ./cellar { Cellar }
 import ./debrief { grade }
 import ./exercise { Exercise }
 import ./fitting { Valve }
+import ./four_jobs { first_racking, tight_fit }
 import ./helpers {
   blamed_moves, draw_from, draw_off, make_all, open_way_to, pump, push, rack, rinse,
 }
 import ./hose { Hose }
-import ./job { Job, first_racking, tight_fit }
+import ./job { Job }
 import ./liquid { volume }
 
 test "28 L of water are a rinse, even with a stop among them" {

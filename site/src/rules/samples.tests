@@ -1,5 +1,6 @@
 // Jobs for tests: two own jobs that are written out, and generated ones.
-import ./job { Job, jobs }
+import ./four_jobs { jobs }
+import ./job { Job }
 import ./liquid { Liquid }
 import ./own_job { HoseLiters, JobSheet, OwnJob, TankIndex, TankSheet, Wine, job_of }
 

@@ -4,11 +4,11 @@ import ./coach { next_move }
 import ./debrief { all_losses, grade }
 import ./exercise { Exercise }
 import ./fitting { Valve, Vessel }
+import ./four_jobs { first_racking, tight_fit }
 import ./helpers {
   Event, after, blamed_steps, draw_from, draw_off, make_all, play, primed, pump, push, rack, rinse,
   spill, stop_all,
 }
-import ./job { first_racking, tight_fit }
 import ./ledger { Place, account_of, liters_with }
 import ./liquid { Liquid }
 import ./loss { Harm }

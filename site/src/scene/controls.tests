@@ -1,6 +1,6 @@
 import test_tabs { open_tab, role, wait }
 import ../rules/fitting { steel_tanks }
-import ../rules/job { jobs }
+import ../rules/four_jobs { jobs }
 
 with test_tabs
 
