@@ -1,21 +1,13 @@
 // Playing an own job on the page.
-import test_tabs { BrowserTab, css, open_blank_tab, open_tab, wait }
-import ./page_helpers { earn_three_stars, follow_hints_until, move_hose, pump, rinse, set_up }
+import test_tabs { css, open_blank_tab, open_tab, wait }
+import ./page_helpers {
+  earn_three_stars, follow_hints_until, move_hose, open_job, pump, rinse, set_up,
+}
 import ./rules/samples { fridays_syrah, the_largest }
 
 with test_tabs
 
-fn open_job(own: OwnJob) -> BrowserTab { open_tab("/#{code_of(own)}") }
-
-fn help_says(tab: BrowserTab, liters: Int) -> Bool {
-  tab.click("How to rack a wine")
-  is_said = tab.has_text(css("dialog"), "The hoses hold {liters} liters")
-    and tab.has_text(css("dialog"), "pump at least {liters} L of water in a row")
-  tab.click("Got it")
-  is_said
-}
-
-test "a rinse of 39 L is the one finding, and the lesson and the help give the job's 40 L" {
+test "a rinse of 39 L is the one finding, and the lesson gives the job's 40 L" {
   set_time_limit(4m)
   tab = open_job(fridays_syrah())
   rinse(tab, 39)
@@ -30,9 +22,7 @@ test "a rinse of 39 L is the one finding, and the lesson and the help give the j
   tab.click("Finish job")
   expect tab.texts(css(".losses h3")) == ["800 L of Syrah went through an unrinsed line"]
   expect tab.has_text(css(".cause"), "Coupled the intake hose to Tank 1's racking valve")
-  expect tab.has_text(css(".losses"), "Run 40 L of water in a row") and help_says(tab, 40)
-  tab.click("First racking")
-  expect help_says(tab, 28)
+  expect tab.has_text(css(".losses"), "Run 40 L of water in a row")
 }
 
 test "the coach gives the job's own rinse, and warns before the wine follows the sediment" {

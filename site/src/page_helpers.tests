@@ -1,4 +1,8 @@
 import test_tabs { BrowserTab, css, open_tab, wait }
+import ./own_jobs { sample }
+import ./rules/code { code_of }
+import ./rules/own_job { JobSheet, OwnJob }
+import ./rules/samples { holding }
 import ./words { capitalized }
 
 pub fn couple(tab: BrowserTab, hose: Str, valve: Str) {
@@ -128,3 +132,19 @@ pub fn set_up(tab: BrowserTab, changes: [(Text, Text)]) {
 
 // The jobs that are listed after the four, each with its stars.
 pub fn own_listed(tab: BrowserTab) -> List<Text> { tab.texts(css("nav [aria-current]"))[4..] }
+
+// The page as this job's link opens it.
+pub fn open_job(own: OwnJob) -> BrowserTab { open_tab("/#{code_of(own)}") }
+
+// The form's own job, with 100 L of wine on this much sediment.
+pub fn open_small_job(sediment: Int) -> BrowserTab {
+  var sheet = JobSheet { ..sample, sediment }
+  sheet.tanks[0] = holding(500, :pinot, 100)
+  open_job(sheet)
+}
+
+// What the help and the lesson both say of wine that lies below the racking valve.
+pub const bottom_valve =
+  "The racking valve leaves the last 30 L, and the bottom valve gives the remaining wine."
+
+pub const second_rinse = "The sediment comes out first, and goes to the drain. Then rinse the line again, before you draw that wine. Have the lever on the tank just while wine is next out."

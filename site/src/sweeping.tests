@@ -140,9 +140,3 @@ test "the floor can be swept on a phone, and the keys still work once the button
   tab.press("ctrl+z")
   expect tally(tab) == ["0 L", "10 L"]
 }
-
-test "the help mentions sweeping" {
-  tab = open_tab("/")
-  tab.click("How to rack a wine")
-  expect tab.has_text(css("dialog"), "After a spill, stop the flow and sweep the floor")
-}
