@@ -2,7 +2,7 @@ import test_tabs { BrowserTab, css, open_tab, wait }
 import ./own_jobs { sample }
 import ./rules/code { code_of }
 import ./rules/own_job { JobSheet, OwnJob }
-import ./rules/samples { holding }
+import ./rules/samples { fridays_syrah, holding }
 import ./words { capitalized }
 
 pub fn couple(tab: BrowserTab, hose: Str, valve: Str) {
@@ -130,11 +130,27 @@ pub fn set_up(tab: BrowserTab, changes: [(Text, Text)]) {
   tab.click("Save and start")
 }
 
+// Changes one entry of the own job that's showing, and saves it.
+pub fn edit_job(tab: BrowserTab, label: Str, text: Str) {
+  tab.click("Edit job")
+  tab.type(label, text)
+  tab.click("Save and start")
+}
+
 // The jobs that are listed after the four, each with its stars.
 pub fn own_listed(tab: BrowserTab) -> List<Text> { tab.texts(css("nav [aria-current]"))[4..] }
 
 // The page as this job's link opens it.
 pub fn open_job(own: OwnJob) -> BrowserTab { open_tab("/#{code_of(own)}") }
+
+// A page whose browser has kept jobs with these names and stars, which are otherwise alike.
+pub fn open_with_kept(kept: [(Text, Int)]) -> BrowserTab {
+  tab = open_tab("/")
+  items = kept.map(((name, stars)) => "\"{code_of(JobSheet { ..fridays_syrah(), name })}\":{stars}")
+  tab.store(:local, "wine-own-jobs", "\{\"stars_by_code\":\{{items.join(",")}}}")
+  tab.reload()
+  tab
+}
 
 // The form's own job, with 100 L of wine on this much sediment.
 pub fn open_small_job(sediment: Int) -> BrowserTab {
