@@ -28,7 +28,7 @@ pub type Misdraw = other_wine | no_rinse | other_tank(Vessel)
 
 // One liter that went wrong. Its step is a position in the log, and it has a misdraw if that step
 // is a coupling of the intake.
-pub data Loss { harm: Harm, liquid: Liquid, step: Size, misdraw: Misdraw? = none }
+pub data Loss { harm: Harm, liquid: Liquid, misdraw: Misdraw? = none, step: Size }
 
 // Sweeping forgives a spill of anything that may go down the drain, which a tank's wine may not.
 pub fn Loss.is_forgiven_by_sweep(self, job: Job) -> Bool {
